@@ -46,15 +46,8 @@ fn cut_bin(start: F64, end: F64, stretches: [Stretch]) -> List<Piece> {
   for stretch in stretches {
     if stretch.start >= end { break }
     width = min(stretch.end, end) - max(stretch.start, start)
-    pieces.push(Piece {
-      target: stretch.target,
-      share_of_old: width / (end - start),
-      share_of_new: if stretch.target is none {
-        0.0
-      } else {
-        width / (stretch.end - stretch.start)
-      },
-    })
+    share_of_new = if stretch.target is none { 0.0 } else { width / (stretch.end - stretch.start) }
+    pieces.push(Piece { target: stretch.target, share_of_old: width / (end - start), share_of_new })
   }
 
   pieces

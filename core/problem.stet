@@ -1,5 +1,10 @@
 // Why a call was refused. A case that holds one number holds the position of what's wrong.
-pub type Problem = too_few_edges | bad_edge(Int) | edge_out_of_order(Int) | too_large
+pub type Problem =
+  | too_few_edges
+  | bad_edge(Int)
+  | edge_out_of_order(Int)
+  | axis_counts_differ(Int, Int)
+  | too_large
 
 Problem is Shown {
   fn text(self) -> Text {
@@ -7,6 +12,7 @@ Problem is Shown {
       :too_few_edges => "an axis needs at least two edges"
       :bad_edge(at) => "edge {at} isn't a finite number"
       :edge_out_of_order(at) => "edge {at} repeats the one before it, or turns back"
+      :axis_counts_differ(from, to) => "the old grid has {from} axes, and the new one has {to}"
       :too_large => "a size or a result is too large for a 64-bit number"
     }
   }
