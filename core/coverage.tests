@@ -1,0 +1,26 @@
+import ./axis { Axis }
+
+test "an old bin with no value covers nothing" {
+  mapping = Mapping([Axis([0, 1, 4, 6])], [Axis([0, 4, 5, 8])])
+  expect measure(mapping, [true, true, true], 1.0) == [1, 1, 1.0 / 3.0]
+  expect measure(mapping, [false, true, false], 1.0) == [0.75, 0, 0]
+}
+
+test "edges that differ by a rounding error still cover a bin" {
+  mapping = Mapping([Axis([0, 0.3])], [Axis([0, 3.0 * 0.1])])
+  expect mapping.coverage()[0] < 1.0
+  expect measure(mapping, [true], 1.0) == [1]
+}
+
+test "a bin that's half covered on paper meets a required half" {
+  mapping = Mapping([Axis([0, 0.3])], [Axis([0.2, 0.4])])
+  expect mapping.coverage()[0] < 0.5
+  expect measure(mapping, [true], 0.5) == [0.5]
+}
+
+test is_enough {
+  0.5, 0.5   => true
+  0.499, 0.5 => false
+  1e-30, 0.0 => true
+  0.0, 0.0   => false
+}
