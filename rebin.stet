@@ -3,13 +3,72 @@
 pub module
 
 import ./core/axis
-import ./core/mapping
-import ./core/problem
+import ./core/coverage as coverages
 import ./core/cuts
-
-pub type Share = cuts.Share
+import ./core/mapping as mappings
+import ./core/problem
+import ./core/transfer
 
 pub type Axis = axis.Axis
-pub type Mapping = mapping.Mapping
-pub type Overlap = mapping.Overlap
+pub type Mapping = mappings.Mapping
+pub type Overlap = mappings.Overlap
 pub type Problem = problem.Problem
+pub type Share = cuts.Share
+
+pub data Options {
+  // A new bin that's covered less than this, or not at all, is missing.
+  required_coverage: Share = 1.0,
+}
+
+pub data Rebinned<T> {
+  values: List<T?>,       // A missing bin is none.
+  coverage: List<Share>,  // How much of each new bin lies in old bins that have a value.
+  outside: T,             // What lay outside the new edges.
+  withheld: T,            // What landed in the missing bins.
+}
+
+// Rebins values that add up when bins are joined, such as masses. There's one for each old bin,
+// and none marks one that's missing. A partly covered bin holds just what landed in it.
+pub fn amounts(mapping: Mapping, values: [F64?], options: Options = Options {}) -> Rebinned<F64>
+    fails Problem {
+  check_values(mapping, values)
+  coverage = coverage_of(mapping, values, options)
+  landed = transfer.amounts(mapping, values)
+  kept = without_missing(landed.bins, coverage, options.required_coverage)
+
+  var withheld = 0.0
+  for bin, amount in landed.bins {
+    if kept[bin] is none { withheld += amount }
+  }
+
+  check_finite(Rebinned { values: kept, coverage, outside: landed.outside, withheld })
+}
+
+fn check_values(mapping: Mapping, values: [F64?]) fails Problem {
+  if values.size != mapping.old_bin_count {
+    fail :wrong_value_count(mapping.old_bin_count, values.size)
+  }
+
+  if values.find_where(is_not_finite) is some(bin) { fail :bad_value(bin) }
+}
+
+// Finite values can still add up to more than a float holds.
+fn check_finite(take rebinned: Rebinned<F64>) -> Rebinned<F64> fails Problem {
+  if rebinned.values.any(is_not_finite) { fail :too_large }
+  if not rebinned.outside.is_finite() or not rebinned.withheld.is_finite() { fail :too_large }
+  rebinned
+}
+
+fn is_not_finite(value: F64?) -> Bool { value is some(number) and not number.is_finite() }
+
+fn coverage_of(mapping: Mapping, values: [F64?], options: Options) -> List<Share> {
+  coverages.measure(mapping, values.map(value => value is not none), options.required_coverage)
+}
+
+fn without_missing<T: Plain>(bins: [T], coverage: [Share], required: Share) -> List<T?> {
+  List.filled_by(bins.size, bin => if coverages.is_enough(coverage[bin], required) {
+    some(bins[bin])
+  } else {
+    none
+  })
+}

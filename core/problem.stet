@@ -4,6 +4,8 @@ pub type Problem =
   | bad_edge(Int)
   | edge_out_of_order(Int)
   | axis_counts_differ(Int, Int)
+  | wrong_value_count(Int, Int)
+  | bad_value(Int)
   | too_large
 
 Problem is Shown {
@@ -13,6 +15,8 @@ Problem is Shown {
       :bad_edge(at) => "edge {at} isn't a finite number"
       :edge_out_of_order(at) => "edge {at} repeats the one before it, or turns back"
       :axis_counts_differ(from, to) => "the old grid has {from} axes, and the new one has {to}"
+      :wrong_value_count(bins, values) => "there are {bins} old bins, but {values} values"
+      :bad_value(bin) => "value {bin} isn't a finite number (none marks a missing one)"
       :too_large => "a size or a result is too large for a 64-bit number"
     }
   }

@@ -1,0 +1,45 @@
+fn line(from: [F64], to: [F64]) -> Mapping { Mapping([Axis(from)], [Axis(to)]) }
+
+const any_coverage = Options { required_coverage: 0.0 }
+
+test "amounts are split by width and added up" {
+  rebinned = amounts(line([0, 4, 8], [0, 1, 6, 8]), [8, 20])
+  expect rebinned.values == [2, 16, 10] and rebinned.coverage == [1, 1, 1]
+  expect rebinned.outside == 0 and rebinned.withheld == 0
+}
+
+test "what's outside the new edges or in a missing bin is reported apart" {
+  rebinned = amounts(line([0, 4, 8], [1, 6, 10, 11]), [8, 20])
+  expect rebinned.values == [16, none, none] and rebinned.coverage == [1, 0.5, 0]
+  expect rebinned.outside == 2 and rebinned.withheld == 10
+}
+
+test "a bin that's covered as much as is required keeps what landed in it" {
+  mapping = line([0, 4, 8], [1, 6, 10, 11])
+  expect amounts(mapping, [8, 20], Options { required_coverage: 0.5 }).values == [16, 10, none]
+  expect amounts(mapping, [8, 20], any_coverage).values == [16, 10, none]
+}
+
+test "a missing old value lowers the coverage" {
+  rebinned = amounts(line([0, 4, 8], [0, 1, 5, 8]), [8, none])
+  expect rebinned.values == [2, none, none] and rebinned.coverage == [1, 0.75, 0]
+  expect rebinned.withheld == 6
+}
+
+test "amounts move in two dimensions" {
+  halves = Axis([0, 2, 4])
+  mapping = Mapping([halves, halves], [Axis([0, 3, 4]), Axis([4, 1])])
+  rebinned = amounts(mapping, [4, 8, 12, 16])
+  expect rebinned.values == [21, 11] and rebinned.outside == 8
+}
+
+test "values that don't fit the mapping, or aren't numbers, are refused" {
+  mapping = line([0, 1, 2], [0, 2])
+  expect amounts(mapping, [1]) fails :wrong_value_count(2, 1)
+  expect amounts(mapping, [1, each(F64.nan(), F64.infinity())]) fails :bad_value(1)
+}
+
+test "a sum that overflows is refused, wherever it lands" {
+  mapping = line([0, 1, 2], each([0.0, 2.0], [0.0, 3.0], [5.0, 6.0]))
+  expect amounts(mapping, [1e308, 1e308]) fails :too_large
+}
