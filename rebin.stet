@@ -44,6 +44,25 @@ pub fn amounts(mapping: Mapping, values: [F64?], options: Options = Options {}) 
   check_finite(Rebinned { values: kept, coverage, outside: landed.outside, withheld })
 }
 
+// Rebins values that are means over their bins, such as temperatures. A new bin gets the mean over
+// its covered part, weighted by volume. `outside` and `withheld` are averages times volumes.
+pub fn averages(mapping: Mapping, values: [F64?], options: Options = Options {}) -> Rebinned<F64>
+    fails Problem {
+  check_values(mapping, values)
+  coverage = coverage_of(mapping, values, options)
+  landed = transfer.averages(mapping, values)
+  kept = without_missing(landed.bins, coverage, options.required_coverage)
+
+  var withheld = 0.0
+  for bin, average in landed.bins {
+    if kept[bin] is none and coverage[bin] > 0.0 {
+      withheld += average * coverage[bin] * axis.volume(mapping.new_axes, bin)
+    }
+  }
+
+  check_finite(Rebinned { values: kept, coverage, outside: landed.outside, withheld })
+}
+
 fn check_values(mapping: Mapping, values: [F64?]) fails Problem {
   if values.size != mapping.old_bin_count {
     fail :wrong_value_count(mapping.old_bin_count, values.size)

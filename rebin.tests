@@ -43,3 +43,25 @@ test "a sum that overflows is refused, wherever it lands" {
   mapping = line([0, 1, 2], each([0.0, 2.0], [0.0, 3.0], [5.0, 6.0]))
   expect amounts(mapping, [1e308, 1e308]) fails :too_large
 }
+
+test "averages are weighted by width, and not divided when a bin is split" {
+  expect averages(line([0, 4, 8], [0, 1, 3, 7, 8]), [8, 20]).values == [8, 8, 17, 20]
+}
+
+test "a partly covered bin gets the average of its covered part" {
+  rebinned = averages(line([0, 1, 4, 6], [0, 8]), [8, 20, none], any_coverage)
+  expect rebinned.values == [17] and rebinned.coverage == [0.5]
+}
+
+test "averages that are left out are reported times their volume" {
+  mapping = Mapping([Axis([0, 4, 8]), Axis([0, 3])], [Axis([1, 6, 10]), Axis([0, 3])])
+  rebinned = averages(mapping, [8, 20])
+  expect rebinned.values[1] is none
+  expect rebinned.outside == 8.0 * 1.0 * 3.0 and rebinned.withheld == 20.0 * 2.0 * 3.0
+}
+
+test "a constant average stays exactly as it is" {
+  level = each(100.0, 0.1, -1e308)
+  mapping = line([0, 0.1, 0.3, 0.7, 1.1, 1.3], [0, 0.9, 1.3])
+  expect averages(mapping, List.filled(5, some(level))).values == [level, level]
+}

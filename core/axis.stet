@@ -26,3 +26,16 @@ internal fn Axis.direction(self) -> F64 {
 }
 
 fn Axis.span(self) -> F64 { (@edges[@bin_count()] - @edges[0]).abs() }
+
+internal fn Axis.width(self, bin: Int) -> F64 { (@edges[bin + 1] - @edges[bin]).abs() }
+
+// Returns the product of a bin's widths, in the grid that the axes make.
+pub fn volume(axes: [Axis], bin: Int) -> F64 {
+  var product = 1.0, rest = bin
+  for axis in reverse axes {
+    product *= axis.width(rest % axis.bin_count())
+    rest /= axis.bin_count()
+  }
+
+  product
+}
