@@ -1,8 +1,15 @@
 // One dimension of a grid.
 import ./problem { Problem }
 
+// Edges that span a period to within this share of it go all the way around.
+const closing_slack = 1e-9
+
 // Bin i lies between edges i and i + 1. The edges either all rise or all fall.
-pub type Axis { pub readonly edges: List<F64> } where edges.size >= 2
+pub type Axis {
+  pub readonly edges: List<F64>,
+  pub readonly period: F64? = none,
+  pub readonly is_closed: Bool = false,  // It wraps, and its last bin ends where its first begins.
+} where edges.size >= 2
 
 // Makes an axis from finite edges. They may fall, as latitudes often do.
 pub fn Axis.new(edges: [F64]) -> Axis fails Problem {
@@ -18,11 +25,42 @@ pub fn Axis.new(edges: [F64]) -> Axis fails Problem {
   axis
 }
 
+// Makes an axis on which x and x + period are the same place, such as a longitude or a time of day.
+// The edges may span any one period or less, so 22:00 to 06:00 is [22, 30].
+pub fn Axis.wrapping(edges: [F64], period: F64) -> Axis fails Problem {
+  var axis = Axis(edges)
+  if not (period.is_finite() and period > 0.0) { fail :bad_period }
+  axis.period = period
+
+  excess = (axis.span() - period) / period
+  if excess > closing_slack { fail :longer_than_period }
+  if excess >= -closing_slack {
+    axis.is_closed = true
+    axis.edges[axis.bin_count()] = edges[0] + axis.direction() * period
+  }
+
+  error = axis.shift_error()
+  if not error.is_finite() { fail :too_large }
+  for bin in 0..axis.bin_count() {
+    width = axis.direction() * (axis.edges[bin + 1] - axis.edges[bin])
+    if width <= 4.0 * error { fail :too_narrow_to_wrap(bin) }
+  }
+
+  axis
+}
+
 pub fn Axis.bin_count(self) -> Size { @edges.size - 1 }
 
 // Returns 1 if the edges rise, and -1 if they fall.
 internal fn Axis.direction(self) -> F64 {
   if @edges[0] < @edges[1] { 1.0 } else { -1.0 }
+}
+
+// Returns how far rounding may move an edge that's shifted by whole periods. It's infinite if such
+// a shift could overflow.
+internal fn Axis.shift_error(self) -> F64 {
+  period = @period else return 0.0
+  4.0 * (@edges[0].abs() + period) * F64.epsilon()
 }
 
 fn Axis.span(self) -> F64 { (@edges[@bin_count()] - @edges[0]).abs() }

@@ -18,10 +18,21 @@ pub data CutAxis {
 // A stretch of the line that's in one new bin, or in none.
 data Stretch { start: F64, end: F64, target: Size? }
 
+// A new edge, and the bin that starts there.
+data Boundary { at: F64, next: Size? }
+
+// The axes have the same period, or neither has one.
 pub fn cut(from: Axis, to: Axis) -> CutAxis {
   // If the old edges fall, both axes are mirrored, so that everything below sees them rise.
   edges = from.edges.map(edge => edge * from.direction())
-  stretches = stretches_of(to, from.direction())
+  var boundaries = boundaries_of(to, from.direction())
+  if to.period is some(period) {
+    // A closed axis's last edge is the first of its next turn.
+    if to.is_closed { boundaries.truncate(to.bin_count()) }
+    boundaries = unrolled(boundaries, period, edges, from.shift_error() + to.shift_error())
+  }
+
+  stretches = stretches_between(boundaries)
 
   var pieces = List<List<Piece>>(), first = 0
   for bin in 0..from.bin_count() {
@@ -30,14 +41,22 @@ pub fn cut(from: Axis, to: Axis) -> CutAxis {
     pieces.push(cut_bin(start, end, stretches[first..]))
   }
 
-  var coverage = List<Share>.filled(to.bin_count(), 0.0)
+  CutAxis { pieces, coverage: coverage_by(edges, from.is_closed, stretches, to.bin_count()) }
+}
+
+// On an axis that wraps, a new bin can meet both ends of the old edges, in two stretches.
+fn coverage_by(edges: [F64], is_closed: Bool, stretches: [Stretch], new_bins: Size) -> List<Share> {
+  var coverage = List<Share>.filled(new_bins, 0.0)
   for stretch in stretches {
     target = stretch.target else continue
-    inside = min(stretch.end, edges[from.bin_count()]) - max(stretch.start, edges[0])
-    if inside > 0.0 { coverage[target] = inside / (stretch.end - stretch.start) }
+    inside = min(stretch.end, edges[edges.size - 1]) - max(stretch.start, edges[0])
+    if inside > 0.0 {
+      share = coverage[target] + inside / (stretch.end - stretch.start)
+      coverage[target] = if is_closed { 1.0 } else { min(share, 1.0) }
+    }
   }
 
-  CutAxis { pieces, coverage }
+  coverage
 }
 
 // The first of the stretches is the one in which the bin starts.
@@ -53,27 +72,44 @@ fn cut_bin(start: F64, end: F64, stretches: [Stretch]) -> List<Piece> {
   pieces
 }
 
-// Divides the whole line into rising stretches. `mirror` is 1 or -1, and multiplies each edge.
-fn stretches_of(axis: Axis, mirror: F64) -> List<Stretch> {
+// Divides the whole line into rising stretches.
+fn stretches_between(boundaries: [Boundary]) -> List<Stretch> {
   var stretches = List<Stretch>(), start = -F64.infinity(), target: Size? = none
-  for (edge, next_target) in rising_edges(axis, mirror) {
-    stretches.push(Stretch { start, end: edge, target })
-    (start, target) = (edge, next_target)
+  for boundary in boundaries {
+    if boundary.at > start { stretches.push(Stretch { start, end: boundary.at, target }) }
+    (start, target) = (max(start, boundary.at), boundary.next)
   }
 
   stretches + [Stretch { start, end: F64.infinity(), target: none }]
 }
 
-// Returns the mirrored edges in rising order, each with the bin that starts there.
-fn rising_edges(axis: Axis, mirror: F64) -> List<(F64, Size?)> {
+// Returns an axis's edges in rising order. `mirror` is 1 or -1, and multiplies each edge.
+fn boundaries_of(axis: Axis, mirror: F64) -> List<Boundary> {
   last = axis.bin_count()
   List.filled_by(last + 1, rank => {
-    (at, bin) = if axis.direction() == mirror {
-      (rank, rank)
-    } else {
-      (last - rank, last - rank - 1)
-    }
-
-    (axis.edges[at] * mirror, if rank < last { some(Size(bin)) } else { none })
+    rises = axis.direction() == mirror
+    (at, bin) = if rises { (rank, rank) } else { (last - rank, last - rank - 1) }
+    Boundary { at: axis.edges[at] * mirror, next: if rank < last { some(Size(bin)) } else { none } }
   })
+}
+
+// Repeats one turn of boundaries, a period apart, until they reach past both ends of the old edges.
+// One that lands within `error` of an old edge is put on it, so that turning a grid of 0.1 degrees
+// by 180 degrees leaves no slivers.
+fn unrolled(turn: [Boundary], period: F64, old_edges: [F64], error: F64) -> List<Boundary> {
+  first_turn = ((old_edges[0] - turn[0].at) / period).floor()
+  var boundaries = List<Boundary>()
+  for later in -1..=2 {
+    for boundary in turn {
+      at = (first_turn + F64(later)).mul_add(period, boundary.at)
+      boundaries.push(Boundary { ..boundary, at: snapped(at, old_edges, error) })
+    }
+  }
+
+  boundaries
+}
+
+fn snapped(at: F64, edges: [F64], error: F64) -> F64 {
+  next = edges.partition_point(edge => edge < at - error)
+  if edges.get(next) is some(edge) and edge <= at + error { edge } else { at }
 }

@@ -21,3 +21,23 @@ test "either axis may fall" {
 test "a new bin is covered as far as the old edges reach" {
   expect cut(Axis([0, 1, 3]), Axis([-3, 1, 2, 4, 5])).coverage == [0.25, 1, 0.5, 0]
 }
+
+fn hours(edges: [F64]) -> Axis { Axis.wrapping(edges, 24) }
+
+test "a new bin can cross the place where the old edges wrap" {
+  day = each(0.0, 24.0, -2400.0)
+  night_and_day = hours([day + 21.0, day + 30.0, day + 45.0])
+  expect shares(hours([0, 12, 24]), night_and_day) == [[(0, 0.5), (1, 0.5)], [(1, 0.75), (0, 0.25)]]
+  expect cut(hours([0, 12, 24]), night_and_day).coverage == [1, 1]
+}
+
+test "edges that don't go all the way around leave a gap" {
+  expect shares(hours([0, 24]), hours([21, 30])) == [[(0, 0.25), (none, 0.625), (0, 0.125)]]
+  expect cut(hours([2, 22]), hours([20, 28, 32])).coverage == [0.5, 1]
+}
+
+test "turning a fine grid by half a circle moves whole bins" {
+  from = Axis.wrapping(List.filled_by(3601, i => F64(i) * 0.1), 360)
+  to = Axis.wrapping(List.filled_by(3601, i => F64(i) * 0.1 - 180.0), 360)
+  for bin, pieces in shares(from, to) { expect pieces == [((bin + 1800) % 3600, 1)] }
+}

@@ -20,6 +20,9 @@ pub data Overlap { target: Size?, share_of_old: Share, share_of_new: Share }
 
 pub fn Mapping.new(from: [Axis], to: [Axis]) -> Mapping fails Problem {
   if from.size != to.size { fail :axis_counts_differ(from.size, to.size) }
+  for axis in 0..from.size {
+    if from[axis].period != to[axis].period { fail :periods_differ(axis) }
+  }
 
   Mapping {
     old_axes: from,

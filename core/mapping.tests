@@ -23,3 +23,9 @@ test "a grid whose bins can't be numbered is refused" {
   axes = List.filled(70, Axis([0, 1, 2]))
   expect Mapping(axes, axes) fails :too_large
 }
+
+test "an axis wraps in the same way in both grids" {
+  plain = Axis([0, 1])
+  other = each(plain, Axis.wrapping([0, 1], 24))
+  expect Mapping([plain, Axis.wrapping([0, 1], 360)], [plain, other]) fails :periods_differ(1)
+}

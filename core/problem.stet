@@ -6,6 +6,10 @@ pub type Problem =
   | axis_counts_differ(Int, Int)
   | wrong_value_count(Int, Int)
   | bad_value(Int)
+  | bad_period
+  | longer_than_period
+  | too_narrow_to_wrap(Int)
+  | periods_differ(Int)
   | too_large
 
 Problem is Shown {
@@ -17,6 +21,11 @@ Problem is Shown {
       :axis_counts_differ(from, to) => "the old grid has {from} axes, and the new one has {to}"
       :wrong_value_count(bins, values) => "there are {bins} old bins, but {values} values"
       :bad_value(bin) => "value {bin} isn't a finite number (none marks a missing one)"
+      :bad_period => "a period has to be a finite number above 0"
+      :longer_than_period => "the edges span more than one period"
+      :too_narrow_to_wrap(bin) => "bin {bin} would be lost to rounding when it's moved by a period"
+      :periods_differ(axis) =>
+        "axis {axis} has to wrap with the same period in both grids, or in neither"
       :too_large => "a size or a result is too large for a 64-bit number"
     }
   }
