@@ -1,0 +1,71 @@
+// Random grids and values for the tests in this folder.
+import random { Rng }
+import rebin { Axis, Mapping }
+
+// One dimension of a pair of grids. Its edges are whole numbers, so that the model can count.
+pub data Dimension { from: List<Int>, to: List<Int>, period: Int? }
+
+pub fn random_dimensions(edit rng: Rng) -> List<Dimension> {
+  List.filled_by(1 + rng.below(3), _ => {
+    period = if rng.chance(0.4) { some(12) } else { none }
+    Dimension { from: whole_edges(edit rng, period), to: whole_edges(edit rng, period), period }
+  })
+}
+
+fn whole_edges(edit rng: Rng, period: Int?) -> List<Int> {
+  var edges = rng.sample(List.filled_by(11, i => i + 1), 2 + rng.below(4))
+  if rng.chance(0.5) { edges += [0, 12] }
+  edges.sort()
+  if rng.chance(0.3) { edges.reverse() }
+  shift = if period is none { 0 } else { rng.below(80) - 40 }
+  edges.map(edge => edge + shift)
+}
+
+// Multiplies every edge by `unit`. A unit such as 0.1 brings in rounding errors.
+pub fn mapping_of(dimensions: [Dimension], unit: F64 = 1.0) -> Mapping {
+  Mapping(
+    dimensions.map(dimension => axis_of(dimension.from, dimension.period, unit)),
+    dimensions.map(dimension => axis_of(dimension.to, dimension.period, unit)),
+  )
+}
+
+fn axis_of(edges: [Int], period: Int?, unit: F64) -> Axis {
+  scaled = edges.map(edge => F64(edge) * unit)
+  if period is some(length) { Axis.wrapping(scaled, F64(length) * unit) } else { Axis(scaled) }
+}
+
+// Returns grids with uneven edges of any scale, which seldom line up.
+pub fn rough_mapping(edit rng: Rng) -> Mapping {
+  var from = List<Axis>(), to = List<Axis>()
+  for _ in 0..1 + rng.below(3) {
+    scale = (rng.float() * 40.0 - 20.0).exp()
+    wraps = rng.chance(0.4)
+    from.push(rough_axis(edit rng, scale, wraps))
+    to.push(rough_axis(edit rng, scale, wraps))
+  }
+
+  Mapping(from, to)
+}
+
+fn rough_axis(edit rng: Rng, scale: F64, wraps: Bool) -> Axis {
+  var edges = List.filled_by(2 + rng.below(5), _ => rng.float().powi(2))
+  if rng.chance(0.5) { edges += [0.0, 1.0] }
+  edges.sort_by(edge => edge)
+  if rng.chance(0.3) { edges.reverse() }
+  shift = if wraps { rng.float() * 6.0 - 3.0 } else { 0.0 }
+  scaled = edges.map(edge => (edge + shift) * scale)
+  if wraps { Axis.wrapping(scaled, scale) } else { Axis(scaled) }
+}
+
+// Returns values from `low` to `low + 100`, many of them at `low`. Some lists have missing ones.
+pub fn random_values(edit rng: Rng, count: Size, low: F64) -> List<F64?> {
+  gaps = if rng.chance(0.5) { 0.15 } else { 0.0 }
+  List.filled_by(count, _ => {
+    if rng.chance(gaps) { return none }
+    some(if rng.chance(0.25) { low } else { low + 100.0 * rng.float() })
+  })
+}
+
+pub fn total(values: [F64?]) -> F64 { values.filter_map(value => value).sum() }
+
+pub fn is_close(a: F64, b: F64) -> Bool { a.is_near(b, 1e-9 * max(1.0, b.abs())) }

@@ -1,0 +1,73 @@
+// The rules in NOTES.md, on uneven grids.
+import random
+import rebin { Axis, Mapping, Options }
+import ./cases { is_close, random_values, rough_mapping, total }
+
+fn volumes(axes: [Axis]) -> List<F64> {
+  var products: List<F64> = [1.0]
+  for axis in axes {
+    widths = List.filled_by(axis.bin_count(), i => (axis.edges[i + 1] - axis.edges[i]).abs())
+    products = products.flat_map(outer => widths.map(width => outer * width))
+  }
+
+  products
+}
+
+fn each_option() -> Options { Options { required_coverage: each(0.0, 0.6) } }
+
+test "amounts keep their total" (seed: u32) {
+  var rng = random.new(seed)
+  mapping = rough_mapping(edit rng)
+  values = random_values(edit rng, mapping.old_bin_count, -30.0)
+  rebinned = rebin.amounts(mapping, values, each_option())
+  expect is_close(total(rebinned.values) + rebinned.outside + rebinned.withheld, total(values))
+}
+
+test "averages keep their total over the volume, and stay within the old range" (seed: u32) {
+  var rng = random.new(seed)
+  mapping = rough_mapping(edit rng)
+  values = random_values(edit rng, mapping.old_bin_count, -30.0)
+  rebinned = rebin.averages(mapping, values, each_option())
+  (old_volumes, new_volumes) = (volumes(mapping.old_axes), volumes(mapping.new_axes))
+
+  var change = rebinned.outside + rebinned.withheld
+  for bin, value in values { change -= (value else 0.0) * old_volumes[bin] }
+  for bin, value in rebinned.values {
+    mean = value else continue
+    change += mean * rebinned.coverage[bin] * new_volumes[bin]
+    expect values.any(other => other is some(low) and low <= mean)
+    expect values.any(other => other is some(high) and high >= mean)
+  }
+
+  expect is_close(change / old_volumes.sum(), 0.0)
+}
+
+test "identical edges return identical values" (seed: u32) {
+  var rng = random.new(seed)
+  axes = rough_mapping(edit rng).old_axes
+  mapping = Mapping(axes, axes)
+  scale = each(1.0, 1e306, 1e-320)
+  values =
+    random_values(edit rng, mapping.old_bin_count, -30.0).map(value => value.map(x => x * scale))
+  options = each_option()
+  for rebinned in [
+    rebin.amounts(mapping, values, options),
+    rebin.averages(mapping, values, options),
+  ] {
+    expect rebinned.values == values and rebinned.outside == 0 and rebinned.withheld == 0
+  }
+}
+
+test "nonnegative values stay nonnegative" (seed: u32) {
+  var rng = random.new(seed)
+  mapping = rough_mapping(edit rng)
+  values = random_values(edit rng, mapping.old_bin_count, 0.0)
+  options = each_option()
+  for rebinned in [
+    rebin.amounts(mapping, values, options),
+    rebin.averages(mapping, values, options),
+  ] {
+    expect rebinned.values.all(value => (value else 0.0) >= 0.0)
+    expect rebinned.outside >= 0.0 and rebinned.withheld >= 0.0
+  }
+}
