@@ -5,6 +5,7 @@ pub module
 import ./core/axis
 import ./core/coverage as coverages
 import ./core/cuts
+import ./core/field as fields { Field }
 import ./core/mapping as mappings
 import ./core/problem
 import ./core/transfer
@@ -14,10 +15,14 @@ pub type Mapping = mappings.Mapping
 pub type Overlap = mappings.Overlap
 pub type Problem = problem.Problem
 pub type Share = cuts.Share
+pub type Slope = fields.Slope
 
 pub data Options {
   // A new bin that's covered less than this, or not at all, is missing.
   required_coverage: Share = 1.0,
+
+  // How each old value is taken to be spread through its bin.
+  slope: Slope = :flat,
 }
 
 pub data Rebinned<T> {
@@ -33,7 +38,8 @@ pub fn amounts(mapping: Mapping, values: [F64?], options: Options = Options {}) 
     fails Problem {
   check_values(mapping, values)
   coverage = coverage_of(mapping, values, options)
-  landed = transfer.amounts(mapping, values)
+  field = Field { mapping, values, kind: :amounts, slope: options.slope }
+  landed = transfer.amounts(field)
   kept = without_missing(landed.bins, coverage, options.required_coverage)
 
   var withheld = 0.0
@@ -50,7 +56,8 @@ pub fn averages(mapping: Mapping, values: [F64?], options: Options = Options {})
     fails Problem {
   check_values(mapping, values)
   coverage = coverage_of(mapping, values, options)
-  landed = transfer.averages(mapping, values)
+  field = Field { mapping, values, kind: :averages, slope: options.slope }
+  landed = transfer.averages(field)
   kept = without_missing(landed.bins, coverage, options.required_coverage)
 
   var withheld = 0.0

@@ -8,6 +8,7 @@ pub data Piece {
   target: Size?,
   share_of_old: Share,
   share_of_new: Share,  // This is 0 for a piece that's outside.
+  offset: F64,          // From the old bin's center to this piece's, in widths of the old bin.
 }
 
 pub data CutAxis {
@@ -64,9 +65,12 @@ fn cut_bin(start: F64, end: F64, stretches: [Stretch]) -> List<Piece> {
   var pieces = List<Piece>()
   for stretch in stretches {
     if stretch.start >= end { break }
-    width = min(stretch.end, end) - max(stretch.start, start)
+    low = max(stretch.start, start)
+    width = min(stretch.end, end) - low
     share_of_new = if stretch.target is none { 0.0 } else { width / (stretch.end - stretch.start) }
-    pieces.push(Piece { target: stretch.target, share_of_old: width / (end - start), share_of_new })
+    share_of_old = width / (end - start)
+    offset = (low - start) / (end - start) + share_of_old / 2.0 - 0.5
+    pieces.push(Piece { target: stretch.target, share_of_old, share_of_new, offset })
   }
 
   pieces

@@ -50,7 +50,7 @@ pub fn Mapping.overlaps(self, old_bin: Int) -> List<Overlap> {
   var overlaps: List<Overlap> = [Overlap { target: 0, share_of_old: 1.0, share_of_new: 1.0 }]
   for axis, cut in @cuts {
     var finer = List<Overlap>()
-    pieces = cut.pieces[@position(old_bin, axis)]
+    pieces = @pieces(old_bin, axis)
     for overlap in overlaps {
       for piece in pieces { finer.push(overlap.within(piece, cut.coverage.size)) }
     }
@@ -84,13 +84,43 @@ pub fn Mapping.coverage(self) -> List<Share> {
   coverage
 }
 
+// For each of an old bin's overlaps, in the same order, returns its piece's offset along an axis.
+internal fn Mapping.offsets(self, old_bin: Int, axis: Int) -> List<F64> {
+  var count = 1, run = 1
+  for other in 0..@cuts.size {
+    count *= @pieces(old_bin, other).size
+    if other > axis { run *= @pieces(old_bin, other).size }
+  }
+
+  pieces = @pieces(old_bin, axis)
+  List.filled_by(count, at => pieces[at / run % pieces.size].offset)
+}
+
+internal fn Mapping.is_split(self, old_bin: Int, axis: Int) -> Bool {
+  @pieces(old_bin, axis).size > 1
+}
+
+// Returns the old bin that's `step` bins away along an axis, and its width as a multiple of this
+// one's.
+internal fn Mapping.neighbor(self, old_bin: Int, axis: Int, step: Int) -> (Int, F64)? {
+  along = @old_axes[axis]
+  here = @position(old_bin, axis)
+  there = if along.is_closed { (here + step).floor_mod(along.bin_count()) } else { here + step }
+  if not (0 <= there < along.bin_count()) { return none }
+  (old_bin + (there - here) * @stride(axis), along.width(there) / along.width(here))
+}
+
+fn Mapping.pieces(self, old_bin: Int, axis: Int) -> [cuts.Piece] {
+  @cuts[axis].pieces[@position(old_bin, axis)]
+}
+
 // Returns how far along one axis an old bin is.
-internal fn Mapping.position(self, old_bin: Int, axis: Int) -> Int {
+fn Mapping.position(self, old_bin: Int, axis: Int) -> Int {
   old_bin / @stride(axis) % @old_axes[axis].bin_count()
 }
 
 // Returns how much an old bin's number grows with one step along an axis.
-internal fn Mapping.stride(self, axis: Int) -> Int {
+fn Mapping.stride(self, axis: Int) -> Int {
   var stride = 1
   for later in @old_axes[axis + 1..] { stride *= later.bin_count() }
   stride

@@ -1,18 +1,17 @@
 // Adds up what each new bin gets from the old bins that overlap it.
 import ./axis
 import ./cuts { Share }
-import ./mapping { Mapping }
+import ./field { Field, Part }
 
 // What landed in each new bin, whether or not that bin is covered well enough.
 pub data Landed<T> { bins: List<T>, outside: T }
 
-pub fn amounts(mapping: Mapping, values: [F64?]) -> Landed<F64> {
-  var bins = List.filled(mapping.new_bin_count, 0.0), outside = 0.0
-  for bin, value in values {
-    amount = value else continue
-    for overlap in mapping.overlaps(bin) {
-      part = amount * overlap.share_of_old
-      if overlap.target is some(target) { bins[target] += part } else { outside += part }
+pub fn amounts(field: Field) -> Landed<F64> {
+  var bins = List.filled(field.mapping.new_bin_count, 0.0), outside = 0.0
+  for bin in 0..field.values.size {
+    for part in field.parts(bin) {
+      amount = part.level * part.overlap.share_of_old
+      if part.overlap.target is some(target) { bins[target] += amount } else { outside += amount }
     }
   }
 
@@ -20,20 +19,19 @@ pub fn amounts(mapping: Mapping, values: [F64?]) -> Landed<F64> {
 }
 
 // Each new bin gets the mean over its covered part. What's outside is an average times a volume.
-pub fn averages(mapping: Mapping, values: [F64?]) -> Landed<F64> {
-  var bins = List.filled(mapping.new_bin_count, 0.0), outside = 0.0
-  var covered = List.filled(mapping.new_bin_count, 0.0)
-  for bin, value in values {
-    average = value else continue
-    for overlap in mapping.overlaps(bin) {
+pub fn averages(field: Field) -> Landed<F64> {
+  var bins = List.filled(field.mapping.new_bin_count, 0.0), outside = 0.0
+  var covered = List.filled(field.mapping.new_bin_count, 0.0)
+  for bin in 0..field.values.size {
+    for Part { overlap, level } in field.parts(bin) {
       target = overlap.target else {
-        outside += average * overlap.share_of_old * axis.volume(mapping.old_axes, bin)
+        outside += level * overlap.share_of_old * axis.volume(field.mapping.old_axes, bin)
         continue
       }
 
       if overlap.share_of_new > 0.0 {
         covered[target] += overlap.share_of_new
-        bins[target] = blend(bins[target], average, overlap.share_of_new / covered[target])
+        bins[target] = blend(bins[target], level, overlap.share_of_new / covered[target])
       }
     }
   }

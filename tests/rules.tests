@@ -1,6 +1,6 @@
 // The rules in NOTES.md, on uneven grids.
 import random
-import rebin { Axis, Mapping, Options }
+import rebin { Axis, Mapping, Options, Slope }
 import ./cases { is_close, random_values, rough_mapping, total }
 
 fn volumes(axes: [Axis]) -> List<F64> {
@@ -13,7 +13,9 @@ fn volumes(axes: [Axis]) -> List<F64> {
   products
 }
 
-fn each_option() -> Options { Options { required_coverage: each(0.0, 0.6) } }
+fn each_option() -> Options {
+  Options { required_coverage: each(0.0, 0.6), slope: each(Slope.all) }
+}
 
 test "amounts keep their total" (seed: u32) {
   var rng = random.new(seed)

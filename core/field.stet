@@ -1,0 +1,23 @@
+// The old values, and how each one is spread through its bin.
+import ./mapping { Mapping, Overlap }
+import ./slopes
+
+pub type Kind = amounts | averages
+
+// A `limited` slope follows the neighboring bins, but never passes their values.
+pub type Slope = flat | limited
+
+pub data Field { mapping: read Mapping, values: [F64?], kind: Kind, slope: Slope }
+
+// The level is the value that the whole old bin would have, if all of it were like this part.
+pub data Part { overlap: Overlap, level: F64 }
+
+// Returns the parts of an old bin. A missing one has none.
+pub fn Field.parts(self, bin: Int) -> List<Part> {
+  value = @values[bin] else return []
+  overlaps = @mapping.overlaps(bin)
+  plane =
+    slopes.fit(self, bin, value) else return overlaps.map(overlap => Part { overlap, level: value })
+
+  List.filled_by(overlaps.size, at => Part { overlap: overlaps[at], level: plane.level(at) })
+}

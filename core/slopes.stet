@@ -1,0 +1,118 @@
+// Fits a limited slope to an old bin.
+//
+// Along each axis, the slope is van Leer's monotonized central one. In several dimensions the
+// slopes add up at the corners, so they're then damped together until the corners too stay within
+// the values around the bin. A slope turns about the bin's center, and so keeps the bin's total.
+import ./field { Field }
+
+// An old bin's value, made comparable with the bin that's being fitted. For amounts, `scale` is the
+// ratio of their volumes, and `level` is the value times that.
+data Reading { bin: Int, scale: F64, level: F64 }
+
+data Difference { from: Reading, to: Reading, factor: F64 = 1.0 }
+
+fn Difference.value(self) -> F64 { (@to.level - @from.level) * @factor }
+
+// The slope along one axis.
+data Tilt {
+  rise: Difference,  // From one edge of the bin to the other.
+  lower: Reading,    // The lower of the two neighbors.
+  higher: Reading,
+  offsets: List<F64>,  // For each of the bin's overlaps.
+}
+
+pub type Plane {
+  center: Reading,
+  tilts: List<Tilt>,
+  floor: Reading,
+  ceiling: Reading,
+  damping: F64 = 1.0,
+}
+
+// Returns none if the bin is flat.
+pub fn fit(field: Field, bin: Int, value: F64) -> Plane? {
+  if field.slope == :flat { return none }
+
+  center = Reading { bin, scale: 1.0, level: value }
+  var tilts = List<Tilt>()
+  for axis in 0..field.mapping.old_axes.size {
+    if tilt_along(field, center, axis) is some(tilt) { tilts.push(tilt) }
+  }
+
+  if tilts.is_empty() { return none }
+
+  floor = try around(field, bin, tilts.map(tilt => tilt.lower)).min_by(reading => reading.level)
+  ceiling = try around(field, bin, tilts.map(tilt => tilt.higher)).max_by(reading => reading.level)
+  var plane = Plane { center, tilts, floor, ceiling }
+  room = plane.room().value()
+  if room < plane.reach() { plane.damping = room / plane.reach() }
+  plane
+}
+
+// Returns the level at the middle of one of the bin's overlaps. The slopes are already within the
+// limits, so the clamp only undoes rounding, which could otherwise take a level just below 0.
+pub fn Plane.level(self, overlap: Int) -> F64 {
+  (@center.level + @damping * @lift(overlap)).clamp(@floor.level, @ceiling.level)
+}
+
+// How far an overlap would be above the center, without damping.
+fn Plane.lift(self, overlap: Int) -> F64 {
+  @tilts.sum(tilt => tilt.rise.value() * tilt.offsets[overlap])
+}
+
+// How far the highest corner would be above the center, without damping.
+fn Plane.reach(self) -> F64 { @tilts.sum(tilt => tilt.rise.value().abs() / 2.0) }
+
+// How far a corner may be from the center.
+fn Plane.room(self) -> Difference {
+  smaller(Difference { from: @floor, to: @center }, Difference { from: @center, to: @ceiling })
+}
+
+fn smaller(a: Difference, b: Difference) -> Difference {
+  if b.value().abs() < a.value().abs() { b } else { a }
+}
+
+// A bin has no tilt at a peak, at a trough, or next to the grid's end or a missing bin. It needs
+// none along an axis that doesn't cut it.
+fn tilt_along(field: Field, center: Reading, axis: Int) -> Tilt? {
+  if not field.mapping.is_split(center.bin, axis) { return none }
+  (before, before_width) = try neighbor(field, center.bin, axis, -1)
+  (after, after_width) = try neighbor(field, center.bin, axis, 1)
+  rises = before.level < center.level < after.level
+  if not rises and not (before.level > center.level > after.level) { return none }
+
+  central = Difference { from: before, to: after, factor: 2.0 / (before_width + 2.0 + after_width) }
+  limit = smaller(
+    Difference { from: before, to: center, factor: 2.0 },
+    Difference { from: center, to: after, factor: 2.0 },
+  )
+
+  rise = smaller(central, limit)
+  if not rise.value().is_finite() { return none }  // The values differ by more than a float holds.
+
+  (lower, higher) = if rises { (before, after) } else { (after, before) }
+  Tilt { rise, lower, higher, offsets: field.mapping.offsets(center.bin, axis) }
+}
+
+// Returns the bin that's one step away along an axis, and its width as a multiple of this bin's.
+fn neighbor(field: Field, bin: Int, axis: Int, step: Int) -> (Reading, F64)? {
+  (other, width) = try field.mapping.neighbor(bin, axis, step)
+  (try reading_of(field, other, if field.kind == :amounts { 1.0 / width } else { 1.0 }), width)
+}
+
+fn reading_of(field: Field, bin: Int, scale: F64) -> Reading? {
+  level = (try field.values[bin]) * scale
+  if level.is_finite() { Reading { bin, scale, level } } else { none }
+}
+
+// Adds the diagonal neighbor that's reached by stepping toward all of these. Without it, an even
+// ramp in three dimensions would be damped.
+fn around(field: Field, bin: Int, take sides: List<Reading>) -> List<Reading> {
+  var corner = bin, scale = 1.0
+  for side in sides {
+    (corner, scale) = (corner + side.bin - bin, scale * side.scale)
+  }
+
+  if reading_of(field, corner, scale) is some(diagonal) { sides.push(diagonal) }
+  sides
+}
