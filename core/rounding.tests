@@ -1,0 +1,43 @@
+import random
+
+// Returns rows that each split a count of 1 between columns 0 and 1.
+fn split_rows(rows: Size, first: Int) -> List<Entry> {
+  List.filled_by(2 * rows, at => Entry {
+    row: at / 2,
+    column: at % 2,
+    fraction: if at % 2 == 0 { first } else { one - first },
+  })
+}
+
+test "a single count goes to the larger share" {
+  percent = each(1..100)
+  expect rounds_up(split_rows(1, one * percent / 100), 2) == [percent >= 50, percent < 50]
+}
+
+test "many rows that lean the same way don't all round the same way" {
+  ups = rounds_up(split_rows(1000, one / 8 * 5), 2)
+  expect ups.chunks(2).filter(row => row[0]).size == 625
+}
+
+test "each row keeps its sum, and each column moves by less than 1" (seed: u32) {
+  var rng = random.new(seed), entries = List<Entry>()
+  (rows, columns) = (rng.below(30), 1 + rng.below(12))
+  for row in 0..rows {
+    var fractions = List.filled_by(rng.below(6), _ => rng.below(one))
+    fractions.push((-fractions.sum()).floor_mod(one))
+    for fraction in fractions {
+      entries.push(Entry { row, column: rng.below(columns), fraction })
+    }
+  }
+
+  var row_changes = List.filled(rows, 0), column_changes = List.filled(columns, 0)
+  for at, is_up in rounds_up(entries, columns) {
+    change = Int(is_up) * one - entries[at].fraction
+    expect change.abs() < one
+    row_changes[entries[at].row] += change
+    column_changes[entries[at].column] += change
+  }
+
+  expect row_changes.all(change => change == 0)
+  expect column_changes.all(change => change.abs() < one)
+}
