@@ -5,6 +5,7 @@ pub module
 import ./core/axis
 import ./core/coverage as coverages
 import ./core/cuts
+import ./core/dealing
 import ./core/field as fields { Field }
 import ./core/mapping as mappings
 import ./core/problem
@@ -68,6 +69,36 @@ pub fn averages(mapping: Mapping, values: [F64?], options: Options = Options {})
   }
 
   check_finite(Rebinned { values: kept, coverage, outside: landed.outside, withheld })
+}
+
+// Rebins whole-number counts, which stay whole. Each new bin is within 1 of what `amounts` gives
+// it, and the values, `outside` and `withheld` add up exactly to the old counts.
+pub fn counts(mapping: Mapping, values: [Int?], options: Options = Options {}) -> Rebinned<Int>
+    fails Problem {
+  floats: List<F64?> = values.map(value => value.map(count => F64(count)))
+  check_values(mapping, floats)
+  present = values.map(value => value else 0)
+  check_counts(present)
+  coverage = coverage_of(mapping, floats, options)
+  field = Field { mapping, values: floats, kind: :amounts, slope: options.slope }
+  landed = dealing.deal(field, present)
+  kept = without_missing(landed.bins, coverage, options.required_coverage)
+
+  var withheld = 0
+  for bin, count in landed.bins {
+    if kept[bin] is none { withheld += count }
+  }
+
+  Rebinned { values: kept, coverage, outside: landed.outside, withheld }
+}
+
+// Any new bin might get all of the counts, so their total has to fit in an Int.
+fn check_counts(values: [Int]) fails Problem {
+  var total = 0
+  for bin, count in values {
+    if count < 0 { fail :negative_count(bin) }
+    total = total.checked_add(count) else fail :too_large
+  }
 }
 
 fn check_values(mapping: Mapping, values: [F64?]) fails Problem {

@@ -65,3 +65,32 @@ test "a constant average stays exactly as it is" {
   mapping = line([0, 0.1, 0.3, 0.7, 1.1, 1.3], [0, 0.9, 1.3])
   expect averages(mapping, List.filled(5, some(level))).values == [level, level]
 }
+
+test "counts stay whole, and what's left out is reported apart" {
+  rebinned = counts(line([0, 3, 6], [1, 5, 7]), [10, 30])
+  expect rebinned.values == [27, none] and rebinned.outside == 3 and rebinned.withheld == 10
+}
+
+test "counts that divide evenly aren't rounded" {
+  third = each(1, 3, 1_000_000_007)
+  expect counts(line([0, 0.3], [0, 0.1, 0.2, 0.3]), [3 * third]).values == [third, third, third]
+}
+
+test "a few counts in a wide bin are spread along it" {
+  rebinned = counts(line([0, 100], List.filled_by(101, i => F64(i))), [5])
+  expect rebinned.values.chunks(20).all(fifth => fifth.sum(count => count else 0) == 1)
+}
+
+test "counts too large for a float are still exact" {
+  most = Int.max_value()
+  expect counts(line([0, 1, 2], [0, 1, 2]), [most - 1, 1]).values == [most - 1, 1]
+  expect counts(line([0, 1, 2], [0, 2]), [most - 1, 1]).values == [most]
+  expect counts(line([0, 3], [0, 1, 2, 3]), [most]).values.sum(count => count else 0) == most
+}
+
+test "counts that are negative, too many or don't fit the mapping are refused" {
+  mapping = line([0, 1, 2], [0, 2])
+  expect counts(mapping, [1, -1]) fails :negative_count(1)
+  expect counts(mapping, [Int.max_value(), 1]) fails :too_large
+  expect counts(mapping, [1, 2, 3]) fails :wrong_value_count(2, 3)
+}

@@ -10,6 +10,7 @@ pub type Problem =
   | longer_than_period
   | too_narrow_to_wrap(Int)
   | periods_differ(Int)
+  | negative_count(Int)
   | too_large
 
 Problem is Shown {
@@ -26,6 +27,7 @@ Problem is Shown {
       :too_narrow_to_wrap(bin) => "bin {bin} would be lost to rounding when it's moved by a period"
       :periods_differ(axis) =>
         "axis {axis} has to wrap with the same period in both grids, or in neither"
+      :negative_count(bin) => "count {bin} is negative (amounts may be, but counts may not)"
       :too_large => "a size or a result is too large for a 64-bit number"
     }
   }

@@ -69,3 +69,9 @@ pub fn random_values(edit rng: Rng, count: Size, low: F64) -> List<F64?> {
 pub fn total(values: [F64?]) -> F64 { values.filter_map(value => value).sum() }
 
 pub fn is_close(a: F64, b: F64) -> Bool { a.is_near(b, 1e-9 * max(1.0, b.abs())) }
+
+// Returns counts below `limit`, many of them 0. Some lists have missing ones.
+pub fn random_counts(edit rng: Rng, count: Size, limit: Int) -> List<Int?> {
+  random_values(edit rng, count, 0.0)
+    .map(value => value.map(x => if x == 0.0 { 0 } else { rng.below(limit) }))
+}

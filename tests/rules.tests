@@ -1,7 +1,7 @@
 // The rules in NOTES.md, on uneven grids.
 import random
 import rebin { Axis, Mapping, Options, Slope }
-import ./cases { is_close, random_values, rough_mapping, total }
+import ./cases { is_close, random_counts, random_values, rough_mapping, total }
 
 fn volumes(axes: [Axis]) -> List<F64> {
   var products: List<F64> = [1.0]
@@ -72,4 +72,60 @@ test "nonnegative values stay nonnegative" (seed: u32) {
     expect rebinned.values.all(value => (value else 0.0) >= 0.0)
     expect rebinned.outside >= 0.0 and rebinned.withheld >= 0.0
   }
+}
+
+fn count_total(counts: [Int?]) -> Int { counts.sum(count => count else 0) }
+
+test "counts keep their total exactly, and stay nonnegative" (seed: u32) {
+  var rng = random.new(seed)
+  mapping = rough_mapping(edit rng)
+  limit = each(3, Int.max_value() / mapping.old_bin_count)
+  counts = random_counts(edit rng, mapping.old_bin_count, limit)
+  rebinned = rebin.counts(mapping, counts, each_option())
+  expect count_total(rebinned.values) + rebinned.outside + rebinned.withheld == count_total(counts)
+  expect rebinned.values.all(count => (count else 0) >= 0)
+  expect rebinned.outside >= 0 and rebinned.withheld >= 0
+}
+
+test "each new count is within 1 of its fair share" (seed: u32) {
+  var rng = random.new(seed)
+  mapping = rough_mapping(edit rng)
+  counts = random_counts(edit rng, mapping.old_bin_count, each(2, 1000))
+  options = each_option()
+  rounded = rebin.counts(mapping, counts, options)
+  fair = rebin.amounts(mapping, counts.map(count => count.map(n => F64(n))), options)
+  expect rounded.coverage == fair.coverage
+  expect (F64(rounded.outside) - fair.outside).abs() < 1.0
+  for bin, amount in fair.values {
+    if amount is some(share) {
+      expect rounded.values[bin] is some(count) and (F64(count) - share).abs() < 1.0
+    } else {
+      expect rounded.values[bin] is none
+    }
+  }
+}
+
+test "identical edges return identical counts, and so does splitting and rejoining" (seed: u32) {
+  var rng = random.new(seed)
+  axes = rough_mapping(edit rng).old_axes
+  same = Mapping(axes, axes)
+  counts =
+    random_counts(edit rng, same.old_bin_count, each(3, Int.max_value() / same.old_bin_count))
+  options = each_option()
+  expect rebin.counts(same, counts, options).values == counts
+
+  finer = axes.map(axis => split_bins(axis, edit rng))
+  split = rebin.counts(Mapping(axes, finer), counts, options)
+  expect rebin.counts(Mapping(finer, axes), split.values, options).values == counts
+}
+
+// Adds an edge inside each bin.
+fn split_bins(axis: Axis, edit rng: random.Rng) -> Axis {
+  var edges: List<F64> = [axis.edges[0]]
+  for bin in 0..axis.bin_count() {
+    (a, b) = (axis.edges[bin], axis.edges[bin + 1])
+    edges += [a + (b - a) * (0.1 + 0.8 * rng.float()), b]
+  }
+
+  if axis.period is some(period) { Axis.wrapping(edges, period) } else { Axis(edges) }
 }

@@ -1,0 +1,67 @@
+// Deals out whole-number counts to the new bins.
+import ./field { Field, Part }
+import ./rounding { Entry, fraction_bits, one }
+import ./transfer { Landed }
+
+type Count = Int where it >= 0
+
+// Counts only ever move from one of these lists to the other. The last of `dealt` is the outside.
+type Ledger { left: List<Count>, dealt: List<Count> }
+
+fn Ledger.move(edit self, from: Int, to: Int, count: Count) {
+  @left[from] -= count
+  @dealt[to] += count
+}
+
+// The field has the same counts as floats, and only decides the proportions. Here a missing count
+// is 0, and the counts' total fits in an Int.
+pub fn deal(field: Field, counts: [Int]) -> Landed<Int> {
+  outside = field.mapping.new_bin_count
+  var ledger = Ledger {
+    left: counts.map(count => Count(count)),
+    dealt: List.filled(outside + 1, 0),
+  }
+
+  // Each part gets the whole counts in its share, and the fractions are then rounded together.
+  var fractions = List<Entry>()
+  for bin, count in counts {
+    if count == 0 { continue }
+    parts = field.parts(bin)
+    for at, share in exact_shares(count, parts) {
+      target = parts[at].overlap.target else outside
+      ledger.move(bin, target, Count(share / one))
+      fraction = Int(share % one)
+      if fraction > 0 { fractions.push(Entry { row: bin, column: target, fraction }) }
+    }
+  }
+
+  for at, is_up in rounding.rounds_up(fractions, outside + 1) {
+    if is_up { ledger.move(fractions[at].row, fractions[at].column, 1) }
+  }
+
+  if ledger.left.any(count => count != 0) { panic("rounding changed an old bin's total") }
+  Landed { bins: ledger.dealt[..outside].map(count => Int(count)), outside: ledger.dealt[outside] }
+}
+
+// Splits a count among a bin's parts, in units of 1 / one. Each share is the difference between two
+// running totals, and the last of those is the count itself, so float errors can't change the sum.
+fn exact_shares(count: Int, parts: [Part]) -> List<i128> {
+  var total = 0.0
+  running = parts.map(part => {
+    total += part.level * part.overlap.share_of_old
+    total
+  })
+
+  var given: i128 = 0
+  running.map(weight => {
+    due = portion(count, weight / total)
+    due - replace(edit given, due)
+  })
+}
+
+// Returns count * share, to the nearest 1 / one.
+fn portion(count: Int, share: F64) -> i128 {
+  scaled = share.ldexp(62).to_int(0, 1 << 62) else panic("a share is from 0 to 1")
+  step = 1 << (62 - fraction_bits)
+  (i128(count) * scaled + step / 2) / step
+}
