@@ -10,13 +10,16 @@ import ./core/field as fields { Field }
 import ./core/mapping as mappings
 import ./core/problem
 import ./core/transfer
+import ./core/uncertainty as uncertainties
 
 pub type Axis = axis.Axis
+pub type Correlation = uncertainties.Correlation
 pub type Mapping = mappings.Mapping
 pub type Overlap = mappings.Overlap
 pub type Problem = problem.Problem
 pub type Share = cuts.Share
 pub type Slope = fields.Slope
+pub type Uncertainty = uncertainties.Uncertainty
 
 pub data Options {
   // A new bin that's covered less than this, or not at all, is missing.

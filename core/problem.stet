@@ -11,6 +11,7 @@ pub type Problem =
   | too_narrow_to_wrap(Int)
   | periods_differ(Int)
   | negative_count(Int)
+  | bad_error(Int)
   | too_large
 
 Problem is Shown {
@@ -28,6 +29,7 @@ Problem is Shown {
       :periods_differ(axis) =>
         "axis {axis} has to wrap with the same period in both grids, or in neither"
       :negative_count(bin) => "count {bin} is negative (amounts may be, but counts may not)"
+      :bad_error(bin) => "bin {bin} needs a standard error that's finite and not negative"
       :too_large => "a size or a result is too large for a 64-bit number"
     }
   }

@@ -1,0 +1,133 @@
+// The errors of a grid's values, and how they're correlated.
+import ./problem { Problem }
+
+// Each bin's error is a weighted sum of independent sources, whose variances are all 1. That's much
+// smaller than a covariance matrix, where a bin that's split into n needs n * n entries, and
+// rounding can never make a variance negative.
+pub type Uncertainty { bins: List<Mix?>, source_count: Size }
+
+// The terms are in order of their sources, with no source twice and no weight of 0.
+type Mix { terms: List<Term>, error: F64 }
+
+internal data Term { source: Size, weight: F64 }
+
+// Here a < b.
+pub data Correlation { a: Size, b: Size, coefficient: F64 }
+
+// Takes a standard error for each bin, or none for a bin that's missing.
+pub fn Uncertainty.independent(errors: [F64?]) -> Uncertainty fails Problem {
+  var bins = List<Mix?>()
+  for bin, error in errors {
+    if error is some(weight) and not (weight.is_finite() and weight >= 0.0) { fail :bad_error(bin) }
+    bins.push(error.map(weight => Mix([Term { source: bin, weight }])))
+  }
+
+  Uncertainty { bins, source_count: errors.size }
+}
+
+// Gives each count the usual error of independent events, which is its square root.
+pub fn Uncertainty.poisson(counts: [Int?]) -> Uncertainty fails Problem {
+  if counts.find_where(count => count is some(n) and n < 0) is some(bin) {
+    fail :negative_count(bin)
+  }
+
+  Uncertainty.independent(counts.map(count => count.map(n => F64(n).sqrt())))
+}
+
+pub fn Uncertainty.bin_count(self) -> Size { @bins.size }
+
+// Returns a bin's standard error, or none if the bin is missing.
+pub fn Uncertainty.error(self, bin: Int) -> F64? {
+  require 0 <= bin < @bins.size
+
+  @bins[bin]?.error
+}
+
+pub fn Uncertainty.errors(self) -> List<F64?> { @bins.map(mix => mix?.error) }
+
+// Returns the standard error of the sum of these bins, or none if one of them is missing.
+pub fn Uncertainty.error_of_sum(self, bins: [Int]) -> F64? {
+  require bins.all(bin => 0 <= bin < @bins.size)
+
+  var terms = List<Term>()
+  for bin in bins { terms.extend((try @bins[bin]).terms) }
+  Mix(terms).error
+}
+
+// Returns none if either bin is missing.
+pub fn Uncertainty.covariance(self, a: Int, b: Int) -> F64? {
+  require 0 <= a < @bins.size, 0 <= b < @bins.size
+
+  first = try @bins[a]
+  second = try @bins[b]
+  first.correlation(second) * first.error * second.error
+}
+
+// Returns a number from -1 to 1, or none if either bin is missing or has an error of 0.
+pub fn Uncertainty.correlation(self, a: Int, b: Int) -> F64? {
+  require 0 <= a < @bins.size, 0 <= b < @bins.size
+
+  first = try @bins[a]
+  second = try @bins[b]
+  if first.error == 0.0 or second.error == 0.0 { none } else { first.correlation(second) }
+}
+
+// Lists each pair of bins whose errors are correlated, in order.
+pub fn Uncertainty.correlations(self) -> List<Correlation> {
+  var sharers = List.filled(@source_count, List<Size>())
+  for bin, mix in @bins {
+    for term in (mix else continue).terms { sharers[term.source].push(bin) }
+  }
+
+  var pairs = List<Correlation>()
+  for a, mix in @bins {
+    var later = Set<Size>()
+    for term in (mix else continue).terms {
+      bins = sharers[term.source]
+      later.extend(bins[bins.partition_point(b => b <= a)..])
+    }
+
+    for b in later.keys().sorted() {
+      if @correlation(a, b) is some(coefficient) and coefficient != 0.0 {
+        pairs.push(Correlation { a, b, coefficient })
+      }
+    }
+  }
+
+  pairs
+}
+
+// The terms may be in any order, and may repeat a source.
+fn Mix.new(take terms: List<Term>) -> Mix {
+  terms.sort_by(term => term.source)
+  var merged = List<Term>()
+  for term in terms {
+    if edit merged.last() is some(last) and last.source == term.source {
+      last.weight += term.weight
+    } else {
+      merged.push(term)
+    }
+  }
+
+  merged.retain(term => term.weight != 0.0)
+
+  // Squaring the weights would overflow or underflow long before they do.
+  var error = 0.0
+  for term in merged { error = error.hypot(term.weight) }
+  Mix { terms: merged, error }
+}
+
+// Returns 0 if the two share no source. The clamp only undoes rounding.
+fn Mix.correlation(self, other: Mix) -> F64 {
+  if other.terms.size < @terms.size { return other.correlation(self) }
+
+  var total = 0.0
+  for term in @terms {
+    at = other.terms.partition_point(each => each.source < term.source)
+    if other.terms.get(at) is some(shared) and shared.source == term.source {
+      total += (term.weight / @error) * (shared.weight / other.error)
+    }
+  }
+
+  total.clamp(-1.0, 1.0)
+}

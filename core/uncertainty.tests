@@ -1,0 +1,32 @@
+test "independent errors come back as they were given, with no correlations" {
+  errors: List<F64?> = [3, none, 0, 1e-200, 1e200]
+  uncertainty = Uncertainty.independent(errors)
+  expect uncertainty.errors() == errors and uncertainty.correlations().is_empty()
+  expect uncertainty.covariance(0, 0) == 9 and uncertainty.covariance(0, 2) == 0
+  expect uncertainty.correlation(0, 3) == 0 and uncertainty.correlation(4, 4) == 1
+}
+
+test "a missing bin has no error, and one with an error of 0 has no correlation" {
+  uncertainty = Uncertainty.independent([3, none, 0])
+  expect uncertainty.error(1) is none and uncertainty.covariance(0, 1) is none
+  expect uncertainty.error_of_sum([0, 1]) is none
+  expect uncertainty.correlation(0, 1) is none and uncertainty.correlation(0, 2) is none
+}
+
+test "a count's error is its square root" {
+  uncertainty = Uncertainty.poisson([9, 16, none])
+  expect uncertainty.errors() == [3, 4, none] and uncertainty.error_of_sum([0, 1]) == 5
+}
+
+test "an error that's negative or isn't a number is refused" {
+  expect Uncertainty.independent([1, each(-1.0, F64.nan(), F64.infinity())]) fails :bad_error(1)
+  expect Uncertainty.poisson([1, -1]) fails :negative_count(1)
+}
+
+test "bins that share a source are correlated" {
+  both = Mix([Term { source: 1, weight: 4 }, Term { source: 0, weight: 3 }])
+  opposed = Mix([Term { source: 1, weight: -1 }, Term { source: 1, weight: -3 }])
+  uncertainty = Uncertainty { bins: [both, none, opposed], source_count: 2 }
+  expect uncertainty.correlations() == [Correlation { a: 0, b: 2, coefficient: -0.8 }]
+  expect uncertainty.covariance(2, 0) == -16 and uncertainty.error_of_sum([0, 2]) == 3
+}
