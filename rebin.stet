@@ -9,6 +9,7 @@ import ./core/dealing
 import ./core/field as fields { Field }
 import ./core/mapping as mappings
 import ./core/problem
+import ./core/propagation
 import ./core/transfer
 import ./core/uncertainty as uncertainties
 
@@ -30,39 +31,56 @@ pub data Options {
 }
 
 pub data Rebinned<T> {
-  values: List<T?>,       // A missing bin is none.
-  coverage: List<Share>,  // How much of each new bin lies in old bins that have a value.
-  outside: T,             // What lay outside the new edges.
-  withheld: T,            // What landed in the missing bins.
+  values: List<T?>,           // A missing bin is none.
+  coverage: List<Share>,      // How much of each new bin lies in old bins that have a value.
+  outside: T,                 // What lay outside the new edges.
+  withheld: T,                // What landed in the missing bins.
+  uncertainty: Uncertainty?,  // The errors of the values, if the old ones' were given.
 }
 
 // Rebins values that add up when bins are joined, such as masses. There's one for each old bin,
 // and none marks one that's missing. A partly covered bin holds just what landed in it.
-pub fn amounts(mapping: Mapping, values: [F64?], options: Options = Options {}) -> Rebinned<F64>
-    fails Problem {
+pub fn amounts(
+  mapping: Mapping,
+  values: [F64?],
+  options: Options = Options {},
+  uncertainty: Uncertainty? = none,
+) -> Rebinned<F64> fails Problem {
   check_values(mapping, values)
   coverage = coverage_of(mapping, values, options)
   field = Field { mapping, values, kind: :amounts, slope: options.slope }
   landed = transfer.amounts(field)
   kept = without_missing(landed.bins, coverage, options.required_coverage)
+  carried = carry(field, uncertainty, kept)
 
   var withheld = 0.0
   for bin, amount in landed.bins {
     if kept[bin] is none { withheld += amount }
   }
 
-  check_finite(Rebinned { values: kept, coverage, outside: landed.outside, withheld })
+  check_finite(Rebinned {
+    values: kept,
+    coverage,
+    outside: landed.outside,
+    withheld,
+    uncertainty: carried,
+  })
 }
 
 // Rebins values that are means over their bins, such as temperatures. A new bin gets the mean over
 // its covered part, weighted by volume. `outside` and `withheld` are averages times volumes.
-pub fn averages(mapping: Mapping, values: [F64?], options: Options = Options {}) -> Rebinned<F64>
-    fails Problem {
+pub fn averages(
+  mapping: Mapping,
+  values: [F64?],
+  options: Options = Options {},
+  uncertainty: Uncertainty? = none,
+) -> Rebinned<F64> fails Problem {
   check_values(mapping, values)
   coverage = coverage_of(mapping, values, options)
   field = Field { mapping, values, kind: :averages, slope: options.slope }
   landed = transfer.averages(field)
   kept = without_missing(landed.bins, coverage, options.required_coverage)
+  carried = carry(field, uncertainty, kept)
 
   var withheld = 0.0
   for bin, average in landed.bins {
@@ -71,13 +89,23 @@ pub fn averages(mapping: Mapping, values: [F64?], options: Options = Options {})
     }
   }
 
-  check_finite(Rebinned { values: kept, coverage, outside: landed.outside, withheld })
+  check_finite(Rebinned {
+    values: kept,
+    coverage,
+    outside: landed.outside,
+    withheld,
+    uncertainty: carried,
+  })
 }
 
 // Rebins whole-number counts, which stay whole. Each new bin is within 1 of what `amounts` gives
 // it, and the values, `outside` and `withheld` add up exactly to the old counts.
-pub fn counts(mapping: Mapping, values: [Int?], options: Options = Options {}) -> Rebinned<Int>
-    fails Problem {
+pub fn counts(
+  mapping: Mapping,
+  values: [Int?],
+  options: Options = Options {},
+  uncertainty: Uncertainty? = none,
+) -> Rebinned<Int> fails Problem {
   floats: List<F64?> = values.map(value => value.map(count => F64(count)))
   check_values(mapping, floats)
   present = values.map(value => value else 0)
@@ -86,13 +114,14 @@ pub fn counts(mapping: Mapping, values: [Int?], options: Options = Options {}) -
   field = Field { mapping, values: floats, kind: :amounts, slope: options.slope }
   landed = dealing.deal(field, present)
   kept = without_missing(landed.bins, coverage, options.required_coverage)
+  carried = carry(field, uncertainty, kept)
 
   var withheld = 0
   for bin, count in landed.bins {
     if kept[bin] is none { withheld += count }
   }
 
-  Rebinned { values: kept, coverage, outside: landed.outside, withheld }
+  Rebinned { values: kept, coverage, outside: landed.outside, withheld, uncertainty: carried }
 }
 
 // Any new bin might get all of the counts, so their total has to fit in an Int.
@@ -131,4 +160,9 @@ fn without_missing<T: Plain>(bins: [T], coverage: [Share], required: Share) -> L
   } else {
     none
   })
+}
+
+fn carry<T: Plain>(field: Field, uncertainty: Uncertainty?, kept: [T?]) -> Uncertainty?
+    fails Problem {
+  propagation.carry(field, try uncertainty, kept.map(value => value is not none))
 }

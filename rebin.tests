@@ -94,3 +94,31 @@ test "counts that are negative, too many or don't fit the mapping are refused" {
   expect counts(mapping, [Int.max_value(), 1]) fails :too_large
   expect counts(mapping, [1, 2, 3]) fails :wrong_value_count(2, 3)
 }
+
+test "the halves of a bin are fully correlated, and rejoin with the old error" {
+  errors = Uncertainty.poisson([16, 9])
+  split = counts(line([0, 2, 4], [0, 1, 2, 4]), [16, 9], uncertainty: errors)
+  expect split.uncertainty?.errors() == [2, 2, 3]
+  expect split.uncertainty?.correlations() == [Correlation { a: 0, b: 1, coefficient: 1 }]
+
+  joined = counts(line([0, 1, 2, 4], [0, 2, 4]), split.values, uncertainty: split.uncertainty)
+  expect joined.uncertainty?.errors() == [4, 3]
+}
+
+test "an average's error is that of its covered part, and a missing bin has none" {
+  errors = Uncertainty.independent([6, 8])
+  rebinned = averages(line([0, 1, 2], [0, 4, 5]), [1, 2], any_coverage, errors)
+  expect rebinned.uncertainty?.errors() == [5, none]
+}
+
+test "every value needs an error, and their sum has to fit" {
+  mapping = line([0, 1, 2], [0, 2])
+  expect amounts(mapping, [1, 2], uncertainty: Uncertainty.independent([
+    1,
+  ])) fails :wrong_error_count(2, 1)
+  expect amounts(mapping, [1, 2], uncertainty: Uncertainty.independent([1, none])) fails :bad_error(
+    1
+  )
+  huge = Uncertainty.independent([1.5e308, 1.5e308])
+  expect amounts(mapping, [1, 2], uncertainty: huge) fails :too_large
+}

@@ -21,3 +21,17 @@ pub fn Field.parts(self, bin: Int) -> List<Part> {
 
   List.filled_by(overlaps.size, at => Part { overlap: overlaps[at], level: plane.level(at) })
 }
+
+// How fast a level changes with one old bin's value.
+pub data Partial { bin: Int, by: F64 }
+
+// Returns an old bin's overlaps, each with the derivatives of its level. A bin may have several
+// partials, which add up.
+pub fn Field.gradients(self, bin: Int) -> List<(Overlap, List<Partial>)> {
+  value = @values[bin] else return []
+  overlaps = @mapping.overlaps(bin)
+  plane = slopes.fit(self, bin, value)
+    else return overlaps.map(overlap => (overlap, [Partial { bin, by: 1.0 }]))
+
+  List.filled_by(overlaps.size, at => (overlaps[at], plane.gradient(at)))
+}

@@ -12,6 +12,7 @@ pub type Problem =
   | periods_differ(Int)
   | negative_count(Int)
   | bad_error(Int)
+  | wrong_error_count(Int, Int)
   | too_large
 
 Problem is Shown {
@@ -30,6 +31,7 @@ Problem is Shown {
         "axis {axis} has to wrap with the same period in both grids, or in neither"
       :negative_count(bin) => "count {bin} is negative (amounts may be, but counts may not)"
       :bad_error(bin) => "bin {bin} needs a standard error that's finite and not negative"
+      :wrong_error_count(bins, errors) => "there are {bins} old bins, but {errors} errors"
       :too_large => "a size or a result is too large for a 64-bit number"
     }
   }

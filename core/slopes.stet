@@ -3,7 +3,7 @@
 // Along each axis, the slope is van Leer's monotonized central one. In several dimensions the
 // slopes add up at the corners, so they're then damped together until the corners too stay within
 // the values around the bin. A slope turns about the bin's center, and so keeps the bin's total.
-import ./field { Field }
+import ./field { Field, Partial }
 
 // An old bin's value, made comparable with the bin that's being fitted. For amounts, `scale` is the
 // ratio of their volumes, and `level` is the value times that.
@@ -12,6 +12,11 @@ data Reading { bin: Int, scale: F64, level: F64 }
 data Difference { from: Reading, to: Reading, factor: F64 = 1.0 }
 
 fn Difference.value(self) -> F64 { (@to.level - @from.level) * @factor }
+
+fn Difference.partials(self, times: F64) -> [Partial; 2] {
+  by = times * @factor
+  [Partial { bin: @to.bin, by: by * @to.scale }, Partial { bin: @from.bin, by: -by * @from.scale }]
+}
 
 // The slope along one axis.
 data Tilt {
@@ -53,6 +58,20 @@ pub fn fit(field: Field, bin: Int, value: F64) -> Plane? {
 // limits, so the clamp only undoes rounding, which could otherwise take a level just below 0.
 pub fn Plane.level(self, overlap: Int) -> F64 {
   (@center.level + @damping * @lift(overlap)).clamp(@floor.level, @ceiling.level)
+}
+
+// Returns the derivatives of an overlap's level, which is center + damping * lift. Where the plane
+// is damped, the damping is room / reach, and so it too moves with the values.
+pub fn Plane.gradient(self, overlap: Int) -> List<Partial> {
+  var partials: List<Partial> = [Partial { bin: @center.bin, by: 1.0 }]
+  by_room = if @damping < 1.0 { @lift(overlap) / @reach() } else { 0.0 }
+  if by_room != 0.0 { partials.extend(@room().partials(by_room)) }
+  for tilt in @tilts {
+    by_rise = @damping * (tilt.offsets[overlap] - by_room * tilt.rise.value().sign() / 2.0)
+    partials.extend(tilt.rise.partials(by_rise))
+  }
+
+  partials
 }
 
 // How far an overlap would be above the center, without damping.

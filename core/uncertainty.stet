@@ -97,6 +97,20 @@ pub fn Uncertainty.correlations(self) -> List<Correlation> {
   pairs
 }
 
+// Adds a multiple of a bin's error to a sum of terms. The bin isn't missing.
+internal fn Uncertainty.add_terms(self, edit sum: List<Term>, bin: Int, times: F64) {
+  mix = @bins[bin] else panic("a bin that has a value has an error")
+  for term in mix.terms { sum.push(Term { ..term, weight: term.weight * times }) }
+}
+
+// Returns the errors of other bins, each of which is a sum of terms from these.
+internal fn Uncertainty.with_bins(self, take sums: List<List<Term>?>) -> Uncertainty fails Problem {
+  var bins = List<Mix?>()
+  for sum in take sums { bins.push(sum.map(terms => Mix(terms))) }
+  if bins.any(bin => bin is some(mix) and not mix.error.is_finite()) { fail :too_large }
+  Uncertainty { bins, source_count: @source_count }
+}
+
 // The terms may be in any order, and may repeat a source.
 fn Mix.new(take terms: List<Term>) -> Mix {
   terms.sort_by(term => term.source)

@@ -1,0 +1,104 @@
+// Checks carried errors against how the new values really respond to the old ones.
+import math
+import random
+import rebin { Mapping, Options, Rebinned, Slope, Uncertainty }
+import ./cases { is_close, random_values, rough_mapping }
+
+fn run(
+  is_amounts: Bool,
+  mapping: Mapping,
+  values: [F64?],
+  options: Options,
+  errors: Uncertainty?,
+) -> Rebinned<F64> {
+  if is_amounts {
+    rebin.amounts(mapping, values, options, errors)
+  } else {
+    rebin.averages(mapping, values, options, errors)
+  }
+}
+
+// A limited slope has a kink wherever two values tie, so these never do. They're all of about the
+// same size, so that a small nudge to one isn't lost in the rounding of a sum.
+fn distinct_values(edit rng: random.Rng, mapping: Mapping) -> List<F64?> {
+  values = random_values(edit rng, mapping.old_bin_count, 0.0)
+  List.filled_by(values.size, bin => values[bin].map(_ => F64(bin) * 0.1 + rng.float()))
+}
+
+fn random_errors(edit rng: random.Rng, count: Size) -> List<F64?> {
+  List.filled_by(count, _ => rng.float())
+}
+
+test "covariances agree with nudging each old value in turn" (seed: u32) {
+  var rng = random.new(seed)
+  mapping = rough_mapping(edit rng)
+  values = distinct_values(edit rng, mapping)
+  errors = random_errors(edit rng, values.size)
+  is_amounts = rng.chance(0.5)
+  options = Options { required_coverage: 0.3, slope: each(Slope.all) }
+  rebinned = run(is_amounts, mapping, values, options, Uncertainty.independent(errors))
+  carried = rebinned.uncertainty else panic("errors were passed")
+
+  // For each new bin, how far each old bin's error moves it.
+  step = 1e-7
+  var responses = List.filled(mapping.new_bin_count, List<F64>())
+  for bin, value in values {
+    if value is none { continue }
+    var nudged = copy values
+    nudged[bin] = value.map(x => x + step)
+    for target, moved in run(is_amounts, mapping, nudged, options, none).values {
+      change = (moved else continue) - (rebinned.values[target] else continue)
+      responses[target].push(change / step * (errors[bin] else panic("every bin has an error")))
+    }
+  }
+
+  for a, value in rebinned.values {
+    expect (carried.error(a) is none) == (value is none)
+    for b in [a, (a + 1) % responses.size, rng.below(responses.size)] {
+      covariance = carried.covariance(a, b) else continue
+      expected = math.dot(responses[a], responses[b])
+      expect covariance.is_near(expected, 1e-4 * max(1.0, expected.abs()))
+    }
+  }
+}
+
+test "the total's error survives two rebinnings in a row" (seed: u32) {
+  var rng = random.new(seed)
+  axes = rough_mapping(edit rng).old_axes
+  first = Mapping(axes, axes.map(axis => regridded(axis, edit rng)))
+  second = Mapping(first.new_axes, axes.map(axis => regridded(axis, edit rng)))
+  values: List<F64?> = List.filled_by(first.old_bin_count, _ => rng.float())
+  errors = Uncertainty.independent(random_errors(edit rng, values.size))
+  options = Options { slope: each(Slope.all) }
+
+  middle = rebin.amounts(first, values, options, errors)
+  last = rebin.amounts(second, middle.values, options, middle.uncertainty)
+  expect last.uncertainty is some(carried)
+    and is_close(error_of_total(carried), error_of_total(errors))
+}
+
+fn error_of_total(errors: Uncertainty) -> F64 {
+  errors.error_of_sum(List.filled_by(errors.bin_count(), bin => bin))
+    else panic("no bin is missing")
+}
+
+// Returns other edges between the same two ends.
+fn regridded(axis: rebin.Axis, edit rng: random.Rng) -> rebin.Axis {
+  (start, end) = (axis.edges[0], axis.edges[axis.bin_count()])
+  inner = List.filled_by(rng.below(5), _ => rng.float()).sorted_by(x => x)
+  edges = [start] + inner.map(x => start + x * (end - start)) + [end]
+  if axis.period is some(period) { rebin.Axis.wrapping(edges, period) } else { rebin.Axis(edges) }
+}
+
+test "identical edges return identical errors" (seed: u32) {
+  var rng = random.new(seed)
+  axes = rough_mapping(edit rng).old_axes
+  mapping = Mapping(axes, axes)
+  values: List<F64?> = List.filled_by(mapping.old_bin_count, _ => rng.float())
+  errors = random_errors(edit rng, values.size)
+  options = Options { slope: each(Slope.all) }
+  rebinned = run(each(true, false), mapping, values, options, Uncertainty.independent(errors))
+  expect rebinned.uncertainty is some(carried)
+    and carried.errors() == errors
+    and carried.correlations().is_empty()
+}
