@@ -15,6 +15,7 @@ import ./core/uncertainty as uncertainties
 
 pub type Axis = axis.Axis
 pub type Correlation = uncertainties.Correlation
+pub type Kind = fields.Kind
 pub type Mapping = mappings.Mapping
 pub type Overlap = mappings.Overlap
 pub type Problem = problem.Problem
@@ -122,6 +123,15 @@ pub fn counts(
   }
 
   Rebinned { values: kept, coverage, outside: landed.outside, withheld, uncertainty: carried }
+}
+
+// Returns the correlations that the edges alone bring about, for a caller who has no errors to
+// pass. It takes the old bins to be flat, independent and equally uncertain.
+pub fn correlations(mapping: Mapping, kind: Kind) -> List<Correlation> fails Problem {
+  ones = List<F64?>.filled(mapping.old_bin_count, 1.0)
+  field = Field { mapping, values: ones, kind, slope: :flat }
+  is_covered = mapping.coverage().map(share => share > 0.0)
+  propagation.carry(field, Uncertainty.independent(ones), is_covered).correlations()
 }
 
 // Any new bin might get all of the counts, so their total has to fit in an Int.

@@ -122,3 +122,14 @@ test "every value needs an error, and their sum has to fit" {
   huge = Uncertainty.independent([1.5e308, 1.5e308])
   expect amounts(mapping, [1, 2], uncertainty: huge) fails :too_large
 }
+
+test "only new bins that share an old one are correlated" {
+  // The first new bin has all of a narrow old bin, and half of one that's twice as wide.
+  mapping = line([0, 1, 3, 4], [0, 2, 3, 4, 5])
+  (kind, expected) = each((Kind.amounts, 0.2.sqrt()), (Kind.averages, 0.5.sqrt()))
+  expect correlations(mapping, kind) is [pair]
+    and pair.a == 0
+    and pair.b == 1
+    and pair.coefficient.is_near(expected, 1e-15)
+  expect correlations(line([0, 1, 3, 4], [0, 3, 4]), kind).is_empty()
+}
