@@ -131,15 +131,18 @@ fn Mix.new(take terms: List<Term>) -> Mix {
   Mix { terms: merged, error }
 }
 
-// Returns 0 if the two share no source. The clamp only undoes rounding.
+// Returns 0 if the two share no source.
 fn Mix.correlation(self, other: Mix) -> F64 {
-  if other.terms.size < @terms.size { return other.correlation(self) }
+  if @terms.size <= other.terms.size { agreement(self, other) } else { agreement(other, self) }
+}
 
+// Looks up each term of the short mix in the long one. The clamp only undoes rounding.
+fn agreement(short: Mix, long: Mix) -> F64 {
   var total = 0.0
-  for term in @terms {
-    at = other.terms.partition_point(each => each.source < term.source)
-    if other.terms.get(at) is some(shared) and shared.source == term.source {
-      total += (term.weight / @error) * (shared.weight / other.error)
+  for term in short.terms {
+    at = long.terms.partition_point(other => other.source < term.source)
+    if long.terms.get(at) is some(other) and other.source == term.source {
+      total += (term.weight / short.error) * (other.weight / long.error)
     }
   }
 
