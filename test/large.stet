@@ -1,0 +1,59 @@
+// Rebins grids of about a million bins, checks their totals, and prints how long each call took.
+import random
+import rebin { Axis, Mapping, Options, Uncertainty }
+
+data Unbalanced { grid: Text }
+
+fn even_edges(start: F64, end: F64, bins: Size) -> List<F64> {
+  List.filled_by(bins + 1, at => start + (end - start) * F64(at) / F64(bins))
+}
+
+fn run(grid: Str, mapping: Mapping) {
+  var rng = random.new(1)
+  counts: List<Int?> = List.filled_by(mapping.old_bin_count, bin => bin % 1000 + rng.below(3))
+  values = counts.map(count => count.map(n => F64(n)))
+  total = counts.sum(count => count else 0)
+  options = Options { slope: :limited }
+
+  start = Clock.monotonic()
+  fair = rebin.amounts(mapping, values, options)
+  after_amounts = Clock.monotonic()
+  whole = rebin.counts(mapping, counts, options)
+  after_counts = Clock.monotonic()
+  means = rebin.averages(mapping, values, options, Uncertainty.poisson(counts))
+  Console.print(
+    "{grid}: amounts {after_amounts - start}, counts {after_counts - after_amounts}, averages with errors {Clock.monotonic() - after_counts}"
+  )
+
+  fair_total = fair.values.sum(value => value else 0.0) + fair.outside + fair.withheld
+  if whole.values.sum(count => count else 0) + whole.outside + whole.withheld != total
+      or not fair_total.is_near(F64(total), F64(total) * 1e-10)
+      or means.coverage != whole.coverage {
+    fail Unbalanced { grid }
+  }
+
+  for bin, count in whole.values {
+    if (F64(count else 0) - (fair.values[bin] else 0.0)).abs() > 1.001 { fail Unbalanced { grid } }
+  }
+}
+
+fn main() {
+  run("line", Mapping([Axis(even_edges(0, 1, 1_000_000))], [Axis(even_edges(0.01, 1.01, 999_983))]))
+  run(
+    "globe",
+    Mapping(
+      [Axis(even_edges(90, -90, 720)), Axis.wrapping(even_edges(0, 360, 1440), 360)],
+      [Axis(even_edges(-90, 90, 601)), Axis.wrapping(even_edges(-180, 180, 1201), 360)],
+    ),
+  )
+  run(
+    "cube",
+    Mapping(
+      List.filled(3, Axis(even_edges(0, 1, 100))),
+      List.filled(3, Axis(even_edges(0, 1, 37))),
+    ),
+  )
+  (one, many) = (Axis([0, 1]), Axis(even_edges(0, 1, 1_000_000)))
+  run("split", Mapping([one], [many]))
+  run("join", Mapping([many], [one]))
+}
