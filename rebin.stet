@@ -47,6 +47,8 @@ pub fn amounts(
   options: Options = Options {},
   uncertainty: Uncertainty? = none,
 ) -> Rebinned<F64> fails Problem {
+  claim if succeeds { marks_missing(result, options) }
+
   check_values(mapping, values)
   coverage = coverage_of(mapping, values, options)
   field = Field { mapping, values, kind: :amounts, slope: options.slope }
@@ -76,6 +78,8 @@ pub fn averages(
   options: Options = Options {},
   uncertainty: Uncertainty? = none,
 ) -> Rebinned<F64> fails Problem {
+  claim if succeeds { marks_missing(result, options) }
+
   check_values(mapping, values)
   coverage = coverage_of(mapping, values, options)
   field = Field { mapping, values, kind: :averages, slope: options.slope }
@@ -107,6 +111,26 @@ pub fn counts(
   options: Options = Options {},
   uncertainty: Uncertainty? = none,
 ) -> Rebinned<Int> fails Problem {
+  claim if succeeds {
+    total_of(result.values) + result.outside + result.withheld == total_of(values)
+  }
+
+  claim if succeeds {
+    result.outside >= 0
+      and result.withheld >= 0
+      and every value in result.values { (value else 0) >= 0 }
+  }
+
+  claim if succeeds { marks_missing(result, options) }
+
+  // Nothing else is refused.
+  claim if uncertainty is none {
+    fails
+      == (values.size != mapping.old_bin_count
+        or values.any(value => (value else 0) < 0)
+        or total_of(values) > Int.max_value())
+  }
+
   floats: List<F64?> = values.map(value => value.map(count => F64(count)))
   check_values(mapping, floats)
   present = values.map(value => value else 0)
@@ -119,6 +143,8 @@ pub fn counts(
 
   var withheld = 0
   for bin, count in landed.bins {
+    invariant withheld >= 0 and total_of(kept[..bin]) + withheld == landed.bins[..bin].sum()
+
     if kept[bin] is none { withheld += count }
   }
 
@@ -136,6 +162,8 @@ pub fn correlations(mapping: Mapping, kind: Kind) -> List<Correlation> fails Pro
 
 // Any new bin might get all of the counts, so their total has to fit in an Int.
 fn check_counts(values: [Int]) fails Problem {
+  claim fails == (values.any(count => count < 0) or values.sum() > Int.max_value())
+
   var total = 0
   for bin, count in values {
     if count < 0 { fail :negative_count(bin) }
@@ -175,4 +203,14 @@ fn without_missing<T: Plain>(bins: [T], coverage: [Share], required: Share) -> L
 fn carry<T: Plain>(field: Field, uncertainty: Uncertainty?, kept: [T?]) -> Uncertainty?
     fails Problem {
   propagation.carry(field, try uncertainty, kept.map(value => value is not none))
+}
+
+// The claims above are written in these terms.
+
+spec fn total_of(values: [Int?]) -> Int { values.sum(value => value else 0) }
+
+spec fn marks_missing<T: Plain>(rebinned: Rebinned<T>, options: Options) -> Bool {
+  rebinned.values.size == rebinned.coverage.size and every bin, share in rebinned.coverage {
+    (rebinned.values[bin] is none) == (share == 0.0 or share < options.required_coverage)
+  }
 }

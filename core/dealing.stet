@@ -8,7 +8,11 @@ type Count = Int where it >= 0
 // Counts only ever move from one of these lists to the other. The last of `dealt` is the outside.
 type Ledger { left: List<Count>, dealt: List<Count> }
 
+spec fn Ledger.total(self) -> Int { @left.sum() + @dealt.sum() }
+
 fn Ledger.move(edit self, from: Int, to: Int, count: Count) {
+  claim @total() == (old self).total() and @dealt.size == old @dealt.size
+
   @left[from] -= count
   @dealt[to] += count
 }
@@ -16,6 +20,10 @@ fn Ledger.move(edit self, from: Int, to: Int, count: Count) {
 // The field has the same counts as floats, and only decides the proportions. Here a missing count
 // is 0, and the counts' total fits in an Int.
 pub fn deal(field: Field, counts: [Int]) -> Landed<Int> {
+  claim result.bins.sum() + result.outside == counts.sum()
+  claim result.bins.size == field.mapping.new_bin_count
+  claim result.outside >= 0 and every count in result.bins { count >= 0 }
+
   outside = field.mapping.new_bin_count
   var ledger = Ledger {
     left: counts.map(count => Count(count)),
@@ -25,9 +33,13 @@ pub fn deal(field: Field, counts: [Int]) -> Landed<Int> {
   // Each part gets the whole counts in its share, and the fractions are then rounded together.
   var fractions = List<Entry>()
   for bin, count in counts {
+    invariant ledger.total() == counts.sum() and ledger.dealt.size == outside + 1
+
     if count == 0 { continue }
     parts = field.parts(bin)
     for at, share in exact_shares(count, parts) {
+      invariant ledger.total() == counts.sum() and ledger.dealt.size == outside + 1
+
       target = parts[at].overlap.target else outside
       ledger.move(bin, target, Count(share / one))
       fraction = Int(share % one)
@@ -36,6 +48,8 @@ pub fn deal(field: Field, counts: [Int]) -> Landed<Int> {
   }
 
   for at, is_up in rounding.rounds_up(fractions, outside + 1) {
+    invariant ledger.total() == counts.sum() and ledger.dealt.size == outside + 1
+
     if is_up { ledger.move(fractions[at].row, fractions[at].column, 1) }
   }
 

@@ -76,12 +76,17 @@ fn Overlap.within(self, piece: cuts.Piece, new_bins: Size) -> Overlap {
 
 // Returns the share of each new bin that lies within the old edges.
 pub fn Mapping.coverage(self) -> List<Share> {
-  var coverage: List<Share> = [1.0]
-  for cut in @cuts {
-    coverage = coverage.flat_map(outer => cut.coverage.map(inner => Share(outer * inner)))
+  List.filled_by(@new_bin_count, bin => @coverage_of(bin))
+}
+
+fn Mapping.coverage_of(self, new_bin: Int) -> Share {
+  var share: Share = 1.0, rest = new_bin
+  for cut in reverse @cuts {
+    share *= cut.coverage[rest % cut.coverage.size]
+    rest /= cut.coverage.size
   }
 
-  coverage
+  share
 }
 
 // For each of an old bin's overlaps, in the same order, returns its piece's offset along an axis.
