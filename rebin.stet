@@ -6,7 +6,7 @@ import ./core/axis
 import ./core/coverage as coverages
 import ./core/cuts
 import ./core/dealing
-import ./core/field as fields { Field }
+import ./core/field as fields { Field, is_nonnegative }
 import ./core/mapping as mappings
 import ./core/problem
 import ./core/propagation
@@ -48,6 +48,7 @@ pub fn amounts(
   uncertainty: Uncertainty? = none,
 ) -> Rebinned<F64> fails Problem {
   claim if succeeds { marks_missing(result, options) }
+  claim if succeeds and is_nonnegative(values) { is_nonnegative(result.values) }
 
   check_values(mapping, values)
   coverage = coverage_of(mapping, values, options)
@@ -79,6 +80,7 @@ pub fn averages(
   uncertainty: Uncertainty? = none,
 ) -> Rebinned<F64> fails Problem {
   claim if succeeds { marks_missing(result, options) }
+  claim if succeeds and is_nonnegative(values) { is_nonnegative(result.values) }
 
   check_values(mapping, values)
   coverage = coverage_of(mapping, values, options)

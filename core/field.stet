@@ -14,6 +14,10 @@ pub data Part { overlap: Overlap, level: F64 }
 
 // Returns the parts of an old bin. A missing one has none.
 pub fn Field.parts(self, bin: Int) -> List<Part> {
+  claim if is_nonnegative(@values) {
+    every part in result { not (part.level < 0.0) }
+  }
+
   value = @values[bin] else return []
   overlaps = @mapping.overlaps(bin)
   plane =
@@ -34,4 +38,8 @@ pub fn Field.gradients(self, bin: Int) -> List<(Overlap, List<Partial>)> {
     else return overlaps.map(overlap => (overlap, [Partial { bin, by: 1.0 }]))
 
   List.filled_by(overlaps.size, at => (overlaps[at], plane.gradient(at)))
+}
+
+pub spec fn is_nonnegative(values: [F64?]) -> Bool {
+  every value in values { (value else 0.0) >= 0.0 }
 }

@@ -3,7 +3,7 @@
 // Along each axis, the slope is van Leer's monotonized central one. In several dimensions the
 // slopes add up at the corners, so they're then damped together until the corners too stay within
 // the values around the bin. A slope turns about the bin's center, and so keeps the bin's total.
-import ./field { Field, Partial }
+import ./field { Field, Partial, is_nonnegative }
 
 // An old bin's value, made comparable with the bin that's being fitted. For amounts, `scale` is the
 // ratio of their volumes, and `level` is the value times that.
@@ -36,6 +36,8 @@ pub type Plane {
 
 // Returns none if the bin is flat.
 pub fn fit(field: Field, bin: Int, value: F64) -> Plane? {
+  claim if is_nonnegative(field.values) and result is some(plane) { plane.is_nonnegative() }
+
   if field.slope == :flat { return none }
 
   center = Reading { bin, scale: 1.0, level: value }
@@ -57,6 +59,8 @@ pub fn fit(field: Field, bin: Int, value: F64) -> Plane? {
 // Returns the level at the middle of one of the bin's overlaps. The slopes are already within the
 // limits, so the clamp only undoes rounding, which could otherwise take a level just below 0.
 pub fn Plane.level(self, overlap: Int) -> F64 {
+  claim if @is_nonnegative() { not (result < 0.0) }
+
   (@center.level + @damping * @lift(overlap)).clamp(@floor.level, @ceiling.level)
 }
 
@@ -94,6 +98,8 @@ fn smaller(a: Difference, b: Difference) -> Difference {
 // A bin has no tilt at a peak, at a trough, or next to the grid's end or a missing bin. It needs
 // none along an axis that doesn't cut it.
 fn tilt_along(field: Field, center: Reading, axis: Int) -> Tilt? {
+  claim if is_nonnegative(field.values) and result is some(tilt) { tilt.lower.is_nonnegative() }
+
   if not field.mapping.is_split(center.bin, axis) { return none }
   (before, before_width) = try neighbor(field, center.bin, axis, -1)
   (after, after_width) = try neighbor(field, center.bin, axis, 1)
@@ -127,11 +133,21 @@ fn reading_of(field: Field, bin: Int, scale: F64) -> Reading? {
 // Adds the diagonal neighbor that's reached by stepping toward all of these. Without it, an even
 // ramp in three dimensions would be damped.
 fn around(field: Field, bin: Int, take sides: List<Reading>) -> List<Reading> {
+  claim if is_nonnegative(field.values) and (old sides).all(side => side.is_nonnegative()) {
+    every reading in result { reading.is_nonnegative() }
+  }
+
   var corner = bin, scale = 1.0
   for side in sides {
+    invariant if sides.all(each => each.is_nonnegative()) { not (scale < 0.0) }
+
     (corner, scale) = (corner + side.bin - bin, scale * side.scale)
   }
 
   if reading_of(field, corner, scale) is some(diagonal) { sides.push(diagonal) }
   sides
 }
+
+pub spec fn Plane.is_nonnegative(self) -> Bool { @floor.level >= 0.0 }
+
+spec fn Reading.is_nonnegative(self) -> Bool { @level >= 0.0 and not (@scale < 0.0) }

@@ -1,12 +1,15 @@
 // Adds up what each new bin gets from the old bins that overlap it.
 import ./axis
 import ./cuts { Share }
-import ./field { Field, Part }
+import ./field { Field, Part, is_nonnegative }
 
 // What landed in each new bin, whether or not that bin is covered well enough.
 pub data Landed<T> { bins: List<T>, outside: T }
 
 pub fn amounts(field: Field) -> Landed<F64> {
+  claim result.bins.size == field.mapping.new_bin_count
+  claim if is_nonnegative(field.values) { has_no_negative(result.bins) }
+
   var bins = List.filled(field.mapping.new_bin_count, 0.0), outside = 0.0
   for bin in 0..field.values.size {
     for part in field.parts(bin) {
@@ -20,6 +23,9 @@ pub fn amounts(field: Field) -> Landed<F64> {
 
 // Each new bin gets the mean over its covered part. What's outside is an average times a volume.
 pub fn averages(field: Field) -> Landed<F64> {
+  claim result.bins.size == field.mapping.new_bin_count
+  claim if is_nonnegative(field.values) { has_no_negative(result.bins) }
+
   var bins = List.filled(field.mapping.new_bin_count, 0.0), outside = 0.0
   var covered = List.filled(field.mapping.new_bin_count, 0.0)
   for bin in 0..field.values.size {
@@ -43,4 +49,9 @@ pub fn averages(field: Field) -> Landed<F64> {
 // that are all 100 is 100, and not 100.00000000000001.
 fn blend(mean: F64, value: F64, weight: Share) -> F64 {
   ((1.0 - weight) * mean + weight * value).clamp(min(mean, value), max(mean, value))
+}
+
+// A sum that overflows can become NaN here. The caller refuses that.
+spec fn has_no_negative(bins: [F64]) -> Bool {
+  every value in bins { not (value < 0.0) }
 }
