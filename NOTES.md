@@ -13,3 +13,13 @@
 4. If none of my values is negative, none of the new ones is.
 5. A new bin is missing exactly when it's covered less than I required, or not at all.
 6. Splitting a bin never makes my data look more certain: put the pieces together again, and the error is what it was.
+
+## Other rules
+- Coverage that falls short of 1, or of the required share, by less than one part in a billion is reported as that share. Edges such as 0.3 and 3 * 0.1 would otherwise make a bin go missing.
+- An axis that wraps goes all the way around if its edges span the period to within one part in a billion. Its last edge is then moved to close it exactly.
+- An axis has to wrap with the same period in both grids, or in neither.
+- On an axis that wraps, a new edge that's within float rounding of an old one is put on it. A bin that's too narrow to survive a shift by one period is refused. A new bin that's too narrow to tell apart at the old edges' magnitude is missing.
+- A slope is flat at a peak, at a trough, beside a missing bin and at the ends of an axis that doesn't go all the way around. It's also flat where neighboring values differ by more than a float holds.
+- Counts are rounded the same way on every run. A count's share is worked out in floats, so above about 10^12 it may be further than 1 from the ideal one, though the total is still exact.
+- A count's error is that of its unrounded share.
+- A result that's too large for a float, or counts whose total is too large for an Int, are refused.

@@ -1,2 +1,64 @@
 # rebin
-A Stet package that moves counts, amounts and averages from one set of bin edges to another.
+A Stet package that moves counts, amounts and averages from one set of bin edges to another, in any number of dimensions. Use it to put two datasets on the same age bands, energy channels or grid cells. It keeps totals, says how well each new bin is covered, and carries errors along with the correlations that splitting brings.
+
+Add it to your project with `stet add DIR you/rebin`, where DIR is this folder.
+
+```stet
+import you/rebin { Axis, Mapping, Uncertainty }
+
+test "people move to other age bands" {
+  mapping = Mapping([Axis([0, 20, 60, 80])], [Axis([10, 40, 70, 90])])
+  people: List<Int?> = [400, 900, 100]
+  rebinned = rebin.counts(mapping, people, uncertainty: Uncertainty.poisson(people))
+
+  expect rebinned.values == [650, 500, none]  // The data stops at 80, so the last band is missing.
+  expect rebinned.coverage == [1, 1, 0.5]
+  expect rebinned.outside == 200 and rebinned.withheld == 50
+
+  // The first two bands each have half of one old band, so their errors move together.
+  errors = rebinned.uncertainty else panic("errors were passed in")
+  expect errors.error(0) is some(error) and error.is_near(18.03, 0.01)
+  expect errors.correlation(0, 1) is some(r) and r.is_near(0.79, 0.01)
+}
+```
+demo/main.stet is a whole program, with a slope and an axis that wraps.
+
+## Calls
+| Call | What it does |
+|-|-|
+| `Axis(edges)` | Makes one dimension from finite edges, which may rise or fall. |
+| `Axis.wrapping(edges, period)` | Makes one that wraps, such as a longitude. The edges span one period or less, and start anywhere. |
+| `Mapping(old_axes, new_axes)` | Works out the overlaps, to use for any number of datasets. `overlaps(old_bin)` and `coverage()` show them. |
+| `rebin.counts(mapping, values)` | Rebins whole numbers, which stay whole. |
+| `rebin.amounts(mapping, values)` | Rebins floats that add up when bins are joined, such as masses. |
+| `rebin.averages(mapping, values)` | Rebins floats that are means over their bins, such as temperatures. |
+| `rebin.correlations(mapping, :amounts)` | Lists the correlations that the edges alone bring, if you have no errors. Also takes `:averages`. |
+
+Values are one flat list, in which the last axis changes fastest and `none` marks a missing bin. For a `List<F64>`, pass `xs.map(x => some(x))`. Bad input fails with a `Problem` that says what's wrong.
+
+`counts`, `amounts` and `averages` also take these:
+- `Options { required_coverage: 0.8 }` keeps a new bin if 80% of it lies in old bins that have a value. The default is 1. A partly covered bin holds what landed in it, or the average of its covered part, and is never scaled up.
+- `Options { slope: :limited }` lets each old bin slope with its neighbors, but never past their values. The default is `:flat`.
+- `uncertainty:` takes `Uncertainty.independent(standard_errors)`, `Uncertainty.poisson(counts)` or an earlier result's `uncertainty`, whose correlations are then kept. With a slope, errors are carried to first order.
+
+They return the new `values`, their `coverage` and `uncertainty`, what lay `outside` the new edges, and what was `withheld` because it landed in missing bins. For averages, those two are averages times volumes. An Uncertainty has `error(bin)`, `errors()`, `error_of_sum(bins)`, `covariance(a, b)`, `correlation(a, b)` and `correlations()`. That last one lists every correlated pair, so it's long if a bin is split many ways.
+
+Averages are weighted by the bins' widths. To weight by area on a sphere, pass the sines of the latitudes as edges. To weight by population, rebin the totals and the populations as amounts, and divide. Give an open band such as "85 and over" a finite end.
+
+A million bins take about 0.2 s for amounts, up to 1 s with errors, and up to 4 s for counts.
+
+## What's proved
+These hold for every call that returns.
+- The new counts, `outside` and `withheld` add up exactly to the old counts, and none is negative. That rests on two things that are checked on every call: that rounding hands out all of each old bin, and no more.
+- If no uncertainty is passed, counts are only refused if there's the wrong number of them, one is negative, or their total doesn't fit in an Int.
+- If no amount or average is negative, then no new value is, with or without a slope.
+- A new bin is missing exactly when its reported coverage is 0, or less than is required. Measuring that coverage is only tested.
+
+## What's only tested
+- Coverage, and amounts and averages with no slope, agree with a model that counts unit cubes, in one to three dimensions, with axes that wrap or fall and with missing values.
+- Identical edges return identical values and errors.
+- Amounts and averages keep their totals, apart from float rounding, and averages stay within the old range.
+- Each new count is within 1 of its fair share, and splitting bins and rejoining them gives the old counts back.
+- A slope is exact on a straight ramp, away from the grid's ends.
+- Covariances agree with nudging each old value in turn, and the total's error survives two rebinnings.
+- Valid input doesn't cause a panic. Indexes and integer sums are checked at run time.
