@@ -61,4 +61,4 @@ These hold for every call that returns.
 - Each new count is within 1 of its fair share, and splitting bins and rejoining them gives the old counts back.
 - A slope is exact on a straight ramp, away from the grid's ends.
 - Covariances agree with nudging each old value in turn, and the total's error survives two rebinnings.
-- Valid input doesn't cause a panic. Indexes and integer sums are checked at run time.
+- Valid input doesn't cause a panic, even with edges from 1e-319 to 1e307. Indexes and integer sums are checked at run time.

@@ -133,3 +133,8 @@ test "only new bins that share an old one are correlated" {
     and pair.coefficient.is_near(expected, 1e-15)
   expect correlations(line([0, 1, 3, 4], [0, 3, 4]), kind).is_empty()
 }
+
+test "a problem says what's wrong, and where" {
+  expect "{Problem.wrong_value_count(4, 3)}" == "there are 4 old bins, but 3 values"
+  expect "{Problem.bad_edge(2)}" == "edge 2 isn't a finite number"
+}
