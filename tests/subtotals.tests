@@ -1,5 +1,7 @@
 // What rounded counts add up to, over a band or some other set of new bins.
-import rebin { Axis, Mapping, Rebinned }
+import random { Rng }
+import rebin { Axis, Mapping, Options, Rebinned, Slope }
+import ./cases { mapping_of, random_counts, random_dimensions, rough_mapping }
 
 // Returns an axis of equal bins that starts at 0.
 fn even_axis(bins: Size, width: Int = 1) -> Axis {
@@ -67,4 +69,112 @@ test "hours that wrap get their share of the districts" {
   (day, shifts) = (Axis.wrapping([0, 24], 24), Axis.wrapping([22, 28, 46], 24))
   rebinned = rebin_filled([districts(), day], [districts(), shifts], 1)
   expect band_totals(as_floats(rebinned.values), 2) == [250, 750]
+}
+
+// Returns uneven grids, or ones with round edges, whose fair totals are often whole.
+fn any_mapping(edit rng: Rng) -> Mapping {
+  if rng.chance(0.5) { rough_mapping(edit rng) } else { mapping_of(random_dimensions(edit rng)) }
+}
+
+// Puts an axis that doesn't change somewhere among the others.
+fn with_districts(
+  edit rng: Rng,
+  take from: List<Axis>,
+  take to: List<Axis>,
+  count: Size,
+) -> Mapping {
+  at = rng.below(from.size + 1)
+  from.insert(at, even_axis(count))
+  to.insert(at, even_axis(count))
+  Mapping(from, to)
+}
+
+// Returns small counts that repeat, so that many old bins pose the same choice.
+fn repeating_counts(edit rng: Rng, mapping: Mapping, period: Size) -> List<Int?> {
+  pattern = random_counts(edit rng, period, 5)
+  List.filled_by(mapping.old_bin_count, bin => pattern[bin % period])
+}
+
+// How far the counts are above what the same values give as amounts.
+data Excess { bins: List<F64?>, outside: F64, withheld: F64 }
+
+fn excess_of(mapping: Mapping, counts: [Int?], options: Options = Options {}) -> Excess {
+  rounded = rebin.counts(mapping, counts, options)
+  fair = rebin.amounts(mapping, as_floats(counts), options)
+  Excess {
+    bins: List.filled_by(
+      mapping.new_bin_count,
+      bin => some(F64(try rounded.values[bin]) - (try fair.values[bin])),
+    ),
+    outside: F64(rounded.outside) - fair.outside,
+    withheld: F64(rounded.withheld) - fair.withheld,
+  }
+}
+
+// The margin refuses 199 where the fair total is 200, but adds up in floats to 199.99999999999.
+fn is_less_than_one(excess: F64) -> Bool { excess.abs() < 1.0 - 1e-9 }
+
+fn each_option() -> Options {
+  Options { required_coverage: each(0.0, 0.6, 1.0), slope: each(Slope.all) }
+}
+
+test "when one axis changes, each band is less than 1 from its fair total" (seed: u32) {
+  var rng = random.new(seed)
+  grids = any_mapping(edit rng)
+  changed = rng.below(grids.old_axes.size)
+  var to = grids.old_axes
+  to[changed] = grids.new_axes[changed]
+  mapping = with_districts(edit rng, grids.old_axes, to, 1 + rng.below(12))
+  counts = repeating_counts(edit rng, mapping, 1 + rng.below(30))
+  excess = excess_of(mapping, counts, each_option())
+  expect excess.bins.all(bin => is_less_than_one(bin else 0.0))
+
+  var stride = 1
+  for at, axis in reverse mapping.new_axes {
+    if axis.edges != mapping.old_axes[at].edges {
+      expect band_totals(excess.bins, axis.bin_count(), stride).all(is_less_than_one)
+    }
+
+    stride *= axis.bin_count()
+  }
+}
+
+test "outside and withheld are less than 1 from fair, however many axes change" (seed: u32) {
+  var rng = random.new(seed)
+  grids = any_mapping(edit rng)
+  mapping = with_districts(edit rng, grids.old_axes, grids.new_axes, 1 + rng.below(4))
+  counts = repeating_counts(edit rng, mapping, 1 + rng.below(30))
+  excess = excess_of(mapping, counts, each_option())
+  expect is_less_than_one(excess.outside) and is_less_than_one(excess.withheld)
+}
+
+// If a coin rounded each of n bins, their total's standard deviation would be at most sqrt(n) / 2.
+// This allows six of those.
+fn is_within_chance(excess: F64, bins: F64) -> Bool { excess.abs() <= 3.0 * bins.sqrt() }
+
+test "on a regular grid, no regular choice of bins strays further than chance" (seed: u32) {
+  var rng = random.new(seed), from = List<Axis>(), to = List<Axis>()
+  for _ in 0..1 + rng.below(2) {
+    (old_bins, new_bins) = (1 + rng.below(3), 1 + rng.below(4))
+    from.push(even_axis(old_bins, width: new_bins))
+    to.push(even_axis(new_bins, width: old_bins))
+  }
+
+  mapping = with_districts(edit rng, from, to, 400)
+  counts = repeating_counts(edit rng, mapping, 1 + rng.below(6))
+  excess = excess_of(mapping, counts).bins
+  for stride in [1, 400] {
+    for sets in 2..=12 {
+      sizes = band_totals(excess.map(_ => some(1.0)), sets, stride)
+      for set, total in band_totals(excess, sets, stride) {
+        expect is_within_chance(total, sizes[set])
+      }
+    }
+  }
+}
+
+test "calls with different counts don't all round the same way" {
+  mapping = Mapping([Axis([0, 10])], [Axis([0, each(5.0, 6.0), 10])])
+  excesses = List.filled_by(1000, call => excess_of(mapping, [10 * call + 1]).bins)
+  expect is_within_chance(excesses.sum(bins => bins[0] else 0.0), 1000)
 }
