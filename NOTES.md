@@ -1,20 +1,21 @@
 # Notes
 
 ## Open questions about the spec
-- **What share is required if the caller doesn't say?** All of the bin. A partly covered bin of amounts looks like a real dip, so the caller has to ask for it.
-- **What happens to an amount that lands in a missing bin?** It's reported as `withheld`, apart from `outside`, so that the books still balance.
-- **Can a count be negative?** No, it's refused. Amounts and averages may be negative.
-- **Which uncertainty is carried?** That of the old values. How a value really lies inside its old bin is unknown, and no error is added for that.
+None.
 
 ## Rules that must always hold
 1. No count is lost or invented: the new counts, those outside the new edges and those withheld add up exactly to the old ones. Amounts add up too, apart from float rounding.
-2. What was in a bin only goes to the bins that overlap it, and each gets its fair share, even after counts are rounded.
+2. What was in a bin only goes to the bins that overlap it, and each gets its fair share. A new count is within 1 of that share.
 3. If the edges are the same, I get my own values back.
 4. If none of my values is negative, none of the new ones is.
 5. A new bin is missing exactly when it's covered less than I required, or not at all.
 6. Splitting a bin never makes my data look more certain: put the pieces together again, and the error is what it was.
+7. When I change one axis, each of its bands of counts totals less than 1 from its fair total. A band is all the new bins at one position along that axis, leaving out missing ones, and its fair total is what the same values give as amounts.
+8. The outside count and the withheld count are each less than 1 from their fair totals, however many axes change.
 
 ## Other rules
+- A negative count is refused. Amounts and averages may be negative.
+- Only the old values' errors are carried. None is added for how a value really lies inside its old bin.
 - Coverage that falls short of 1, or of the required share, by less than one part in a billion is reported as that share. Edges such as 0.3 and 3 * 0.1 would otherwise make a bin go missing.
 - An axis that wraps goes all the way around if its edges span the period to within one part in a billion. Its last edge is then moved to close it exactly.
 - An axis has to wrap with the same period in both grids, or in neither.

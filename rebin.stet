@@ -105,8 +105,9 @@ pub fn averages(
   })
 }
 
-// Rebins whole-number counts, which stay whole. Each new bin is within 1 of what `amounts` gives
-// it, and the values, `outside` and `withheld` add up exactly to the old counts.
+// Rebins whole-number counts, which stay whole. The values, `outside` and `withheld` add up exactly
+// to the old counts, and each is less than 1 from what `amounts` gives. If just one axis's edges
+// change, so is the total of the values at each position along it.
 pub fn counts(
   mapping: Mapping,
   values: [Int?],
@@ -139,7 +140,8 @@ pub fn counts(
   check_counts(present)
   coverage = coverage_of(mapping, floats, options)
   field = Field { mapping, values: floats, kind: :amounts, slope: options.slope }
-  landed = dealing.deal(field, present)
+  is_kept = coverage.map(share => coverages.is_enough(share, options.required_coverage))
+  landed = dealing.deal(field, present, is_kept)
   kept = without_missing(landed.bins, coverage, options.required_coverage)
   carried = carry(field, uncertainty, kept)
 

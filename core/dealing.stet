@@ -1,5 +1,6 @@
 // Deals out whole-number counts to the new bins.
 import ./field { Field, Part }
+import ./mapping { Mapping }
 import ./rounding { Entry, fraction_bits, one }
 import ./transfer { Landed }
 
@@ -18,8 +19,8 @@ fn Ledger.move(edit self, from: Int, to: Int, count: Count) {
 }
 
 // The field has the same counts as floats, and only decides the proportions. Here a missing count
-// is 0, and the counts' total fits in an Int.
-pub fn deal(field: Field, counts: [Int]) -> Landed<Int> {
+// is 0, and the counts' total fits in an Int. `is_kept` is false for each new bin that's missing.
+pub fn deal(field: Field, counts: [Int], is_kept: [Bool]) -> Landed<Int> {
   claim result.bins.sum() + result.outside == counts.sum()
   claim result.bins.size == field.mapping.new_bin_count
   claim result.outside >= 0 and every count in result.bins { count >= 0 }
@@ -47,7 +48,7 @@ pub fn deal(field: Field, counts: [Int]) -> Landed<Int> {
     }
   }
 
-  for at, is_up in rounding.rounds_up(fractions, outside + 1) {
+  for at, is_up in rounding.rounds_up(fractions, groups_of(field.mapping, is_kept)) {
     invariant ledger.total() == counts.sum() and ledger.dealt.size == outside + 1
 
     if is_up { ledger.move(fractions[at].row, fractions[at].column, 1) }
@@ -55,6 +56,14 @@ pub fn deal(field: Field, counts: [Int]) -> Landed<Int> {
 
   if ledger.left.any(count => count != 0) { panic("rounding changed an old bin's total") }
   Landed { bins: ledger.dealt[..outside].map(count => Int(count)), outside: ledger.dealt[outside] }
+}
+
+// For each new bin, and then the outside, returns the number of the total that it's part of: a
+// band, what's withheld, or what's outside. Rounding moves each of those by less than 1.
+fn groups_of(mapping: Mapping, is_kept: [Bool]) -> List<Int> {
+  (withheld, outside) = (mapping.new_bin_count, mapping.new_bin_count + 1)
+  bands = mapping.bands() else List.filled(is_kept.size, 0)
+  List.filled_by(is_kept.size, bin => if is_kept[bin] { bands[bin] } else { withheld }) + [outside]
 }
 
 // Splits a count among a bin's parts, in units of 1 / one. Each share is the difference between two

@@ -89,6 +89,13 @@ fn Mapping.coverage_of(self, new_bin: Int) -> Share {
   share
 }
 
+// If just one axis's edges change, returns how far along that axis each new bin is.
+internal fn Mapping.bands(self) -> List<Int>? {
+  axes = List.filled_by(@new_axes.size, axis => axis)
+  [changed] = axes.filter(axis => @old_axes[axis].edges != @new_axes[axis].edges) else return none
+  List.filled_by(@new_bin_count, bin => position(@new_axes, bin, changed))
+}
+
 // For each of an old bin's overlaps, in the same order, returns its piece's offset along an axis.
 internal fn Mapping.offsets(self, old_bin: Int, axis: Int) -> List<F64> {
   var count = 1, run = 1
@@ -109,24 +116,24 @@ internal fn Mapping.is_split(self, old_bin: Int, axis: Int) -> Bool {
 // one's.
 internal fn Mapping.neighbor(self, old_bin: Int, axis: Int, step: Int) -> (Int, F64)? {
   along = @old_axes[axis]
-  here = @position(old_bin, axis)
+  here = position(@old_axes, old_bin, axis)
   there = if along.is_closed { (here + step).floor_mod(along.bin_count()) } else { here + step }
   if not (0 <= there < along.bin_count()) { return none }
-  (old_bin + (there - here) * @stride(axis), along.width(there) / along.width(here))
+  (old_bin + (there - here) * stride(@old_axes, axis), along.width(there) / along.width(here))
 }
 
 fn Mapping.pieces(self, old_bin: Int, axis: Int) -> [cuts.Piece] {
-  @cuts[axis].pieces[@position(old_bin, axis)]
+  @cuts[axis].pieces[position(@old_axes, old_bin, axis)]
 }
 
-// Returns how far along one axis an old bin is.
-fn Mapping.position(self, old_bin: Int, axis: Int) -> Int {
-  old_bin / @stride(axis) % @old_axes[axis].bin_count()
+// Returns how far along one of a grid's axes a bin is.
+fn position(axes: [Axis], bin: Int, axis: Int) -> Int {
+  bin / stride(axes, axis) % axes[axis].bin_count()
 }
 
-// Returns how much an old bin's number grows with one step along an axis.
-fn Mapping.stride(self, axis: Int) -> Int {
-  var stride = 1
-  for later in @old_axes[axis + 1..] { stride *= later.bin_count() }
-  stride
+// Returns how much a bin's number grows with one step along an axis.
+fn stride(axes: [Axis], axis: Int) -> Int {
+  var product = 1
+  for later in axes[axis + 1..] { product *= later.bin_count() }
+  product
 }

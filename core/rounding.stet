@@ -1,5 +1,5 @@
-// Rounds a sparse table of fractions to 0s and 1s, so that each row keeps its sum, and each
-// column's sum moves by less than 1.
+// Rounds a sparse table of fractions to 0s and 1s, so that each row keeps its sum, and the sum of
+// each column, and of each group of columns, moves by less than 1.
 //
 // Rounding each old bin by itself wouldn't do. If a thousand bins each split one count 60:40
 // between the same two new bins, the first would get all thousand.
@@ -17,10 +17,11 @@ pub const one = 1 << fraction_bits
 pub data Entry { row: Size, column: Size, fraction: Int } where 0 <= fraction < one
 
 // Returns whether each entry rounds up. A row's entries are together, and have a whole sum.
-pub fn rounds_up(entries: [Entry], column_count: Size) -> List<Bool> {
+// `groups` says which group each column is in.
+pub fn rounds_up(entries: [Entry], groups: [Int]) -> List<Bool> {
   var cells = entries.map(entry => Cell(entry.column, entry.fraction))
-  cells += spare_row(entries, column_count)
-  for bit in 0..fraction_bits { clear_bit(edit cells, column_count, 1 << bit) }
+  cells += spare_rows(entries, groups)
+  for bit in 0..fraction_bits { clear_bit(edit cells, groups.size + 1, 1 << bit) }
   cells[..entries.size].map(cell => cell.now == one)
 }
 
@@ -28,14 +29,25 @@ data Cell { column: Size, exact: Int, now: Int }
 
 fn Cell.new(column: Size, exact: Int) -> Cell { Cell { column, exact, now: exact } }
 
-// Returns a row that tops up each column to a whole sum.
-fn spare_row(entries: [Entry], column_count: Size) -> List<Cell> {
-  var lacking = List.filled(column_count, 0)
+// Returns a row for each group, which tops up each of its columns to a whole sum. The row's last
+// cell is in a spare column, and tops up the row itself. That cell moves as far as the group's sum
+// does, and like any cell, it moves by less than 1.
+fn spare_rows(entries: [Entry], groups: [Int]) -> List<Cell> {
+  var lacking = List.filled(groups.size, 0)
   for entry in entries {
     lacking[entry.column] = (lacking[entry.column] - entry.fraction).floor_mod(one)
   }
 
-  List.filled_by(column_count, column => Cell(column, lacking[column]))
+  var uneven = List.filled_by(groups.size, column => column).filter(column => lacking[column] > 0)
+  uneven.sort_by_int(column => groups[column])
+
+  var cells = List<Cell>()
+  for group in uneven.chunks_by(column => groups[column]) {
+    for column in group { cells.push(Cell(column, lacking[column])) }
+    cells.push(Cell(groups.size, (-group.sum(column => lacking[column])).floor_mod(one)))
+  }
+
+  cells
 }
 
 // `step` is the bit's value. No cell has a lower bit set.

@@ -11,15 +11,15 @@ fn split_rows(rows: Size, first: Int) -> List<Entry> {
 
 test "a single count goes to the larger share" {
   percent = each(1..100)
-  expect rounds_up(split_rows(1, one * percent / 100), 2) == [percent >= 50, percent < 50]
+  expect rounds_up(split_rows(1, one * percent / 100), [0, 0]) == [percent >= 50, percent < 50]
 }
 
 test "many rows that lean the same way don't all round the same way" {
-  ups = rounds_up(split_rows(1000, one / 8 * 5), 2)
+  ups = rounds_up(split_rows(1000, one / 8 * 5), [0, 0])
   expect ups.chunks(2).filter(row => row[0]).size == 625
 }
 
-test "each row keeps its sum, and each column moves by less than 1" (seed: u32) {
+test "each row keeps its sum, and each column and group moves by less than 1" (seed: u32) {
   var rng = random.new(seed), entries = List<Entry>()
   (rows, columns) = (rng.below(30), 1 + rng.below(12))
   for row in 0..rows {
@@ -30,14 +30,18 @@ test "each row keeps its sum, and each column moves by less than 1" (seed: u32) 
     }
   }
 
+  groups = List.filled_by(columns, _ => rng.below(4))
+  var group_changes = List.filled(4, 0)
   var row_changes = List.filled(rows, 0), column_changes = List.filled(columns, 0)
-  for at, is_up in rounds_up(entries, columns) {
+  for at, is_up in rounds_up(entries, groups) {
     change = Int(is_up) * one - entries[at].fraction
     expect change.abs() < one
     row_changes[entries[at].row] += change
     column_changes[entries[at].column] += change
+    group_changes[groups[entries[at].column]] += change
   }
 
   expect row_changes.all(change => change == 0)
   expect column_changes.all(change => change.abs() < one)
+  expect group_changes.all(change => change.abs() < one)
 }
