@@ -1,7 +1,7 @@
 # Notes
 
 ## Open questions about the spec
-None.
+- **May alternate bands of one sex lean, where whole bands are tied together?** Today they may. In a long run of bands that share old bins and whose fair totals are all whole, rule 7 makes one choice at the run's start bind every band in it. If the data also repeats, a total such as one sex's every second band can stray further than chance. For some data rule 7 leaves no other answer: men in every even old bin, women in every odd one, and new edges halfway between the old. For other data a better answer exists, and rounding doesn't search for it.
 
 ## Rules that must always hold
 1. No count is lost or invented: the new counts, those outside the new edges and those withheld add up exactly to the old ones. Amounts add up too, apart from float rounding.
@@ -12,6 +12,7 @@ None.
 6. Splitting a bin never makes my data look more certain: put the pieces together again, and the error is what it was.
 7. When I change one axis, each of its bands of counts totals less than 1 from its fair total. A band is all the new bins at one position along that axis, leaving out missing ones, and its fair total is what the same values give as amounts.
 8. The outside count and the withheld count are each less than 1 from their fair totals, however many axes change.
+9. Rounding doesn't keep leaning one way. Other subtotals of counts stray about as far as chance would take them, or less, apart from the open question above.
 
 ## Other rules
 - A negative count is refused. Amounts and averages may be negative.
@@ -21,6 +22,7 @@ None.
 - An axis has to wrap with the same period in both grids, or in neither.
 - On an axis that wraps, a new edge that's within float rounding of an old one is put on it. A bin that's too narrow to survive a shift by one period is refused. A new bin that's too narrow to tell apart at the old edges' magnitude is missing.
 - A slope is flat at a peak, at a trough, beside a missing bin and at the ends of an axis that doesn't go all the way around. It's also flat where neighboring values differ by more than a float holds.
-- Counts are rounded the same way on every run. A count's share is worked out in floats, so above about 10^12 it may be further than 1 from the ideal one, though the total is still exact.
+- The same call always rounds its counts the same way. Changing one count may move the odd counts of any bin.
+- A count's share is worked out in floats, so above about 10^12 it may be further than 1 from the ideal one, though the total is still exact.
 - A count's error is that of its unrounded share.
 - A result that's too large for a float, or counts whose total is too large for an Int, are refused.

@@ -1,7 +1,8 @@
 // Deals out whole-number counts to the new bins.
+import splitmix
 import ./field { Field, Part }
 import ./mapping { Mapping }
-import ./rounding { Entry, fraction_bits, one }
+import ./rounding { Column, Entry, fraction_bits, one }
 import ./transfer { Landed }
 
 type Count = Int where it >= 0
@@ -33,6 +34,7 @@ pub fn deal(field: Field, counts: [Int], is_kept: [Bool]) -> Landed<Int> {
 
   // Each part gets the whole counts in its share, and the fractions are then rounded together.
   var fractions = List<Entry>()
+  var columns = groups_of(field.mapping, is_kept).map(group => Column { group })
   for bin, count in counts {
     invariant ledger.total() == counts.sum() and ledger.dealt.size == outside + 1
 
@@ -43,12 +45,13 @@ pub fn deal(field: Field, counts: [Int], is_kept: [Bool]) -> Landed<Int> {
 
       target = parts[at].overlap.target else outside
       ledger.move(bin, target, Count(share / one))
+      columns[target].noise += share_noise(count)
       fraction = Int(share % one)
       if fraction > 0 { fractions.push(Entry { row: bin, column: target, fraction }) }
     }
   }
 
-  for at, is_up in rounding.rounds_up(fractions, groups_of(field.mapping, is_kept)) {
+  for at, is_up in rounding.rounds_up(fractions, columns, seed_of(counts)) {
     invariant ledger.total() == counts.sum() and ledger.dealt.size == outside + 1
 
     if is_up { ledger.move(fractions[at].row, fractions[at].column, 1) }
@@ -58,12 +61,26 @@ pub fn deal(field: Field, counts: [Int], is_kept: [Bool]) -> Landed<Int> {
   Landed { bins: ledger.dealt[..outside].map(count => Int(count)), outside: ledger.dealt[outside] }
 }
 
-// For each new bin, and then the outside, returns the number of the total that it's part of: a
-// band, what's withheld, or what's outside. Rounding moves each of those by less than 1.
-fn groups_of(mapping: Mapping, is_kept: [Bool]) -> List<Int> {
-  (withheld, outside) = (mapping.new_bin_count, mapping.new_bin_count + 1)
-  bands = mapping.bands() else List.filled(is_kept.size, 0)
-  List.filled_by(is_kept.size, bin => if is_kept[bin] { bands[bin] } else { withheld }) + [outside]
+// For each new bin, and then the outside, returns the number of the total that it's part of: what's
+// outside, what's withheld, or a band. Rounding moves each of those by less than 1.
+fn groups_of(mapping: Mapping, is_kept: [Bool]) -> List<Size?> {
+  (outside, withheld, first_band) = (0, 1, 2)
+  bands = mapping.bands()
+  List.filled_by(is_kept.size + 1, bin => {
+    if bin == is_kept.size { return some(Size(outside)) }
+    some(Size(if is_kept[bin] { first_band + (try bands)[bin] } else { withheld }))
+  })
+}
+
+// The same counts always round the same way. With a fixed seed, different ones would too, and the
+// results of many calls would add up to a lean.
+fn seed_of(counts: [Int]) -> u64 {
+  var seed: u64 = 0
+  for count in counts {
+    seed = splitmix.mix(seed +% splitmix.increment +% u64.wrap(count))
+  }
+
+  seed
 }
 
 // Splits a count among a bin's parts, in units of 1 / one. Each share is the difference between two
@@ -81,6 +98,10 @@ fn exact_shares(count: Int, parts: [Part]) -> List<i128> {
     due - replace(edit given, due)
   })
 }
+
+// Returns how far one of a count's shares may be from its true value: by the last bit of a
+// fraction, and by a few of a float's.
+fn share_noise(count: Int) -> F64 { 1.0 / F64(one) + 4.0 * F64.epsilon() * F64(count) }
 
 // Returns count * share, to the nearest 1 / one.
 fn portion(count: Int, share: F64) -> i128 {

@@ -4,100 +4,174 @@
 // Rounding each old bin by itself wouldn't do. If a thousand bins each split one count 60:40
 // between the same two new bins, the first would get all thousand.
 //
-// The method is that of Doerr, Friedrich, Klein and Osbild, "Unbiased Matrix Rounding" (2006), with
-// its coin replaced by the choice that strays least. It clears one bit of every fraction at a time,
-// lowest first. If all the sums are whole, each row and each column has an even number of entries
-// with that bit set. Pairing them up along rows and along columns links them into cycles, and
-// raising and lowering a cycle's entries in turn clears the bit and changes no sum.
+// The method follows Doerr, Friedrich, Klein and Osbild, "Unbiased Matrix Rounding" (2006). It
+// clears one bit of every fraction at a time, lowest first. The entries that have that bit set are
+// paired up along rows, and again along columns or groups, which links them into chains. Raising
+// and lowering a chain's entries in turn clears the bit, and changes no pair's sum. A coin picks
+// which are raised, since a fixed rule would round all the rows that look alike in the same way.
+import random { Rng }
 
 pub const fraction_bits = 32
 pub const one = 1 << fraction_bits
 
+// A group's entries are shuffled this many at a time. More would only cost cache misses.
+const shuffle_size = 32
+
 // The fraction is in units of 1 / one.
 pub data Entry { row: Size, column: Size, fraction: Int } where 0 <= fraction < one
 
+// Groups are numbered from 0. `noise` is how far the column's sum may be from its true value.
+pub data Column { group: Size? = none, noise: F64 = 0.0 }
+
 // Returns whether each entry rounds up. A row's entries are together, and have a whole sum.
-// `groups` says which group each column is in.
-pub fn rounds_up(entries: [Entry], groups: [Int]) -> List<Bool> {
-  var cells = entries.map(entry => Cell(entry.column, entry.fraction))
-  cells += spare_rows(entries, groups)
-  for bit in 0..fraction_bits { clear_bit(edit cells, groups.size + 1, 1 << bit) }
-  cells[..entries.size].map(cell => cell.now == one)
+pub fn rounds_up(entries: [Entry], columns: [Column], seed: u64) -> List<Bool> {
+  var table = Table(entries, columns), rng = random.new(seed)
+  for bit in 0..fraction_bits { table.clear_bit(1 << bit, edit rng) }
+  table.fractions.map(fraction => fraction == one)
 }
 
-data Cell { column: Size, exact: Int, now: Int }
-
-fn Cell.new(column: Size, exact: Int) -> Cell { Cell { column, exact, now: exact } }
-
-// Returns a row for each group, which tops up each of its columns to a whole sum. The row's last
-// cell is in a spare column, and tops up the row itself. That cell moves as far as the group's sum
-// does, and like any cell, it moves by less than 1.
-fn spare_rows(entries: [Entry], groups: [Int]) -> List<Cell> {
-  var lacking = List.filled(groups.size, 0)
-  for entry in entries {
-    lacking[entry.column] = (lacking[entry.column] - entry.fraction).floor_mod(one)
-  }
-
-  var uneven = List.filled_by(groups.size, column => column).filter(column => lacking[column] > 0)
-  uneven.sort_by_int(column => groups[column])
-
-  var cells = List<Cell>()
-  for group in uneven.chunks_by(column => groups[column]) {
-    for column in group { cells.push(Cell(column, lacking[column])) }
-    cells.push(Cell(groups.size, (-group.sum(column => lacking[column])).floor_mod(one)))
-  }
-
-  cells
+type Table {
+  entries: [Entry],
+  columns: [Column],
+  fractions: List<Int>,  // For each entry, as it's been rounded so far.
+  sums: List<Int>,       // Of those fractions, for each column.
+  pulls: List<i8>,       // For each column. It's positive if the sum ought to rise.
 }
 
-// `step` is the bit's value. No cell has a lower bit set.
-fn clear_bit(edit cells: [Cell], column_count: Size, step: Int) {
-  var odd = List<Int>()
-  for at, cell in cells {
-    if (cell.now & step) != 0 { odd.push(at) }
+fn Table.new(entries: [Entry], columns: [Column]) -> Table {
+  var sums = List.filled(columns.size, 0)
+  for entry in entries { sums[entry.column] += entry.fraction }
+
+  totals = group_sums(columns, sums)
+  var noises = List.filled(totals.size, 0.0)
+  for column in columns {
+    if column.group is some(group) { noises[group] += column.noise }
   }
 
-  // Each row has an even number of these, side by side, so the partner of odd[i] in its row is
-  // odd[i ^ 1]. Its partner in its column is odd[partners[i]].
-  partners = pair_up(odd.map(at => cells[at].column), column_count)
-  var cycle = List<(Int, Int)>()
-  for start, at in odd {
-    if (cells[at].now & step) == 0 { continue }
+  pulls = List.filled_by(columns.size, at => {
+    group_pull = columns[at].group.map(group => pull_on(totals[group], noises[group])) else 0
+    pull_on(sums[at], columns[at].noise) + group_pull
+  })
 
-    cycle.clear()
-    var next = start
-    loop {
-      cycle.push((odd[next], odd[next ^ 1]))
-      next = partners[next ^ 1]
-      if next == start { break }
-    }
-
-    shift(edit cells, cycle, step)
-  }
+  Table { entries, columns, fractions: entries.map(entry => entry.fraction), sums, pulls }
 }
 
-// Pairs each item with the next free one of the same column, and returns the items' partners.
-fn pair_up(columns: [Size], column_count: Size) -> List<Int> {
-  var partners = List.filled(columns.size, 0), waiting = List<Int?>.filled(column_count, none)
+fn group_sums(columns: [Column], column_sums: [Int]) -> List<Int> {
+  var sums = List<Int>()
   for at, column in columns {
-    if waiting[column].take() is some(other) {
-      (partners[at], partners[other]) = (other, at)
-    } else {
-      waiting[column] = at
+    group = column.group else continue
+    sums.grow_to(group + 1, 0)
+    sums[group] += column_sums[at]
+  }
+
+  sums
+}
+
+// If only noise keeps a sum from being whole, returns the direction of that whole number, and
+// otherwise 0. Left to chance, a true 200 that's held as 199.9999 would now and then become 199.
+fn pull_on(sum: Int, noise: F64) -> i8 {
+  fraction = sum % one
+  is_whole = F64(min(fraction, one - fraction)) <= noise * F64(one)
+  if is_whole { i8((fraction - one / 2).sign()) } else { 0 }
+}
+
+// `step` is the bit's value. No fraction has a lower bit set.
+fn Table.clear_bit(edit self, step: Int, edit rng: Rng) {
+  var odd = List<Int>()
+  for at, fraction in @fractions {
+    if (fraction & step) != 0 { odd.push(at) }
+  }
+
+  odd_columns = odd.map(at => @entries[at].column)
+  partners = @partners(odd_columns, step, edit rng)
+  for item, sign in signs(partners, odd_columns.map(column => @pulls[column]), edit rng) {
+    @fractions[odd[item]] += step * sign
+    @sums[odd_columns[item]] += step * sign
+  }
+}
+
+// Given the odd entries' columns, pairs them within each column, and then the rest within each
+// group. Without the shuffle, neighboring rows that look alike could link into one long chain.
+fn Table.partners(self, odd_columns: [Size], step: Int, edit rng: Rng) -> List<Size?> {
+  var partners = List<Size?>.filled(odd_columns.size, none)
+  var by_column = @sums.map(sum => Pairing(sum, step)), loose = List<(Size, Size)>()
+  for item, column in odd_columns {
+    if not by_column[column].offer(item, edit partners) and @columns[column].group is some(group) {
+      loose.push((item, group))
     }
   }
 
-  if waiting.any(item => item is not none) { panic("a column's sum isn't whole") }
+  loose.sort_by_int(((_, group)) => group)
+  for start in 0..loose.size by shuffle_size {
+    rng.shuffle(edit loose[start..min(start + shuffle_size, loose.size)])
+  }
+
+  var by_group = group_sums(@columns, @sums).map(sum => Pairing(sum, step))
+  for (item, group) in loose { _ = by_group[group].offer(item, edit partners) }
   partners
 }
 
-// Moves `step` between the two cells of each pair, in whichever direction leaves them nearer to
-// their exact values.
-fn shift(edit cells: [Cell], cycle: [(Int, Int)], step: Int) {
-  lean = cycle.sum(((a, b)) => (cells[a].now - cells[a].exact) - (cells[b].now - cells[b].exact))
-  change = if lean > 0 { -step } else { step }
-  for (a, b) in cycle {
-    cells[a].now += change
-    cells[b].now -= change
+// Pairs up the odd entries of one sum, but for as many as the sum has room to move by. Those are
+// where chains can end, and the shorter a chain is, the less a single coin decides.
+type Pairing { room: u8, waiting: Size? = none }
+
+// The sum is a multiple of `step`, so this much room can't take it past a whole number. It also
+// leaves an even number of entries to pair.
+fn Pairing.new(sum: Int, step: Int) -> Pairing {
+  Pairing { room: if sum % one == 0 { 0 } else if (sum & step) != 0 { 1 } else { 2 } }
+}
+
+// Returns false if the item is left without a partner.
+fn Pairing.offer(edit self, item: Size, edit partners: [Size?]) -> Bool {
+  if @room > 0 {
+    @room -= 1
+    return false
+  }
+
+  if @waiting.take() is some(other) {
+    (partners[item], partners[other]) = (other, item)
+  } else {
+    @waiting = item
+  }
+
+  true
+}
+
+// Returns 1 for each odd entry that's raised, and -1 for each that's lowered. Each row has an even
+// number of them, side by side, so item i is paired with i ^ 1, as well as with partners[i].
+//
+// No chain goes against the sum of its pulls. So if the pulled sums are, all told, less than 1 from
+// their whole numbers, they all end up there.
+fn signs(partners: [Size?], pulls: [i8], edit rng: Rng) -> List<i8> {
+  var chosen = List<i8>.filled(partners.size, 0), chain = List<Int>()
+  for start in 0..partners.size by 2 {
+    if chosen[start] != 0 { continue }
+
+    find_chain(partners, start, edit chain)
+    pull = chain.sum(item => Int(pulls[item]) - pulls[item ^ 1])
+    is_raised = if pull == 0 { rng.chance(0.5) } else { pull > 0 }
+    sign: i8 = if is_raised { 1 } else { -1 }
+    for item in chain { (chosen[item], chosen[item ^ 1]) = (sign, -sign) }
+  }
+
+  chosen
+}
+
+// Fills `chain` with every other item of the one that `start` is in: those that move as it does.
+fn find_chain(partners: [Size?], start: Int, edit chain: List<Int>) {
+  chain.clear()
+  chain.push(start)
+  var last = start
+  while partners[last ^ 1] is some(next) {
+    if next == start { return }
+    last = next
+    chain.push(last)
+  }
+
+  // It isn't a cycle, so it may also go on in the other direction.
+  var first = start
+  while partners[first] is some(previous) {
+    first = previous ^ 1
+    chain.push(first)
   }
 }

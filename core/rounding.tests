@@ -9,13 +9,35 @@ fn split_rows(rows: Size, first: Int) -> List<Entry> {
   })
 }
 
-test "a single count goes to the larger share" {
+const two_columns = [Column {}; 2]
+
+test "a single count goes to each column about as often as its share" {
   percent = each(1..100)
-  expect rounds_up(split_rows(1, one * percent / 100), [0, 0]) == [percent >= 50, percent < 50]
+  results = List.filled_by(
+    400,
+    seed => rounds_up(split_rows(1, one * percent / 100), two_columns, u64(seed)),
+  )
+  expect results.all(ups => ups[0] != ups[1])
+
+  deviation = F64(percent * (100 - percent)).sqrt() / 5.0
+  expect F64(results.count(ups => ups[0])).is_near(F64(4 * percent), 4.0 * deviation)
 }
 
-test "many rows that lean the same way don't all round the same way" {
-  ups = rounds_up(split_rows(1000, one / 8 * 5), [0, 0])
+test "a column that's whole but for noise rounds to that number" (seed: u64) {
+  columns = [Column { noise: 0.25 }; 2]
+  expect rounds_up(split_rows(1, one / 5), columns, seed) == [false, true]
+}
+
+test "a group that's whole but for noise rounds to that number" (seed: u64) {
+  var entries = split_rows(2, one / 5 * 2)
+  for at in 0..4 { entries[at].column = at }
+  columns = List.filled_by(4, at => Column { group: at % 2, noise: 0.125 })
+  ups = rounds_up(entries, columns, seed)
+  expect ups[0] != ups[2]
+}
+
+test "many rows that lean the same way don't all round the same way" (seed: u64) {
+  ups = rounds_up(split_rows(1000, one / 8 * 5), two_columns, seed)
   expect ups.chunks(2).filter(row => row[0]).size == 625
 }
 
@@ -33,7 +55,7 @@ test "each row keeps its sum, and each column and group moves by less than 1" (s
   groups = List.filled_by(columns, _ => rng.below(4))
   var group_changes = List.filled(4, 0)
   var row_changes = List.filled(rows, 0), column_changes = List.filled(columns, 0)
-  for at, is_up in rounds_up(entries, groups) {
+  for at, is_up in rounds_up(entries, groups.map(group => Column { group }), seed) {
     change = Int(is_up) * one - entries[at].fraction
     expect change.abs() < one
     row_changes[entries[at].row] += change

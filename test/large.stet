@@ -53,6 +53,11 @@ fn main() {
       List.filled(3, Axis(even_edges(0, 1, 37))),
     ),
   )
+  districts = Axis(even_edges(0, 1, 10_000))
+  run(
+    "ages",
+    Mapping([districts, Axis(even_edges(0, 1, 100))], [districts, Axis(even_edges(0, 1, 97))]),
+  )
   (one, many) = (Axis([0, 1]), Axis(even_edges(0, 1, 1_000_000)))
   run("split", Mapping([one], [many]))
   run("join", Mapping([many], [one]))

@@ -152,6 +152,19 @@ test "outside and withheld are less than 1 from fair, however many axes change" 
 // This allows six of those.
 fn is_within_chance(excess: F64, bins: F64) -> Bool { excess.abs() <= 3.0 * bins.sqrt() }
 
+// Tries every second run of `stride` bins, every third, and so on.
+fn strays_by_chance(excess: [F64?], stride: Int) -> Bool {
+  ones = List<F64?>.filled(excess.size, 1.0)
+  for sets in 2..=12 {
+    sizes = band_totals(ones, sets, stride)
+    for set, total in band_totals(excess, sets, stride) {
+      if not is_within_chance(total, sizes[set]) { return false }
+    }
+  }
+
+  true
+}
+
 test "on a regular grid, no regular choice of bins strays further than chance" (seed: u32) {
   var rng = random.new(seed), from = List<Axis>(), to = List<Axis>()
   for _ in 0..1 + rng.below(2) {
@@ -163,14 +176,42 @@ test "on a regular grid, no regular choice of bins strays further than chance" (
   mapping = with_districts(edit rng, from, to, 400)
   counts = repeating_counts(edit rng, mapping, 1 + rng.below(6))
   excess = excess_of(mapping, counts).bins
-  for stride in [1, 400] {
-    for sets in 2..=12 {
-      sizes = band_totals(excess.map(_ => some(1.0)), sets, stride)
-      for set, total in band_totals(excess, sets, stride) {
-        expect is_within_chance(total, sizes[set])
-      }
-    }
+  expect strays_by_chance(excess, stride: 1) and strays_by_chance(excess, stride: 400)
+}
+
+// Rebins two sexes along an axis of `bins` old bins, onto one that starts at `shift`.
+fn two_sexes(bins: Size, old_width: Int, new_width: Int, shift: F64, pattern: [Int]) -> List<F64?> {
+  shifted = even_axis(bins * old_width / new_width, new_width).edges.map(edge => edge + shift)
+  mapping = Mapping([even_axis(bins, old_width), even_axis(2)], [Axis(shifted), even_axis(2)])
+  counts: List<Int?> = List.filled_by(mapping.old_bin_count, bin => pattern[bin % pattern.size])
+  excess_of(mapping, counts).bins
+}
+
+test "two sexes along a long axis don't fall into stripes" {
+  bins = each(600..610)
+  expect strays_by_chance(two_sexes(bins, 4, 4, 1.0, [1, 0, 0, 3]), stride: 1)
+  expect strays_by_chance(two_sexes(bins, 4, 6, 1.0, [1]), stride: 1)
+}
+
+// Every band's fair total is 2, so one choice at the axis's start binds every band after it.
+// Alternate bands of one sex may then lean, as README.md says.
+test "where whole bands are tied together, a range of one sex's ages is still near its share" {
+  excess = two_sexes(each(600..610), 6, 3, 2.0, [1, 3])
+  sex = each(0, 1)
+  var running = 0.0
+  for band in excess.chunks(2) {
+    expect is_less_than_one(band.sum(bin => bin else 0.0))
+    running += band[sex] else 0.0
+    expect running.abs() < 2.0
   }
+}
+
+test "the same call gives the same answer" (seed: u32) {
+  var rng = random.new(seed)
+  mapping = any_mapping(edit rng)
+  counts = random_counts(edit rng, mapping.old_bin_count, 5)
+  again = Mapping(mapping.old_axes, mapping.new_axes)
+  expect excess_of(mapping, counts) == excess_of(again, counts)
 }
 
 test "calls with different counts don't all round the same way" {
