@@ -103,9 +103,13 @@ fn exact_shares(count: Int, parts: [Part]) -> List<i128> {
 // fraction, and by a few of a float's.
 fn share_noise(count: Int) -> F64 { 1.0 / F64(one) + 4.0 * F64.epsilon() * F64(count) }
 
-// Returns count * share, to the nearest 1 / one.
+// Returns count * share, to the nearest 1 / one. It's made whole if the share's last bit could
+// account for the rest. Over a band, such crumbs could add up to a count that some bin had to take.
 fn portion(count: Int, share: F64) -> i128 {
   scaled = share.ldexp(62).to_int(0, 1 << 62) else panic("a share is from 0 to 1")
   step = 1 << (62 - fraction_bits)
-  (i128(count) * scaled + step / 2) / step
+  exact = (i128(count) * scaled + step / 2) / step
+  whole = (exact + one / 2) / one * one
+  last_bit = count >> (53 - fraction_bits)
+  if -last_bit <= exact - whole <= last_bit { whole } else { exact }
 }

@@ -71,6 +71,12 @@ test "hours that wrap get their share of the districts" {
   expect band_totals(as_floats(rebinned.values), 2) == [250, 750]
 }
 
+test "float errors in a huge band don't disturb counts that divide evenly" {
+  third = 333_333_333_333_333
+  rebinned = rebin_filled([districts(), Axis([0, 3])], [districts(), even_axis(3)], 3 * third)
+  expect rebinned.values.all(count => count == third)
+}
+
 // Returns uneven grids, or ones with round edges, whose fair totals are often whole.
 fn any_mapping(edit rng: Rng) -> Mapping {
   if rng.chance(0.5) { rough_mapping(edit rng) } else { mapping_of(random_dimensions(edit rng)) }
