@@ -8,7 +8,8 @@ fn even_edges(start: F64, end: F64, bins: Size) -> List<F64> {
   List.filled_by(bins + 1, at => start + (end - start) * F64(at) / F64(bins))
 }
 
-fn run(grid: Str, mapping: Mapping) {
+// If just the last axis changes, `bands` is its number of new bins.
+fn run(grid: Str, mapping: Mapping, bands: Size? = none) {
   var rng = random.new(1)
   counts: List<Int?> = List.filled_by(mapping.old_bin_count, bin => bin % 1000 + rng.below(3))
   values = counts.map(count => count.map(n => F64(n)))
@@ -32,9 +33,15 @@ fn run(grid: Str, mapping: Mapping) {
     fail Unbalanced { grid }
   }
 
+  var excesses = List.filled(bands else 0, 0.0)
   for bin, count in whole.values {
-    if (F64(count else 0) - (fair.values[bin] else 0.0)).abs() > 1.001 { fail Unbalanced { grid } }
+    excess = F64(count else 0) - (fair.values[bin] else 0.0)
+    if excess.abs() > 1.001 { fail Unbalanced { grid } }
+    if bands is some(band_count) { excesses[bin % band_count] += excess }
   }
+
+  excesses += [F64(whole.outside) - fair.outside, F64(whole.withheld) - fair.withheld]
+  if excesses.any(excess => excess.abs() >= 1.0) { fail Unbalanced { grid } }
 }
 
 fn main() {
@@ -57,6 +64,7 @@ fn main() {
   run(
     "ages",
     Mapping([districts, Axis(even_edges(0, 1, 100))], [districts, Axis(even_edges(0, 1, 97))]),
+    bands: 97,
   )
   (one, many) = (Axis([0, 1]), Axis(even_edges(0, 1, 1_000_000)))
   run("split", Mapping([one], [many]))
