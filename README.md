@@ -47,6 +47,23 @@ Averages are weighted by the bins' widths. To weight by area on a sphere, pass t
 
 A million bins take about 0.2 s for amounts, up to 1 s with errors, and up to 4 s for counts.
 
+## How counts are rounded
+A *fair* share or total is what the same values give as amounts. A *band* is all the new bins at one position along one axis, such as one age in every district, leaving out missing ones.
+
+| Total | How near it is to fair |
+|-|-|
+| All the new counts, with `outside` and `withheld` | Exact |
+| One new count | Within 1 |
+| `outside`, and `withheld` | Each less than 1 away, however many axes change |
+| A band of the only axis whose edges change | Less than 1 away |
+| Any other, such as one sex's ages, or a band where several axes change | No bound. It strays about as far as chance would take it, or less |
+
+Which bin gets an odd count is drawn by lot, in proportion to the fractions, so 26.7 may become 26. The counts themselves seed the draw, so the same call always gives the same answer. Put all your districts in one call: separate calls with the same counts would all round alike.
+
+One kind of total can stray further than chance. In a long run of bands that share old bins and whose fair totals are all whole, each band's rounding binds the next. If the data also repeats along that run, a total such as one sex's every second band may lean.
+
+Shares are worked out in floats. Where the old counts behind a bin or a total add up to more than about 10^12, it may be further than 1 from fair. The grand total is still exact.
+
 ## What's proved
 These hold for every call that returns.
 - The new counts, `outside` and `withheld` add up exactly to the old counts, and none is negative. That rests on two things that are checked on every call: that rounding hands out all of each old bin, and no more.
@@ -59,6 +76,7 @@ These hold for every call that returns.
 - Identical edges return identical values and errors.
 - Amounts and averages keep their totals, apart from float rounding, and averages stay within the old range.
 - Each new count is within 1 of its fair share, and splitting bins and rejoining them gives the old counts back.
+- Bands, `outside` and `withheld` keep the bounds under "How counts are rounded", with slopes, wrapping and missing values. On repeating data, other totals stay within six standard deviations of chance, apart from the kind named there.
 - A slope is exact on a straight ramp, away from the grid's ends.
 - Covariances agree with nudging each old value in turn, and the total's error survives two rebinnings.
 - Valid input doesn't cause a panic, even with edges from 1e-319 to 1e307. Indexes and integer sums are checked at run time.
