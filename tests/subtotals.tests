@@ -95,11 +95,14 @@ fn with_districts(
   Mapping(from, to)
 }
 
-// Returns small counts that repeat, so that many old bins pose the same choice.
-fn repeating_counts(edit rng: Rng, mapping: Mapping, period: Size) -> List<Int?> {
-  pattern = random_counts(edit rng, period, 5)
+// Returns counts below `limit` that repeat, so that many old bins pose the same choice.
+fn repeating_counts(edit rng: Rng, mapping: Mapping, period: Size, limit: Int = 5) -> List<Int?> {
+  pattern = random_counts(edit rng, period, limit)
   List.filled_by(mapping.old_bin_count, bin => pattern[bin % period])
 }
+
+// Counts are either small, or add up to nearly as much as the bounds are promised for.
+fn each_limit(mapping: Mapping) -> Int { each(5, 1_000_000_000_000 / mapping.old_bin_count) }
 
 // How far the counts are above what the same values give as amounts.
 data Excess { bins: List<F64?>, outside: F64, withheld: F64 }
@@ -131,7 +134,7 @@ test "when one axis changes, each band is less than 1 from its fair total" (seed
   var to = grids.old_axes
   to[changed] = grids.new_axes[changed]
   mapping = with_districts(edit rng, grids.old_axes, to, 1 + rng.below(12))
-  counts = repeating_counts(edit rng, mapping, 1 + rng.below(30))
+  counts = repeating_counts(edit rng, mapping, 1 + rng.below(30), each_limit(mapping))
   excess = excess_of(mapping, counts, each_option())
   expect excess.bins.all(bin => is_less_than_one(bin else 0.0))
 
@@ -149,7 +152,7 @@ test "outside and withheld are less than 1 from fair, however many axes change" 
   var rng = random.new(seed)
   grids = any_mapping(edit rng)
   mapping = with_districts(edit rng, grids.old_axes, grids.new_axes, 1 + rng.below(4))
-  counts = repeating_counts(edit rng, mapping, 1 + rng.below(30))
+  counts = repeating_counts(edit rng, mapping, 1 + rng.below(30), each_limit(mapping))
   excess = excess_of(mapping, counts, each_option())
   expect is_less_than_one(excess.outside) and is_less_than_one(excess.withheld)
 }

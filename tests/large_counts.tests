@@ -1,0 +1,109 @@
+// The bounds on rounded counts, up to the size for which they're promised. Fair totals are worked
+// out here in whole numbers, so a count that's exactly 1 away can't pass as a float's error.
+import random { Rng }
+import rebin { Options, Rebinned }
+import ./cases { Dimension, mapping_of, random_dimensions }
+import ./cubes { Cube, cubes_of }
+
+// A total is bounded if the old counts behind it add up to no more than this.
+const promised = 1_000_000_000_000
+
+// Every width from 1 to 12 divides 27,720, and at most three of a bin's widths are above 1.
+const denominator = 27_720 * 27_720 * 27_720
+
+// The part of an old bin that's in one new bin, or outside. It holds `fair` / denominator counts.
+data Flow { from: Int, to: Int?, fair: i128 }
+
+fn flows_of(dimensions: [Dimension], counts: [Int?]) -> List<Flow> {
+  var sizes = Map<Cube, Int>(), volumes = List.filled(counts.size, 0)
+  for cube in cubes_of(dimensions) {
+    sizes.increment(cube)
+    volumes[cube.from] += 1
+  }
+
+  sizes.map((cube, size) => {
+    fair = i128(counts[cube.from] else 0) * size * (denominator / volumes[cube.from])
+    Flow { from: cube.from, to: cube.to, fair }
+  })
+}
+
+type Total = bin(Int) | band(Int) | outside | withheld
+
+// Returns the bounded totals that a new bin is part of. `bands` has each bin's, if there are any.
+fn totals_of(target: Int?, rebinned: Rebinned<Int>, bands: [Int]) -> List<Total> {
+  bin = target else return [:outside]
+  if rebinned.values[bin] is none { return [:withheld] }
+  if bands.is_empty() { [:bin(bin)] } else { [:bin(bin), :band(bands[bin])] }
+}
+
+// If just one axis changes, returns how far along it each new bin is.
+fn bands_of(dimensions: [Dimension]) -> List<Int> {
+  if dimensions.count(dimension => dimension.from != dimension.to) != 1 { return [] }
+
+  var bands: List<Int> = [0]
+  for Dimension { from, to, .. } in dimensions {
+    bands =
+      bands.flat_map(band => List.filled_by(to.size - 1, at => if from == to { band } else { at }))
+  }
+
+  bands
+}
+
+// Lists the totals that are 1 or more from fair, and have no more than is promised behind them.
+fn broken_totals(dimensions: [Dimension], counts: [Int?], required: F64) -> List<Total> {
+  rebinned = rebin.counts(mapping_of(dimensions), counts, Options { required_coverage: required })
+  bands = bands_of(dimensions)
+
+  var given =
+    Map<Total, Int>.of_pairs([(:outside, rebinned.outside), (:withheld, rebinned.withheld)])
+  for bin, count in rebinned.values {
+    for total in totals_of(bin, rebinned, bands) { given.get_or_insert(total, 0) += count else 0 }
+  }
+
+  var fair = Map<Total, i128>(), sources = Map<Total, Set<Int>>()
+  for flow in flows_of(dimensions, counts) {
+    for total in totals_of(flow.to, rebinned, bands) {
+      fair.get_or_insert(total, 0) += flow.fair
+      _ = sources.get_or_insert(total, Set()).add(flow.from)
+    }
+  }
+
+  given.keys().filter(total => {
+    behind = sources.get_or_insert(total, Set()).keys().sum(bin => counts[bin] else 0)
+    excess = i128(given[total]) * denominator - (fair.get(total) else 0)
+    behind <= promised and excess.abs() >= denominator
+  })
+}
+
+fn districts(count: Size) -> Dimension {
+  edges = List.filled_by(count + 1, at => at)
+  Dimension { from: edges, to: edges, period: none }
+}
+
+// Returns counts that repeat, as many districts' do. Some are small, and the rest are below
+// `limit`.
+fn mixed_counts(edit rng: Rng, count: Size, limit: Int) -> List<Int?> {
+  (gaps, small) = (if rng.chance(0.3) { 0.1 } else { 0.0 }, rng.float().powi(2))
+  pattern = List.filled_by(1 + rng.below(30), _ => {
+    if rng.chance(gaps) { return none }
+    some(rng.below(if rng.chance(small) { 9 } else { limit }))
+  })
+
+  List.filled_by(count, bin => pattern[bin % pattern.size])
+}
+
+test "bins, bands, outside and withheld are less than 1 from fair, at any size" (seed: u32) {
+  var rng = random.new(seed), dimensions = random_dimensions(edit rng)
+  if rng.chance(0.6) {
+    for edit dimension in dimensions[1..] { dimension.to = dimension.from }
+  }
+
+  dimensions.push(districts(1 + rng.below(6)))
+  rng.shuffle(edit dimensions)
+  bins = mapping_of(dimensions).old_bin_count
+
+  // Every total is covered by the promise, or each count is, or only the totals of small ones are.
+  limit = each(1_000_000, promised / bins, promised, Int.max_value() / bins)
+  required = rng.choice([0.0, 0.6, 1.0]) else panic("there are some")
+  expect broken_totals(dimensions, mixed_counts(edit rng, bins, limit), required).is_empty()
+}
