@@ -2,7 +2,7 @@
 import splitmix
 import ./field { Field, Part }
 import ./mapping { Mapping }
-import ./rounding { Column, Entry, fraction_bits, one }
+import ./rounding { Column, Entry, one }
 import ./transfer { Landed }
 
 type Count = Int where it >= 0
@@ -40,12 +40,12 @@ pub fn deal(field: Field, counts: [Int], is_kept: [Bool]) -> Landed<Int> {
 
     if count == 0 { continue }
     parts = field.parts(bin)
-    for at, share in exact_shares(count, parts) {
+    for at, share in exact_shares(Count(count), parts) {
       invariant ledger.total() == counts.sum() and ledger.dealt.size == outside + 1
 
       target = parts[at].overlap.target else outside
       ledger.move(bin, target, Count(share / one))
-      columns[target].noise += share_noise(count)
+      columns[target].noise += share_noise(count, parts[at], share)
       fraction = Int(share % one)
       if fraction > 0 { fractions.push(Entry { row: bin, column: target, fraction }) }
     }
@@ -83,33 +83,34 @@ fn seed_of(counts: [Int]) -> u64 {
   seed
 }
 
-// Splits a count among a bin's parts, in units of 1 / one. Each share is the difference between two
-// running totals, and the last of those is the count itself, so float errors can't change the sum.
-fn exact_shares(count: Int, parts: [Part]) -> List<i128> {
-  var total = 0.0
-  running = parts.map(part => {
-    total += part.level * part.overlap.share_of_old
-    total
-  })
+// Splits a count among a bin's parts, in units of 1 / one. The largest part gets what the others
+// leave, so float errors can't change the sum. Each of those is worked out by itself, since the
+// errors of a running total would add up, over many parts, to several counts.
+fn exact_shares(count: Count, parts: [Part]) -> List<i128> {
+  largest = parts.find_max_by(part => part.amount()) else panic("a bin with a count has a part")
+  var shares = List<i128>.filled(parts.size, 0), left = i128(count) * one
+  for at, part in parts {
+    if at == largest { continue }
+    shares[at] = min(in_units(part.amount()), left)
+    left -= shares[at]
+  }
 
-  var given: i128 = 0
-  running.map(weight => {
-    due = portion(count, weight / total)
-    due - replace(edit given, due)
-  })
+  shares[largest] = left
+  shares
 }
 
-// Returns how far one of a count's shares may be from its true value: by the last bit of a
-// fraction, and by a few of a float's.
-fn share_noise(count: Int) -> F64 { 1.0 / F64(one) + 4.0 * F64.epsilon() * F64(count) }
+// Returns how far a share may be from its true value: as far as it is from its part's amount, and a
+// few of a float's last bits more.
+fn share_noise(count: Int, part: Part, share: i128) -> F64 {
+  drift = (F64(share) / F64(one) - part.amount()).abs()
+  drift + 4.0 * F64.epsilon() * F64(count)
+}
 
-// Returns count * share, to the nearest 1 / one. It's made whole if the share's last bit could
-// account for the rest. Over a band, such crumbs could add up to a count that some bin had to take.
-fn portion(count: Int, share: F64) -> i128 {
-  scaled = share.ldexp(62).to_int(0, 1 << 62) else panic("a share is from 0 to 1")
-  step = 1 << (62 - fraction_bits)
-  exact = (i128(count) * scaled + step / 2) / step
-  whole = (exact + one / 2) / one * one
-  last_bit = count >> (53 - fraction_bits)
-  if -last_bit <= exact - whole <= last_bit { whole } else { exact }
+// Returns an amount to the nearest 1 / one. It's made whole if its last bit could account for the
+// rest. Over a band, such crumbs could add up to a count that some bin had to take.
+fn in_units(amount: F64) -> i128 {
+  is_whole = (amount - amount.round()).abs() <= F64.epsilon() * amount
+  whole = if is_whole { amount.round() } else { amount.floor() }
+  fraction = if is_whole { 0.0 } else { ((amount - whole) * F64(one)).round() }
+  i128(whole.to_int_clamped(0)) * one + fraction.to_int_clamped(0, one)
 }

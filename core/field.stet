@@ -12,6 +12,9 @@ pub data Field { mapping: read Mapping, values: [F64?], kind: Kind, slope: Slope
 // The level is the value that the whole old bin would have, if all of it were like this part.
 pub data Part { overlap: Overlap, level: F64 }
 
+// Returns how much of an old bin's amount is in this part.
+pub fn Part.amount(self) -> F64 { @level * @overlap.share_of_old }
+
 // Returns the parts of an old bin. A missing one has none.
 pub fn Field.parts(self, bin: Int) -> List<Part> {
   claim if is_nonnegative(@values) {

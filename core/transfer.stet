@@ -13,7 +13,7 @@ pub fn amounts(field: Field) -> Landed<F64> {
   var bins = List.filled(field.mapping.new_bin_count, 0.0), outside = 0.0
   for bin in 0..field.values.size {
     for part in field.parts(bin) {
-      amount = part.level * part.overlap.share_of_old
+      amount = part.amount()
       if part.overlap.target is some(target) { bins[target] += amount } else { outside += amount }
     }
   }

@@ -1,7 +1,7 @@
 // The bounds on rounded counts, up to the size for which they're promised. Fair totals are worked
 // out here in whole numbers, so a count that's exactly 1 away can't pass as a float's error.
 import random { Rng }
-import rebin { Options, Rebinned }
+import rebin { Axis, Mapping, Options, Rebinned }
 import ./cases { Dimension, mapping_of, random_dimensions }
 import ./cubes { Cube, cubes_of }
 
@@ -106,4 +106,14 @@ test "bins, bands, outside and withheld are less than 1 from fair, at any size" 
   limit = each(1_000_000, promised / bins, promised, Int.max_value() / bins)
   required = rng.choice([0.0, 0.6, 1.0]) else panic("there are some")
   expect broken_totals(dimensions, mixed_counts(edit rng, bins, limit), required).is_empty()
+}
+
+fn unit_bins(count: Size) -> Axis { Axis(List.filled_by(count + 1, at => F64(at))) }
+
+test "a large count that's cut into many parts leaves its exact share outside" {
+  (rows, width) = (100_000, each(7, 10))
+  from = [Axis([0, F64(rows)]), Axis([0, F64(width)])]
+  mapping = Mapping(from, [unit_bins(rows), Axis([1, F64(width)])])
+  share = 999_999_123_457 / width
+  expect rebin.counts(mapping, [share * width]).outside == share
 }
