@@ -10,6 +10,7 @@ import ./core/field as fields { Field, is_nonnegative }
 import ./core/mapping as mappings
 import ./core/problem
 import ./core/propagation
+import ./core/sum { Sum }
 import ./core/transfer
 import ./core/uncertainty as uncertainties
 
@@ -57,16 +58,16 @@ pub fn amounts(
   kept = without_missing(landed.bins, coverage, options.required_coverage)
   carried = carry(field, uncertainty, kept)
 
-  var withheld = 0.0
+  var withheld = Sum()
   for bin, amount in landed.bins {
-    if kept[bin] is none { withheld += amount }
+    if kept[bin] is none { withheld.add(amount) }
   }
 
   check_finite(Rebinned {
     values: kept,
     coverage,
     outside: landed.outside,
-    withheld,
+    withheld: withheld.value(),
     uncertainty: carried,
   })
 }

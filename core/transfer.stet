@@ -2,6 +2,7 @@
 import ./axis
 import ./cuts { Share }
 import ./field { Field, Part, is_nonnegative }
+import ./sum { Sum }
 
 // What landed in each new bin, whether or not that bin is covered well enough.
 pub data Landed<T> { bins: List<T>, outside: T }
@@ -10,15 +11,27 @@ pub fn amounts(field: Field) -> Landed<F64> {
   claim result.bins.size == field.mapping.new_bin_count
   claim if is_nonnegative(field.values) { has_no_negative(result.bins) }
 
-  var bins = List.filled(field.mapping.new_bin_count, 0.0), outside = 0.0
+  var bins = List.filled(field.mapping.new_bin_count, Sum()), outside = Sum()
   for bin in 0..field.values.size {
+    invariant if is_nonnegative(field.values) {
+      every sum in bins { not sum.is_negative() }
+    }
+
     for part in field.parts(bin) {
+      invariant if is_nonnegative(field.values) {
+        every sum in bins { not sum.is_negative() }
+      }
+
       amount = part.amount()
-      if part.overlap.target is some(target) { bins[target] += amount } else { outside += amount }
+      if part.overlap.target is some(target) {
+        bins[target].add(amount)
+      } else {
+        outside.add(amount)
+      }
     }
   }
 
-  Landed { bins, outside }
+  Landed { bins: bins.map(sum => sum.value()), outside: outside.value() }
 }
 
 // Each new bin gets the mean over its covered part. What's outside is an average times a volume.

@@ -8,10 +8,11 @@ fn even_edges(start: F64, end: F64, bins: Size) -> List<F64> {
   List.filled_by(bins + 1, at => start + (end - start) * F64(at) / F64(bins))
 }
 
-// If just the last axis changes, `bands` is its number of new bins.
-fn run(grid: Str, mapping: Mapping, bands: Size? = none) {
+// If just the last axis changes, `bands` is its number of new bins. No count is below `least`.
+fn run(grid: Str, mapping: Mapping, bands: Size? = none, least: Int = 0) {
   var rng = random.new(1)
-  counts: List<Int?> = List.filled_by(mapping.old_bin_count, bin => bin % 1000 + rng.below(3))
+  counts: List<Int?> =
+    List.filled_by(mapping.old_bin_count, bin => least + bin % 1000 + rng.below(3))
   values = counts.map(count => count.map(n => F64(n)))
   total = counts.sum(count => count else 0)
   options = Options { slope: :limited }
@@ -69,4 +70,9 @@ fn main() {
   (one, many) = (Axis([0, 1]), Axis(even_edges(0, 1, 1_000_000)))
   run("split", Mapping([one], [many]))
   run("join", Mapping([many], [one]))
+
+  // These have nearly as many counts as the bounds are promised for.
+  (wide, inset) = (Axis([0, 7]), Axis([1, 4, 8]))
+  run("large split", Mapping([one, wide], [many, inset]), least: 999_999_123_457)
+  run("large join", Mapping([many, wide], [one, inset]), least: 999_000)
 }

@@ -117,3 +117,16 @@ test "a large count that's cut into many parts leaves its exact share outside" {
   share = 999_999_123_457 / width
   expect rebin.counts(mapping, [share * width]).outside == share
 }
+
+test "many amounts add up to well within 1 of their total, wherever they land" {
+  (rows, amount) = (100_000, 10_000_001.0)
+  to = [Axis([0, F64(rows)]), Axis([3, 7, 11])]
+  mapping = Mapping([unit_bins(rows), Axis([0, 10])], to)
+  fair = rebin.amounts(mapping, List<F64?>.filled(rows, amount))
+  tenth = amount * F64(rows / 10)
+  expect fair.values is [some(kept), none] and kept.is_near(4.0 * tenth, 0.001)
+  expect fair.outside.is_near(3.0 * tenth, 0.001) and fair.withheld.is_near(3.0 * tenth, 0.001)
+
+  apart = Mapping(mapping.old_axes, [unit_bins(rows), to[1]])
+  expect rebin.amounts(apart, List<F64?>.filled(rows, amount)).withheld.is_near(3.0 * tenth, 0.001)
+}
