@@ -35,7 +35,7 @@ type Table {
   columns: [Column],
   fractions: List<Int>,  // For each entry, as it's been rounded so far.
   sums: List<Int>,       // Of those fractions, for each column.
-  pulls: List<i8>,       // For each column. It's positive if the sum ought to rise.
+  pulls: List<i32>,      // For each column. It's positive if the sum ought to rise.
 }
 
 fn Table.new(entries: [Entry], columns: [Column]) -> Table {
@@ -67,12 +67,16 @@ fn group_sums(columns: [Column], column_sums: [Int]) -> List<Int> {
   sums
 }
 
-// If only noise keeps a sum from being whole, returns the direction of that whole number, and
+// If only noise keeps a sum from being whole, returns a pull toward that whole number, and
 // otherwise 0. Left to chance, a true 200 that's held as 199.9999 would now and then become 199.
-fn pull_on(sum: Int, noise: F64) -> i8 {
+//
+// The nearer the sum is, the harder it pulls. Huge counts are so noisy that their sums always pull,
+// and on equal terms a few of those could drag a small sum a whole count away.
+fn pull_on(sum: Int, noise: F64) -> i32 {
   fraction = sum % one
-  is_whole = F64(min(fraction, one - fraction)) <= noise * F64(one)
-  if is_whole { i8((fraction - one / 2).sign()) } else { 0 }
+  distance = min(fraction, one - fraction)
+  if distance == 0 or F64(distance) > noise * F64(one) { return 0 }
+  i32((fraction - one / 2).sign() * (one / 8).ceil_div(distance))
 }
 
 // `step` is the bit's value. No fraction has a lower bit set.
@@ -140,9 +144,9 @@ fn Pairing.offer(edit self, item: Size, edit partners: [Size?]) -> Bool {
 // Returns 1 for each odd entry that's raised, and -1 for each that's lowered. Each row has an even
 // number of them, side by side, so item i is paired with i ^ 1, as well as with partners[i].
 //
-// No chain goes against the sum of its pulls. So if the pulled sums are, all told, less than 1 from
-// their whole numbers, they all end up there.
-fn signs(partners: [Size?], pulls: [i8], edit rng: Rng) -> List<i8> {
+// No chain goes against the sum of its pulls. So the pulled sums' distances from their whole
+// numbers, weighted by their pulls, never grow, and one that starts very near can't end up 1 away.
+fn signs(partners: [Size?], pulls: [i32], edit rng: Rng) -> List<i8> {
   var chosen = List<i8>.filled(partners.size, 0), chain = List<Int>()
   for start in 0..partners.size by 2 {
     if chosen[start] != 0 { continue }

@@ -36,6 +36,16 @@ test "a group that's whole but for noise rounds to that number" (seed: u64) {
   expect ups[0] != ups[2]
 }
 
+test "a column that's all but whole isn't dragged off by noisy ones" (seed: u64) {
+  var entries = split_rows(3, one / 3), columns: List<Column> = [Column { noise: 1e-9 }]
+  for row in 0..3 {
+    entries[2 * row + 1].column = columns.size
+    columns.push(Column { group: row, noise: 0.5 })
+  }
+
+  expect rounds_up(entries, columns, seed).chunks(2).filter(row => row[0]).size == 1
+}
+
 test "many rows that lean the same way don't all round the same way" (seed: u64) {
   ups = rounds_up(split_rows(1000, one / 8 * 5), two_columns, seed)
   expect ups.chunks(2).filter(row => row[0]).size == 625

@@ -108,6 +108,18 @@ test "bins, bands, outside and withheld are less than 1 from fair, at any size" 
   expect broken_totals(dimensions, mixed_counts(edit rng, bins, limit), required).is_empty()
 }
 
+test "a band of small counts keeps its bound beside huge ones" {
+  ages = Dimension {
+    from: List.filled_by(8, at => 3 * at),
+    to: List.filled_by(7, at => 1 + 4 * at),
+    period: none,
+  }
+
+  pattern = [8_347_070_537_490_176, 2, 6_643_997_421_634_811, 4, 2, 2_770_093_754_417_329, 5]
+  counts: List<Int?> = List.filled_by(6 * 7, bin => pattern[bin % 7])
+  expect broken_totals([districts(6), ages], counts, required: 0.0).is_empty()
+}
+
 fn unit_bins(count: Size) -> Axis { Axis(List.filled_by(count + 1, at => F64(at))) }
 
 test "a large count that's cut into many parts leaves its exact share outside" {
