@@ -49,7 +49,7 @@ pub fn amounts(
   uncertainty: Uncertainty? = none,
 ) -> Rebinned<F64> fails Problem {
   claim if succeeds { marks_missing(result, options) }
-  claim if succeeds and is_nonnegative(values) { is_nonnegative(result.values) }
+  claim if succeeds and is_nonnegative(values) { has_no_negative(result) }
 
   check_values(mapping, values)
   coverage = coverage_of(mapping, values, options)
@@ -60,6 +60,8 @@ pub fn amounts(
 
   var withheld = Sum()
   for bin, amount in landed.bins {
+    invariant if is_nonnegative(values) { not withheld.is_negative() }
+
     if kept[bin] is none { withheld.add(amount) }
   }
 
@@ -81,7 +83,7 @@ pub fn averages(
   uncertainty: Uncertainty? = none,
 ) -> Rebinned<F64> fails Problem {
   claim if succeeds { marks_missing(result, options) }
-  claim if succeeds and is_nonnegative(values) { is_nonnegative(result.values) }
+  claim if succeeds and is_nonnegative(values) { has_no_negative(result) }
 
   check_values(mapping, values)
   coverage = coverage_of(mapping, values, options)
@@ -92,6 +94,8 @@ pub fn averages(
 
   var withheld = 0.0
   for bin, average in landed.bins {
+    invariant if is_nonnegative(values) { not (withheld < 0.0) }
+
     if kept[bin] is none and coverage[bin] > 0.0 {
       withheld += average * coverage[bin] * axis.volume(mapping.new_axes, bin)
     }
@@ -213,6 +217,10 @@ fn carry<T: Plain>(field: Field, uncertainty: Uncertainty?, kept: [T?]) -> Uncer
 // The claims above are written in these terms.
 
 spec fn total_of(values: [Int?]) -> Int { values.sum(value => value else 0) }
+
+spec fn has_no_negative(rebinned: Rebinned<F64>) -> Bool {
+  is_nonnegative(rebinned.values) and rebinned.outside >= 0.0 and rebinned.withheld >= 0.0
+}
 
 spec fn marks_missing<T: Plain>(rebinned: Rebinned<T>, options: Options) -> Bool {
   rebinned.values.size == rebinned.coverage.size and every bin, share in rebinned.coverage {

@@ -69,6 +69,8 @@ internal fn Axis.width(self, bin: Int) -> F64 { (@edges[bin + 1] - @edges[bin]).
 
 // Returns the product of a bin's widths, in the grid that the axes make.
 pub fn volume(axes: [Axis], bin: Int) -> F64 {
+  claim not (result < 0.0)
+
   var product = 1.0, rest = bin
   for axis in reverse axes {
     product *= axis.width(rest % axis.bin_count())

@@ -9,17 +9,17 @@ pub data Landed<T> { bins: List<T>, outside: T }
 
 pub fn amounts(field: Field) -> Landed<F64> {
   claim result.bins.size == field.mapping.new_bin_count
-  claim if is_nonnegative(field.values) { has_no_negative(result.bins) }
+  claim if is_nonnegative(field.values) { has_no_negative(result) }
 
   var bins = List.filled(field.mapping.new_bin_count, Sum()), outside = Sum()
   for bin in 0..field.values.size {
     invariant if is_nonnegative(field.values) {
-      every sum in bins { not sum.is_negative() }
+      not outside.is_negative() and every sum in bins { not sum.is_negative() }
     }
 
     for part in field.parts(bin) {
       invariant if is_nonnegative(field.values) {
-        every sum in bins { not sum.is_negative() }
+        not outside.is_negative() and every sum in bins { not sum.is_negative() }
       }
 
       amount = part.amount()
@@ -37,7 +37,7 @@ pub fn amounts(field: Field) -> Landed<F64> {
 // Each new bin gets the mean over its covered part. What's outside is an average times a volume.
 pub fn averages(field: Field) -> Landed<F64> {
   claim result.bins.size == field.mapping.new_bin_count
-  claim if is_nonnegative(field.values) { has_no_negative(result.bins) }
+  claim if is_nonnegative(field.values) { has_no_negative(result) }
 
   var bins = List.filled(field.mapping.new_bin_count, 0.0), outside = 0.0
   var covered = List.filled(field.mapping.new_bin_count, 0.0)
@@ -65,6 +65,6 @@ fn blend(mean: F64, value: F64, weight: Share) -> F64 {
 }
 
 // A sum that overflows can become NaN here. The caller refuses that.
-spec fn has_no_negative(bins: [F64]) -> Bool {
-  every value in bins { not (value < 0.0) }
+spec fn has_no_negative(landed: Landed<F64>) -> Bool {
+  not (landed.outside < 0.0) and every value in landed.bins { not (value < 0.0) }
 }
