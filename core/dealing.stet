@@ -2,7 +2,7 @@
 import splitmix
 import ./field { Field, Part }
 import ./mapping { Mapping }
-import ./rounding { Column, Entry, one }
+import ./rounding { Column, Entry, has_whole_rows, one, row_sum, ups_in_row }
 import ./transfer { Landed }
 
 type Count = Int where it >= 0
@@ -13,7 +13,10 @@ type Ledger { left: List<Count>, dealt: List<Count> }
 spec fn Ledger.total(self) -> Int { @left.sum() + @dealt.sum() }
 
 fn Ledger.move(edit self, from: Int, to: Int, count: Count) {
+  // No old bin is ever asked for more than it has left.
+  proved require 0 <= from < @left.size and count <= @left[from]
   claim @total() == (old self).total() and @dealt.size == old @dealt.size
+  claim @left == (old @left).with_item_at(from, (old @left)[from] - count)
 
   @left[from] -= count
   @dealt[to] += count
@@ -37,28 +40,81 @@ pub fn deal(field: Field, counts: [Int], is_kept: [Bool]) -> Landed<Int> {
   var columns = groups_of(field.mapping, is_kept).map(group => Column { group })
   for bin, count in counts {
     invariant ledger.total() == counts.sum() and ledger.dealt.size == outside + 1
+    invariant ledger.left.size == counts.size and has_whole_rows(fractions)
+    invariant every row in 0..counts.size {
+      if row < bin {
+        ledger.left[row] * one == row_sum(fractions, row)
+      } else {
+        ledger.left[row] == counts[row] and row_sum(fractions, row) == 0
+      }
+    }
 
-    if count == 0 { continue }
-    parts = field.parts(bin)
-    for at, share in exact_shares(Count(count), parts) {
-      invariant ledger.total() == counts.sum() and ledger.dealt.size == outside + 1
-
-      target = parts[at].overlap.target else outside
-      ledger.move(bin, target, Count(share / one))
-      columns[target].noise += share_noise(count, parts[at], share)
-      fraction = Int(share % one)
-      if fraction > 0 { fractions.push(Entry { row: bin, column: target, fraction }) }
+    if count > 0 {
+      ledger.deal_whole(bin, field.parts(bin), edit fractions, edit columns)
     }
   }
 
-  for at, is_up in rounding.rounds_up(fractions, columns, seed_of(counts)) {
-    invariant ledger.total() == counts.sum() and ledger.dealt.size == outside + 1
+  ledger.deal_odd(fractions, rounding.rounds_up(fractions, columns, seed_of(counts)))
+  Landed { bins: ledger.dealt[..outside].map(count => Int(count)), outside: ledger.dealt[outside] }
+}
 
-    if is_up { ledger.move(fractions[at].row, fractions[at].column, 1) }
+// Moves the whole counts in each part's share of an old bin, and adds a row of the fractions.
+fn Ledger.deal_whole(
+  edit self,
+  bin: Size,
+  parts: [Part],
+  edit fractions: List<Entry>,
+  edit columns: [Column],
+) {
+  proved require bin < @left.size and has_whole_rows(fractions)
+  claim @total() == (old self).total() and @dealt.size == old @dealt.size
+  claim @left.size == old @left.size and @left == (old @left).with_item_at(bin, @left[bin])
+  claim has_whole_rows(fractions)
+  claim if (old fractions).all(entry => entry.row < bin) {
+    every entry in fractions { entry.row <= bin }
   }
 
-  if ledger.left.any(count => count != 0) { panic("rounding changed an old bin's total") }
-  Landed { bins: ledger.dealt[..outside].map(count => Int(count)), outside: ledger.dealt[outside] }
+  claim every row: Int {
+    row_sum(fractions, row)
+      == row_sum(old fractions, row) + if row == bin { @left[bin] * one } else { 0 }
+  }
+
+  (count, outside) = (@left[bin], @dealt.size - 1)
+  shares = exact_shares(count, parts)
+  spec before = fractions
+  for at, share in shares {
+    spec added = fractions.sum(entry => entry.fraction) - before.sum(entry => entry.fraction)
+
+    invariant added >= 0 and @left[bin] * one == shares[at..].sum() + added
+
+    prove shares[at..].sum() == share + shares[at + 1..].sum() and shares[at + 1..].sum() >= 0
+    target = parts[at].overlap.target else outside
+    @move(bin, target, Count(share / one))
+    columns[target].noise += share_noise(count, parts[at], share)
+    fraction = Int(share % one)
+    if fraction > 0 { fractions.push(Entry { row: bin, column: target, fraction }) }
+  }
+
+  proof rounding.adding_whole_row(before, fractions, bin)
+}
+
+// Moves one count for each fraction that rounds up, which leaves none in the old bins.
+fn Ledger.deal_odd(edit self, fractions: [Entry], ups: [Bool]) {
+  proved require ups.size == fractions.size and every entry in fractions { entry.row < @left.size }
+  proved require every row, count in @left { count == ups_in_row(fractions, ups, row, ups.size) }
+  claim @dealt.sum() == (old self).total() and @dealt.size == old @dealt.size
+
+  spec start = self
+  for at, is_up in ups {
+    invariant @total() == start.total()
+      and @dealt.size == start.dealt.size
+      and @left.size == start.left.size
+    invariant every row, count in @left {
+      count == start.left[row] - ups_in_row(fractions, ups, row, at)
+    }
+
+    if is_up { @move(fractions[at].row, fractions[at].column, 1) }
+  }
 }
 
 // For each new bin, and then the outside, returns the number of the total that it's part of: what's
@@ -87,9 +143,15 @@ fn seed_of(counts: [Int]) -> u64 {
 // leave, so float errors can't change the sum. Each of those is worked out by itself, since the
 // errors of a running total would add up, over many parts, to several counts.
 fn exact_shares(count: Count, parts: [Part]) -> List<i128> {
+  claim result.size == parts.size and result.sum() == count * one
+  claim every share in result { share >= 0 }
+
   largest = parts.find_max_by(part => part.amount()) else panic("a bin with a count has a part")
   var shares = List<i128>.filled(parts.size, 0), left = i128(count) * one
   for at, part in parts {
+    invariant shares.size == parts.size and left >= 0 and shares.sum() + left == count * one
+    invariant every i, share in shares { share >= 0 and (share == 0 or i < at and i != largest) }
+
     if at == largest { continue }
     shares[at] = min(in_units(part.amount()), left)
     left -= shares[at]

@@ -11,6 +11,8 @@
 // which are raised, since a fixed rule would round all the rows that look alike in the same way.
 import random { Rng }
 
+part proofs/rounding
+
 pub const fraction_bits = 32
 pub const one = 1 << fraction_bits
 
@@ -25,9 +27,50 @@ pub data Column { group: Size? = none, noise: F64 = 0.0 }
 
 // Returns whether each entry rounds up. A row's entries are together, and have a whole sum.
 pub fn rounds_up(entries: [Entry], columns: [Column], seed: u64) -> List<Bool> {
+  proved require has_whole_rows(entries)
+  claim result.size == entries.size
+  claim every row: Int {
+    ups_in_row(entries, result, row, entries.size) * one == row_sum(entries, row)
+  }
+
   var table = Table(entries, columns), rng = random.new(seed)
-  for bit in 0..fraction_bits { table.clear_bit(1 << bit, edit rng) }
-  table.fractions.map(fraction => fraction == one)
+  spec start = table.fractions
+  proof sums_of_fractions(entries, start)
+  for bit in 0..fraction_bits {
+    invariant keeps_whole_sums(start, table.fractions) and is_cleared_below(table.fractions, bit)
+
+    table.clear_bit(bit, edit rng)
+  }
+
+  ups = table.fractions.map(fraction => fraction == one)
+  prove every row: Int {
+    ups_in_row(entries, ups, row, entries.size) * one == row_sum(entries, row)
+  } by {
+    keeps_row(entries, start, table.fractions, ups, row, entries.size)
+  }
+
+  ups
+}
+
+// The fractions add up to a whole number wherever a row ends.
+pub spec fn has_whole_rows(entries: [Entry]) -> Bool {
+  every end in 1..=entries.size {
+    if ends_row(entries, end) { entries[..end].sum(entry => entry.fraction) % one == 0 }
+  }
+}
+
+spec fn ends_row(entries: [Entry], end: Int) -> Bool {
+  end <= 0 or end >= entries.size or entries[end - 1].row != entries[end].row
+}
+
+pub spec fn row_sum(entries: [Entry], row: Int) -> Int {
+  entries.sum(entry => if entry.row == row { entry.fraction } else { 0 })
+}
+
+// How many of a row's entries before `end` round up.
+pub spec fn ups_in_row(entries: [Entry], ups: [Bool], row: Int, end: Int) -> Int {
+  if end <= 0 or end > entries.size or end > ups.size { return 0 }
+  ups_in_row(entries, ups, row, end - 1) + Int(ups[end - 1] and entries[end - 1].row == row)
 }
 
 type Table {
@@ -39,6 +82,8 @@ type Table {
 }
 
 fn Table.new(entries: [Entry], columns: [Column]) -> Table {
+  claim result.fractions == entries.map(entry => entry.fraction)
+
   var sums = List.filled(columns.size, 0)
   for entry in entries { sums[entry.column] += entry.fraction }
 
@@ -79,24 +124,71 @@ fn pull_on(sum: Int, noise: F64) -> i32 {
   i32((fraction - one / 2).sign() * (one / 8).ceil_div(distance))
 }
 
-// `step` is the bit's value. No fraction has a lower bit set.
-fn Table.clear_bit(edit self, step: Int, edit rng: Rng) {
-  var odd = List<Int>()
-  for at, fraction in @fractions {
-    if (fraction & step) != 0 { odd.push(at) }
-  }
+fn Table.clear_bit(edit self, bit: Int, edit rng: Rng) {
+  proved require 0 <= bit < fraction_bits and is_cleared_below(@fractions, bit)
+  proved require @fractions.sum() % one == 0
+  claim is_cleared_below(@fractions, bit + 1) and keeps_whole_sums(old @fractions, @fractions)
 
+  step = 1 << bit
+  odd = odd_entries(@fractions, bit)
   odd_columns = odd.map(at => @entries[at].column)
   partners = @partners(odd_columns, step, edit rng)
-  for item, sign in signs(partners, odd_columns.map(column => @pulls[column]), edit rng) {
-    @fractions[odd[item]] += step * sign
-    @sums[odd_columns[item]] += step * sign
+  chosen = signs(partners, odd_columns.map(column => @pulls[column]), edit rng)
+  move_odd(edit @fractions, odd, chosen, bit)
+  for item, column in odd_columns { @sums[column] += step * chosen[item] }
+}
+
+// Returns the places of the fractions that have this bit set.
+fn odd_entries(fractions: [Int], bit: Int) -> List<Int> {
+  proved require 0 <= bit < fraction_bits and is_cleared_below(fractions, bit)
+  claim lists_odd(fractions, bit, result, fractions.size)
+  claim pairs_within_rows(fractions, result, fractions.size)
+
+  var odd = List<Int>()
+  for at, fraction in fractions {
+    invariant lists_odd(fractions, bit, odd, at) and pairs_within_rows(fractions, odd, at)
+
+    proof adding_flips_bit(fractions[..at].sum(), odd.size, fraction, bit)
+    if (fraction & (1 << bit)) != 0 { odd.push(at) }
+  }
+
+  odd
+}
+
+// Raises or lowers each odd fraction by the bit's value.
+fn move_odd(edit fractions: List<Int>, odd: [Int], chosen: [i8], bit: Int) {
+  proved require 0 <= bit < fraction_bits and is_cleared_below(fractions, bit)
+  proved require lists_odd(fractions, bit, odd, fractions.size)
+  proved require pairs_within_rows(fractions, odd, fractions.size)
+  proved require chosen.size == odd.size and odd.size % 2 == 0
+  proved require every item in 0..chosen.size { is_opposed(chosen, item) }
+  claim is_cleared_below(fractions, bit + 1) and keeps_whole_sums(old fractions, fractions)
+
+  spec before = fractions
+  for item, at in odd {
+    spec next = if item < odd.size { odd[item] } else { before.size }
+
+    invariant every i in 0..next { is_cleared(fractions[i], bit + 1) }
+    invariant every i in next..before.size { fractions[i] == before[i] }
+    invariant every end in 0..=before.size {
+      if before[..end].sum() % one == 0 {
+        fractions[..end].sum() - before[..end].sum()
+          == if item % 2 == 1 and odd[item - 1] < end { chosen[item - 1] * (1 << bit) } else { 0 }
+      }
+    }
+
+    spec was = fractions
+    proof moving_clears_bit(fractions[at], bit)
+    fractions[at] += chosen[item] * (1 << bit)
+    proof sums_after_change(was, fractions, at)
   }
 }
 
 // Given the odd entries' columns, pairs them within each column, and then the rest within each
 // group. Without the shuffle, neighboring rows that look alike could link into one long chain.
 fn Table.partners(self, odd_columns: [Size], step: Int, edit rng: Rng) -> List<Size?> {
+  claim result.size == odd_columns.size
+
   var partners = List<Size?>.filled(odd_columns.size, none)
   var by_column = @sums.map(sum => Pairing(sum, step)), loose = List<(Size, Size)>()
   for item, column in odd_columns {
@@ -147,15 +239,25 @@ fn Pairing.offer(edit self, item: Size, edit partners: [Size?]) -> Bool {
 // No chain goes against the sum of its pulls. So the pulled sums' distances from their whole
 // numbers, weighted by their pulls, never grow, and one that starts very near can't end up 1 away.
 fn signs(partners: [Size?], pulls: [i32], edit rng: Rng) -> List<i8> {
+  proved require partners.size % 2 == 0
+  claim result.size == partners.size and every item in 0..result.size { is_opposed(result, item) }
+
   var chosen = List<i8>.filled(partners.size, 0), chain = List<Int>()
   for start in 0..partners.size by 2 {
+    invariant is_chosen_before(chosen, start) and chosen.size == partners.size
+
     if chosen[start] != 0 { continue }
 
     find_chain(partners, start, edit chain)
     pull = chain.sum(item => Int(pulls[item]) - pulls[item ^ 1])
     is_raised = if pull == 0 { rng.chance(0.5) } else { pull > 0 }
     sign: i8 = if is_raised { 1 } else { -1 }
-    for item in chain { (chosen[item], chosen[item ^ 1]) = (sign, -sign) }
+    for at, item in chain {
+      invariant is_chosen_before(chosen, if at == 0 { start } else { start + 2 })
+
+      prove if item >= 0 { (item ^ 1) == mate(item) }
+      (chosen[item], chosen[item ^ 1]) = (sign, -sign)
+    }
   }
 
   chosen
@@ -163,6 +265,8 @@ fn signs(partners: [Size?], pulls: [i32], edit rng: Rng) -> List<i8> {
 
 // Fills `chain` with every other item of the one that `start` is in: those that move as it does.
 fn find_chain(partners: [Size?], start: Int, edit chain: List<Int>) {
+  claim chain.size > 0 and chain[0] == start
+
   chain.clear()
   chain.push(start)
   var last = start

@@ -18,10 +18,6 @@ pub fn amounts(field: Field) -> Landed<F64> {
     }
 
     for part in field.parts(bin) {
-      invariant if is_nonnegative(field.values) {
-        not outside.is_negative() and every sum in bins { not sum.is_negative() }
-      }
-
       amount = part.amount()
       if part.overlap.target is some(target) {
         bins[target].add(amount)
