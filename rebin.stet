@@ -129,6 +129,13 @@ pub fn counts(
       and every value in result.values { (value else 0) >= 0 }
   }
 
+  // No new bin gets more than there was in the old bins that overlap it, and no more is outside
+  // than there was in those that stick out. Where an axis wraps, that's only tested along it.
+  claim if succeeds {
+    result.outside <= supply(mapping, values, none)
+      and every bin, value in result.values { (value else 0) <= supply(mapping, values, bin) }
+  }
+
   claim if succeeds { marks_missing(result, options) }
 
   // Nothing else is refused.
@@ -217,6 +224,10 @@ fn carry<T: Plain>(field: Field, uncertainty: Uncertainty?, kept: [T?]) -> Uncer
 // The claims above are written in these terms.
 
 spec fn total_of(values: [Int?]) -> Int { values.sum(value => value else 0) }
+
+spec fn supply(mapping: Mapping, values: [Int?], target: Int?) -> Int {
+  dealing.supply(mapping, values.map(value => value else 0), target)
+}
 
 spec fn has_no_negative(rebinned: Rebinned<F64>) -> Bool {
   is_nonnegative(rebinned.values) and rebinned.outside >= 0.0 and rebinned.withheld >= 0.0

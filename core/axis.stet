@@ -10,17 +10,30 @@ pub type Axis {
   pub readonly period: F64? = none,
   pub readonly is_closed: Bool = false,  // It wraps, and its last bin ends where its first begins.
 } where edges.size >= 2
+  claim if @period is none { are_in_order(@edges) and not @is_closed }
+
+spec fn are_in_order(edges: [F64]) -> Bool {
+  (every edge in edges { edge.is_finite() }) and every at in 1..edges.size {
+    if edges[0] < edges[1] { edges[at - 1] < edges[at] } else { edges[at - 1] > edges[at] }
+  }
+}
 
 // Makes an axis from finite edges. They may fall, as latitudes often do.
 pub fn Axis.new(edges: [F64]) -> Axis fails Problem {
   if edges.size < 2 { fail :too_few_edges }
   if edges.find_where(edge => not edge.is_finite()) is some(at) { fail :bad_edge(at) }
 
-  axis = Axis { edges }
   for at in 1..edges.size {
-    if axis.direction() * (edges[at] - edges[at - 1]) <= 0.0 { fail :edge_out_of_order(at) }
+    is_in_order = if edges[0] < edges[1] {
+      edges[at - 1] < edges[at]
+    } else {
+      edges[at - 1] > edges[at]
+    }
+
+    if not is_in_order { fail :edge_out_of_order(at) }
   }
 
+  axis = Axis { edges }
   if not axis.span().is_finite() { fail :too_large }
   axis
 }

@@ -1,5 +1,8 @@
 // Cuts the bins of an old axis into pieces, at the edges of a new axis.
 import ./axis { Axis }
+import ./geometry { reaches_along }
+
+part proofs/cuts
 
 pub type Share = F64 where 0.0 <= it <= 1.0
 
@@ -22,10 +25,47 @@ data Stretch { start: F64, end: F64, target: Size? }
 // A new edge, and the bin that starts there.
 data Boundary { at: F64, next: Size? }
 
-// The axes have the same period, or neither has one.
+// Each piece lies where it says it does.
+pub spec fn is_cut_of(cut: CutAxis, from: Axis, to: Axis) -> Bool {
+  cut.pieces.size == from.bin_count()
+    and cut.coverage.size == to.bin_count()
+    and every bin, pieces in cut.pieces {
+      every piece in pieces { reaches_along(from, bin, to, piece.target) }
+    }
+}
+
 pub fn cut(from: Axis, to: Axis) -> CutAxis {
+  proved require from.period == to.period
+  claim is_cut_of(result, from, to)
+
   // If the old edges fall, both axes are mirrored, so that everything below sees them rise.
   edges = from.edges.map(edge => edge * from.direction())
+  stretches = stretches_of(to, from, edges)
+
+  var pieces = List<List<Piece>>(), first = 0
+  for bin in 0..from.bin_count() {
+    (start, end) = (edges[bin], edges[bin + 1])
+    while stretches[first].end <= start { first += 1 }
+    next = cut_bin(start, end, stretches[first..])
+    prove every piece in next { reaches_along(from, bin, to, piece.target) } by {
+      if stretches[first..].find_where(
+        stretch => holds(stretch, piece, start, end, stretches[first..])
+      ) is some(at) {
+        stretch_is_reached(from, bin, to, stretches[first + at])
+      }
+    }
+
+    pieces.push(next)
+  }
+
+  CutAxis { pieces, coverage: coverage_by(edges, from.is_closed, stretches, to.bin_count()) }
+}
+
+// Returns the stretches that a new axis makes, mirrored as the old one's `edges` have been.
+fn stretches_of(to: Axis, from: Axis, edges: [F64]) -> List<Stretch> {
+  claim every stretch in result { is_stretch_of(stretch, to, from.direction()) }
+  claim if to.period is none { are_rising(result) }
+
   var boundaries = boundaries_of(to, from.direction())
   if to.period is some(period) {
     // A closed axis's last edge is the first of its next turn.
@@ -33,20 +73,13 @@ pub fn cut(from: Axis, to: Axis) -> CutAxis {
     boundaries = unrolled(boundaries, period, edges, from.shift_error() + to.shift_error())
   }
 
-  stretches = stretches_between(boundaries)
-
-  var pieces = List<List<Piece>>(), first = 0
-  for bin in 0..from.bin_count() {
-    (start, end) = (edges[bin], edges[bin + 1])
-    while stretches[first].end <= start { first += 1 }
-    pieces.push(cut_bin(start, end, stretches[first..]))
-  }
-
-  CutAxis { pieces, coverage: coverage_by(edges, from.is_closed, stretches, to.bin_count()) }
+  stretches_between(boundaries)
 }
 
 // On an axis that wraps, a new bin can meet both ends of the old edges, in two stretches.
 fn coverage_by(edges: [F64], is_closed: Bool, stretches: [Stretch], new_bins: Size) -> List<Share> {
+  claim result.size == new_bins
+
   var coverage = List<Share>.filled(new_bins, 0.0)
   for stretch in stretches {
     target = stretch.target else continue
@@ -62,6 +95,10 @@ fn coverage_by(edges: [F64], is_closed: Bool, stretches: [Stretch], new_bins: Si
 
 // The first of the stretches is the one in which the bin starts.
 fn cut_bin(start: F64, end: F64, stretches: [Stretch]) -> List<Piece> {
+  claim every piece in result {
+    any stretch in stretches { holds(stretch, piece, start, end, stretches) }
+  }
+
   var pieces = List<Piece>()
   for stretch in stretches {
     if stretch.start >= end { break }
@@ -78,8 +115,31 @@ fn cut_bin(start: F64, end: F64, stretches: [Stretch]) -> List<Piece> {
 
 // Divides the whole line into rising stretches.
 fn stretches_between(boundaries: [Boundary]) -> List<Stretch> {
+  claim every bins: Int {
+    if boundaries.all(boundary => is_below(boundary.next, bins)) {
+      every stretch in result { is_below(stretch.target, bins) }
+    }
+  }
+
+  claim if are_apart(boundaries) {
+    result.size == boundaries.size + 1
+      and every at, stretch in result { is_between(stretch, boundaries, at) }
+  }
+
   var stretches = List<Stretch>(), start = -F64.infinity(), target: Size? = none
-  for boundary in boundaries {
+  for done, boundary in boundaries {
+    invariant every bins: Int {
+      if boundaries.all(each => is_below(each.next, bins)) {
+        is_below(target, bins) and every stretch in stretches { is_below(stretch.target, bins) }
+      }
+    }
+
+    invariant if are_apart(boundaries) {
+      stretches.size == done
+        and starts_after(start, target, boundaries, done)
+        and every at, stretch in stretches { is_between(stretch, boundaries, at) }
+    }
+
     if boundary.at > start { stretches.push(Stretch { start, end: boundary.at, target }) }
     (start, target) = (max(start, boundary.at), boundary.next)
   }
@@ -89,6 +149,12 @@ fn stretches_between(boundaries: [Boundary]) -> List<Stretch> {
 
 // Returns an axis's edges in rising order. `mirror` is 1 or -1, and multiplies each edge.
 fn boundaries_of(axis: Axis, mirror: F64) -> List<Boundary> {
+  proved require mirror == 1.0 or mirror == -1.0
+  claim every boundary in result { is_below(boundary.next, axis.bin_count()) }
+  claim if axis.period is none {
+    are_boundaries_of(result, axis, mirror) and are_apart(result)
+  }
+
   last = axis.bin_count()
   List.filled_by(last + 1, rank => {
     rises = axis.direction() == mirror
@@ -101,6 +167,12 @@ fn boundaries_of(axis: Axis, mirror: F64) -> List<Boundary> {
 // One that lands within `error` of an old edge is put on it, so that turning a grid of 0.1 degrees
 // by 180 degrees leaves no slivers.
 fn unrolled(turn: [Boundary], period: F64, old_edges: [F64], error: F64) -> List<Boundary> {
+  claim every bins: Int {
+    if turn.all(boundary => is_below(boundary.next, bins)) {
+      every boundary in result { is_below(boundary.next, bins) }
+    }
+  }
+
   first_turn = ((old_edges[0] - turn[0].at) / period).floor()
   var boundaries = List<Boundary>()
   for later in -1..=2 {

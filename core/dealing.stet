@@ -5,21 +5,53 @@ import ./mapping { Mapping }
 import ./rounding { Column, Entry, has_whole_rows, one, row_sum, ups_in_row }
 import ./transfer { Landed }
 
+part proofs/dealing
+
 type Count = Int where it >= 0
 
-// Counts only ever move from one of these lists to the other. The last of `dealt` is the outside.
-type Ledger { left: List<Count>, dealt: List<Count> }
+// Counts only ever move from `left` to `dealt`, whose last item is the outside.
+type Ledger { mapping: read Mapping, counts: [Int], left: List<Count>, dealt: List<Count> }
+  claim @left.size == @counts.size and @dealt.size == @mapping.new_bin_count + 1
+  claim @left.sum() + @dealt.sum() == @counts.sum()
+  claim every column, count in @dealt {
+    target = target_of(@mapping, column)
+    count + supply(@mapping, @left, target) <= supply(@mapping, @counts, target)
+  }
 
-spec fn Ledger.total(self) -> Int { @left.sum() + @dealt.sum() }
+spec fn target_of(mapping: Mapping, column: Int) -> Int? {
+  if column < mapping.new_bin_count { some(column) } else { none }
+}
+
+// Adds up the counts of the old bins that reach a new bin, or the outside.
+pub spec fn supply(mapping: Mapping, counts: [Int], target: Int?) -> Int {
+  range_list(0, counts.size)
+    .sum(bin => if mapping.reaches(bin, target) { counts.get(bin) else 0 } else { 0 })
+}
 
 fn Ledger.move(edit self, from: Int, to: Int, count: Count) {
-  // No old bin is ever asked for more than it has left.
+  // No old bin is ever asked for more than it has left, or gives to a place that it doesn't reach.
   proved require 0 <= from < @left.size and count <= @left[from]
-  claim @total() == (old self).total() and @dealt.size == old @dealt.size
+  proved require @mapping.reaches(from, target_of(@mapping, to))
   claim @left == (old @left).with_item_at(from, (old @left)[from] - count)
+
+  prove every column in 0..@dealt.size {
+    target = target_of(@mapping, column)
+    supply(@mapping, @left.with_item_at(from, @left[from] - count), target)
+        + (if column == to { count } else { 0 })
+      <= supply(@mapping, @left, target)
+  } by {
+    supply_falls(@mapping, @left, from, count, target_of(@mapping, column))
+  }
 
   @left[from] -= count
   @dealt[to] += count
+}
+
+// Each fraction is of an old bin that reaches its column.
+spec fn Ledger.allows(self, fractions: [Entry]) -> Bool {
+  every entry in fractions {
+    entry.row < @left.size and @mapping.reaches(entry.row, target_of(@mapping, entry.column))
+  }
 }
 
 // The field has the same counts as floats, and only decides the proportions. Here a missing count
@@ -28,9 +60,13 @@ pub fn deal(field: Field, counts: [Int], is_kept: [Bool]) -> Landed<Int> {
   claim result.bins.sum() + result.outside == counts.sum()
   claim result.bins.size == field.mapping.new_bin_count
   claim result.outside >= 0 and every count in result.bins { count >= 0 }
+  claim result.outside <= supply(field.mapping, counts, none)
+  claim every bin, count in result.bins { count <= supply(field.mapping, counts, bin) }
 
   outside = field.mapping.new_bin_count
   var ledger = Ledger {
+    mapping: field.mapping,
+    counts,
     left: counts.map(count => Count(count)),
     dealt: List.filled(outside + 1, 0),
   }
@@ -39,8 +75,6 @@ pub fn deal(field: Field, counts: [Int], is_kept: [Bool]) -> Landed<Int> {
   var fractions = List<Entry>()
   var columns = groups_of(field.mapping, is_kept).map(group => Column { group })
   for bin, count in counts {
-    invariant ledger.total() == counts.sum() and ledger.dealt.size == outside + 1
-    invariant ledger.left.size == counts.size and has_whole_rows(fractions)
     invariant every row in 0..counts.size {
       if row < bin {
         ledger.left[row] * one == row_sum(fractions, row)
@@ -67,13 +101,10 @@ fn Ledger.deal_whole(
   edit columns: [Column],
 ) {
   proved require bin < @left.size and has_whole_rows(fractions)
-  claim @total() == (old self).total() and @dealt.size == old @dealt.size
+  proved require @allows(fractions)
+    and every part in parts { @mapping.reaches(bin, part.overlap.target) }
   claim @left.size == old @left.size and @left == (old @left).with_item_at(bin, @left[bin])
-  claim has_whole_rows(fractions)
-  claim if (old fractions).all(entry => entry.row < bin) {
-    every entry in fractions { entry.row <= bin }
-  }
-
+  claim has_whole_rows(fractions) and @allows(fractions)
   claim every row: Int {
     row_sum(fractions, row)
       == row_sum(old fractions, row) + if row == bin { @left[bin] * one } else { 0 }
@@ -87,7 +118,6 @@ fn Ledger.deal_whole(
 
     invariant added >= 0 and @left[bin] * one == shares[at..].sum() + added
 
-    prove shares[at..].sum() == share + shares[at + 1..].sum() and shares[at + 1..].sum() >= 0
     target = parts[at].overlap.target else outside
     @move(bin, target, Count(share / one))
     columns[target].noise += share_noise(count, parts[at], share)
@@ -100,15 +130,12 @@ fn Ledger.deal_whole(
 
 // Moves one count for each fraction that rounds up, which leaves none in the old bins.
 fn Ledger.deal_odd(edit self, fractions: [Entry], ups: [Bool]) {
-  proved require ups.size == fractions.size and every entry in fractions { entry.row < @left.size }
+  proved require ups.size == fractions.size and @allows(fractions)
   proved require every row, count in @left { count == ups_in_row(fractions, ups, row, ups.size) }
-  claim @dealt.sum() == (old self).total() and @dealt.size == old @dealt.size
+  claim every count in @left { count == 0 }
 
   spec start = self
   for at, is_up in ups {
-    invariant @total() == start.total()
-      and @dealt.size == start.dealt.size
-      and @left.size == start.left.size
     invariant every row, count in @left {
       count == start.left[row] - ups_in_row(fractions, ups, row, at)
     }

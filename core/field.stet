@@ -17,6 +17,7 @@ pub fn Part.amount(self) -> F64 { @level * @overlap.share_of_old }
 
 // Returns the parts of an old bin. A missing one has none.
 pub fn Field.parts(self, bin: Int) -> List<Part> {
+  claim every part in result { @mapping.reaches(bin, part.overlap.target) }
   claim if is_nonnegative(@values) {
     every part in result { not (part.level < 0.0) }
   }

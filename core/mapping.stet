@@ -1,7 +1,10 @@
 // How the bins of one grid overlap those of another.
 import ./axis { Axis }
-import ./cuts { CutAxis, Share }
+import ./cuts { CutAxis, Share, is_cut_of }
+import ./geometry { bins_from, reaches, reaches_along }
 import ./problem { Problem }
+
+part proofs/mapping
 
 // A grid has one axis for each dimension. Its bins are numbered in row-major order, so the last
 // axis changes fastest. A mapping keeps each axis's pieces apart, and multiplies them out on
@@ -12,6 +15,16 @@ pub type Mapping {
   pub readonly old_bin_count: Size,
   pub readonly new_bin_count: Size,
   cuts: List<CutAxis>,
+}
+  claim @cuts.size == @old_axes.size
+    and @cuts.size == @new_axes.size
+    and every axis, cut in @cuts { is_cut_of(cut, @old_axes[axis], @new_axes[axis]) }
+  claim @old_bin_count == bins_from(@old_axes, 0) and @new_bin_count == bins_from(@new_axes, 0)
+
+// By the edges alone, part of an old bin lies in the target: a new bin, or none for the outside.
+pub spec fn Mapping.reaches(self, old_bin: Int, target: Int?) -> Bool {
+  (target is none or target is some(bin) and 0 <= bin < @new_bin_count)
+    and reaches(@old_axes, old_bin, @new_axes, target, @old_axes.size)
 }
 
 // A part of an old bin that lies in one new bin. If it's outside the new edges, it has no target,
@@ -34,8 +47,12 @@ pub fn Mapping.new(from: [Axis], to: [Axis]) -> Mapping fails Problem {
 }
 
 fn bin_count(axes: [Axis]) -> Size fails Problem {
+  claim if succeeds { result == bins_from(axes, 0) }
+
   var count: Size = 1
-  for axis in axes {
+  for at, axis in axes {
+    invariant count * bins_from(axes, at) == bins_from(axes, 0)
+
     product = count.checked_mul(axis.bin_count()) else fail :too_large
     count = Size.of(product) else fail :too_large
   }
@@ -47,12 +64,20 @@ fn bin_count(axes: [Axis]) -> Size fails Problem {
 pub fn Mapping.overlaps(self, old_bin: Int) -> List<Overlap> {
   require 0 <= old_bin < @old_bin_count
 
+  claim every overlap in result { @reaches(old_bin, overlap.target) }
+
   var overlaps: List<Overlap> = [Overlap { target: 0, share_of_old: 1.0, share_of_new: 1.0 }]
   for axis, cut in @cuts {
+    invariant every overlap in overlaps { @leads_to(old_bin, overlap.target, axis) }
+
     var finer = List<Overlap>()
     pieces = @pieces(old_bin, axis)
     for overlap in overlaps {
-      for piece in pieces { finer.push(overlap.within(piece, cut.coverage.size)) }
+      for piece in pieces {
+        next = overlap.within(piece, cut.coverage.size)
+        proof leads_further(self, old_bin, axis, overlap.target, piece.target, next.target)
+        finer.push(next)
+      }
     }
 
     overlaps = finer
@@ -128,12 +153,21 @@ fn Mapping.pieces(self, old_bin: Int, axis: Int) -> [cuts.Piece] {
 
 // Returns how far along one of a grid's axes a bin is.
 fn position(axes: [Axis], bin: Int, axis: Int) -> Int {
+  claim result == bin / bins_from(axes, axis + 1) % axes[axis].bin_count()
+
   bin / stride(axes, axis) % axes[axis].bin_count()
 }
 
 // Returns how much a bin's number grows with one step along an axis.
 fn stride(axes: [Axis], axis: Int) -> Int {
+  claim result == bins_from(axes, axis + 1)
+
   var product = 1
-  for later in axes[axis + 1..] { product *= later.bin_count() }
+  for at, later in axes[axis + 1..] {
+    invariant product * bins_from(axes, axis + 1 + at) == bins_from(axes, axis + 1)
+
+    product *= later.bin_count()
+  }
+
   product
 }

@@ -38,7 +38,11 @@ pub fn averages(field: Field) -> Landed<F64> {
   var bins = List.filled(field.mapping.new_bin_count, 0.0), outside = 0.0
   var covered = List.filled(field.mapping.new_bin_count, 0.0)
   for bin in 0..field.values.size {
+    invariant if is_nonnegative(field.values) { has_no_negative(Landed { bins, outside }) }
+
     for Part { overlap, level } in field.parts(bin) {
+      invariant if is_nonnegative(field.values) { has_no_negative(Landed { bins, outside }) }
+
       target = overlap.target else {
         outside += level * overlap.share_of_old * axis.volume(field.mapping.old_axes, bin)
         continue

@@ -1,0 +1,54 @@
+// What the edges alone say about two grids. Claims are written in these terms, and no code uses
+// them.
+import ./axis { Axis }
+
+// Returns the lower of two of an axis's edges.
+pub spec fn low(axis: Axis, first: Int, last: Int) -> F64 {
+  require 0 <= first <= last < axis.edges.size
+
+  min(axis.edges[first], axis.edges[last])
+}
+
+pub spec fn high(axis: Axis, first: Int, last: Int) -> F64 {
+  require 0 <= first <= last < axis.edges.size
+
+  max(axis.edges[first], axis.edges[last])
+}
+
+// Part of an old bin lies in the target, which is a new bin, or none for what's outside the new
+// edges. Touching isn't enough. On an axis that wraps, this allows any target.
+pub spec fn reaches_along(from: Axis, bin: Int, to: Axis, target: Int?) -> Bool {
+  if not (0 <= bin < from.bin_count()) { return false }
+
+  (start, end) = (low(from, bin, bin + 1), high(from, bin, bin + 1))
+  wraps = to.period is not none
+  if target is some(at) {
+    0 <= at < to.bin_count()
+      and (wraps or start < high(to, at, at + 1) and low(to, at, at + 1) < end)
+  } else {
+    wraps or start < low(to, 0, to.bin_count()) or high(to, 0, to.bin_count()) < end
+  }
+}
+
+// Returns how many bins the axes from `first` on make.
+pub spec fn bins_from(axes: [Axis], first: Int) -> Int {
+  decreases axes.size - first
+  claim result >= 1
+
+  if 0 <= first < axes.size { axes[first].bin_count() * bins_from(axes, first + 1) } else { 1 }
+}
+
+// An old bin reaches a new one if it does along every axis, and the outside if it does along any.
+// The grids are those of the first `count` axes, and their bins are numbered row by row.
+pub spec fn reaches(from: [Axis], bin: Int, to: [Axis], target: Int?, count: Int) -> Bool {
+  if not (0 < count <= min(from.size, to.size)) { return target == 0 }
+
+  (old_axis, new_axis) = (from[count - 1], to[count - 1])
+  (outer, here) = (bin / old_axis.bin_count(), bin % old_axis.bin_count())
+  if target is some(at) {
+    reaches_along(old_axis, here, new_axis, at % new_axis.bin_count())
+      and reaches(from, outer, to, at / new_axis.bin_count(), count - 1)
+  } else {
+    reaches_along(old_axis, here, new_axis, none) or reaches(from, outer, to, none, count - 1)
+  }
+}
