@@ -18,6 +18,7 @@
 - A negative count is refused. Amounts and averages may be negative.
 - Only the old values' errors are carried. None is added for how a value really lies inside its old bin.
 - Coverage that falls short of 1, or of the required share, by less than one part in a billion is reported as that share. Edges such as 0.3 and 3 * 0.1 would otherwise make a bin go missing.
+- A new bin is missing if each of its overlaps is too small a share of it for a float, which is below about 10^-323.
 - An axis that wraps goes all the way around if its edges span the period to within one part in a billion. Its last edge is then moved to close it exactly.
 - An axis has to wrap with the same period in both grids, or in neither.
 - On an axis that wraps, a new edge that's within float rounding of an old one is put on it. A bin that's too narrow to survive a shift by one period is refused. A new bin that's too narrow to tell apart at the old edges' magnitude is missing.

@@ -10,9 +10,15 @@ pub fn measure(mapping: Mapping, has_value: [Bool], required: Share) -> List<Sha
   require has_value.size == mapping.old_bin_count
 
   var coverage = mapping.coverage()
-  if has_value.has(false) { discount_gaps(edit coverage, mapping, has_value) }
+  if has_value.has(false) or coverage.any(may_underflow) {
+    discount_gaps(edit coverage, mapping, has_value)
+  }
+
   coverage.map(share => without_rounding_error(share, required))
 }
+
+// Each overlap of such a bin may be too small for a float, and then no value counts toward it.
+fn may_underflow(share: Share) -> Bool { 0.0 < share < F64.smallest_normal() }
 
 // Scaling the edges' coverage by a ratio leaves it exact in a bin that has no gaps, however many
 // overlaps that bin has.
@@ -27,7 +33,7 @@ fn discount_gaps(edit coverage: [Share], mapping: Mapping, has_value: [Bool]) {
   }
 
   for bin, gap in gaps {
-    if gap > 0.0 { coverage[bin] *= filled[bin] / (filled[bin] + gap) }
+    coverage[bin] *= if filled[bin] > 0.0 { filled[bin] / (filled[bin] + gap) } else { 0.0 }
   }
 }
 

@@ -48,3 +48,15 @@ test "averages with errors stay in range on any edges, or are refused as too lar
   rebinned = rebin.averages(mapping, values, each_option(), errors) catch :too_large { return }
   expect rebinned.values.all(value => 1.0 <= (value else 1.0) <= 2.0)
 }
+
+test "a bin whose overlaps are too small for a float is missing, and isn't given a 0" {
+  unit = Axis([0, 1])
+  mapping = Mapping([Axis([0, 1e-162, 2e-162]), Axis([0, 2e-162])], [unit, unit])
+  value = each(some(5.0), none)
+  expect rebin.averages(mapping, [value, value], each_option()).values == [none]
+}
+
+test "a bin that ends at the largest float still gets what overlaps it" {
+  mapping = Mapping([Axis([85, 86])], [Axis([85, F64.max_value()])])
+  expect rebin.averages(mapping, [5], each_option()).values == [5]
+}
