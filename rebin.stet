@@ -50,6 +50,13 @@ pub fn amounts(
 ) -> Rebinned<F64> fails Problem {
   claim if succeeds { marks_missing(result, options) }
   claim if succeeds and is_nonnegative(values) { has_no_negative(result) }
+  claim if mapping.has_same_edges() and succeeds {
+    result.values == values and result.outside == 0.0 and result.withheld == 0.0
+  }
+
+  claim if mapping.has_same_edges() and are_valid(mapping, values) and uncertainty is none {
+    succeeds
+  }
 
   check_values(mapping, values)
   coverage = coverage_of(mapping, values, options)
@@ -61,6 +68,7 @@ pub fn amounts(
   var withheld = Sum()
   for bin, amount in landed.bins {
     invariant if is_nonnegative(values) { not withheld.is_negative() }
+    invariant if mapping.has_same_edges() { withheld.is_exactly(0.0) }
 
     if kept[bin] is none { withheld.add(amount) }
   }
@@ -84,6 +92,13 @@ pub fn averages(
 ) -> Rebinned<F64> fails Problem {
   claim if succeeds { marks_missing(result, options) }
   claim if succeeds and is_nonnegative(values) { has_no_negative(result) }
+  claim if mapping.has_same_edges() and succeeds {
+    result.values == values and result.outside == 0.0 and result.withheld == 0.0
+  }
+
+  claim if mapping.has_same_edges() and are_valid(mapping, values) and uncertainty is none {
+    succeeds
+  }
 
   check_values(mapping, values)
   coverage = coverage_of(mapping, values, options)
@@ -95,6 +110,7 @@ pub fn averages(
   var withheld = 0.0
   for bin, average in landed.bins {
     invariant if is_nonnegative(values) { not (withheld < 0.0) }
+    invariant if mapping.has_same_edges() { withheld == 0.0 }
 
     if kept[bin] is none and coverage[bin] > 0.0 {
       withheld += average * coverage[bin] * axis.volume(mapping.new_axes, bin)
@@ -138,6 +154,10 @@ pub fn counts(
 
   claim if succeeds { marks_missing(result, options) }
 
+  claim if mapping.has_same_edges() and succeeds {
+    result.values == values and result.outside == 0 and result.withheld == 0
+  }
+
   // Nothing else is refused.
   claim if uncertainty is none {
     fails
@@ -160,6 +180,7 @@ pub fn counts(
   var withheld = 0
   for bin, count in landed.bins {
     invariant withheld >= 0 and total_of(kept[..bin]) + withheld == landed.bins[..bin].sum()
+    invariant if mapping.has_same_edges() { withheld == 0 }
 
     if kept[bin] is none { withheld += count }
   }
@@ -227,6 +248,10 @@ spec fn total_of(values: [Int?]) -> Int { values.sum(value => value else 0) }
 
 spec fn supply(mapping: Mapping, values: [Int?], target: Int?) -> Int {
   dealing.supply(mapping, values.map(value => value else 0), target)
+}
+
+spec fn are_valid(mapping: Mapping, values: [F64?]) -> Bool {
+  values.size == mapping.old_bin_count and every value in values { (value else 0.0).is_finite() }
 }
 
 spec fn has_no_negative(rebinned: Rebinned<F64>) -> Bool {

@@ -9,6 +9,13 @@ const rounding_slack = 1e-9
 pub fn measure(mapping: Mapping, has_value: [Bool], required: Share) -> List<Share> {
   require has_value.size == mapping.old_bin_count
 
+  claim result.size == mapping.new_bin_count
+  claim if mapping.has_same_edges() {
+    every bin, share in result {
+      share == if has_value[bin] { 1.0 } else { 0.0 }
+    }
+  }
+
   var coverage = mapping.coverage()
   if has_value.has(false) or coverage.any(may_underflow) {
     discount_gaps(edit coverage, mapping, has_value)
@@ -23,16 +30,35 @@ fn may_underflow(share: Share) -> Bool { 0.0 < share < F64.smallest_normal() }
 // Scaling the edges' coverage by a ratio leaves it exact in a bin that has no gaps, however many
 // overlaps that bin has.
 fn discount_gaps(edit coverage: [Share], mapping: Mapping, has_value: [Bool]) {
+  proved require has_value.size == mapping.old_bin_count and coverage.size == mapping.new_bin_count
+  claim if mapping.has_same_edges() {
+    every bin, share in coverage {
+      share == if has_value[bin] { (old coverage)[bin] } else { 0.0 }
+    }
+  }
+
   var filled = List.filled(coverage.size, 0.0), gaps = List.filled(coverage.size, 0.0)
   for bin, is_filled in has_value {
-    for overlap in mapping.overlaps(bin) {
+    invariant if mapping.has_same_edges() { are_counted(filled, gaps, has_value, bin) }
+
+    for done, overlap in mapping.overlaps(bin) {
+      invariant if mapping.has_same_edges() { are_counted(filled, gaps, has_value, bin + done) }
+
       target = overlap.target else continue
       edit total = if is_filled { filled[target] } else { gaps[target] }
       total += overlap.share_of_new
     }
   }
 
+  spec before = coverage
   for bin, gap in gaps {
+    invariant every at in bin..coverage.size { identical(coverage[at], before[at]) }
+    invariant if mapping.has_same_edges() {
+      every at in 0..bin {
+        coverage[at] == if has_value[at] { before[at] } else { 0.0 }
+      }
+    }
+
     coverage[bin] *= if filled[bin] > 0.0 { filled[bin] / (filled[bin] + gap) } else { 0.0 }
   }
 }
@@ -40,11 +66,23 @@ fn discount_gaps(edit coverage: [Share], mapping: Mapping, has_value: [Bool]) {
 // A share that's a rounding error short of everything, or of what's required, is raised to that.
 fn without_rounding_error(share: Share, required: Share) -> Share {
   claim share <= result <= share + 2e-9
+  claim (result == 0.0) == (share == 0.0)
 
+  if share == 0.0 { return share }
   if share >= 1.0 - rounding_slack { return 1.0 }
   if required * (1.0 - rounding_slack) <= share < required { required } else { share }
 }
 
 pub fn is_enough(coverage: Share, required: Share) -> Bool {
   coverage > 0.0 and coverage >= required
+}
+
+// With the same edges, each bin before `end` is either all filled or not filled at all.
+spec fn are_counted(filled: [F64], gaps: [F64], has_value: [Bool], end: Int) -> Bool {
+  filled.size == has_value.size
+    and gaps.size == has_value.size
+    and every bin, is_filled in has_value {
+      filled[bin] == (if is_filled and bin < end { 1.0 } else { 0.0 })
+        and (gaps[bin] == 0.0 or not is_filled)
+    }
 }

@@ -25,18 +25,30 @@ data Stretch { start: F64, end: F64, target: Size? }
 // A new edge, and the bin that starts there.
 data Boundary { at: F64, next: Size? }
 
-// Each piece lies where it says it does.
+// Each piece lies where it says it does, and if the edges are the same, no bin is cut.
 pub spec fn is_cut_of(cut: CutAxis, from: Axis, to: Axis) -> Bool {
   cut.pieces.size == from.bin_count()
     and cut.coverage.size == to.bin_count()
+    and (from.edges != to.edges or is_uncut(cut))
     and every bin, pieces in cut.pieces {
       every piece in pieces { reaches_along(from, bin, to, piece.target) }
     }
 }
 
+spec fn is_uncut(cut: CutAxis) -> Bool {
+  (every share in cut.coverage { share == 1.0 }) and every bin, pieces in cut.pieces {
+    pieces is [piece]
+      and piece.target == bin
+      and piece.share_of_old == 1.0
+      and piece.share_of_new == 1.0
+  }
+}
+
 pub fn cut(from: Axis, to: Axis) -> CutAxis {
   proved require from.period == to.period
   claim is_cut_of(result, from, to)
+
+  if from.edges == to.edges { return uncut(from.bin_count()) }
 
   // If the old edges fall, both axes are mirrored, so that everything below sees them rise.
   edges = from.edges.map(edge => edge * from.direction())
@@ -59,6 +71,16 @@ pub fn cut(from: Axis, to: Axis) -> CutAxis {
   }
 
   CutAxis { pieces, coverage: coverage_by(edges, from.is_closed, stretches, to.bin_count()) }
+}
+
+// Gives each bin whole to the new bin that has its number.
+fn uncut(bins: Size) -> CutAxis {
+  CutAxis {
+    pieces: List.filled_by(bins, bin => [
+      Piece { target: bin, share_of_old: 1.0, share_of_new: 1.0, offset: 0.0 },
+    ]),
+    coverage: List.filled(bins, 1.0),
+  }
 }
 
 // Returns the stretches that a new axis makes, mirrored as the old one's `edges` have been.

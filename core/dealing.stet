@@ -33,6 +33,7 @@ fn Ledger.move(edit self, from: Int, to: Int, count: Count) {
   proved require 0 <= from < @left.size and count <= @left[from]
   proved require @mapping.reaches(from, target_of(@mapping, to))
   claim @left == (old @left).with_item_at(from, (old @left)[from] - count)
+  claim @dealt == (old @dealt).with_item_at(to, (old @dealt)[to] + count)
 
   prove every column in 0..@dealt.size {
     target = target_of(@mapping, column)
@@ -62,6 +63,9 @@ pub fn deal(field: Field, counts: [Int], is_kept: [Bool]) -> Landed<Int> {
   claim result.outside >= 0 and every count in result.bins { count >= 0 }
   claim result.outside <= supply(field.mapping, counts, none)
   claim every bin, count in result.bins { count <= supply(field.mapping, counts, bin) }
+  claim if field.stays_put() and counts.size == field.values.size {
+    result.bins == counts and result.outside == 0
+  }
 
   outside = field.mapping.new_bin_count
   var ledger = Ledger {
@@ -80,6 +84,12 @@ pub fn deal(field: Field, counts: [Int], is_kept: [Bool]) -> Landed<Int> {
         ledger.left[row] * one == row_sum(fractions, row)
       } else {
         ledger.left[row] == counts[row] and row_sum(fractions, row) == 0
+      }
+    }
+
+    invariant if field.stays_put() and counts.size == field.values.size {
+      fractions.is_empty() and every at, dealt in ledger.dealt {
+        dealt == if at < bin { counts[at] } else { 0 }
       }
     }
 
@@ -110,6 +120,13 @@ fn Ledger.deal_whole(
       == row_sum(old fractions, row) + if row == bin { @left[bin] * one } else { 0 }
   }
 
+  spec is_uncut = parts is [only] and only.overlap.target == bin
+  claim if is_uncut {
+    fractions == old fractions and every at, dealt in @dealt {
+      dealt == (old @dealt)[at] + if at == bin { (old @left)[bin] } else { 0 }
+    }
+  }
+
   (count, outside) = (@left[bin], @dealt.size - 1)
   shares = exact_shares(count, parts)
   spec before = fractions
@@ -117,6 +134,11 @@ fn Ledger.deal_whole(
     spec added = fractions.sum(entry => entry.fraction) - before.sum(entry => entry.fraction)
 
     invariant added >= 0 and @left[bin] * one == shares[at..].sum() + added
+    invariant if is_uncut {
+      fractions == before and every i, dealt in @dealt {
+        dealt == (old @dealt)[i] + if i == bin and at == 1 { count } else { 0 }
+      }
+    }
 
     target = parts[at].overlap.target else outside
     @move(bin, target, Count(share / one))
@@ -133,6 +155,7 @@ fn Ledger.deal_odd(edit self, fractions: [Entry], ups: [Bool]) {
   proved require ups.size == fractions.size and @allows(fractions)
   proved require every row, count in @left { count == ups_in_row(fractions, ups, row, ups.size) }
   claim every count in @left { count == 0 }
+  claim if fractions.is_empty() { @dealt == old @dealt }
 
   spec start = self
   for at, is_up in ups {

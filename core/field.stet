@@ -18,6 +18,14 @@ pub fn Part.amount(self) -> F64 { @level * @overlap.share_of_old }
 // Returns the parts of an old bin. A missing one has none.
 pub fn Field.parts(self, bin: Int) -> List<Part> {
   claim every part in result { @mapping.reaches(bin, part.overlap.target) }
+  claim if @mapping.has_same_edges() {
+    if @values[bin] is some(value) {
+      result is [only] and only.overlap.is_all_of(bin) and identical(only.level, value)
+    } else {
+      result.is_empty()
+    }
+  }
+
   claim if is_nonnegative(@values) {
     every part in result { not (part.level < 0.0) }
   }
@@ -46,4 +54,11 @@ pub fn Field.gradients(self, bin: Int) -> List<(Overlap, List<Partial>)> {
 
 pub spec fn is_nonnegative(values: [F64?]) -> Bool {
   every value in values { (value else 0.0) >= 0.0 }
+}
+
+// The edges are the same, and the values are ones that `rebin` accepts.
+pub spec fn Field.stays_put(self) -> Bool {
+  @mapping.has_same_edges()
+    and @values.size == @mapping.old_bin_count
+    and every value in @values { (value else 0.0).is_finite() }
 }

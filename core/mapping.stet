@@ -20,6 +20,11 @@ pub type Mapping {
     and @cuts.size == @new_axes.size
     and every axis, cut in @cuts { is_cut_of(cut, @old_axes[axis], @new_axes[axis]) }
   claim @old_bin_count == bins_from(@old_axes, 0) and @new_bin_count == bins_from(@new_axes, 0)
+  claim if @has_same_edges() { @old_bin_count == @new_bin_count }
+
+pub spec fn Mapping.has_same_edges(self) -> Bool {
+  every axis in 0..@old_axes.size { @old_axes[axis].edges == @new_axes[axis].edges }
+}
 
 // By the edges alone, part of an old bin lies in the target: a new bin, or none for the outside.
 pub spec fn Mapping.reaches(self, old_bin: Int, target: Int?) -> Bool {
@@ -31,12 +36,18 @@ pub spec fn Mapping.reaches(self, old_bin: Int, target: Int?) -> Bool {
 // and its share_of_new is 0.
 pub data Overlap { target: Size?, share_of_old: Share, share_of_new: Share }
 
+// It's all of an old bin, and all of the new one that has the same number.
+pub spec fn Overlap.is_all_of(self, bin: Int) -> Bool {
+  @target == bin and @share_of_old == 1.0 and @share_of_new == 1.0
+}
+
 pub fn Mapping.new(from: [Axis], to: [Axis]) -> Mapping fails Problem {
   if from.size != to.size { fail :axis_counts_differ(from.size, to.size) }
   for axis in 0..from.size {
     if from[axis].period != to[axis].period { fail :periods_differ(axis) }
   }
 
+  proof same_bins(from, to, 0)
   Mapping {
     old_axes: from,
     new_axes: to,
@@ -65,15 +76,39 @@ pub fn Mapping.overlaps(self, old_bin: Int) -> List<Overlap> {
   require 0 <= old_bin < @old_bin_count
 
   claim every overlap in result { @reaches(old_bin, overlap.target) }
+  claim if @has_same_edges() { result is [only] and only.is_all_of(old_bin) }
 
   var overlaps: List<Overlap> = [Overlap { target: 0, share_of_old: 1.0, share_of_new: 1.0 }]
   for axis, cut in @cuts {
     invariant every overlap in overlaps { @leads_to(old_bin, overlap.target, axis) }
+    invariant if @has_same_edges() {
+      overlaps is [only] and only.is_all_of(old_bin / bins_from(@old_axes, axis))
+    }
 
+    proof divides_twice(old_bin, bins_from(@old_axes, axis + 1), @old_axes[axis].bin_count())
     var finer = List<Overlap>()
     pieces = @pieces(old_bin, axis)
-    for overlap in overlaps {
-      for piece in pieces {
+    spec outer = old_bin / bins_from(@old_axes, axis + 1)
+    prove if @has_same_edges() {
+      pieces is [only]
+        and only.target == outer % cut.coverage.size
+        and only.share_of_old == 1.0
+        and only.share_of_new == 1.0
+    }
+
+    prove if @has_same_edges() { overlaps[0].is_all_of(outer / cut.coverage.size) }
+    for row, overlap in overlaps {
+      invariant every each in finer { @leads_to(old_bin, each.target, axis + 1) }
+      invariant if @has_same_edges() {
+        finer.size == row and every each in finer { each.is_all_of(outer) }
+      }
+
+      for at, piece in pieces {
+        invariant every each in finer { @leads_to(old_bin, each.target, axis + 1) }
+        invariant if @has_same_edges() {
+          finer.size == at and every each in finer { each.is_all_of(outer) }
+        }
+
         next = overlap.within(piece, cut.coverage.size)
         proof leads_further(self, old_bin, axis, overlap.target, piece.target, next.target)
         finer.push(next)
@@ -101,10 +136,16 @@ fn Overlap.within(self, piece: cuts.Piece, new_bins: Size) -> Overlap {
 
 // Returns the share of each new bin that lies within the old edges.
 pub fn Mapping.coverage(self) -> List<Share> {
+  claim if @has_same_edges() {
+    every share in result { share == 1.0 }
+  }
+
   List.filled_by(@new_bin_count, bin => @coverage_of(bin))
 }
 
 fn Mapping.coverage_of(self, new_bin: Int) -> Share {
+  claim if @has_same_edges() { result == 1.0 }
+
   var share: Share = 1.0, rest = new_bin
   for cut in reverse @cuts {
     share *= cut.coverage[rest % cut.coverage.size]
@@ -134,6 +175,8 @@ internal fn Mapping.offsets(self, old_bin: Int, axis: Int) -> List<F64> {
 }
 
 internal fn Mapping.is_split(self, old_bin: Int, axis: Int) -> Bool {
+  claim if @has_same_edges() { not result }
+
   @pieces(old_bin, axis).size > 1
 }
 

@@ -37,6 +37,7 @@ pub type Plane {
 // Returns none if the bin is flat.
 pub fn fit(field: Field, bin: Int, value: F64) -> Plane? {
   claim if is_nonnegative(field.values) and result is some(plane) { plane.is_nonnegative() }
+  claim if field.mapping.has_same_edges() { result is none }
 
   if field.slope == :flat { return none }
 
@@ -99,6 +100,7 @@ fn smaller(a: Difference, b: Difference) -> Difference {
 // none along an axis that doesn't cut it.
 fn tilt_along(field: Field, center: Reading, axis: Int) -> Tilt? {
   claim if is_nonnegative(field.values) and result is some(tilt) { tilt.lower.is_nonnegative() }
+  claim if field.mapping.has_same_edges() { result is none }
 
   if not field.mapping.is_split(center.bin, axis) { return none }
   (before, before_width) = try neighbor(field, center.bin, axis, -1)

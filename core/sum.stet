@@ -6,10 +6,15 @@
 // `lost` adds up what rounding has dropped from the plain sum.
 pub type Sum { plain: F64, lost: F64 }
 
-pub fn Sum.new() -> Sum { Sum { plain: 0.0, lost: 0.0 } }
+pub fn Sum.new() -> Sum {
+  claim result.is_exactly(0.0)
+
+  Sum { plain: 0.0, lost: 0.0 }
+}
 
 pub fn Sum.add(edit self, x: F64) {
   claim if not (old self).is_negative() and not (x < 0.0) { not @is_negative() }
+  claim if (old self).is_exactly(0.0) and x.is_finite() { @is_exactly(x) }
 
   next = @plain + x
   @lost += if @plain.abs() >= x.abs() { (@plain - next) + x } else { (x - next) + @plain }
@@ -19,8 +24,13 @@ pub fn Sum.add(edit self, x: F64) {
 // The correction never changes the plain sum's sign, or hides that it overflowed.
 pub fn Sum.value(self) -> F64 {
   claim if not @is_negative() { not (result < 0.0) }
+  claim every x: F64 {
+    if @is_exactly(x) { result == x }
+  }
 
   if @lost.abs() <= @plain.abs() { @plain + @lost } else { @plain }
 }
 
 pub spec fn Sum.is_negative(self) -> Bool { @plain < 0.0 }
+
+pub spec fn Sum.is_exactly(self, x: F64) -> Bool { @plain == x and @lost == 0.0 }

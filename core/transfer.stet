@@ -10,15 +10,28 @@ pub data Landed<T> { bins: List<T>, outside: T }
 pub fn amounts(field: Field) -> Landed<F64> {
   claim result.bins.size == field.mapping.new_bin_count
   claim if is_nonnegative(field.values) { has_no_negative(result) }
+  claim if field.stays_put() { has_old_values(result, field.values) }
 
   var bins = List.filled(field.mapping.new_bin_count, Sum()), outside = Sum()
   for bin in 0..field.values.size {
-    invariant if is_nonnegative(field.values) {
-      not outside.is_negative() and every sum in bins { not sum.is_negative() }
-    }
+    for done, part in field.parts(bin) {
+      invariant if is_nonnegative(field.values) {
+        not outside.is_negative() and every sum in bins { not sum.is_negative() }
+      }
 
-    for part in field.parts(bin) {
+      invariant if field.stays_put() {
+        outside.is_exactly(0.0) and are_filled(bins, field.values, bin + done)
+      }
+
       amount = part.amount()
+      prove if field.stays_put() {
+        done == 0 and part.overlap.target == bin and bins[bin].is_exactly(0.0)
+      }
+
+      prove if field.stays_put() {
+        amount == (field.values[bin] else 0.0) and amount.is_finite()
+      }
+
       if part.overlap.target is some(target) {
         bins[target].add(amount)
       } else {
@@ -34,13 +47,20 @@ pub fn amounts(field: Field) -> Landed<F64> {
 pub fn averages(field: Field) -> Landed<F64> {
   claim result.bins.size == field.mapping.new_bin_count
   claim if is_nonnegative(field.values) { has_no_negative(result) }
+  claim if field.stays_put() { has_old_values(result, field.values) }
 
   var bins = List.filled(field.mapping.new_bin_count, 0.0), outside = 0.0
   var covered = List.filled(field.mapping.new_bin_count, 0.0)
   for bin in 0..field.values.size {
-    invariant if is_nonnegative(field.values) { has_no_negative(Landed { bins, outside }) }
+    invariant if field.stays_put() {
+      outside == 0.0 and are_blended(bins, covered, field.values, bin)
+    }
 
-    for Part { overlap, level } in field.parts(bin) {
+    for done, Part { overlap, level } in field.parts(bin) {
+      invariant if field.stays_put() {
+        outside == 0.0 and are_blended(bins, covered, field.values, bin + done)
+      }
+
       invariant if is_nonnegative(field.values) { has_no_negative(Landed { bins, outside }) }
 
       target = overlap.target else {
@@ -61,10 +81,32 @@ pub fn averages(field: Field) -> Landed<F64> {
 // Moves a running mean toward a value. The clamp only undoes rounding, so that a mean of values
 // that are all 100 is 100, and not 100.00000000000001.
 fn blend(mean: F64, value: F64, weight: Share) -> F64 {
+  claim if mean == 0.0 and weight == 1.0 and value.is_finite() { result == value }
+
   ((1.0 - weight) * mean + weight * value).clamp(min(mean, value), max(mean, value))
 }
 
 // A sum that overflows can become NaN here. The caller refuses that.
 spec fn has_no_negative(landed: Landed<F64>) -> Bool {
   not (landed.outside < 0.0) and every value in landed.bins { not (value < 0.0) }
+}
+
+// Each bin has its old value, or 0 if that's missing, and nothing is outside.
+spec fn has_old_values(landed: Landed<F64>, values: [F64?]) -> Bool {
+  landed.outside == 0.0
+    and landed.bins.size == values.size
+    and every bin, value in values { landed.bins[bin] == (value else 0.0) }
+}
+
+// The bins before `end` have their old values, and the rest have nothing yet.
+spec fn are_filled(sums: [Sum], values: [F64?], end: Int) -> Bool {
+  sums.size == values.size and every bin, sum in sums {
+    sum.is_exactly(if bin < end { values[bin] else 0.0 } else { 0.0 })
+  }
+}
+
+spec fn are_blended(means: [F64], covered: [F64], values: [F64?], end: Int) -> Bool {
+  means.size == values.size and covered.size == values.size and every bin, mean in means {
+    if bin < end { mean == (values[bin] else 0.0) } else { mean == 0.0 and covered[bin] == 0.0 }
+  }
 }

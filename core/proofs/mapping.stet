@@ -47,3 +47,13 @@ proof fn numbers_by_rows(row: Int, column: Int, width: Int, stride: Int) {
   claim (row * width + column) / width == row and (row * width + column) % width == column
   claim (row * width + column + 1) * stride <= (row + 1) * (width * stride)
 }
+
+proof fn same_bins(from: [Axis], to: [Axis], first: Int) {
+  require from.size == to.size and 0 <= first <= from.size
+  decreases from.size - first
+  claim if every axis in 0..from.size { from[axis].edges == to[axis].edges } {
+    bins_from(from, first) == bins_from(to, first)
+  }
+
+  if first < from.size { same_bins(from, to, first + 1) }
+}
