@@ -48,7 +48,10 @@ pub fn amounts(
   options: Options = Options {},
   uncertainty: Uncertainty? = none,
 ) -> Rebinned<F64> fails Problem {
-  claim if succeeds { marks_missing(result, options) }
+  claim if succeeds {
+    marks_missing(result, options) and has_true_coverage(result, mapping, values)
+  }
+
   claim if succeeds and is_nonnegative(values) { has_no_negative(result) }
   claim if mapping.has_same_edges() and succeeds {
     result.values == values and result.outside == 0.0 and result.withheld == 0.0
@@ -90,7 +93,10 @@ pub fn averages(
   options: Options = Options {},
   uncertainty: Uncertainty? = none,
 ) -> Rebinned<F64> fails Problem {
-  claim if succeeds { marks_missing(result, options) }
+  claim if succeeds {
+    marks_missing(result, options) and has_true_coverage(result, mapping, values)
+  }
+
   claim if succeeds and is_nonnegative(values) { has_no_negative(result) }
   claim if mapping.has_same_edges() and succeeds {
     result.values == values and result.outside == 0.0 and result.withheld == 0.0
@@ -152,7 +158,9 @@ pub fn counts(
       and every bin, value in result.values { (value else 0) <= supply(mapping, values, bin) }
   }
 
-  claim if succeeds { marks_missing(result, options) }
+  claim if succeeds {
+    marks_missing(result, options) and has_true_coverage(result, mapping, values)
+  }
 
   claim if mapping.has_same_edges() and succeeds {
     result.values == values and result.outside == 0 and result.withheld == 0
@@ -261,5 +269,11 @@ spec fn has_no_negative(rebinned: Rebinned<F64>) -> Bool {
 spec fn marks_missing<T: Plain>(rebinned: Rebinned<T>, options: Options) -> Bool {
   rebinned.values.size == rebinned.coverage.size and every bin, share in rebinned.coverage {
     (rebinned.values[bin] is none) == (share == 0.0 or share < options.required_coverage)
+  }
+}
+
+spec fn has_true_coverage<T: Plain>(rebinned: Rebinned<T>, mapping: Mapping, values: [T?]) -> Bool {
+  rebinned.coverage.size == mapping.new_bin_count and every bin, share in rebinned.coverage {
+    coverages.fits_edges(mapping, values.map(value => value is not none), bin, share)
   }
 }

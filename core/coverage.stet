@@ -10,6 +10,7 @@ pub fn measure(mapping: Mapping, has_value: [Bool], required: Share) -> List<Sha
   require has_value.size == mapping.old_bin_count
 
   claim result.size == mapping.new_bin_count
+  claim every bin, share in result { fits_edges(mapping, has_value, bin, share) }
   claim if mapping.has_same_edges() {
     every bin, share in result {
       share == if has_value[bin] { 1.0 } else { 0.0 }
@@ -24,6 +25,23 @@ pub fn measure(mapping: Mapping, has_value: [Bool], required: Share) -> List<Sha
   coverage.map(share => without_rounding_error(share, required))
 }
 
+// What the edges and the missing values say about a new bin's coverage. That leaves out how far it
+// falls where only some of the values are missing.
+pub spec fn fits_edges(mapping: Mapping, has_value: [Bool], bin: Int, coverage: F64) -> Bool {
+  within = mapping.share_within(bin)
+  has_gaps = has_value.has(false)
+  if has_gaps and reaches_no_value(mapping, has_value, bin) and coverage != 0.0 { return false }
+  if mapping.wraps() { return true }
+
+  coverage <= within + 2e-9
+    and (within > 0.0 or coverage == 0.0)
+    and (has_gaps or within < F64.smallest_normal() or coverage >= within)
+}
+
+spec fn reaches_no_value(mapping: Mapping, has_value: [Bool], bin: Int) -> Bool {
+  every old_bin, is_filled in has_value { not (is_filled and mapping.reaches(old_bin, bin)) }
+}
+
 // Each overlap of such a bin may be too small for a float, and then no value counts toward it.
 fn may_underflow(share: Share) -> Bool { 0.0 < share < F64.smallest_normal() }
 
@@ -31,6 +49,10 @@ fn may_underflow(share: Share) -> Bool { 0.0 < share < F64.smallest_normal() }
 // overlaps that bin has.
 fn discount_gaps(edit coverage: [Share], mapping: Mapping, has_value: [Bool]) {
   proved require has_value.size == mapping.old_bin_count and coverage.size == mapping.new_bin_count
+  claim every bin, share in coverage {
+    is_discounted(mapping, has_value, bin, (old coverage)[bin], share)
+  }
+
   claim if mapping.has_same_edges() {
     every bin, share in coverage {
       share == if has_value[bin] { (old coverage)[bin] } else { 0.0 }
@@ -40,9 +62,15 @@ fn discount_gaps(edit coverage: [Share], mapping: Mapping, has_value: [Bool]) {
   var filled = List.filled(coverage.size, 0.0), gaps = List.filled(coverage.size, 0.0)
   for bin, is_filled in has_value {
     invariant if mapping.has_same_edges() { are_counted(filled, gaps, has_value, bin) }
+    invariant every at, total in filled {
+      if reaches_no_value(mapping, has_value, at) { total == 0.0 }
+    }
 
     for done, overlap in mapping.overlaps(bin) {
       invariant if mapping.has_same_edges() { are_counted(filled, gaps, has_value, bin + done) }
+      invariant every at, total in filled {
+        if reaches_no_value(mapping, has_value, at) { total == 0.0 }
+      }
 
       target = overlap.target else continue
       edit total = if is_filled { filled[target] } else { gaps[target] }
@@ -50,22 +78,30 @@ fn discount_gaps(edit coverage: [Share], mapping: Mapping, has_value: [Bool]) {
     }
   }
 
+  has_gaps = has_value.has(false)
   spec before = coverage
   for bin, gap in gaps {
     invariant every at in bin..coverage.size { identical(coverage[at], before[at]) }
+    invariant every at in 0..bin {
+      is_discounted(mapping, has_value, at, before[at], coverage[at])
+    }
+
     invariant if mapping.has_same_edges() {
       every at in 0..bin {
         coverage[at] == if has_value[at] { before[at] } else { 0.0 }
       }
     }
 
-    coverage[bin] *= if filled[bin] > 0.0 { filled[bin] / (filled[bin] + gap) } else { 0.0 }
+    if has_gaps or may_underflow(coverage[bin]) {
+      ratio: Share = if filled[bin] > 0.0 { filled[bin] / (filled[bin] + gap) } else { 0.0 }
+      coverage[bin] *= ratio
+    }
   }
 }
 
 // A share that's a rounding error short of everything, or of what's required, is raised to that.
 fn without_rounding_error(share: Share, required: Share) -> Share {
-  claim share <= result <= share + 2e-9
+  claim share <= result <= share + 1.5e-9
   claim (result == 0.0) == (share == 0.0)
 
   if share == 0.0 { return share }
@@ -84,5 +120,20 @@ spec fn are_counted(filled: [F64], gaps: [F64], has_value: [Bool], end: Int) -> 
     and every bin, is_filled in has_value {
       filled[bin] == (if is_filled and bin < end { 1.0 } else { 0.0 })
         and (gaps[bin] == 0.0 or not is_filled)
+    }
+}
+
+spec fn is_discounted(
+  mapping: Mapping,
+  has_value: [Bool],
+  bin: Int,
+  before: F64,
+  after: F64,
+) -> Bool {
+  after <= before
+    and if has_value.has(false) {
+      after == 0.0 or not reaches_no_value(mapping, has_value, bin)
+    } else {
+      after == before or before < F64.smallest_normal()
     }
 }

@@ -1,6 +1,6 @@
 // Cuts the bins of an old axis into pieces, at the edges of a new axis.
 import ./axis { Axis }
-import ./geometry { reaches_along }
+import ./geometry { reaches_along, share_along, share_of }
 
 part proofs/cuts
 
@@ -35,6 +35,12 @@ pub spec fn is_cut_of(cut: CutAxis, from: Axis, to: Axis) -> Bool {
     }
 }
 
+// Each new bin's coverage is what the edges say.
+pub spec fn measures(cut: CutAxis, from: Axis, to: Axis) -> Bool {
+  cut.coverage.size == to.bin_count()
+    and every bin, share in cut.coverage { share == share_along(from, to, bin) }
+}
+
 spec fn is_uncut(cut: CutAxis) -> Bool {
   (every share in cut.coverage { share == 1.0 }) and every bin, pieces in cut.pieces {
     pieces is [piece]
@@ -47,8 +53,19 @@ spec fn is_uncut(cut: CutAxis) -> Bool {
 pub fn cut(from: Axis, to: Axis) -> CutAxis {
   proved require from.period == to.period
   claim is_cut_of(result, from, to)
+  claim if to.period is none { measures(result, from, to) }
 
-  if from.edges == to.edges { return uncut(from.bin_count()) }
+  if from.edges == to.edges {
+    prove if to.period is none {
+      every bin in 0..to.bin_count() { share_along(from, to, bin) == 1.0 }
+    } by {
+      prove every bin in 0..to.bin_count() { share_along(from, to, bin) == 1.0 } by {
+        lies_between_ends(to, bin)
+      }
+    }
+
+    return uncut(from.bin_count())
+  }
 
   // If the old edges fall, both axes are mirrored, so that everything below sees them rise.
   edges = from.edges.map(edge => edge * from.direction())
@@ -70,7 +87,16 @@ pub fn cut(from: Axis, to: Axis) -> CutAxis {
     pieces.push(next)
   }
 
-  CutAxis { pieces, coverage: coverage_by(edges, from.is_closed, stretches, to.bin_count()) }
+  coverage = coverage_by(edges, from.is_closed, stretches, to.bin_count())
+  prove every bin in 0..to.bin_count() {
+    if to.period is none { coverage[bin] == share_along(from, to, bin) }
+  } by {
+    if to.period is none {
+      share_is_mirrored(from, to, bin, stretches[rank_of(bin, to, from.direction())])
+    }
+  }
+
+  CutAxis { pieces, coverage }
 }
 
 // Gives each bin whole to the new bin that has its number.
@@ -86,7 +112,12 @@ fn uncut(bins: Size) -> CutAxis {
 // Returns the stretches that a new axis makes, mirrored as the old one's `edges` have been.
 fn stretches_of(to: Axis, from: Axis, edges: [F64]) -> List<Stretch> {
   claim every stretch in result { is_stretch_of(stretch, to, from.direction()) }
-  claim if to.period is none { are_rising(result) }
+  claim if to.period is none { are_rising(result) and has_each_once(result) }
+  claim if to.period is none {
+    every bin in 0..to.bin_count() {
+      result.get(rank_of(bin, to, from.direction()))?.target == bin
+    }
+  }
 
   var boundaries = boundaries_of(to, from.direction())
   if to.period is some(period) {
@@ -101,10 +132,33 @@ fn stretches_of(to: Axis, from: Axis, edges: [F64]) -> List<Stretch> {
 // On an axis that wraps, a new bin can meet both ends of the old edges, in two stretches.
 fn coverage_by(edges: [F64], is_closed: Bool, stretches: [Stretch], new_bins: Size) -> List<Share> {
   claim result.size == new_bins
+  spec is_plain = not is_closed
+    and has_each_once(stretches)
+    and edges.size > 0
+    and edges[0].is_finite()
+    and edges[edges.size - 1].is_finite()
+    and edges[0] < edges[edges.size - 1]
+  claim if is_plain {
+    every stretch in stretches { is_measured(stretch, result, edges) }
+  }
 
   var coverage = List<Share>.filled(new_bins, 0.0)
-  for stretch in stretches {
+  for done, stretch in stretches {
+    invariant if is_plain {
+      every at in 0..done { is_measured(stretches[at], coverage, edges) }
+    }
+
+    invariant if is_plain {
+      every at in done..stretches.size {
+        if stretches[at].target is some(bin) and bin < new_bins { coverage[bin] == 0.0 }
+      }
+    }
+
     target = stretch.target else continue
+    proof if is_plain {
+      inside_is_share(stretch.start, stretch.end, edges[0], edges[edges.size - 1])
+    }
+
     inside = min(stretch.end, edges[edges.size - 1]) - max(stretch.start, edges[0])
     if inside > 0.0 {
       share = coverage[target] + inside / (stretch.end - stretch.start)

@@ -52,3 +52,31 @@ pub spec fn reaches(from: [Axis], bin: Int, to: [Axis], target: Int?, count: Int
     reaches_along(old_axis, here, new_axis, none) or reaches(from, outer, to, none, count - 1)
   }
 }
+
+// Returns the share of a new bin's width that lies between an old axis's ends. Neither axis wraps.
+pub spec fn share_along(from: Axis, to: Axis, bin: Int) -> F64 {
+  require 0 <= bin < to.bin_count()
+
+  share_of(
+    low(to, bin, bin + 1),
+    high(to, bin, bin + 1),
+    low(from, 0, from.bin_count()),
+    high(from, 0, from.bin_count()),
+  )
+}
+
+// Returns the share of the line from `start` to `end` that lies between `first` and `last`.
+pub spec fn share_of(start: F64, end: F64, first: F64, last: F64) -> F64 {
+  if first <= start and end <= last { return 1.0 }
+  if end <= first or last <= start { return 0.0 }
+  min((min(end, last) - max(start, first)) / (end - start), 1.0)
+}
+
+// The same for a new bin of a whole grid: the product of its shares along the axes from `first` on.
+pub spec fn share_within(from: [Axis], to: [Axis], bin: Int, first: Int) -> F64 {
+  decreases to.size - first
+
+  if not (0 <= first < min(from.size, to.size) and bin >= 0) { return 1.0 }
+  here = bin / bins_from(to, first + 1) % to[first].bin_count()
+  share_within(from, to, bin, first + 1) * share_along(from[first], to[first], here)
+}

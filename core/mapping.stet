@@ -1,7 +1,7 @@
 // How the bins of one grid overlap those of another.
 import ./axis { Axis }
-import ./cuts { CutAxis, Share, is_cut_of }
-import ./geometry { bins_from, reaches, reaches_along }
+import ./cuts { CutAxis, Share, is_cut_of, measures }
+import ./geometry { bins_from, reaches, reaches_along, share_along, share_within }
 import ./problem { Problem }
 
 part proofs/mapping
@@ -19,11 +19,21 @@ pub type Mapping {
   claim @cuts.size == @old_axes.size
     and @cuts.size == @new_axes.size
     and every axis, cut in @cuts { is_cut_of(cut, @old_axes[axis], @new_axes[axis]) }
+  claim every axis, cut in @cuts {
+    if @new_axes[axis].period is none { measures(cut, @old_axes[axis], @new_axes[axis]) }
+  }
   claim @old_bin_count == bins_from(@old_axes, 0) and @new_bin_count == bins_from(@new_axes, 0)
   claim if @has_same_edges() { @old_bin_count == @new_bin_count }
 
 pub spec fn Mapping.has_same_edges(self) -> Bool {
   every axis in 0..@old_axes.size { @old_axes[axis].edges == @new_axes[axis].edges }
+}
+
+pub spec fn Mapping.wraps(self) -> Bool { @new_axes.any(axis => axis.period is not none) }
+
+// By the edges alone, this much of a new bin lies within the old grid, if no axis wraps.
+pub spec fn Mapping.share_within(self, new_bin: Int) -> F64 {
+  share_within(@old_axes, @new_axes, new_bin, 0)
 }
 
 // By the edges alone, part of an old bin lies in the target: a new bin, or none for the outside.
@@ -136,6 +146,11 @@ fn Overlap.within(self, piece: cuts.Piece, new_bins: Size) -> Overlap {
 
 // Returns the share of each new bin that lies within the old edges.
 pub fn Mapping.coverage(self) -> List<Share> {
+  claim result.size == @new_bin_count
+  claim if not @wraps() {
+    every bin, share in result { share == @share_within(bin) }
+  }
+
   claim if @has_same_edges() {
     every share in result { share == 1.0 }
   }
@@ -143,11 +158,26 @@ pub fn Mapping.coverage(self) -> List<Share> {
   List.filled_by(@new_bin_count, bin => @coverage_of(bin))
 }
 
-fn Mapping.coverage_of(self, new_bin: Int) -> Share {
+fn Mapping.coverage_of(self, new_bin: Size) -> Share {
+  claim if not @wraps() { result == @share_within(new_bin) }
   claim if @has_same_edges() { result == 1.0 }
 
-  var share: Share = 1.0, rest = new_bin
-  for cut in reverse @cuts {
+  var share: Share = 1.0, rest = Int(new_bin)
+  for axis, cut in reverse @cuts {
+    invariant rest == new_bin / bins_from(@new_axes, axis)
+    invariant if not @wraps() { share == share_within(@old_axes, @new_axes, new_bin, axis) }
+    invariant if @has_same_edges() { share == 1.0 }
+
+    proof if not @wraps() {
+      keeps_product(
+        share,
+        cut.coverage[rest % cut.coverage.size],
+        share_within(@old_axes, @new_axes, new_bin, axis + 1),
+        share_along(@old_axes[axis], @new_axes[axis], rest % cut.coverage.size),
+      )
+    }
+
+    proof divides_twice(new_bin, bins_from(@new_axes, axis + 1), cut.coverage.size)
     share *= cut.coverage[rest % cut.coverage.size]
     rest /= cut.coverage.size
   }

@@ -109,3 +109,153 @@ proof fn mirror_keeps_order(a: F64, b: F64, c: F64, d: F64, mirror: F64) {
     a * mirror == -a and b * mirror == -b and c * mirror == -c and d * mirror == -d
   }
 }
+
+// Where a new bin's stretch is, on an axis that doesn't wrap. The first stretch is outside.
+spec fn rank_of(bin: Int, axis: Axis, mirror: F64) -> Int {
+  if axis.direction() == mirror { bin + 1 } else { axis.bin_count() - bin }
+}
+
+// No new bin has two stretches, and each has a finite start before a finite end.
+spec fn has_each_once(stretches: [Stretch]) -> Bool {
+  every at, stretch in stretches {
+    if stretch.target is not none {
+      stretch.start.is_finite()
+        and stretch.end.is_finite()
+        and stretch.start < stretch.end
+        and every before in 0..at { stretches[before].target != stretch.target }
+    }
+  }
+}
+
+spec fn is_measured(stretch: Stretch, coverage: [Share], edges: [F64]) -> Bool {
+  if stretch.target is some(bin) and bin < coverage.size and edges.size > 0 {
+    coverage[bin] == share_of(stretch.start, stretch.end, edges[0], edges[edges.size - 1])
+  } else {
+    true
+  }
+}
+
+proof fn lies_between_ends(axis: Axis, at: Int) {
+  require axis.period is none and 0 <= at <= axis.bin_count()
+
+  spec first = axis.edges[0]
+  spec last = axis.edges[axis.bin_count()]
+  claim if axis.direction() == 1.0 {
+    first <= axis.edges[at] <= last and first < last
+  } else {
+    first >= axis.edges[at] >= last and first > last
+  }
+}
+
+proof fn inside_is_share(start: F64, end: F64, first: F64, last: F64) {
+  require start.is_finite() and end.is_finite() and first.is_finite() and last.is_finite()
+  require start < end and first < last
+
+  spec inside = min(end, last) - max(start, first)
+  spec share = min(0.0 + inside / (end - start), 1.0)
+  claim if inside > 0.0 {
+    share != share or share == share_of(start, end, first, last)
+  } else {
+    share_of(start, end, first, last) == 0.0
+  }
+}
+
+proof fn share_is_mirrored(from: Axis, to: Axis, bin: Int, stretch: Stretch) {
+  require from.period is none and to.period is none and 0 <= bin < to.bin_count()
+  require stretch.target == bin and is_stretch_of(stretch, to, from.direction())
+
+  spec first = from.edges[0] * from.direction()
+  spec last = from.edges[from.bin_count()] * from.direction()
+  spec share = share_of(stretch.start, stretch.end, first, last)
+  claim first.is_finite() and last.is_finite() and first < last
+  claim share != share or share == share_along(from, to, bin)
+
+  mirror_keeps_share(
+    from.edges[0],
+    from.edges[from.bin_count()],
+    to.edges[bin],
+    to.edges[bin + 1],
+    from.direction(),
+    stretch.start,
+    stretch.end,
+  )
+}
+
+// The old edges run from a to b, and a new bin lies between c and d.
+proof fn mirror_keeps_share(a: F64, b: F64, c: F64, d: F64, mirror: F64, start: F64, end: F64) {
+  require a.is_finite() and b.is_finite() and c.is_finite() and d.is_finite()
+  require mirror == 1.0 and a < b or mirror == -1.0 and a > b
+  require start == min(c * mirror, d * mirror) and end == max(c * mirror, d * mirror) and c != d
+
+  spec share = share_of(start, end, a * mirror, b * mirror)
+  claim (a * mirror).is_finite() and (b * mirror).is_finite() and a * mirror < b * mirror
+  claim share != share or share == share_of(min(c, d), max(c, d), min(a, b), max(a, b))
+
+  (low, high) = (min(c, d), max(c, d))
+  mirror_is_exact(a, mirror)
+  mirror_is_exact(b, mirror)
+  mirror_is_exact(c, mirror)
+  mirror_is_exact(d, mirror)
+  keeps_share(low, high, min(a, b), max(a, b), start, end, a * mirror, b * mirror, mirror != 1.0)
+}
+
+proof fn mirror_is_exact(x: F64, mirror: F64) {
+  require x.is_finite()
+  claim if mirror == 1.0 { x * mirror == x }
+  claim if mirror == -1.0 { x * mirror == -x }
+}
+
+// The line from `start` to `end` is the one from `low` to `high`, or its mirror image.
+spec fn is_image(low: F64, high: F64, start: F64, end: F64, is_mirrored: Bool) -> Bool {
+  low.is_finite()
+    and high.is_finite()
+    and if is_mirrored { start == -high and end == -low } else { start == low and end == high }
+}
+
+proof fn keeps_share(
+  low: F64,
+  high: F64,
+  a: F64,
+  b: F64,
+  start: F64,
+  end: F64,
+  first: F64,
+  last: F64,
+  is_mirrored: Bool,
+) {
+  require low < high
+    and is_image(low, high, start, end, is_mirrored)
+    and is_image(a, b, first, last, is_mirrored)
+
+  spec share = share_of(start, end, first, last)
+  claim share != share or share == share_of(low, high, a, b)
+
+  keeps_length(max(low, a), min(high, b), max(start, first), min(end, last), is_mirrored)
+  keeps_ratio(
+    min(high, b) - max(low, a),
+    high - low,
+    min(end, last) - max(start, first),
+    end - start,
+  )
+}
+
+proof fn keeps_ratio(a: F64, b: F64, x: F64, y: F64) {
+  require a == x and b == y and b > 0.0
+  claim min(x / y, 1.0) != min(x / y, 1.0) or min(x / y, 1.0) == min(a / b, 1.0)
+}
+
+proof fn keeps_length(low: F64, high: F64, start: F64, end: F64, is_mirrored: Bool) {
+  require is_image(low, high, start, end, is_mirrored)
+  claim end - start == high - low
+
+  if is_mirrored { mirror_keeps_length(low, high, start, end) }
+}
+
+proof fn mirror_keeps_length(low: F64, high: F64, start: F64, end: F64) {
+  require low.is_finite() and high.is_finite() and start == -high and end == -low
+  claim end - start == high - low
+
+  prove end - start == end + -start
+  prove end + -start == high + -low
+  prove high + -low == high - low
+}

@@ -57,3 +57,9 @@ proof fn same_bins(from: [Axis], to: [Axis], first: Int) {
 
   if first < from.size { same_bins(from, to, first + 1) }
 }
+
+// Floats that are equal may still differ in the sign of a zero.
+proof fn keeps_product(a: F64, b: F64, x: F64, y: F64) {
+  require a == x and b == y and 0.0 <= a <= 1.0 and 0.0 <= b <= 1.0
+  claim a * b == x * y
+}
