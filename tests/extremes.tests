@@ -60,3 +60,47 @@ test "a bin that ends at the largest float still gets what overlaps it" {
   mapping = Mapping([Axis([85, 86])], [Axis([85, F64.max_value()])])
   expect rebin.averages(mapping, [5], each_option()).values == [5]
 }
+
+// Returns edges that lie up to 10^12 periods from 0, where moving them by whole periods rounds.
+fn far_axis(edit rng: Rng, period: F64, is_closed: Bool) -> Axis {
+  start = (rng.float() - 0.5) * 10.0.powi(rng.below(13))
+  var turns = List.filled_by(3, at => (F64(at) + 0.2 + 0.6 * rng.float()) / 3.0)
+  if is_closed { turns = [0.0] + turns + [1.0] }
+  if rng.chance(0.3) { turns.reverse() }
+
+  // A whole number of periods apart, the first and last edges span exactly one.
+  origin = if is_closed { start.round() } else { start }
+  Axis.wrapping(turns.map(turn => (origin + turn) * period), period)
+}
+
+fn far_mapping(edit rng: Rng) -> Mapping {
+  period = 360.0.ldexp(rng.below(1800) - 900)
+  (from_closed, to_closed) = (rng.chance(0.5), rng.chance(0.5))
+  Mapping([far_axis(edit rng, period, from_closed)], [far_axis(edit rng, period, to_closed)])
+}
+
+test "a full circle takes everything and covers everything, however far its edges are from 0" (
+  seed: u32,
+) {
+  var rng = random.new(seed)
+  mapping = far_mapping(edit rng)
+  counts: List<Int?> = List.filled_by(mapping.old_bin_count, _ => rng.below(1 << 30))
+  rebinned = rebin.counts(mapping, counts, each_option())
+  if mapping.new_axes[0].is_closed { expect rebinned.outside == 0 }
+  if mapping.old_axes[0].is_closed { expect rebinned.coverage.all(share => share == 1) }
+}
+
+// The proof that counts add up holds whatever the floats give, so it wouldn't notice a bad share.
+test "counts are near their fair shares on any edges" (seed: u32) {
+  var rng = random.new(seed)
+  mapping = if each(true, false) { wild_mapping(edit rng) } else { far_mapping(edit rng) }
+  counts: List<Int?> = List.filled_by(mapping.old_bin_count, _ => rng.below(1 << rng.below(32)))
+  options = each_option()
+  rounded = rebin.counts(mapping, counts, options)
+  fair = rebin.amounts(mapping, counts.map(count => count.map(n => F64(n))), options)
+  expect (F64(rounded.outside) - fair.outside).abs() < 1.0
+  expect (F64(rounded.withheld) - fair.withheld).abs() < 1.0
+  for bin, count in rounded.values {
+    expect (F64(count else 0) - (fair.values[bin] else 0.0)).abs() < 1.0
+  }
+}

@@ -1,6 +1,6 @@
 // The rules in NOTES.md, on uneven grids.
 import random
-import rebin { Axis, Mapping, Options, Slope }
+import rebin { Axis, Mapping, Options, Slope, Uncertainty }
 import ./cases { is_close, random_counts, random_values, rough_mapping, total }
 
 fn volumes(axes: [Axis]) -> List<F64> {
@@ -128,4 +128,28 @@ fn split_bins(axis: Axis, edit rng: random.Rng) -> Axis {
   }
 
   if axis.period is some(period) { Axis.wrapping(edges, period) } else { Axis(edges) }
+}
+
+test "splitting bins and rejoining them gives each its old error back" (seed: u32) {
+  var rng = random.new(seed)
+  axes = rough_mapping(edit rng).old_axes
+  finer = axes.map(axis => split_bins(axis, edit rng))
+  (apart, together) = (Mapping(axes, finer), Mapping(finer, axes))
+  values = random_values(edit rng, apart.old_bin_count, -30.0)
+  errors = values.map(value => value.map(_ => rng.float()))
+  options = Options { slope: each(Slope.all) }
+
+  rejoined = if rng.chance(0.5) {
+    split = rebin.amounts(apart, values, options, Uncertainty.independent(errors))
+    rebin.amounts(together, split.values, options, split.uncertainty)
+  } else {
+    split = rebin.averages(apart, values, options, Uncertainty.independent(errors))
+    rebin.averages(together, split.values, options, split.uncertainty)
+  }
+
+  carried = rejoined.uncertainty else panic("errors were passed")
+  for bin, error in carried.errors() {
+    expect (error is none) == (values[bin] is none)
+    expect is_close(error else 0.0, errors[bin] else 0.0)
+  }
 }
