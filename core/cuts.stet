@@ -56,14 +56,7 @@ pub fn cut(from: Axis, to: Axis) -> CutAxis {
   claim if to.period is none { measures(result, from, to) }
 
   if from.edges == to.edges {
-    prove if to.period is none {
-      every bin in 0..to.bin_count() { share_along(from, to, bin) == 1.0 }
-    } by {
-      prove every bin in 0..to.bin_count() { share_along(from, to, bin) == 1.0 } by {
-        lies_between_ends(to, bin)
-      }
-    }
-
+    proof if to.period is none { covers_itself(from, to) }
     return uncut(from.bin_count())
   }
 

@@ -123,6 +123,10 @@ fn tilt_along(field: Field, center: Reading, axis: Int) -> Tilt? {
 
 // Returns the bin that's one step away along an axis, and its width as a multiple of this bin's.
 fn neighbor(field: Field, bin: Int, axis: Int, step: Int) -> (Reading, F64)? {
+  claim if is_nonnegative(field.values) and result is some((reading, _)) {
+    reading.is_nonnegative()
+  }
+
   (other, width) = try field.mapping.neighbor(bin, axis, step)
   (try reading_of(field, other, if field.kind == :amounts { 1.0 / width } else { 1.0 }), width)
 }

@@ -147,6 +147,15 @@ proof fn lies_between_ends(axis: Axis, at: Int) {
   }
 }
 
+proof fn covers_itself(from: Axis, to: Axis) {
+  require to.period is none and from.edges == to.edges
+  claim every bin in 0..to.bin_count() { share_along(from, to, bin) == 1.0 } by {
+    lies_between_ends(to, bin)
+    lies_between_ends(to, bin + 1)
+  }
+}
+
+// A share is NaN only if a bin's width overflows, and `Axis.new` refuses such edges.
 proof fn inside_is_share(start: F64, end: F64, first: F64, last: F64) {
   require start.is_finite() and end.is_finite() and first.is_finite() and last.is_finite()
   require start < end and first < last
