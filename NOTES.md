@@ -7,7 +7,7 @@
 1. No count is lost or invented: the new counts, those outside the new edges and those withheld add up exactly to the old ones. Amounts add up too, apart from float rounding.
 2. What was in a bin only goes to the bins that overlap it, and each gets its fair share. A new count is within 1 of that share.
 3. If the edges are the same, I get my own values back.
-4. If none of my values is negative, none of the new ones is.
+4. If none of my values is negative, none of the new ones is, and nor is what's outside or withheld.
 5. A new bin is missing exactly when it's covered less than I required, or not at all.
 6. Splitting a bin never makes my data look more certain: put the pieces together again, and the error is what it was.
 7. When I change one axis, each of its bands of counts totals less than 1 from its fair total. A band is all the new bins at one position along that axis, leaving out missing ones, and its fair total is what the same values give as amounts.
@@ -24,6 +24,6 @@
 - On an axis that wraps, a new edge that's within float rounding of an old one is put on it. A bin that's too narrow to survive a shift by one period is refused. A new bin that's too narrow to tell apart at the old edges' magnitude is missing.
 - A slope is flat at a peak, at a trough, beside a missing bin and at the ends of an axis that doesn't go all the way around. It's also flat where neighboring values differ by more than a float holds.
 - The same call always rounds its counts the same way. Changing one count may move the odd counts of any bin.
-- A count's share is worked out in floats, so above about 10^12 it may be further than 1 from the ideal one, though the total is still exact. The same goes for a band, `outside` and `withheld`, when the old counts behind them add up to that much.
+- A count's share is worked out in floats, so above about 10^12 it may be further than 1 from the ideal one, though the total is still exact. The same goes for a band, `outside` and `withheld`, when the old counts behind them add up to that much. A huge count elsewhere in the grid doesn't loosen the bound on a small total.
 - A count's error is that of its unrounded share.
 - A result that's too large for a float, or counts whose total is too large for an Int, are refused.

@@ -65,18 +65,25 @@ One kind of total can stray further than chance. In a long run of bands that sha
 Shares are worked out in floats. Where the old counts behind a bin or a total add up to more than about 10^12, it may be further than 1 from fair. The grand total is still exact.
 
 ## What's proved
-These hold for every call that returns.
-- The new counts, `outside` and `withheld` add up exactly to the old counts, and none is negative. That rests on two things that are checked on every call: that rounding hands out all of each old bin, and no more.
+These hold for every call that returns, with or without a slope.
+- The new counts, `outside` and `withheld` add up exactly to the old counts, and none is negative. Rounding hands out all of each old bin, and no more.
+- A count only goes to a new bin that its old bin overlaps, going by the edges, and only goes outside if its old bin sticks out. So no new bin holds more than the old bins that overlap it did. Likewise, `overlaps` lists no bin that isn't overlapped. Along an axis that wraps, this is only tested.
+- Identical edges return identical counts, amounts and averages, with nothing outside or withheld. That includes axes that wrap and missing values. If no uncertainty is passed, valid values on such edges aren't refused.
+- If no amount or average is negative, then no new value is, and nor is `outside` or `withheld`.
+- A new bin is missing exactly when its coverage is 0, or less than is required.
+- A new bin that overlaps only missing values has a coverage of 0, where overlapping is judged along the axes that don't wrap.
+- If no axis wraps, a new bin's coverage is at most the share of it that lies within the old edges, plus 2e-9, and is 0 if none of it does. If no value is missing either, it's also at least that share, unless that's below about 1e-308. The share is the product, in floats, of the shares along each axis.
 - If no uncertainty is passed, counts are only refused if there's the wrong number of them, one is negative, or their total doesn't fit in an Int.
-- If no amount or average is negative, then no new value is, with or without a slope.
-- A new bin is missing exactly when its reported coverage is 0, or less than is required. Measuring that coverage is only tested.
 
 ## What's only tested
-- Coverage, and amounts and averages with no slope, agree with a model that counts unit cubes, in one to three dimensions, with axes that wrap or fall and with missing values.
-- Identical edges return identical values and errors.
+- How much of an old bin goes to each new one, how far missing values lower a bin's coverage, and overlaps and coverage along axes that wrap. Coverage, and amounts and averages with no slope, agree with a model that counts unit cubes, in one to three dimensions, with axes that wrap or fall and with missing values.
 - Amounts and averages keep their totals, apart from float rounding, and averages stay within the old range.
-- Each new count is within 1 of its fair share, and splitting bins and rejoining them gives the old counts back.
-- Bands, `outside` and `withheld` keep the bounds under "How counts are rounded", with slopes, wrapping and missing values. On repeating data, other totals stay within six standard deviations of chance, apart from the kind named there.
+- Each new count, each band, `outside` and `withheld` keep the bounds under "How counts are rounded", with wrapping and missing values, and with up to 10^12 counts behind them. Without a slope, that's checked against exact fractions, also beside counts that fill an Int. With one, and on a million bins, it's checked against `amounts`.
+- On repeating data, other totals stay within six standard deviations of chance, apart from the kind named there.
+- Splitting bins and rejoining them gives the old counts and errors back, and identical edges return identical errors.
 - A slope is exact on a straight ramp, away from the grid's ends.
 - Covariances agree with nudging each old value in turn, and the total's error survives two rebinnings.
-- Valid input doesn't cause a panic, even with edges from 1e-319 to 1e307. Indexes and integer sums are checked at run time.
+- Valid input doesn't cause a panic or an endless loop, even with edges from 1e-319 to 1e307.
+
+## What's checked at run time
+Indexes, integer overflow, that a share is from 0 to 1, and that an old bin has at least one overlap. A bug there would be a panic.

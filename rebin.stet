@@ -152,7 +152,7 @@ pub fn counts(
   }
 
   // No new bin gets more than there was in the old bins that overlap it, and no more is outside
-  // than there was in those that stick out. Where an axis wraps, that's only tested along it.
+  // than there was in those that stick out. Along an axis that wraps, that's only tested.
   claim if succeeds {
     result.outside <= supply(mapping, values, none)
       and every bin, value in result.values { (value else 0) <= supply(mapping, values, bin) }
