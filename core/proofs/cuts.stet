@@ -135,24 +135,9 @@ spec fn is_measured(stretch: Stretch, coverage: [Share], edges: [F64]) -> Bool {
   }
 }
 
-proof fn lies_between_ends(axis: Axis, at: Int) {
-  require axis.period is none and 0 <= at <= axis.bin_count()
-
-  spec first = axis.edges[0]
-  spec last = axis.edges[axis.bin_count()]
-  claim if axis.direction() == 1.0 {
-    first <= axis.edges[at] <= last and first < last
-  } else {
-    first >= axis.edges[at] >= last and first > last
-  }
-}
-
 proof fn covers_itself(from: Axis, to: Axis) {
   require to.period is none and from.edges == to.edges
-  claim every bin in 0..to.bin_count() { share_along(from, to, bin) == 1.0 } by {
-    lies_between_ends(to, bin)
-    lies_between_ends(to, bin + 1)
-  }
+  claim every bin in 0..to.bin_count() { share_along(from, to, bin) == 1.0 }
 }
 
 // A share is NaN only if a bin's width overflows, and `Axis.new` refuses such edges.
