@@ -140,3 +140,14 @@ test "a problem says what's wrong, and where" {
   expect "{Problem.wrong_value_count(4, 3)}" == "there are 4 old bins, but 3 values"
   expect "{Problem.bad_edge(2)}" == "edge 2 isn't a finite number"
 }
+
+test "an open band is missing if some of its ages have no data, however far off its end is" {
+  end = each(120.0, 1e12, 1e99)
+  expect counts(line([0, 65, 85, end], [0, 65, end]), [800, none, 20]).values == [800, none]
+  expect counts(line([70, 85, end], [65, end]), [100, 20]).values == [none]
+}
+
+test "a wide energy channel is missing if its first decades have no data" {
+  mapping = line([1, 10, 100, 1e3, 1e6, 1e13], [1, 1e13])
+  expect counts(mapping, [none, none, none, 50, 6]).values == [none]
+}
