@@ -17,7 +17,7 @@
 ## Other rules
 - A negative count is refused. Amounts and averages may be negative.
 - Only the old values' errors are carried. None is added for how a value really lies inside its old bin.
-- Coverage that falls short of 1, or of the required share, by less than one part in a billion is reported as that share. Edges such as 0.3 and 3 * 0.1 would otherwise make a bin go missing.
+- Coverage that falls short of 1, or of the required share, by less than one part in a billion is reported as that share. Edges such as 0.3 and 3 * 0.1 would otherwise make a bin go missing. But a bin with a hole stays below 1, however wide it is. A hole is a gap that's wider, along every axis, than a thousandth of the old bin that it's in or beside, or than a billionth of the new bin.
 - A new bin is missing if each of its overlaps is too small a share of it for a float, which is below about 10^-323.
 - An axis that wraps goes all the way around if its edges span the period to within one part in a billion. Its last edge is then moved to close it exactly.
 - An axis has to wrap with the same period in both grids, or in neither.

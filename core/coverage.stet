@@ -1,9 +1,6 @@
 // How much of each new bin the old values cover, and whether that's enough.
-import ./cuts { Share }
+import ./cuts { Share, nearly_all, sliver_of_new }
 import ./mapping { Mapping }
-
-// Edges such as 0.3 and 3 * 0.1 differ in their last bit, which mustn't make a bin go missing.
-const rounding_slack = 1e-9
 
 // Returns the share of each new bin that lies in old bins that have a value.
 pub fn measure(mapping: Mapping, has_value: [Bool], required: Share) -> List<Share> {
@@ -22,7 +19,22 @@ pub fn measure(mapping: Mapping, has_value: [Bool], required: Share) -> List<Sha
     discount_gaps(edit coverage, mapping, has_value)
   }
 
-  coverage.map(share => without_rounding_error(share, required))
+  has_hole = find_holes(mapping, has_value)
+  List.filled_by(
+    coverage.size,
+    bin => without_rounding_error(coverage[bin], required, has_hole[bin]),
+  )
+}
+
+// Returns whether each new bin that has some data lacks more than a sliver of it.
+fn find_holes(mapping: Mapping, has_value: [Bool]) -> List<Bool> {
+  var has_hole = List.filled_by(mapping.new_bin_count, bin => mapping.straddles(bin))
+  for bin, is_filled in has_value {
+    if is_filled { continue }
+    for target in mapping.solid_targets(bin) { has_hole[target] = true }
+  }
+
+  has_hole
 }
 
 // What the edges and the missing values say about a new bin's coverage. That leaves out how far it
@@ -60,14 +72,18 @@ fn discount_gaps(edit coverage: [Share], mapping: Mapping, has_value: [Bool]) {
   }
 
   var filled = List.filled(coverage.size, 0.0), gaps = List.filled(coverage.size, 0.0)
+  var has_gap = List.filled(coverage.size, false)  // A gap's share may be too small for a float.
   for bin, is_filled in has_value {
-    invariant if mapping.has_same_edges() { are_counted(filled, gaps, has_value, bin) }
+    invariant if mapping.has_same_edges() { are_counted(filled, gaps, has_gap, has_value, bin) }
     invariant every at, total in filled {
       if reaches_no_value(mapping, has_value, at) { total == 0.0 }
     }
 
     for done, overlap in mapping.overlaps(bin) {
-      invariant if mapping.has_same_edges() { are_counted(filled, gaps, has_value, bin + done) }
+      invariant if mapping.has_same_edges() {
+        are_counted(filled, gaps, has_gap, has_value, bin + done)
+      }
+
       invariant every at, total in filled {
         if reaches_no_value(mapping, has_value, at) { total == 0.0 }
       }
@@ -75,6 +91,7 @@ fn discount_gaps(edit coverage: [Share], mapping: Mapping, has_value: [Bool]) {
       target = overlap.target else continue
       edit total = if is_filled { filled[target] } else { gaps[target] }
       total += overlap.share_of_new
+      if not is_filled { has_gap[target] = true }
     }
   }
 
@@ -94,19 +111,23 @@ fn discount_gaps(edit coverage: [Share], mapping: Mapping, has_value: [Bool]) {
 
     if has_gaps or may_underflow(coverage[bin]) {
       ratio: Share = if filled[bin] > 0.0 { filled[bin] / (filled[bin] + gap) } else { 0.0 }
-      coverage[bin] *= ratio
+      coverage[bin] *= if has_gap[bin] { min(ratio, nearly_all) } else { ratio }
     }
   }
 }
 
 // A share that's a rounding error short of everything, or of what's required, is raised to that.
-fn without_rounding_error(share: Share, required: Share) -> Share {
+fn without_rounding_error(share: Share, required: Share, has_hole: Bool) -> Share {
   claim share <= result <= share + 1.5e-9
   claim (result == 0.0) == (share == 0.0)
+  claim if has_hole and share < 1.0 { result < 1.0 }
 
   if share == 0.0 { return share }
-  if share >= 1.0 - rounding_slack { return 1.0 }
-  if required * (1.0 - rounding_slack) <= share < required { required } else { share }
+  if share >= 1.0 - sliver_of_new {
+    return if has_hole { share } else { 1.0 }
+  }
+
+  if required * (1.0 - sliver_of_new) <= share < required { required } else { share }
 }
 
 pub fn is_enough(coverage: Share, required: Share) -> Bool {
@@ -114,12 +135,19 @@ pub fn is_enough(coverage: Share, required: Share) -> Bool {
 }
 
 // With the same edges, each bin before `end` is either all filled or not filled at all.
-spec fn are_counted(filled: [F64], gaps: [F64], has_value: [Bool], end: Int) -> Bool {
+spec fn are_counted(
+  filled: [F64],
+  gaps: [F64],
+  has_gap: [Bool],
+  has_value: [Bool],
+  end: Int,
+) -> Bool {
   filled.size == has_value.size
     and gaps.size == has_value.size
+    and has_gap.size == has_value.size
     and every bin, is_filled in has_value {
       filled[bin] == (if is_filled and bin < end { 1.0 } else { 0.0 })
-        and (gaps[bin] == 0.0 or not is_filled)
+        and (gaps[bin] == 0.0 and not has_gap[bin] or not is_filled)
     }
 }
 

@@ -18,6 +18,15 @@ test "a bin that's half covered on paper meets a required half" {
   expect measure(mapping, [true], 0.5) == [0.5]
 }
 
+test "on an axis that wraps, a hole isn't taken for a rounding error" {
+  circle = Axis.wrapping([0, 360], 360)
+  fine = Mapping([Axis.wrapping([0, 1e-8, 360], 360)], [circle])
+  expect measure(fine, [false, true], 1.0)[0] < 1.0
+
+  short = Mapping([Axis.wrapping([1e-8, 2e-8, 180], 360)], [Axis.wrapping([360, 540], 360)])
+  expect measure(short, [true, true], 1.0)[0] < 1.0
+}
+
 test is_enough {
   0.5, 0.5   => true
   0.499, 0.5 => false

@@ -6,6 +6,15 @@ part proofs/cuts
 
 pub type Share = F64 where 0.0 <= it <= 1.0
 
+// The largest share below 1. A bin with a gap has no more, even if floats would round the gap away.
+pub const nearly_all = 0.9999999999999999
+
+// Edges such as 0.3 and 3 * 0.1 differ only by rounding, and what lies between them is a sliver.
+// It's no more than these shares of the new bin, and of the old bin that it's in or beside. The
+// first isn't enough, since whole old bins fit in a billionth of a band such as 65 to 1e12.
+pub const sliver_of_new = 1e-9
+const sliver_of_old = 1e-3
+
 // The part of an old bin that lies in one new bin, or outside them all.
 pub data Piece {
   target: Size?,
@@ -14,9 +23,14 @@ pub data Piece {
   offset: F64,          // From the old bin's center to this piece's, in widths of the old bin.
 }
 
+pub fn Piece.is_sliver(self) -> Bool {
+  @share_of_old <= sliver_of_old and @share_of_new <= sliver_of_new
+}
+
 pub data CutAxis {
   pieces: List<List<Piece>>,  // For each old bin, in order along the old axis.
   coverage: List<Share>,      // For each new bin, how much of it lies within the old edges.
+  straddlers: List<Size>,     // The new bins that cross an old end by more than a sliver.
 }
 
 // A stretch of the line that's in one new bin, or in none.
@@ -89,7 +103,7 @@ pub fn cut(from: Axis, to: Axis) -> CutAxis {
     }
   }
 
-  CutAxis { pieces, coverage }
+  CutAxis { pieces, coverage, straddlers: straddlers_of(edges, from.is_closed, stretches) }
 }
 
 // Gives each bin whole to the new bin that has its number.
@@ -99,6 +113,7 @@ fn uncut(bins: Size) -> CutAxis {
       Piece { target: bin, share_of_old: 1.0, share_of_new: 1.0, offset: 0.0 },
     ]),
     coverage: List.filled(bins, 1.0),
+    straddlers: [],
   }
 }
 
@@ -155,11 +170,25 @@ fn coverage_by(edges: [F64], is_closed: Bool, stretches: [Stretch], new_bins: Si
     inside = min(stretch.end, edges[edges.size - 1]) - max(stretch.start, edges[0])
     if inside > 0.0 {
       share = coverage[target] + inside / (stretch.end - stretch.start)
-      coverage[target] = if is_closed { 1.0 } else { min(share, 1.0) }
+      is_within = edges[0] <= stretch.start and stretch.end <= edges[edges.size - 1]
+      coverage[target] = if is_closed or is_within { 1.0 } else { min(share, nearly_all) }
     }
   }
 
   coverage
+}
+
+fn straddlers_of(edges: [F64], is_closed: Bool, stretches: [Stretch]) -> List<Size> {
+  if is_closed { return [] }
+
+  last = edges.size - 1
+  low_sliver = sliver_of_old * (edges[1] - edges[0])
+  high_sliver = sliver_of_old * (edges[last] - edges[last - 1])
+  stretches.filter_map(stretch => {
+    crosses_low = edges[0] - stretch.start > low_sliver and stretch.end > edges[0]
+    crosses_high = stretch.end - edges[last] > high_sliver and stretch.start < edges[last]
+    if crosses_low or crosses_high { stretch.target } else { none }
+  })
 }
 
 // The first of the stretches is the one in which the bin starts.

@@ -66,10 +66,11 @@ pub spec fn share_along(from: Axis, to: Axis, bin: Int) -> F64 {
 }
 
 // Returns the share of the line from `start` to `end` that lies between `first` and `last`.
+// That's 1 only if all of it does.
 pub spec fn share_of(start: F64, end: F64, first: F64, last: F64) -> F64 {
   if first <= start and end <= last { return 1.0 }
   if end <= first or last <= start { return 0.0 }
-  min((min(end, last) - max(start, first)) / (end - start), 1.0)
+  min((min(end, last) - max(start, first)) / (end - start), 0.9999999999999999)
 }
 
 // The same for a new bin of a whole grid: the product of its shares along the axes from `first` on.

@@ -185,6 +185,27 @@ fn Mapping.coverage_of(self, new_bin: Size) -> Share {
   share
 }
 
+// A new bin crosses an end of the old grid, by more than a sliver.
+internal fn Mapping.straddles(self, new_bin: Int) -> Bool {
+  for axis, cut in @cuts {
+    if cut.straddlers.any(bin => bin == position(@new_axes, new_bin, axis)) { return true }
+  }
+
+  false
+}
+
+// Returns the new bins that an old one overlaps by more than a sliver along every axis.
+internal fn Mapping.solid_targets(self, old_bin: Int) -> List<Int> {
+  var targets: List<Int> = [0]
+  for axis, cut in @cuts {
+    along = @pieces(old_bin, axis)
+      .filter_map(piece => if piece.is_sliver() { none } else { piece.target })
+    targets = targets.flat_map(outer => along.map(at => outer * cut.coverage.size + at))
+  }
+
+  targets
+}
+
 // If just one axis's edges change, returns how far along that axis each new bin is.
 internal fn Mapping.bands(self) -> List<Int>? {
   axes = List.filled_by(@new_axes.size, axis => axis)

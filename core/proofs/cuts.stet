@@ -146,7 +146,12 @@ proof fn inside_is_share(start: F64, end: F64, first: F64, last: F64) {
   require start < end and first < last
 
   spec inside = min(end, last) - max(start, first)
-  spec share = min(0.0 + inside / (end - start), 1.0)
+  spec share = if first <= start and end <= last {
+    1.0
+  } else {
+    min(0.0 + inside / (end - start), nearly_all)
+  }
+
   claim if inside > 0.0 {
     share != share or share == share_of(start, end, first, last)
   } else {
@@ -235,7 +240,8 @@ proof fn keeps_share(
 
 proof fn keeps_ratio(a: F64, b: F64, x: F64, y: F64) {
   require a == x and b == y and b > 0.0
-  claim min(x / y, 1.0) != min(x / y, 1.0) or min(x / y, 1.0) == min(a / b, 1.0)
+  claim min(x / y, nearly_all) != min(x / y, nearly_all)
+    or min(x / y, nearly_all) == min(a / b, nearly_all)
 }
 
 proof fn keeps_length(low: F64, high: F64, start: F64, end: F64, is_mirrored: Bool) {
