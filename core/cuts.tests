@@ -41,3 +41,11 @@ test "turning a fine grid by half a circle moves whole bins" {
   to = Axis.wrapping(List.filled_by(3601, i => F64(i) * 0.1 - 180.0), 360)
   for bin, pieces in shares(from, to) { expect pieces == [((bin + 1800) % 3600, 1)] }
 }
+
+test "a far edge that falls right on an old one stays on it" {
+  // Microseconds of the day, and microseconds since 1970.
+  (day, midnight) = (86_400e6, 1728e12)
+  from = Axis.wrapping([0, 999_999, 1_000_000, 2_000_000], day)
+  to = Axis.wrapping([midnight, midnight + 1e6, midnight + 2e6], day)
+  expect shares(from, to) == [[(0, 1)], [(0, 1)], [(1, 1)]]
+}
