@@ -104,3 +104,22 @@ test "counts are near their fair shares on any edges" (seed: u32) {
     expect (F64(count else 0) - (fair.values[bin] else 0.0)).abs() < 1.0
   }
 }
+
+test "joining old bins gives the same counts, however many turns away the new edges are" (
+  seed: u32,
+) {
+  var rng = random.new(seed)
+
+  // Every edge is a whole number below 2^53, so nothing here is rounded.
+  (period, direction) = (4096.0, each(1.0, -1.0))
+  clusters = List.filled_by(4, at => List.filled_by(5, i => direction * F64(1000 * at + i)))
+  from = Axis.wrapping(clusters.flat_map(edges => edges), period)
+  var kept = clusters.map(edges => edges[rng.below(edges.size)])
+  if rng.chance(0.3) { kept.reverse() }
+  shift = period.ldexp(rng.below(41)) * each(1.0, -1.0)
+
+  near = Mapping([from], [Axis.wrapping(kept, period)])
+  far = Mapping([from], [Axis.wrapping(kept.map(edge => edge + shift), period)])
+  counts: List<Int?> = List.filled_by(from.bin_count(), _ => rng.below(1000))
+  expect rebin.counts(far, counts).values == rebin.counts(near, counts).values
+}
