@@ -21,7 +21,7 @@
 - A new bin is missing if each of its overlaps is too small a share of it for a float, which is below about 10^-323.
 - An axis that wraps goes all the way around if its edges span the period to within one part in a billion. Its last edge is then moved to close it exactly.
 - An axis has to wrap with the same period in both grids, or in neither.
-- On an axis that wraps, a new edge that's within float rounding of an old one is put on it. A bin that's too narrow to survive a shift by one period is refused. A new bin that's too narrow to tell apart at the old edges' magnitude is missing.
+- On an axis that wraps, a new edge that's within float rounding of an old one is put on the nearest. A bin that's too narrow to survive a shift by one period is refused. A new bin that's too narrow to tell apart at the old edges' magnitude is missing.
 - A slope is flat at a peak, at a trough, beside a missing bin and at the ends of an axis that doesn't go all the way around. It's also flat where neighboring values differ by more than a float holds.
 - The same call always rounds its counts the same way. Changing one count may move the odd counts of any bin.
 - A count's share is worked out in floats, so above about 10^12 it may be further than 1 from the ideal one, though the total is still exact. The same goes for a band, `outside` and `withheld`, when the old counts behind them add up to that much. A huge count elsewhere in the grid doesn't loosen the bound on a small total.

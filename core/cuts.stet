@@ -283,7 +283,10 @@ fn unrolled(turn: [Boundary], period: F64, old_edges: [F64], error: F64) -> List
   boundaries
 }
 
+// Returns the nearest edge, if that's within `error`.
 fn snapped(at: F64, edges: [F64], error: F64) -> F64 {
-  next = edges.partition_point(edge => edge < at - error)
-  if edges.get(next) is some(edge) and edge <= at + error { edge } else { at }
+  next = edges.partition_point(edge => edge < at).clamp(1, edges.size - 1)
+  (below, above) = (edges[next - 1], edges[next])
+  nearest = if at - below < above - at { below } else { above }
+  if (nearest - at).abs() <= error { nearest } else { at }
 }
