@@ -123,3 +123,10 @@ test "joining old bins gives the same counts, however many turns away the new ed
   counts: List<Int?> = List.filled_by(from.bin_count(), _ => rng.below(1000))
   expect rebin.counts(far, counts).values == rebin.counts(near, counts).values
 }
+
+test "a small average keeps its error and its total in a bin that ends at the largest float" {
+  mapping = Mapping([Axis([85, 86])], [Axis([85, F64.max_value()])])
+  kept = rebin.averages(mapping, [5e-18], each_option(), Uncertainty.independent([1e-19]))
+  expect kept.uncertainty?.errors() == [1e-19]
+  expect rebin.averages(mapping, [5e-18]).withheld.is_near(5e-18, 1e-30)
+}
