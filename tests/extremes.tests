@@ -1,6 +1,6 @@
 // Edges and values from all over a float's range, where widths and products overflow or underflow.
 import random { Rng }
-import rebin { Axis, Mapping, Options, Slope, Uncertainty }
+import rebin { Axis, Mapping, Options, Rebinned, Slope, Uncertainty }
 
 fn wild_number(edit rng: Rng) -> F64 {
   exponent =
@@ -129,4 +129,29 @@ test "a small average keeps its error and its total in a bin that ends at the la
   kept = rebin.averages(mapping, [5e-18], each_option(), Uncertainty.independent([1e-19]))
   expect kept.uncertainty?.errors() == [1e-19]
   expect rebin.averages(mapping, [5e-18]).withheld.is_near(5e-18, 1e-30)
+}
+
+fn numbers_of(rebinned: Rebinned<F64>) -> List<F64> {
+  errors = rebinned.uncertainty else panic("errors were passed")
+  (rebinned.values + errors.errors()).filter_map(x => x) + [rebinned.outside, rebinned.withheld]
+}
+
+test "the unit of averages doesn't matter, on any edges" (seed: u32) {
+  var rng = random.new(seed)
+  mapping = Mapping([wild_axis(edit rng)], [wild_axis(edit rng)])
+  values: List<F64?> = List.filled_by(mapping.old_bin_count, _ => if rng.chance(0.4) {
+    none
+  } else {
+    some(rng.float())
+  })
+
+  options = Options { required_coverage: each(0.0, 1.0), slope: each(Slope.all) }
+  unit = 1.0.ldexp(-rng.below(900))
+  scaled = values.map(value => value.map(x => x * unit))
+
+  plain = numbers_of(rebin.averages(mapping, values, options, Uncertainty.independent(values)))
+  small = numbers_of(rebin.averages(mapping, scaled, options, Uncertainty.independent(scaled)))
+  for at, number in plain {
+    expect small[at].is_near(number * unit, 1e-9 * number * unit + F64.smallest_normal())
+  }
 }
