@@ -119,7 +119,7 @@ pub fn averages(
     invariant if mapping.has_same_edges() { withheld == 0.0 }
 
     if kept[bin] is none and coverage[bin] > 0.0 {
-      withheld += average * coverage[bin] * axis.volume(mapping.new_axes, bin)
+      withheld += average * axis.volume(mapping.new_axes, bin, coverage[bin])
     }
   }
 

@@ -80,15 +80,18 @@ fn Axis.span(self) -> F64 { (@edges[@bin_count()] - @edges[0]).abs() }
 
 internal fn Axis.width(self, bin: Int) -> F64 { (@edges[bin + 1] - @edges[bin]).abs() }
 
-// Returns the product of a bin's widths, in the grid that the axes make.
-pub fn volume(axes: [Axis], bin: Int) -> F64 {
+// Returns the volume of a share of a bin, in the grid that the axes make. The exponent is kept
+// apart, so that a tiny share of a vast bin can't overflow or underflow along the way.
+pub fn volume(axes: [Axis], bin: Int, share: F64) -> F64 {
   claim not (result < 0.0)
 
-  var product = 1.0, rest = bin
+  var product = share, exponent = 0, rest = bin
   for axis in reverse axes {
-    product *= axis.width(rest % axis.bin_count())
+    (mantissa, shift) = product.frexp()
+    product = mantissa * axis.width(rest % axis.bin_count())
+    exponent += shift
     rest /= axis.bin_count()
   }
 
-  product
+  product.ldexp(exponent).abs()
 }

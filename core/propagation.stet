@@ -7,28 +7,38 @@ import ./uncertainty { Term, Uncertainty }
 pub fn carry(field: Field, errors: Uncertainty, is_kept: [Bool]) -> Uncertainty fails Problem {
   check_errors(field, errors)
 
-  var sums = List.filled(is_kept.size, List<Term>()), covered = List.filled(is_kept.size, 0.0)
+  covered = if field.kind == :averages { some(covered_shares(field)) } else { none }
+  var sums = is_kept.map(keeps => if keeps { some(List<Term>()) } else { none })
   for bin in 0..field.values.size {
     for (overlap, gradient) in field.gradients(bin) {
       target = overlap.target else continue
-      if not is_kept[target] { continue }
+      edit sum = sums[target] else continue
 
-      covered[target] += overlap.share_of_new
-      share = if field.kind == :amounts { overlap.share_of_old } else { overlap.share_of_new }
-      for partial in gradient {
-        errors.add_terms(edit sums[target], partial.bin, share * partial.by)
+      // The shares are divided first, since a small error times a tiny share would underflow to 0.
+      weight = if covered is some(shares) {
+        overlap.share_of_new / shares[target]
+      } else {
+        overlap.share_of_old
       }
+
+      for partial in gradient { errors.add_terms(edit sum, partial.bin, weight * partial.by) }
     }
   }
 
-  var bins = List<List<Term>?>()
-  for bin, terms in take sums {
-    divisor = if field.kind == :amounts { 1.0 } else { covered[bin] }
-    divided = terms.map(term => Term { ..term, weight: term.weight / divisor })
-    bins.push(if is_kept[bin] { some(divided) } else { none })
+  errors.with_bins(sums)
+}
+
+// Adds up each new bin's overlaps with the old bins that have a value.
+fn covered_shares(field: Field) -> List<F64> {
+  var covered = List.filled(field.mapping.new_bin_count, 0.0)
+  for bin, value in field.values {
+    if value is none { continue }
+    for overlap in field.mapping.overlaps(bin) {
+      if overlap.target is some(target) { covered[target] += overlap.share_of_new }
+    }
   }
 
-  errors.with_bins(bins)
+  covered
 }
 
 fn check_errors(field: Field, errors: Uncertainty) fails Problem {

@@ -64,7 +64,7 @@ pub fn averages(field: Field) -> Landed<F64> {
       invariant if is_nonnegative(field.values) { has_no_negative(Landed { bins, outside }) }
 
       target = overlap.target else {
-        outside += level * overlap.share_of_old * axis.volume(field.mapping.old_axes, bin)
+        outside += level * axis.volume(field.mapping.old_axes, bin, overlap.share_of_old)
         continue
       }
 

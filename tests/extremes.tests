@@ -155,3 +155,10 @@ test "the unit of averages doesn't matter, on any edges" (seed: u32) {
     expect small[at].is_near(number * unit, 1e-9 * number * unit + F64.smallest_normal())
   }
 }
+
+test "a tiny share of a vast bin is withheld in full, whatever its other widths are" {
+  width = each(10.0, 1e-20)
+  other = Axis([0, width])
+  mapping = Mapping([Axis([85, 86]), other], [Axis([85, F64.max_value()]), other])
+  expect rebin.averages(mapping, [5]).withheld.is_near(5.0 * width, 1e-9 * width)
+}
