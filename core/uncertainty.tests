@@ -1,3 +1,8 @@
+import ./axis { Axis }
+import ./field { Field, Kind, Slope }
+import ./mapping { Mapping }
+import ./propagation
+
 test "independent errors come back as they were given, with no correlations" {
   errors: List<F64?> = [3, none, 0, 1e-200, 1e200]
   uncertainty = Uncertainty.independent(errors)
@@ -29,4 +34,26 @@ test "bins that share a source are correlated" {
   uncertainty = Uncertainty { bins: [both, none, opposed], source_count: 2 }
   expect uncertainty.correlations() == [Correlation { a: 0, b: 2, coefficient: -0.8 }]
   expect uncertainty.covariance(2, 0) == -16 and uncertainty.error_of_sum([0, 2]) == 3
+}
+
+fn even_axis(bins: Int) -> Axis { Axis(List.filled_by(bins + 1, at => F64(at) / F64(bins))) }
+
+// Carries errors through a series of grids, each given as its number of bins along each axis.
+fn carried_through(grids: [List<Int>], kind: Kind = :amounts, slope: Slope = :flat) -> Uncertainty {
+  var errors: Uncertainty? = none
+  for at in 1..grids.size {
+    mapping = Mapping(grids[at - 1].map(even_axis), grids[at].map(even_axis))
+    values: List<F64?> = List.filled_by(mapping.old_bin_count, bin => F64(bin + 1))
+    before = errors else Uncertainty.independent(values)
+    is_kept = List.filled(mapping.new_bin_count, true)
+    errors = propagation.carry(Field { mapping, values, kind, slope }, before, is_kept)
+  }
+
+  errors else panic("there are two grids or more")
+}
+
+fn Uncertainty.most_terms(self) -> Int { @bins.map(mix => mix?.terms.size else 0).max() else 0 }
+
+test "joining many bins and splitting them again doesn't copy every source into every bin" {
+  expect carried_through([[1000], [1], [1000]]).most_terms() == 1
 }
