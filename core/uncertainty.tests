@@ -1,3 +1,4 @@
+import random
 import ./axis { Axis }
 import ./field { Field, Kind, Slope }
 import ./mapping { Mapping }
@@ -56,4 +57,23 @@ fn Uncertainty.most_terms(self) -> Int { @bins.map(mix => mix?.terms.size else 0
 
 test "joining many bins and splitting them again doesn't copy every source into every bin" {
   expect carried_through([[1000], [1], [1000]]).most_terms() == 1
+}
+
+test "the size of carried errors follows the coarsest grid, however fine the others are" (
+  seed: u32,
+) {
+  var rng = random.new(seed)
+  (coarse, other) = (1 + rng.below(3), 1 + rng.below(2))
+  var grids: List<List<Int>> = [
+    [300 + rng.below(100), 1 + rng.below(2)],
+    [coarse, other],
+    [20 + rng.below(20), 1 + rng.below(3)],
+  ]
+  if rng.chance(0.5) {
+    for edit grid in grids { grid.reverse() }
+  }
+
+  // There are this many sets of coarse bins for a source to be shared by.
+  sets = (1 << (coarse * other)) - 1
+  expect carried_through(grids, each(Kind.all), each(Slope.all)).most_terms() <= sets
 }

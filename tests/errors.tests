@@ -102,3 +102,45 @@ test "identical edges return identical errors" (seed: u32) {
     and carried.errors() == errors
     and carried.correlations().is_empty()
 }
+
+// Returns an axis of many equal bins between the same two ends.
+fn fine_axis(axis: rebin.Axis, bins: Size) -> rebin.Axis {
+  (start, end) = (axis.edges[0], axis.edges[axis.bin_count()])
+  edges = List.filled_by(bins, at => start + (end - start) * F64(at) / F64(bins)) + [end]
+  if axis.period is some(period) { rebin.Axis.wrapping(edges, period) } else { rebin.Axis(edges) }
+}
+
+test "errors from a fine grid keep their covariances through a second rebinning" (seed: u32) {
+  var rng = random.new(seed)
+  grids = rough_mapping(edit rng)
+  axes = grids.old_axes.first_items(2)
+  first = Mapping(axes.map(axis => fine_axis(axis, if axes.size == 1 { 100 } else { 12 })), axes)
+  second = Mapping(axes, grids.new_axes.first_items(2))
+  values = distinct_values(edit rng, first)
+  errors = Uncertainty.independent(random_errors(edit rng, values.size))
+  (is_amounts, flat) = (rng.chance(0.5), Options { required_coverage: 0.0 })
+  middle = run(is_amounts, first, values, Options { ..flat, slope: each(Slope.all) }, errors)
+  before = middle.uncertainty else panic("errors were passed")
+  after = run(is_amounts, second, middle.values, flat, before).uncertainty
+    else panic("errors were passed")
+
+  // The second call is linear, so a 1 in each bin in turn shows its weight in any two new ones.
+  (a, b) = (rng.below(second.new_bin_count), rng.below(second.new_bin_count))
+  weights = List.filled_by(second.old_bin_count, bin => {
+    unit =
+      List.filled_by(second.old_bin_count, at => middle.values[at].map(_ => F64(Int(at == bin))))
+    moved = run(is_amounts, second, unit, flat, none).values
+    (moved[a] else 0.0, moved[b] else 0.0)
+  })
+
+  var expected = 0.0
+  for i, (in_a, _) in weights {
+    for j, (_, in_b) in weights { expected += in_a * in_b * (before.covariance(i, j) else 0.0) }
+  }
+
+  scale = (after.error(a) else 0.0) * (after.error(b) else 0.0)
+  expect (after.covariance(a, b) else 0.0).is_near(expected, 1e-10 * scale)
+
+  same = run(is_amounts, Mapping(axes, axes), middle.values, flat, before)
+  expect same.uncertainty?.errors() == before.errors()
+}
