@@ -225,6 +225,10 @@ internal fn Mapping.offsets(self, old_bin: Int, axis: Int) -> List<F64> {
   List.filled_by(count, at => pieces[at / run % pieces.size].offset)
 }
 
+internal fn Mapping.splits_any(self) -> Bool {
+  @cuts.any(cut => cut.pieces.any(pieces => pieces.size > 1))
+}
+
 internal fn Mapping.is_split(self, old_bin: Int, axis: Int) -> Bool {
   claim if @has_same_edges() { not result }
 

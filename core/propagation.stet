@@ -7,6 +7,15 @@ import ./uncertainty { Term, Uncertainty }
 pub fn carry(field: Field, errors: Uncertainty, is_kept: [Bool]) -> Uncertainty fails Problem {
   check_errors(field, errors)
 
+  // Each piece of a bin gets all of its sources, and a bin that was joined from many has many.
+  if field.mapping.splits_any() and errors.is_bulky() {
+    spread(field, errors.condensed(), is_kept)
+  } else {
+    spread(field, errors, is_kept)
+  }
+}
+
+fn spread(field: Field, errors: Uncertainty, is_kept: [Bool]) -> Uncertainty fails Problem {
   covered = if field.kind == :averages { some(covered_shares(field)) } else { none }
   var sums = is_kept.map(keeps => if keeps { some(List<Term>()) } else { none })
   for bin in 0..field.values.size {

@@ -1,5 +1,9 @@
 // The errors of a grid's values, and how they're correlated.
 import ./problem { Problem }
+import ./sources { Effect }
+
+// Copying this many terms costs less than condensing them.
+const few_terms = 16
 
 // Each bin's error is a weighted sum of independent sources, whose variances are all 1. That's much
 // smaller than a covariance matrix, where a bin that's split into n needs n * n entries, and
@@ -95,6 +99,31 @@ pub fn Uncertainty.correlations(self) -> List<Correlation> {
   }
 
   pairs
+}
+
+// Some bin has so many sources that they're worth condensing before they're copied.
+internal fn Uncertainty.is_bulky(self) -> Bool {
+  @bins.any(bin => bin is some(mix) and mix.terms.size > few_terms)
+}
+
+// Returns the same errors and covariances, apart from rounding, from fewer sources.
+internal fn Uncertainty.condensed(self) -> Uncertainty fails Problem {
+  var effects = List.filled(@source_count, List<Effect>())
+  for bin, mix in @bins {
+    for Term { source, weight } in (mix else continue).terms {
+      effects[source].push(Effect { bin, weight })
+    }
+  }
+
+  var sums = @bins.map(mix => mix.map(_ => List<Term>()))
+  for source, moved in sources.condense(effects) {
+    for Effect { bin, weight } in moved {
+      edit sum = sums[bin] else panic("no source moves a missing bin")
+      sum.push(Term { source, weight })
+    }
+  }
+
+  @with_bins(sums)
 }
 
 // Adds a multiple of a bin's error to a sum of terms. The bin isn't missing.

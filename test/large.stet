@@ -45,6 +45,21 @@ fn run(grid: Str, mapping: Mapping, bands: Size? = none, least: Int = 0) {
   if excesses.any(excess => excess.abs() >= 1.0) { fail Unbalanced { grid } }
 }
 
+// Takes errors to a coarse grid and back, where each fine bin depends on thousands of others.
+fn run_round_trip(fine: [Axis], coarse: [Axis]) {
+  (there, back) = (Mapping(fine, coarse), Mapping(coarse, fine))
+  ones = List<F64?>.filled(there.old_bin_count, 1.0)
+
+  start = Clock.monotonic()
+  joined = rebin.amounts(there, ones, uncertainty: Uncertainty.independent(ones))
+  split = rebin.amounts(back, joined.values, uncertainty: joined.uncertainty)
+  Console.print("round trip: amounts with errors {Clock.monotonic() - start}")
+
+  errors = split.uncertainty else panic("errors were passed")
+  error = errors.error_of_sum(List.filled_by(ones.size, bin => bin)) else panic("no bin is missing")
+  if not error.is_near(F64(ones.size).sqrt(), 1e-6) { fail Unbalanced { grid: "round trip" } }
+}
+
 fn main() {
   run("line", Mapping([Axis(even_edges(0, 1, 1_000_000))], [Axis(even_edges(0.01, 1.01, 999_983))]))
   run(
@@ -75,4 +90,9 @@ fn main() {
   (wide, inset) = (Axis([0, 7]), Axis([1, 4, 8]))
   run("large split", Mapping([one, wide], [many, inset]), least: 999_999_123_457)
   run("large join", Mapping([many, wide], [one, inset]), least: 999_000)
+
+  run_round_trip(
+    List.filled(2, Axis(even_edges(0, 1, 1000))),
+    List.filled(2, Axis(even_edges(0, 1, 7))),
+  )
 }
