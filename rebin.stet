@@ -52,6 +52,7 @@ pub fn amounts(
     marks_missing(result, options) and has_true_coverage(result, mapping, values)
   }
 
+  claim if succeeds and has_every_bin(result.values) { result.withheld == 0.0 }
   claim if succeeds and is_nonnegative(values) { has_no_negative(result) }
   claim if mapping.has_same_edges() and succeeds {
     result.values == values and result.outside == 0.0 and result.withheld == 0.0
@@ -71,7 +72,7 @@ pub fn amounts(
   var withheld = Sum()
   for bin, amount in landed.bins {
     invariant if is_nonnegative(values) { not withheld.is_negative() }
-    invariant if mapping.has_same_edges() { withheld.is_exactly(0.0) }
+    invariant if mapping.has_same_edges() or has_every_bin(kept) { withheld.is_exactly(0.0) }
 
     if kept[bin] is none { withheld.add(amount) }
   }
@@ -97,6 +98,7 @@ pub fn averages(
     marks_missing(result, options) and has_true_coverage(result, mapping, values)
   }
 
+  claim if succeeds and has_every_bin(result.values) { result.withheld == 0.0 }
   claim if succeeds and is_nonnegative(values) { has_no_negative(result) }
   claim if mapping.has_same_edges() and succeeds {
     result.values == values and result.outside == 0.0 and result.withheld == 0.0
@@ -116,7 +118,7 @@ pub fn averages(
   var withheld = 0.0
   for bin, average in landed.bins {
     invariant if is_nonnegative(values) { not (withheld < 0.0) }
-    invariant if mapping.has_same_edges() { withheld == 0.0 }
+    invariant if mapping.has_same_edges() or has_every_bin(kept) { withheld == 0.0 }
 
     if kept[bin] is none and coverage[bin] > 0.0 {
       withheld += average * axis.volume(mapping.new_axes, bin, coverage[bin])
@@ -162,6 +164,7 @@ pub fn counts(
     marks_missing(result, options) and has_true_coverage(result, mapping, values)
   }
 
+  claim if succeeds and has_every_bin(result.values) { result.withheld == 0 }
   claim if mapping.has_same_edges() and succeeds {
     result.values == values and result.outside == 0 and result.withheld == 0
   }
@@ -188,7 +191,7 @@ pub fn counts(
   var withheld = 0
   for bin, count in landed.bins {
     invariant withheld >= 0 and total_of(kept[..bin]) + withheld == landed.bins[..bin].sum()
-    invariant if mapping.has_same_edges() { withheld == 0 }
+    invariant if mapping.has_same_edges() or has_every_bin(kept) { withheld == 0 }
 
     if kept[bin] is none { withheld += count }
   }
@@ -260,6 +263,10 @@ spec fn supply(mapping: Mapping, values: [Int?], target: Int?) -> Int {
 
 spec fn are_valid(mapping: Mapping, values: [F64?]) -> Bool {
   values.size == mapping.old_bin_count and every value in values { (value else 0.0).is_finite() }
+}
+
+spec fn has_every_bin<T: Plain>(values: [T?]) -> Bool {
+  every value in values { value is not none }
 }
 
 spec fn has_no_negative(rebinned: Rebinned<F64>) -> Bool {
