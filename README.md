@@ -27,14 +27,14 @@ demo/main.stet is a whole program, with a slope and an axis that wraps.
 | Call | What it does |
 |-|-|
 | `Axis(edges)` | Makes one dimension from finite edges, which may rise or fall. |
-| `Axis.wrapping(edges, period)` | Makes one that wraps, such as a longitude. The edges span one period or less, and start anywhere. |
+| `Axis.wrapping(edges, period)` | Makes one that wraps, such as a longitude. The edges span one period or less, and start anywhere. Write 22:00 to 06:00 as `[22, 30]`, since `[22, 6]` falls through the daytime. |
 | `Mapping(old_axes, new_axes)` | Works out the overlaps, to use for any number of datasets. `overlaps(old_bin)` and `coverage()` show them. |
 | `rebin.counts(mapping, values)` | Rebins whole numbers, which stay whole. |
 | `rebin.amounts(mapping, values)` | Rebins floats that add up when bins are joined, such as masses. |
 | `rebin.averages(mapping, values)` | Rebins floats that are means over their bins, such as temperatures. |
-| `rebin.correlations(mapping, :amounts)` | Lists the correlations that the edges alone bring, if you have no errors. Also takes `:averages`. |
+| `rebin.correlations(mapping, :amounts)` | Lists the correlations that the edges alone bring, if you have no errors. It takes all old bins to be equally uncertain. Also takes `:averages`. |
 
-Values are one flat list, in which the last axis changes fastest and `none` marks a missing bin. For a `List<F64>`, pass `xs.map(x => some(x))`. Bad input fails with a `Problem` that says what's wrong.
+Values are one flat list, in which the last axis changes fastest and `none` marks a missing bin. For a `List<F64>`, pass `xs.map(x => some(x))`. Bad input fails with a `Problem` that says what's wrong. But a bin number that's out of range panics, and so does a `required_coverage` that isn't from 0 to 1.
 
 `counts`, `amounts` and `averages` also take these:
 - `Options { required_coverage: 0.8 }` keeps a new bin if 80% of it lies in old bins that have a value. The default is 1. A partly covered bin holds what landed in it, or the average of its covered part, and is never scaled up.
@@ -60,7 +60,7 @@ A *fair* share or total is what the same values give as amounts. A *band* is all
 
 Which bin gets an odd count is drawn by lot, in proportion to the fractions, so 26.7 may become 26. The counts themselves seed the draw, so the same call always gives the same answer. Put all your districts in one call: separate calls with the same counts would all round alike.
 
-One kind of total can stray further than chance. In a long run of bands that share old bins and whose fair totals are all whole, each band's rounding binds the next. If the data also repeats along that run, a total such as one sex's every second band may lean.
+One kind of total can stray further than chance. In a long run of bands that share old bins and whose fair totals are all whole, or nearly, each band's rounding binds the next. If the data also repeats along that run, a total such as one sex's every second band may lean.
 
 Shares are worked out in floats. Where the old counts behind a bin or a total add up to more than about 10^12, it may be further than 1 from fair. The grand total is still exact.
 
@@ -70,19 +70,20 @@ These hold for every call that returns, with or without a slope.
 - A count only goes to a new bin that its old bin overlaps, going by the edges, and only goes outside if its old bin sticks out. So no new bin holds more than the old bins that overlap it did. Likewise, `overlaps` lists no bin that isn't overlapped. Along an axis that wraps, this is only tested.
 - Identical edges return identical counts, amounts and averages, with nothing outside or withheld. That includes axes that wrap and missing values. If no uncertainty is passed, valid values on such edges aren't refused.
 - If no amount or average is negative, then no new value is, and nor is `outside` or `withheld`.
-- A new bin is missing exactly when its coverage is 0, or less than is required.
+- A new bin is missing exactly when the coverage reported for it is 0, or less than is required. If none is missing, nothing is withheld.
 - A new bin that overlaps only missing values has a coverage of 0, where overlapping is judged along the axes that don't wrap.
 - If no axis wraps, a new bin's coverage is at most the share of it that lies within the old edges, plus 2e-9, and is 0 if none of it does. If no value is missing either, it's also at least that share, unless that's below about 1e-308. The share is the product, in floats, of the shares along each axis.
 - If no uncertainty is passed, counts are only refused if there's the wrong number of them, one is negative, or their total doesn't fit in an Int.
 
 ## What's only tested
 - How much of an old bin goes to each new one, how far missing values lower a bin's coverage, and overlaps and coverage along axes that wrap. Coverage, and amounts and averages with no slope, agree with a model that counts unit cubes, in one to three dimensions, with axes that wrap or fall and with missing values.
-- Amounts and averages keep their totals, apart from float rounding, and averages stay within the old range.
+- A bin with a hole in its data isn't fully covered, even if it ends at 1e300, and one that's only short by a rounding error is.
+- Amounts and averages keep their totals, apart from float rounding, and averages stay within the old range. Where the edges differ, valid ones are only refused if they're too large for a float.
 - Each new count, each band, `outside` and `withheld` keep the bounds under "How counts are rounded", with wrapping and missing values, and with up to 10^12 counts behind them. Without a slope, that's checked against exact fractions, also beside counts that fill an Int. With one, and on a million bins, it's checked against `amounts`.
 - On repeating data, other totals stay within six standard deviations of chance, apart from the kind named there.
 - Splitting bins and rejoining them gives the old counts and errors back, and identical edges return identical errors.
 - A slope is exact on a straight ramp, away from the grid's ends.
-- Covariances agree with nudging each old value in turn, and the total's error survives two rebinnings.
+- Covariances agree with nudging each old value in turn, and they and the total's error survive two rebinnings. Taking errors to a coarse grid and back needs memory in proportion to the bins.
 - Valid input doesn't cause a panic or an endless loop, even with edges from 1e-319 to 1e307.
 
 ## What's checked at run time
