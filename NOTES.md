@@ -1,11 +1,7 @@
 # Notes
 
 ## Open questions about the spec
-- **May alternate bands of one sex lean, where whole bands are tied together?** Today they may. In a long run of bands that share old bins and whose fair totals are all whole, rule 7 makes one choice at the run's start bind every band in it. Totals that are nearly whole bind shorter runs. If the data also repeats, a total such as one sex's every second band can stray further than chance. For some data rule 7 leaves no other answer: men in every even old bin, women in every odd one, and new edges halfway between the old. For other data a better answer exists, and rounding doesn't search for it. With 1 man and 3 women in each of 2,000 bins, one such total was off by about 900, where chance gives 22, and by about 170 with the edges moved by up to 1%.
-- **Should a bin that's only covered by a sliver be missing?** With `required_coverage: 0` and data that ends at 3 * 0.1, a bin from 0.3 to 0.6 is kept today. It has a coverage of 2e-16, and a count of 0 or its neighbor's average. The alternative is to treat such edges as equal, as an axis that wraps does.
-- **Should the caller say how near two edges have to be to count as one?** Today that's judged by the widths of the bins on both grids. So if the only old bin is 85 to 1e12, it fully covers a new one from 65 to 1e12: at another scale, those are the same edges as a rounding error near 0 gives.
-- **Should `counts` take a seed?** Today the counts are the seed. So 1,000 separate calls that each split one death among five ages all give it to the same age, where one call gives 200 to each.
-- **Should rule 7 also hold when the other axes are only reversed or joined?** Today those count as changes, so the same 1,000 deaths then come out at about 180 to 220 for each age.
+None.
 
 ## Rules that must always hold
 1. No count is lost or invented: the new counts, those outside the new edges and those withheld add up exactly to the old ones. Amounts add up too, apart from float rounding.
@@ -16,7 +12,7 @@
 6. Splitting a bin never makes my data look more certain: put the pieces together again, and the error is what it was.
 7. When I change one axis, each of its bands of counts totals less than 1 from its fair total. A band is all the new bins at one position along that axis, leaving out missing ones, and its fair total is what the same values give as amounts.
 8. The outside count and the withheld count are each less than 1 from their fair totals, however many axes change.
-9. Rounding doesn't keep leaning one way. Other subtotals of counts stray about as far as chance would take them, or less, apart from the open questions above.
+9. Rounding doesn't keep leaning one way. Other subtotals of counts stray about as far as chance would take them, or less, apart from where rule 7 ties bands together. That rule comes first, and README.md gives the limit.
 
 ## Other rules
 - A negative count is refused. Amounts and averages may be negative.

@@ -43,7 +43,9 @@ Values are one flat list, in which the last axis changes fastest and `none` mark
 
 They return the new `values`, their `coverage` and `uncertainty`, what lay `outside` the new edges, and what was `withheld` because it landed in missing bins. For averages, those two are averages times volumes. An Uncertainty has `error(bin)`, `errors()`, `error_of_sum(bins)`, `covariance(a, b)`, `correlation(a, b)` and `correlations()`. That last one lists every correlated pair, so it's long if a bin is split many ways.
 
-Averages are weighted by the bins' widths. To weight by area on a sphere, pass the sines of the latitudes as edges. To weight by population, rebin the totals and the populations as amounts, and divide. Give an open band such as "85 and over" a finite end.
+Averages are weighted by the bins' widths. To weight by area on a sphere, pass the sines of the latitudes as edges. To weight by population, rebin the totals and the populations as amounts, and divide.
+
+An open band such as "85 and over" needs a finite end, and is best given a realistic one. Gaps are judged by the widths of the bins around them, so a lone old bin from 85 to 1e12 is taken to cover 65 to 1e12.
 
 A million bins take about 0.2 s for amounts, up to 1 s with errors, and up to 4 s for counts.
 
@@ -57,6 +59,8 @@ A *fair* share or total is what the same values give as amounts. A *band* is all
 | `outside`, and `withheld` | Each less than 1 away, however many axes change |
 | A band of the only axis whose edges change | Less than 1 away |
 | Any other, such as one sex's ages, or a band where several axes change | No bound. It strays about as far as chance would take it, or less |
+
+Reversing another axis, or joining its bins, counts as changing it. To keep the bound on bands, do that first, in a call of its own.
 
 Which bin gets an odd count is drawn by lot, in proportion to the fractions, so 26.7 may become 26. The counts themselves seed the draw, so the same call always gives the same answer. Put all your districts in one call: separate calls with the same counts would all round alike.
 
