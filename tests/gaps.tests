@@ -37,3 +37,25 @@ test "neither a far end nor rounded edges change which bins are missing" (seed: 
   expect are_missing(from, to, values) == expected
   expect are_missing(blurred(edit rng, from), to, values) == expected
 }
+
+test "a year with no data is a hole in an open band" {
+  inside = rebin.counts(Mapping([Axis([0, 85, 1e12])], [Axis([84, 1e12])]), [none, 20])
+  expect inside.values == [none] and inside.withheld == 20
+
+  beside = rebin.counts(Mapping([Axis([1, 85, 1e12])], [Axis([0, 1e12])]), [800, 20])
+  expect beside.values == [none] and beside.withheld == 820
+}
+
+test "a gap is a hole once it's wider than a thousandth of the old bin that it's in or beside" {
+  (gap, is_hole) = each((0.0999, false), (0.1001, true))
+  (sign, is_reversed) = (each(1.0, -1.0), each(false, true))
+  (start, first) = each<(F64, F64?)>((100.0 - gap, none), (-gap, 800.0))
+
+  var edges: List<F64> = [0.0, 100.0 * sign, 1e12 * sign], values: List<F64?> = [first, 20]
+  if is_reversed {
+    edges.reverse()
+    values.reverse()
+  }
+
+  expect are_missing([Axis(edges)], [Axis([start * sign, 1e12 * sign])], values) == [is_hole]
+}
