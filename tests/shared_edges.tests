@@ -1,5 +1,7 @@
 // Edges count as the same if they're nearer than a billionth of the narrowest bin that ends there.
-import rebin { Axis, Kind, Mapping, Options, Slope, Uncertainty }
+import random { Rng }
+import rebin { Axis, Kind, Mapping, Options, Rebinned, Slope, Uncertainty }
+import ./cases { random_counts, random_values }
 
 const any_coverage = Options { required_coverage: 0.0 }
 
@@ -67,4 +69,128 @@ test "an axis whose edges only differ by rounding doesn't loosen the bound on an
   for age in 0..5 {
     expect deaths.chunks(5).map(ages => ages[age] else 0).sum() == 200
   }
+}
+
+// Rising edges for two axes. If they wrap, both start within the same turn.
+data Layout { from: List<F64>, to: List<F64>, period: F64? }
+
+// The axes share many of their edges, and a bin may be a thousand times as wide as the next.
+fn random_layout(edit rng: Rng) -> Layout {
+  var places: List<F64> = [0.0]
+  for at in 0..1 + rng.below(7) { places.push(places[at] + 10.0.pow(3.0 * rng.float() - 2.0)) }
+
+  scale = 1.0.ldexp(rng.below(1800) - 900)
+  places = places.map(place => place * scale)
+  Layout {
+    from: some_of(edit rng, places),
+    to: some_of(edit rng, places),
+    period: if rng.chance(0.5) { some(places[places.size - 1]) } else { none },
+  }
+}
+
+fn some_of(edit rng: Rng, places: [F64]) -> List<F64> {
+  rng.sample(places, max(2, places.size - rng.below(3))).sorted_by(place => place)
+}
+
+// The end of a turn is the same place as its start.
+fn Layout.place_of(self, edge: F64) -> F64 {
+  if @period == edge { 0.0 } else { edge }
+}
+
+// Looks at every bin, old and new, for the narrowest that ends at an edge.
+fn Layout.narrowest_at(self, edge: F64) -> F64 {
+  var narrowest = F64.infinity()
+  for edges in [@from, @to] {
+    for bin in 0..edges.size - 1 {
+      if edges[bin..bin + 2].any(end => @place_of(end) == @place_of(edge)) {
+        narrowest = min(narrowest, edges[bin + 1] - edges[bin])
+      }
+    }
+  }
+
+  narrowest
+}
+
+// Moves each new edge by a share of the narrowest bin there, and by whole turns if it wraps.
+fn Layout.moved(self, shares: [F64], turns: Int) -> List<F64> {
+  @to.map(edge => {
+    at = @to.find_where(other => @place_of(other) == @place_of(edge)) else panic("it's there")
+    edge + shares[at] * @narrowest_at(edge) + F64(turns) * (@period else 0.0)
+  })
+}
+
+fn random_sign(edit rng: Rng) -> F64 {
+  if rng.chance(0.5) { 1.0 } else { -1.0 }
+}
+
+fn Layout.axis(self, edges: [F64], falls: Bool) -> Axis {
+  axis_of(if falls { edges.reversed() } else { edges }, @period)
+}
+
+// For each new bin, whether it got any value, coverage and error. Then, whether any went outside.
+fn traces_of(rebinned: Rebinned<F64>) -> List<Bool> {
+  errors = rebinned.uncertainty else panic("errors were passed")
+  (rebinned.values + errors.errors()).map(number => number is not none)
+    + rebinned.coverage.map(share => share > 0.0)
+    + [rebinned.outside > 0.0]
+}
+
+test "an edge that's just near enough acts as a shared one, and one just too far as a distant one" (
+  seed: u32,
+) {
+  var rng = random.new(seed)
+  layout = random_layout(edit rng)
+  (from, falls) = (layout.axis(layout.from, each(false, true)), each(false, true))
+  shares =
+    layout.to.map(_ => random_sign(edit rng) * if rng.chance(0.6) { 0.95e-9 } else { 1.05e-9 })
+  plain_shares = shares.map(share => if share.abs() < 1e-9 { 0.0 } else { 0.1 * share.sign() })
+  close = Mapping([from], [layout.axis(layout.moved(shares, rng.below(5) - 2), falls)])
+  plain = Mapping([from], [layout.axis(layout.moved(plain_shares, 0), falls)])
+
+  for bin in 0..from.bin_count() {
+    expect close.overlaps(bin).map(part => part.target)
+      == plain.overlaps(bin).map(part => part.target)
+
+    lone = List.filled_by(from.bin_count(), at => if at == bin { some(1.0) } else { none })
+    errors = Uncertainty.independent(lone)
+    expect traces_of(rebin.amounts(close, lone, any_coverage, errors))
+      == traces_of(rebin.amounts(plain, lone, any_coverage, errors))
+    expect traces_of(rebin.averages(close, lone, any_coverage, errors))
+      == traces_of(rebin.averages(plain, lone, any_coverage, errors))
+  }
+
+  for kind in Kind.all {
+    expect rebin.correlations(close, kind).map(pair => (pair.a, pair.b))
+      == rebin.correlations(plain, kind).map(pair => (pair.a, pair.b))
+  }
+}
+
+test "edges that all count as the old ones give the same values and errors back" (seed: u32) {
+  var rng = random.new(seed), from = List<Axis>(), to = List<Axis>()
+  for _ in 0..1 + rng.below(3) {
+    var layout = random_layout(edit rng)
+    layout.to = layout.from
+    (shares, falls) = (layout.to.map(_ => 0.95e-9 * random_sign(edit rng)), rng.chance(0.3))
+    from.push(layout.axis(layout.from, falls))
+    to.push(layout.axis(layout.moved(shares, rng.below(5) - 2), falls))
+  }
+
+  mapping = Mapping(from, to)
+  expect mapping.new_axes.map(axis => axis.edges) == to.map(axis => axis.edges)
+
+  options = Options { required_coverage: each(0.0, 1.0), slope: each(Slope.all) }
+  values = random_values(edit rng, mapping.old_bin_count, -30.0)
+  errors = Uncertainty.independent(values.map(value => value.map(_ => rng.float())))
+  for rebinned in [
+    rebin.amounts(mapping, values, options, errors),
+    rebin.averages(mapping, values, options, errors),
+  ] {
+    expect rebinned.values == values and rebinned.uncertainty == errors
+    expect rebinned.outside == 0 and rebinned.withheld == 0
+  }
+
+  counts = random_counts(edit rng, mapping.old_bin_count, 1 << 50)
+  whole = rebin.counts(mapping, counts, options, Uncertainty.poisson(counts))
+  expect whole.values == counts and whole.uncertainty == Uncertainty.poisson(counts)
+  expect whole.outside == 0 and whole.withheld == 0
 }
