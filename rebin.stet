@@ -121,7 +121,7 @@ pub fn averages(
     invariant if mapping.has_same_edges() or has_every_bin(kept) { withheld == 0.0 }
 
     if kept[bin] is none and coverage[bin] > 0.0 {
-      withheld += average * axis.volume(mapping.new_axes, bin, coverage[bin])
+      withheld += average * mappings.new_volume(mapping, bin, coverage[bin])
     }
   }
 

@@ -80,6 +80,40 @@ fn Axis.span(self) -> F64 { (@edges[@bin_count()] - @edges[0]).abs() }
 
 internal fn Axis.width(self, bin: Int) -> F64 { (@edges[bin + 1] - @edges[bin]).abs() }
 
+// Returns the width of the narrower of the bins that end at an edge.
+internal fn Axis.narrowest_at(self, edge: Int) -> F64 {
+  last = @bin_count() - 1
+  if 0 < edge <= last { return min(@width(edge - 1), @width(edge)) }
+  if @is_closed { min(@width(0), @width(last)) } else { @width(min(edge, last)) }
+}
+
+// Returns where an edge is. If the axis wraps, that's in the turn that brings it nearest to
+// `place`.
+internal fn Axis.edge_near(self, edge: Int, place: F64) -> F64 {
+  period = @period else return @edges[edge]
+  ((place - @edges[edge]) / period).round().mul_add(period, @edges[edge])
+}
+
+// Returns the numbers of the edges before and after a place. For a place that's in no bin, they're
+// the last and the first.
+internal fn Axis.edges_around(self, place: F64) -> (Int, Int) {
+  here = @in_own_turn(place)
+  rises = @edges[0] < @edges[1]
+  after = @edges.partition_point(edge => if rises { edge < here } else { edge > here })
+  if 0 < after < @edges.size { (after - 1, after) } else { (@bin_count(), 0) }
+}
+
+// Moves a place by whole periods, into the turn that starts at the first edge.
+fn Axis.in_own_turn(self, place: F64) -> F64 {
+  turn = (@period else return place) * @direction()
+  ((@edges[0] - place) / turn).ceil().mul_add(turn, place)
+}
+
+// Returns the axis with its edges moved, each by a tiny share of the bins that end there.
+internal fn Axis.with_edges(self, edges: [F64]) -> Axis fails Problem {
+  if @period is none { Axis(edges) } else { Axis { edges, period: @period, is_closed: @is_closed } }
+}
+
 // Returns the volume of a share of a bin, in the grid that the axes make. The exponent is kept
 // apart, so that a tiny share of a vast bin can't overflow or underflow along the way.
 pub fn volume(axes: [Axis], bin: Int, share: F64) -> F64 {

@@ -8,8 +8,14 @@ test "an old bin with no value covers nothing" {
 
 test "edges that differ by a rounding error still cover a bin" {
   mapping = Mapping([Axis([0, 0.3])], [Axis([0, 3.0 * 0.1])])
-  expect mapping.coverage()[0] < 1.0
+  expect mapping.coverage() == [1]
   expect measure(mapping, [true], 1.0) == [1]
+}
+
+test "so do ones that end too narrow a bin to count as the same" {
+  mapping = Mapping([Axis([0, 0.299999999, 0.3])], [Axis([0, 3.0 * 0.1])])
+  expect mapping.coverage()[0] < 1.0
+  expect measure(mapping, [true, true], 1.0) == [1]
 }
 
 test "a bin that's half covered on paper meets a required half" {

@@ -9,9 +9,10 @@ pub type Share = F64 where 0.0 <= it <= 1.0
 // The largest share below 1. A bin with a gap has no more, even if floats would round the gap away.
 pub const nearly_all = 0.9999999999999999
 
-// Edges such as 0.3 and 3 * 0.1 differ only by rounding, and what lies between them is a sliver.
-// It's no more than these shares of the new bin, and of the old bin that it's in or beside. The
-// first isn't enough, since whole old bins fit in a billionth of a band such as 65 to 1e12.
+// Beside a narrow bin, rounding can leave two edges too far apart to count as the same. What lies
+// between them is a sliver, which a new bin may lack and still be fully covered. It's no more than
+// these shares of the new bin, and of the old bin that it's in or beside. The first isn't enough,
+// since whole old bins fit in a billionth of a band such as 65 to 1e12.
 pub const sliver_of_new = 1e-9
 const sliver_of_old = 1e-3
 
@@ -31,6 +32,15 @@ pub data CutAxis {
   pieces: List<List<Piece>>,  // For each old bin, in order along the old axis.
   coverage: List<Share>,      // For each new bin, how much of it lies within the old edges.
   straddlers: List<Size>,     // The new bins that cross an old end by more than a sliver.
+}
+
+// Each old bin is all of the new bin that has its number, and there are no others.
+pub fn CutAxis.keeps_every_bin(self) -> Bool {
+  for bin, pieces in @pieces {
+    if not (pieces is [only] and only.target == bin and @coverage[bin] == 1.0) { return false }
+  }
+
+  @coverage.size == @pieces.size
 }
 
 // A stretch of the line that's in one new bin, or in none.

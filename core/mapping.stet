@@ -1,5 +1,6 @@
 // How the bins of one grid overlap those of another.
-import ./axis { Axis }
+import ./alignment
+import ./axis { Axis, volume }
 import ./cuts { CutAxis, Share, is_cut_of, measures }
 import ./geometry { bins_from, reaches, reaches_along, share_along, share_within }
 import ./problem { Problem }
@@ -14,32 +15,35 @@ pub type Mapping {
   pub readonly new_axes: List<Axis>,
   pub readonly old_bin_count: Size,
   pub readonly new_bin_count: Size,
+
+  // The new axes, with each edge that counts as an old one moved onto it. Everything goes by these.
+  aligned_axes: List<Axis>,
   cuts: List<CutAxis>,
 }
   claim @cuts.size == @old_axes.size
-    and @cuts.size == @new_axes.size
-    and every axis, cut in @cuts { is_cut_of(cut, @old_axes[axis], @new_axes[axis]) }
+    and @cuts.size == @aligned_axes.size
+    and every axis, cut in @cuts { is_cut_of(cut, @old_axes[axis], @aligned_axes[axis]) }
   claim every axis, cut in @cuts {
-    if @new_axes[axis].period is none { measures(cut, @old_axes[axis], @new_axes[axis]) }
+    if @aligned_axes[axis].period is none { measures(cut, @old_axes[axis], @aligned_axes[axis]) }
   }
-  claim @old_bin_count == bins_from(@old_axes, 0) and @new_bin_count == bins_from(@new_axes, 0)
+  claim @old_bin_count == bins_from(@old_axes, 0) and @new_bin_count == bins_from(@aligned_axes, 0)
   claim if @has_same_edges() { @old_bin_count == @new_bin_count }
 
 pub spec fn Mapping.has_same_edges(self) -> Bool {
-  every axis in 0..@old_axes.size { @old_axes[axis].edges == @new_axes[axis].edges }
+  every axis in 0..@old_axes.size { @old_axes[axis].edges == @aligned_axes[axis].edges }
 }
 
-pub spec fn Mapping.wraps(self) -> Bool { @new_axes.any(axis => axis.period is not none) }
+pub spec fn Mapping.wraps(self) -> Bool { @aligned_axes.any(axis => axis.period is not none) }
 
 // By the edges alone, this much of a new bin lies within the old grid, if no axis wraps.
 pub spec fn Mapping.share_within(self, new_bin: Int) -> F64 {
-  share_within(@old_axes, @new_axes, new_bin, 0)
+  share_within(@old_axes, @aligned_axes, new_bin, 0)
 }
 
 // By the edges alone, part of an old bin lies in the target: a new bin, or none for the outside.
 pub spec fn Mapping.reaches(self, old_bin: Int, target: Int?) -> Bool {
   (target is none or target is some(bin) and 0 <= bin < @new_bin_count)
-    and reaches(@old_axes, old_bin, @new_axes, target, @old_axes.size)
+    and reaches(@old_axes, old_bin, @aligned_axes, target, @old_axes.size)
 }
 
 // A part of an old bin that lies in one new bin. If it's outside the new edges, it has no target,
@@ -57,13 +61,15 @@ pub fn Mapping.new(from: [Axis], to: [Axis]) -> Mapping fails Problem {
     if from[axis].period != to[axis].period { fail :periods_differ(axis) }
   }
 
-  proof same_bins(from, to, 0)
+  aligned = List.filled_by(from.size, axis => alignment.align(from[axis], to[axis]))
+  proof same_bins(from, aligned, 0)
   Mapping {
     old_axes: from,
     new_axes: to,
     old_bin_count: bin_count(from),
-    new_bin_count: bin_count(to),
-    cuts: List.filled_by(from.size, axis => cuts.cut(from[axis], to[axis])),
+    new_bin_count: bin_count(aligned),
+    aligned_axes: aligned,
+    cuts: List.filled_by(from.size, axis => cuts.cut(from[axis], aligned[axis])),
   }
 }
 
@@ -164,20 +170,23 @@ fn Mapping.coverage_of(self, new_bin: Size) -> Share {
 
   var share: Share = 1.0, rest = Int(new_bin)
   for axis, cut in reverse @cuts {
-    invariant rest == new_bin / bins_from(@new_axes, axis)
-    invariant if not @wraps() { share == share_within(@old_axes, @new_axes, new_bin, axis) }
+    invariant rest == new_bin / bins_from(@aligned_axes, axis)
+    invariant if not @wraps() {
+      share == share_within(@old_axes, @aligned_axes, new_bin, axis)
+    }
+
     invariant if @has_same_edges() { share == 1.0 }
 
     proof if not @wraps() {
       keeps_product(
         share,
         cut.coverage[rest % cut.coverage.size],
-        share_within(@old_axes, @new_axes, new_bin, axis + 1),
-        share_along(@old_axes[axis], @new_axes[axis], rest % cut.coverage.size),
+        share_within(@old_axes, @aligned_axes, new_bin, axis + 1),
+        share_along(@old_axes[axis], @aligned_axes[axis], rest % cut.coverage.size),
       )
     }
 
-    proof divides_twice(new_bin, bins_from(@new_axes, axis + 1), cut.coverage.size)
+    proof divides_twice(new_bin, bins_from(@aligned_axes, axis + 1), cut.coverage.size)
     share *= cut.coverage[rest % cut.coverage.size]
     rest /= cut.coverage.size
   }
@@ -185,10 +194,15 @@ fn Mapping.coverage_of(self, new_bin: Size) -> Share {
   share
 }
 
+// Returns the volume of a share of a new bin. As a method, it would be part of the package's API.
+pub fn new_volume(mapping: Mapping, new_bin: Int, share: Share) -> F64 {
+  volume(mapping.aligned_axes, new_bin, share)
+}
+
 // A new bin crosses an end of the old grid, by more than a sliver.
 internal fn Mapping.straddles(self, new_bin: Int) -> Bool {
   for axis, cut in @cuts {
-    if cut.straddlers.any(bin => bin == position(@new_axes, new_bin, axis)) { return true }
+    if cut.straddlers.any(bin => bin == position(@aligned_axes, new_bin, axis)) { return true }
   }
 
   false
@@ -208,9 +222,15 @@ internal fn Mapping.solid_targets(self, old_bin: Int) -> List<Int> {
 
 // If just one axis's edges change, returns how far along that axis each new bin is.
 internal fn Mapping.bands(self) -> List<Int>? {
-  axes = List.filled_by(@new_axes.size, axis => axis)
-  [changed] = axes.filter(axis => @old_axes[axis].edges != @new_axes[axis].edges) else return none
-  List.filled_by(@new_bin_count, bin => position(@new_axes, bin, changed))
+  axes = List.filled_by(@aligned_axes.size, axis => axis)
+  [changed] = axes.filter(axis => @changes(axis)) else return none
+  List.filled_by(@new_bin_count, bin => position(@aligned_axes, bin, changed))
+}
+
+// This goes by the pieces, since edges that are many turns apart may only meet once they're cut.
+fn Mapping.changes(self, axis: Int) -> Bool {
+  @old_axes[axis].direction() != @aligned_axes[axis].direction()
+    or not @cuts[axis].keeps_every_bin()
 }
 
 // For each of an old bin's overlaps, in the same order, returns its piece's offset along an axis.

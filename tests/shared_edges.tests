@@ -71,6 +71,30 @@ test "an axis whose edges only differ by rounding doesn't loosen the bound on an
   }
 }
 
+test "an average is withheld in full from a bin whose edge counts as an old one" {
+  mapping = line([0, 1.0 + 5e-10], [-1, 1], each<F64?>(none, 24.0))
+  expect rebin.averages(mapping, [1]).withheld.is_near(1.0 + 5e-10, 1e-15)
+}
+
+test "an edge can be the same as both ends of a bin that nearly goes all the way around" {
+  (start, length) = (each(-2e-8, 2e-8, 720.0), each(300.0, -300.0))
+  edges: List<F64> = each([start, start + length], [start + length, start])
+  expect line([2.5e-7, 360.0 - 2.5e-7], edges, 360.0).coverage() == [1]
+}
+
+test "a circle that's reversed has the same edges, but not in order" {
+  expect rebin.counts(line([0, 180, 360], [360, 180, 0], 360.0), [1, 2]).values == [2, 1]
+}
+
+test "edges that are exactly a billionth of a bin apart aren't the same" {
+  expect line([0, 1_000_000_001, 3e9], [0, 1e9, 3e9]).overlaps(0).size == 2
+}
+
+test "new edges are refused if counting them as old ones makes their span overflow" {
+  half = F64.max_value() / 2.0
+  expect line([0, half * (1.0 + 1e-10)], [-half, half]) fails :too_large
+}
+
 // Rising edges for two axes. If they wrap, both start within the same turn.
 data Layout { from: List<F64>, to: List<F64>, period: F64? }
 
@@ -143,7 +167,7 @@ test "an edge that's just near enough acts as a shared one, and one just too far
   (from, falls) = (layout.axis(layout.from, each(false, true)), each(false, true))
   shares =
     layout.to.map(_ => random_sign(edit rng) * if rng.chance(0.6) { 0.95e-9 } else { 1.05e-9 })
-  plain_shares = shares.map(share => if share.abs() < 1e-9 { 0.0 } else { 0.1 * share.sign() })
+  plain_shares = shares.map(share => if share.abs() < 1e-9 { 0.0 } else { 1e-5 * share.sign() })
   close = Mapping([from], [layout.axis(layout.moved(shares, rng.below(5) - 2), falls)])
   plain = Mapping([from], [layout.axis(layout.moved(plain_shares, 0), falls)])
 

@@ -4,8 +4,8 @@ part of mapping
 // The target is one that an old bin reaches, in the grids of the first `count` axes.
 spec fn Mapping.leads_to(self, old_bin: Int, target: Size?, count: Int) -> Bool {
   (target is none
-      or target is some(bin) and (bin + 1) * bins_from(@new_axes, count) <= @new_bin_count)
-    and reaches(@old_axes, old_bin / bins_from(@old_axes, count), @new_axes, target, count)
+      or target is some(bin) and (bin + 1) * bins_from(@aligned_axes, count) <= @new_bin_count)
+    and reaches(@old_axes, old_bin / bins_from(@old_axes, count), @aligned_axes, target, count)
 }
 
 proof fn leads_further(
@@ -19,7 +19,7 @@ proof fn leads_further(
   require 0 <= axis < mapping.cuts.size and old_bin >= 0 and mapping.leads_to(old_bin, outer, axis)
 
   spec from = mapping.old_axes[axis]
-  spec to = mapping.new_axes[axis]
+  spec to = mapping.aligned_axes[axis]
   spec stride = bins_from(mapping.old_axes, axis + 1)
 
   require reaches_along(from, old_bin / stride % from.bin_count(), to, inner)
@@ -33,7 +33,7 @@ proof fn leads_further(
 
   divides_twice(old_bin, stride, from.bin_count())
   if outer is some(a) and inner is some(b) {
-    numbers_by_rows(a, b, to.bin_count(), bins_from(mapping.new_axes, axis + 1))
+    numbers_by_rows(a, b, to.bin_count(), bins_from(mapping.aligned_axes, axis + 1))
   }
 }
 
