@@ -1,34 +1,76 @@
 // Puts each new edge on the old edge that it counts as, so that no sliver lies between them.
 import ./axis { Axis }
+import ./geometry { count_as_one, is_place_of, match_in_order }
 import ./problem { Problem }
+
+part proofs/alignment
 
 // An old edge and a new one are the same if they're nearer than a billionth of the narrowest bin
 // that ends at either. The distance is scaled up, since a billionth of a tiny bin would underflow.
-pub fn is_same_edge(from: Axis, old_edge: Int, to: Axis, new_edge: Int) -> Bool {
+fn is_same_edge(from: Axis, old_edge: Int, to: Axis, new_edge: Int) -> Bool {
+  require 0 <= old_edge < from.edges.size, 0 <= new_edge < to.edges.size
+  claim if neither_wraps(from, to) { result == count_as_one(from, old_edge, to, new_edge) }
+  claim if result { not from.edges[old_edge].is_nan() }
+
   place = to.edges[new_edge]
   distance = (place - from.edge_near(old_edge, place)).abs()
   distance * 1e9 < min(from.narrowest_at(old_edge), to.narrowest_at(new_edge))
 }
 
 // The new edges are the same as the old, one for one and in order.
-pub fn has_same_edges(from: Axis, to: Axis) -> Bool {
+fn has_same_edges(from: Axis, to: Axis) -> Bool {
+  claim if from.edges == to.edges { result }
+  claim if neither_wraps(from, to) {
+    result == (from.edges == to.edges or match_in_order(from, to))
+  }
+
+  claim if result {
+    every place in from.edges { not place.is_nan() }
+  }
+
   if from.edges == to.edges { return true }
   if from.edges.size != to.edges.size or from.direction() != to.direction() { return false }
   for edge in 0..to.edges.size {
+    invariant if neither_wraps(from, to) {
+      every at in 0..edge { count_as_one(from, at, to, at) }
+    }
+
+    invariant every at in 0..edge { not from.edges[at].is_nan() }
+
     if not is_same_edge(from, edge, to, edge) { return false }
   }
 
   true
 }
 
+// An axis that has the same edges becomes the old one. For any other axis that wraps, this doesn't
+// say where the edges go.
+pub spec fn is_alignment_of(aligned: Axis, from: Axis, to: Axis) -> Bool {
+  aligned.period == to.period
+    and aligned.edges.size == to.edges.size
+    and if has_same_edges(from, to) {
+      aligned.edges == from.edges
+    } else {
+      to.period is not none
+        or every edge, place in aligned.edges { is_place_of(from, to, edge, place) }
+    }
+}
+
 // Returns the new axis, with each edge that's the same as an old one moved onto it.
 pub fn align(from: Axis, to: Axis) -> Axis fails Problem {
+  proved require from.period == to.period
+  claim if succeeds { is_alignment_of(result, from, to) }
+  claim if has_same_edges(from, to) { succeeds }
+
   if has_same_edges(from, to) { return from }
   to.with_edges(List.filled_by(to.edges.size, edge => aligned_edge(from, to, edge)))
 }
 
 // Only the old edges on either side of a new one can be the same as it.
 fn aligned_edge(from: Axis, to: Axis, edge: Int) -> F64 {
+  require 0 <= edge < to.edges.size
+  claim if neither_wraps(from, to) { is_place_of(from, to, edge, result) }
+
   place = to.edges[edge]
   (before, after) = from.edges_around(place)
 
@@ -37,6 +79,14 @@ fn aligned_edge(from: Axis, to: Axis, edge: Int) -> F64 {
   is_start = edge == if from.direction() == to.direction() { 0 } else { to.bin_count() }
   for old_edge in if is_start { [after, before] } else { [before, after] } {
     if is_same_edge(from, old_edge, to, edge) { return from.edge_near(old_edge, place) }
+  }
+
+  prove every old_edge in 0..from.edges.size {
+    if neither_wraps(from, to) { not count_as_one(from, old_edge, to, edge) }
+  } by {
+    if neither_wraps(from, to) and old_edge != before and old_edge != after {
+      others_differ(from, old_edge, to, edge, before, after)
+    }
   }
 
   place

@@ -78,13 +78,19 @@ internal fn Axis.shift_error(self) -> F64 {
 
 fn Axis.span(self) -> F64 { (@edges[@bin_count()] - @edges[0]).abs() }
 
-internal fn Axis.width(self, bin: Int) -> F64 { (@edges[bin + 1] - @edges[bin]).abs() }
+internal fn Axis.width(self, bin: Int) -> F64 { @distance(bin, bin + 1) }
+
+fn Axis.distance(self, edge: Int, other: Int) -> F64 { (@edges[other] - @edges[edge]).abs() }
 
 // Returns the width of the narrower of the bins that end at an edge.
 internal fn Axis.narrowest_at(self, edge: Int) -> F64 {
-  last = @bin_count() - 1
-  if 0 < edge <= last { return min(@width(edge - 1), @width(edge)) }
-  if @is_closed { min(@width(0), @width(last)) } else { @width(min(edge, last)) }
+  last = @bin_count()
+  if 0 < edge < last {
+    return min(@distance(edge, edge - 1), @distance(edge, edge + 1))
+  }
+
+  if @is_closed { return min(@width(0), @width(last - 1)) }
+  @distance(edge, if edge == 0 { 1 } else { last - 1 })
 }
 
 // Returns where an edge is. If the axis wraps, that's in the turn that brings it nearest to
@@ -97,10 +103,26 @@ internal fn Axis.edge_near(self, edge: Int, place: F64) -> F64 {
 // Returns the numbers of the edges before and after a place. For a place that's in no bin, they're
 // the last and the first.
 internal fn Axis.edges_around(self, place: F64) -> (Int, Int) {
+  claim if @period is none { @are_around(result.0, result.1, place) }
+
   here = @in_own_turn(place)
-  rises = @edges[0] < @edges[1]
-  after = @edges.partition_point(edge => if rises { edge < here } else { edge > here })
+  after = @edges.partition_point(edge => @precedes(edge, here))
   if 0 < after < @edges.size { (after - 1, after) } else { (@bin_count(), 0) }
+}
+
+internal spec fn Axis.are_around(self, before: Int, after: Int, place: F64) -> Bool {
+  if not (0 <= before < @edges.size and 0 <= after < @edges.size) { return false }
+
+  (is_past, is_short) = (@precedes(@edges[before], place), not @precedes(@edges[after], place))
+  if after == 0 {
+    before == @bin_count() and (is_past or is_short)
+  } else {
+    before == after - 1 and is_past and is_short
+  }
+}
+
+internal fn Axis.precedes(self, a: F64, b: F64) -> Bool {
+  if @edges[0] < @edges[1] { a < b } else { a > b }
 }
 
 // Moves a place by whole periods, into the turn that starts at the first edge.

@@ -15,6 +15,39 @@ pub spec fn high(axis: Axis, first: Int, last: Int) -> F64 {
   max(axis.edges[first], axis.edges[last])
 }
 
+// An old edge and a new one are nearer than a billionth of each bin that ends at either. Neither
+// axis wraps.
+pub spec fn count_as_one(from: Axis, old_edge: Int, to: Axis, new_edge: Int) -> Bool {
+  require 0 <= old_edge < from.edges.size, 0 <= new_edge < to.edges.size
+
+  length = (to.edges[new_edge] - from.edges[old_edge]).abs() * 1e9
+  has_wider_bins(from, old_edge, length) and has_wider_bins(to, new_edge, length)
+}
+
+spec fn has_wider_bins(axis: Axis, edge: Int, length: F64) -> Bool {
+  require 0 <= edge < axis.edges.size
+
+  (edge == 0 or length < (axis.edges[edge - 1] - axis.edges[edge]).abs())
+    and (edge == axis.bin_count() or length < (axis.edges[edge + 1] - axis.edges[edge]).abs())
+}
+
+pub spec fn match_in_order(from: Axis, to: Axis) -> Bool {
+  from.edges.size == to.edges.size
+    and from.direction() == to.direction()
+    and every edge in 0..to.edges.size { count_as_one(from, edge, to, edge) }
+}
+
+// A new edge is on an old one that it's the same as, or if there's none, where it was given.
+pub spec fn is_place_of(from: Axis, to: Axis, edge: Int, place: F64) -> Bool {
+  require 0 <= edge < to.edges.size
+
+  (any old_edge, old_place in from.edges {
+    count_as_one(from, old_edge, to, edge) and place == old_place
+  })
+    or place == to.edges[edge]
+      and every old_edge in 0..from.edges.size { not count_as_one(from, old_edge, to, edge) }
+}
+
 // Part of an old bin lies in the target, which is a new bin, or none for what's outside the new
 // edges. Touching isn't enough. On an axis that wraps, this allows any target.
 pub spec fn reaches_along(from: Axis, bin: Int, to: Axis, target: Int?) -> Bool {

@@ -1,5 +1,5 @@
 // How the bins of one grid overlap those of another.
-import ./alignment
+import ./alignment { is_alignment_of }
 import ./axis { Axis, volume }
 import ./cuts { CutAxis, Share, is_cut_of, measures }
 import ./geometry { bins_from, reaches, reaches_along, share_along, share_within }
@@ -20,6 +20,11 @@ pub type Mapping {
   aligned_axes: List<Axis>,
   cuts: List<CutAxis>,
 }
+  claim @aligned_axes.size == @old_axes.size
+    and @aligned_axes.size == @new_axes.size
+    and every axis, aligned in @aligned_axes {
+      is_alignment_of(aligned, @old_axes[axis], @new_axes[axis])
+    }
   claim @cuts.size == @old_axes.size
     and @cuts.size == @aligned_axes.size
     and every axis, cut in @cuts { is_cut_of(cut, @old_axes[axis], @aligned_axes[axis]) }
@@ -29,18 +34,20 @@ pub type Mapping {
   claim @old_bin_count == bins_from(@old_axes, 0) and @new_bin_count == bins_from(@aligned_axes, 0)
   claim if @has_same_edges() { @old_bin_count == @new_bin_count }
 
+// By the first claim above, this holds if the new edges all count as the old ones.
 pub spec fn Mapping.has_same_edges(self) -> Bool {
   every axis in 0..@old_axes.size { @old_axes[axis].edges == @aligned_axes[axis].edges }
 }
 
 pub spec fn Mapping.wraps(self) -> Bool { @aligned_axes.any(axis => axis.period is not none) }
 
-// By the edges alone, this much of a new bin lies within the old grid, if no axis wraps.
+// By the aligned edges alone, this much of a new bin lies within the old grid, if no axis wraps.
 pub spec fn Mapping.share_within(self, new_bin: Int) -> F64 {
   share_within(@old_axes, @aligned_axes, new_bin, 0)
 }
 
-// By the edges alone, part of an old bin lies in the target: a new bin, or none for the outside.
+// By the aligned edges alone, part of an old bin lies in the target: a new bin, or none for the
+// outside.
 pub spec fn Mapping.reaches(self, old_bin: Int, target: Int?) -> Bool {
   (target is none or target is some(bin) and 0 <= bin < @new_bin_count)
     and reaches(@old_axes, old_bin, @aligned_axes, target, @old_axes.size)
