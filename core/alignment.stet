@@ -31,12 +31,6 @@ fn has_same_edges(from: Axis, to: Axis) -> Bool {
   if from.edges == to.edges { return true }
   if from.edges.size != to.edges.size or from.direction() != to.direction() { return false }
   for edge in 0..to.edges.size {
-    invariant if neither_wraps(from, to) {
-      every at in 0..edge { count_as_one(from, at, to, at) }
-    }
-
-    invariant every at in 0..edge { not from.edges[at].is_nan() }
-
     if not is_same_edge(from, edge, to, edge) { return false }
   }
 

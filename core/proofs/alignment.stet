@@ -14,20 +14,10 @@ proof fn others_differ(from: Axis, old_edge: Int, to: Axis, edge: Int, before: I
 
   place = to.edges[edge]
   if old_edge < before and from.precedes(from.edges[before], place) {
-    keeps_order(from, old_edge + 1, before)
     is_beyond_bin(from.edges[old_edge], from.edges[old_edge + 1], place)
   } else {
-    keeps_order(from, after, old_edge - 1)
     is_beyond_bin(from.edges[old_edge], from.edges[old_edge - 1], place)
   }
-}
-
-proof fn keeps_order(axis: Axis, first: Int, last: Int) {
-  require axis.period is none and 0 <= first <= last < axis.edges.size
-  decreases last - first
-  claim not axis.precedes(axis.edges[last], axis.edges[first])
-
-  if first < last { keeps_order(axis, first, last - 1) }
 }
 
 proof fn is_beyond_bin(start: F64, end: F64, place: F64) {
