@@ -18,6 +18,12 @@ test "so do ones that end too narrow a bin to count as the same" {
   expect measure(mapping, [true, true], 1.0) == [1]
 }
 
+test "a shortfall is forgiven up to a billionth of the new bin" {
+  (excess, is_forgiven) = each((0.95e-9, true), (1.05e-9, false))
+  mapping = Mapping([Axis([0, 0.9, 1])], [Axis([0, 1.0 + excess])])
+  expect (measure(mapping, [true, true], 1.0) == [1]) == is_forgiven
+}
+
 test "a bin that's half covered on paper meets a required half" {
   mapping = Mapping([Axis([0, 0.3])], [Axis([0.2, 0.4])])
   expect mapping.coverage()[0] < 0.5

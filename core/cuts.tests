@@ -22,6 +22,14 @@ test "a new bin is covered as far as the old edges reach" {
   expect cut(Axis([0, 1, 3]), Axis([-3, 1, 2, 4, 5])).coverage == [0.25, 1, 0.5, 0]
 }
 
+test "bins aren't kept if they're cut, joined, widened, reversed or added to" {
+  from = Axis([0, 1, 2])
+  expect cut(from, from).keeps_every_bin()
+
+  to = each<List<F64>>([0, 1.5, 2], [0, 2], [0, 1, 3], [2, 1, 0], [0, 1, 2, 3])
+  expect not cut(from, Axis(to)).keeps_every_bin()
+}
+
 fn hours(edges: [F64]) -> Axis { Axis.wrapping(edges, 24) }
 
 test "a new bin can cross the place where the old edges wrap" {
