@@ -6,23 +6,27 @@ None.
 ## Rules that must always hold
 1. No count is lost or invented: the new counts, those outside the new edges and those withheld add up exactly to the old ones. Amounts add up too, apart from float rounding.
 2. What was in a bin only goes to the bins that overlap it, and each gets its fair share. A new count is within 1 of that share.
-3. If the edges are the same, I get my own values back.
+3. If the edges are the same, or count as the same by the rule in README.md, I get my own values and errors back exactly, with the same bins missing and nothing outside or withheld.
 4. If none of my values is negative, none of the new ones is, and nor is what's outside or withheld.
 5. A new bin is missing exactly when it's covered less than I required, or not at all.
 6. Splitting a bin never makes my data look more certain: put the pieces together again, and the error is what it was.
 7. When I change one axis, each of its bands of counts totals less than 1 from its fair total. A band is all the new bins at one position along that axis, leaving out missing ones, and its fair total is what the same values give as amounts.
 8. The outside count and the withheld count are each less than 1 from their fair totals, however many axes change.
 9. Rounding doesn't keep leaning one way. Other subtotals of counts stray about as far as chance would take them, or less, apart from where rule 7 ties bands together. That rule comes first, and README.md gives the limit.
+10. Nothing crosses an edge that both grids share: no value, no coverage and no error.
 
 ## Other rules
 - A negative count is refused. Amounts and averages may be negative.
 - Only the old values' errors are carried. None is added for how a value really lies inside its old bin.
-- Coverage that falls short of 1, or of the required share, by less than one part in a billion is reported as that share. Edges such as 0.3 and 3 * 0.1 would otherwise make a bin go missing. But a bin with a hole stays below 1, however wide it is. A hole is a gap that's wider, along every axis, than a thousandth of the old bin that it's in or beside, or than a billionth of the new bin.
+- A new edge that counts as an old one is taken to be where the old one is, for every share and volume. `new_axes` still has the edges that were passed. If that makes the new edges span more than a float holds, the mapping is refused.
+- Coverage that falls short of 1, or of the required share, by less than one part in a billion is reported as that share. Rounded edges that don't count as the same would otherwise make a bin go missing. But a bin with a hole stays below 1, however wide it is. A hole is a gap that's wider, along every axis, than a thousandth of the old bin that it's in or beside, or than a billionth of the new bin.
 - A new bin is missing if each of its overlaps is too small a share of it for a float, which is below about 10^-323.
-- An axis that wraps goes all the way around if its edges span the period to within one part in a billion. Its last edge is then moved to close it exactly.
+- An axis that wraps goes all the way around if its edges span the period to within one part in a billion. Its last edge is then moved to close it exactly, before it's compared with another grid's. Its first and last bins both end at that edge.
+- An axis that wraps is unchanged if it's only moved by whole turns. It changes if it starts at another of its edges.
 - An axis has to wrap with the same period in both grids, or in neither.
-- On an axis that wraps, a new edge that's within float rounding of an old one is put on the nearest. A bin that's too narrow to survive a shift by one period is refused. A new bin that's too narrow to tell apart at the old edges' magnitude is missing.
+- On an axis that wraps, a new edge that's within float rounding of an old one is put on the nearest, even if that's more than a billionth of a bin away. A bin that's too narrow to survive a shift by one period is refused. A new bin that's too narrow to tell apart at the old edges' magnitude is missing.
 - A slope is flat at a peak, at a trough, beside a missing bin and at the ends of an axis that doesn't go all the way around. It's also flat where neighboring values differ by more than a float holds.
+- A bin that's split takes its slope from its neighbors, even across a shared edge. Their values and errors then affect how it's divided, but not its total or that total's error.
 - The same call always rounds its counts the same way. Changing one count may move the odd counts of any bin.
 - A count's share is worked out in floats, so above about 10^12 it may be further than 1 from the ideal one, though the total is still exact. The same goes for a band, `outside` and `withheld`, when the old counts behind them add up to that much. A huge count elsewhere in the grid doesn't loosen the bound on a small total.
 - A count's error is that of its unrounded share.

@@ -49,6 +49,13 @@ An open band such as "85 and over" needs a finite end, and is best given a reali
 
 A million bins take about 0.2 s for amounts, up to 1 s with errors, and up to 4 s for counts.
 
+## When two edges are the same
+An old edge and a new edge count as the same edge when they're nearer than a billionth of the narrowest bin, old or new, that ends at either. So `3 * 0.1` and `0.3` are one edge, and no value, coverage or error crosses it. That holds for every call, on axes that rise, fall or wrap. Any other overlap counts, however small it is.
+
+An axis whose edges all count as the old ones, one for one and in order, is *unchanged*. If every axis is, you get your own values and errors back exactly.
+
+You can't set how near edges have to be. Edges that were stored as 32-bit floats differ by more than this, so work them out again in 64 bits, or pass the same edges for both grids.
+
 ## How counts are rounded
 A *fair* share or total is what the same values give as amounts. A *band* is all the new bins at one position along one axis, such as one age in every district, leaving out missing ones.
 
@@ -69,10 +76,11 @@ One kind of total can stray further than chance. In a long run of bands that sha
 Shares are worked out in floats. Where the old counts behind a bin or a total add up to more than about 10^12, it may be further than 1 from fair. The grand total is still exact.
 
 ## What's proved
-These hold for every call that returns, with or without a slope.
+These hold for every call that returns, with or without a slope. Where they go by the edges, a new edge that counts as an old one is taken to be at that old one.
+- Along an axis that doesn't wrap, each new edge that's near enough to an old one counts as it, and no other edge is moved.
 - The new counts, `outside` and `withheld` add up exactly to the old counts, and none is negative. Rounding hands out all of each old bin, and no more.
 - A count only goes to a new bin that its old bin overlaps, going by the edges, and only goes outside if its old bin sticks out. So no new bin holds more than the old bins that overlap it did. Likewise, `overlaps` lists no bin that isn't overlapped. Along an axis that wraps, this is only tested.
-- Identical edges return identical counts, amounts and averages, with nothing outside or withheld. That includes axes that wrap and missing values. If no uncertainty is passed, valid values on such edges aren't refused.
+- Identical edges return identical counts, amounts and averages, with nothing outside or withheld. That includes axes that wrap and missing values. An axis that doesn't wrap only has to be unchanged. If no uncertainty is passed, valid values on such edges aren't refused.
 - If no amount or average is negative, then no new value is, and nor is `outside` or `withheld`.
 - A new bin is missing exactly when the coverage reported for it is 0, or less than is required. If none is missing, nothing is withheld.
 - A new bin that overlaps only missing values has a coverage of 0, where overlapping is judged along the axes that don't wrap.
@@ -81,14 +89,15 @@ These hold for every call that returns, with or without a slope.
 
 ## What's only tested
 - How much of an old bin goes to each new one, how far missing values lower a bin's coverage, and overlaps and coverage along axes that wrap. Coverage, and amounts and averages with no slope, agree with a model that counts unit cubes, in one to three dimensions, with axes that wrap or fall and with missing values.
-- A bin with a hole in its data isn't fully covered, even if it ends at 1e300, and one that's only short by a rounding error is.
-- Amounts and averages keep their totals, apart from float rounding, and averages stay within the old range. Where the edges differ, valid ones are only refused if they're too large for a float.
+- Which edges count as the same along an axis that wraps, and that no amount, average, error or correlation crosses a shared edge. Edges are drawn 5% to either side of the limit.
+- A bin with a hole in its data isn't fully covered, even if it ends at 1e300, and one that's only short by a rounding error is. A gap that's wider than a thousandth of the old bin that it's in or beside is a hole.
+- Amounts and averages keep their totals, apart from float rounding and the distance between edges that count as the same, and averages stay within the old range. Where the edges differ, valid ones are only refused if they're too large for a float.
 - Each new count, each band, `outside` and `withheld` keep the bounds under "How counts are rounded", with wrapping and missing values, and with up to 10^12 counts behind them. Without a slope, that's checked against exact fractions, also beside counts that fill an Int. With one, and on a million bins, it's checked against `amounts`.
 - On repeating data, other totals stay within six standard deviations of chance, apart from the kind named there.
-- Splitting bins and rejoining them gives the old counts and errors back, and identical edges return identical errors.
+- Splitting bins and rejoining them gives the old counts and errors back, and unchanged axes return identical errors.
 - A slope is exact on a straight ramp, away from the grid's ends.
 - Covariances agree with nudging each old value in turn, and they and the total's error survive two rebinnings. Taking errors to a coarse grid and back needs memory in proportion to the bins.
 - Valid input doesn't cause a panic or an endless loop, even with edges from 1e-319 to 1e307.
 
 ## What's checked at run time
-Indexes, integer overflow, that a share is from 0 to 1, and that an old bin has at least one overlap. A bug there would be a panic.
+Indexes, integer overflow, that a share is from 0 to 1, and that an old bin has at least one overlap. A bug there would be a panic. Along an axis that doesn't wrap, `Mapping` also checks that the new edges are still in order once they're put on the old ones, and a bug there would be a refusal.
