@@ -134,6 +134,7 @@ pub fn Mapping.overlaps(self, old_bin: Int) -> List<Overlap> {
 
         next = overlap.within(piece, cut.coverage.size)
         proof leads_further(self, old_bin, axis, overlap.target, piece.target, next.target)
+        prove if @has_same_edges() { next.is_all_of(outer) }  // This keeps the search short.
         finer.push(next)
       }
     }
