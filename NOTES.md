@@ -4,6 +4,8 @@
 None.
 
 ## Rules that must always hold
+They hold with any weights, and with none.
+
 1. No count is lost or invented: the new counts, those outside the new edges and those withheld add up exactly to the old ones. Amounts add up too, apart from float rounding.
 2. What was in a bin only goes to the bins that overlap it, and each gets its fair share. A new count is within 1 of that share.
 3. If the edges are the same, or count as the same by the rule in README.md, I get my own values and errors back exactly, with the same bins missing and nothing outside or withheld.
@@ -14,6 +16,8 @@ None.
 8. The outside count and the withheld count are each less than 1 from their fair totals, however many axes change.
 9. Rounding doesn't keep leaning one way. Other subtotals of counts stray about as far as chance would take them, or less, apart from where rule 7 ties bands together. That rule comes first, and README.md gives the limit.
 10. Nothing crosses an edge that both grids share: no value, no coverage and no error.
+11. Where there's no weight, nothing lands and nothing counts. No count or amount goes to a weightless part of an old bin that has weight, and no weightless part affects the average of a new bin that has weight.
+12. No weight crosses an edge of the weights that counts as an old or a new edge.
 
 ## Other rules
 - A negative count is refused. Amounts and averages may be negative.
@@ -31,3 +35,10 @@ None.
 - A count's share is worked out in floats, so above about 10^12 it may be further than 1 from the ideal one, though the total is still exact. The same goes for a band, `outside` and `withheld`, when the old counts behind them add up to that much. A huge count elsewhere in the grid doesn't loosen the bound on a small total.
 - A count's error is that of its unrounded share.
 - A result that's too large for a float, or counts whose total is too large for an Int, are refused. For averages that includes `outside` and `withheld`. But `covariance` and `error_of_sum` return infinity.
+- With weights, a shortfall in coverage is forgiven if it's less than a billionth of the new bin's weight. Holes are still told by their widths. One that has any weight, however little, keeps the bin below 1, and one that has none is ignored.
+- A weightless old bin's count or amount goes by widths even into new bins that have weight, but adds nothing to their coverage. A weightless bin's average adds 0 to `outside` and `withheld`.
+- `overlaps` lists the same parts with weights as without. A weightless part has a share of 0 of any bin that has weight.
+- An edge of the weights is compared with an old edge by the bins of those two grids, and likewise with a new edge, as it was passed. If it counts as both, and they don't count as each other, no weight lies between them.
+- If a new edge counts as an old one, and a whole bin of the weights lies between the two, that weight is placed by the old edge.
+- On an axis that wraps, an old or a new edge that's within float rounding of an edge of the weights counts as the nearest. The weights needn't span what's in neither grid.
+- Weights are checked, and a limited slope is refused with them, even if no axis changes. Weights whose total is too large for a float are refused.
