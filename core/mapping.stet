@@ -80,7 +80,7 @@ pub fn Mapping.new(from: [Axis], to: [Axis]) -> Mapping fails Problem {
   }
 }
 
-fn bin_count(axes: [Axis]) -> Size fails Problem {
+pub fn bin_count(axes: [Axis]) -> Size fails Problem {
   claim if succeeds { result == bins_from(axes, 0) }
 
   var count: Size = 1

@@ -14,6 +14,8 @@ pub type Problem =
   | bad_error(Int)
   | wrong_error_count(Int, Int)
   | too_large
+  | bad_weight(Int)
+  | wrong_weight_count(Int, Int)
 
 Problem is Shown {
   fn text(self) -> Text {
@@ -33,6 +35,9 @@ Problem is Shown {
       :bad_error(bin) => "bin {bin} needs a standard error that's finite and not negative"
       :wrong_error_count(bins, errors) => "there are {bins} old bins, but {errors} errors"
       :too_large => "a size or a result is too large for a 64-bit number"
+      :bad_weight(bin) => "weight {bin} is negative, or isn't a finite number"
+      :wrong_weight_count(bins, weights) =>
+        "the weights' grid has {bins} bins, but there are {weights} weights"
     }
   }
 }
