@@ -21,6 +21,10 @@ pub fn Sum.add(edit self, x: F64) {
   @plain = next
 }
 
+pub fn Sum.halve(edit self, times: Int) {
+  (@plain, @lost) = (@plain.ldexp(-times), @lost.ldexp(-times))
+}
+
 // The correction never changes the plain sum's sign, or hides that it overflowed.
 pub fn Sum.value(self) -> F64 {
   claim if not @is_negative() { not (result < 0.0) }
