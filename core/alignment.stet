@@ -60,10 +60,24 @@ pub fn align(from: Axis, to: Axis) -> Axis fails Problem {
   to.with_edges(List.filled_by(to.edges.size, edge => aligned_edge(from, to, edge)))
 }
 
-// Only the old edges on either side of a new one can be the same as it.
 fn aligned_edge(from: Axis, to: Axis, edge: Int) -> F64 {
   require 0 <= edge < to.edges.size
   claim if neither_wraps(from, to) { is_place_of(from, to, edge, result) }
+
+  old_edge = same_edge(from, to, edge) else return to.edges[edge]
+  from.edge_near(old_edge, to.edges[edge])
+}
+
+// Returns the old edge that a new one is the same as. Only those on either side of it can be.
+pub fn same_edge(from: Axis, to: Axis, edge: Int) -> Int? {
+  require 0 <= edge < to.edges.size
+  claim if neither_wraps(from, to) {
+    if result is some(old_edge) {
+      0 <= old_edge < from.edges.size and count_as_one(from, old_edge, to, edge)
+    } else {
+      every old_edge in 0..from.edges.size { not count_as_one(from, old_edge, to, edge) }
+    }
+  }
 
   place = to.edges[edge]
   (before, after) = from.edges_around(place)
@@ -72,7 +86,7 @@ fn aligned_edge(from: Axis, to: Axis, edge: Int) -> F64 {
   // one on the new bin's side keeps the gap between them out of that bin.
   is_start = edge == if from.direction() == to.direction() { 0 } else { to.bin_count() }
   for old_edge in if is_start { [after, before] } else { [before, after] } {
-    if is_same_edge(from, old_edge, to, edge) { return from.edge_near(old_edge, place) }
+    if is_same_edge(from, old_edge, to, edge) { return old_edge }
   }
 
   prove every old_edge in 0..from.edges.size {
@@ -83,5 +97,5 @@ fn aligned_edge(from: Axis, to: Axis, edge: Int) -> F64 {
     }
   }
 
-  place
+  none
 }

@@ -131,7 +131,14 @@ fn Axis.in_own_turn(self, place: F64) -> F64 {
   ((@edges[0] - place) / turn).ceil().mul_add(turn, place)
 }
 
-// Returns the axis with its edges moved, each by a tiny share of the bins that end there.
+// An edge could move to a place, and leave something of the bin that it moves into.
+internal fn Axis.can_move(self, edge: Int, place: F64) -> Bool {
+  ahead = if @precedes(@edges[edge], place) { edge } else { edge - 1 }
+  bin = if @is_closed { ahead.floor_mod(@bin_count()) } else { ahead }
+  not (0 <= bin < @bin_count()) or (place - @edges[edge]).abs() + @shift_error() < @width(bin)
+}
+
+// Returns the axis with other edges, whose ends are within a tiny share of a bin of its own.
 internal fn Axis.with_edges(self, edges: [F64]) -> Axis fails Problem {
   if @period is none { Axis(edges) } else { Axis { edges, period: @period, is_closed: @is_closed } }
 }
