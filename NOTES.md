@@ -40,5 +40,5 @@ They hold with any weights, and with none.
 - `overlaps` lists the same parts with weights as without. A weightless part has a share of 0 of any bin that has weight.
 - An edge of the weights is compared with an old edge by the bins of those two grids, and likewise with a new edge, as it was passed. If it counts as both, and they don't count as each other, no weight lies between them.
 - If a new edge counts as an old one, and a whole bin of the weights lies between the two, that weight is placed by the old edge.
-- On an axis that wraps, an old or a new edge that's within float rounding of an edge of the weights counts as the nearest. The weights needn't span what's in neither grid.
+- On an axis that wraps, an edge of the weights that's within float rounding of an old or a new edge counts as the nearest. The weights needn't span what's in neither grid.
 - Weights are checked, and a limited slope is refused with them, even if no axis changes. Weights whose total is too large for a float are refused.

@@ -24,8 +24,8 @@ pub data Piece {
   offset: F64,          // From the old bin's center to this piece's, in widths of the old bin.
 }
 
-pub fn Piece.is_sliver(self) -> Bool {
-  @share_of_old <= sliver_of_old and @share_of_new <= sliver_of_new
+pub fn is_sliver(share_of_old: F64, share_of_new: F64) -> Bool {
+  share_of_old <= sliver_of_old and share_of_new <= sliver_of_new
 }
 
 pub data CutAxis {
@@ -44,7 +44,7 @@ pub fn CutAxis.keeps_every_bin(self) -> Bool {
 }
 
 // A stretch of the line that's in one new bin, or in none.
-data Stretch { start: F64, end: F64, target: Size? }
+pub data Stretch { start: F64, end: F64, target: Size? }
 
 // A new edge, and the bin that starts there.
 data Boundary { at: F64, next: Size? }
@@ -86,7 +86,7 @@ pub fn cut(from: Axis, to: Axis) -> CutAxis {
 
   // If the old edges fall, both axes are mirrored, so that everything below sees them rise.
   edges = from.edges.map(edge => edge * from.direction())
-  stretches = stretches_of(to, from, edges)
+  stretches = stretches_of(to, from, edges, from.shift_error() + to.shift_error())
 
   var pieces = List<List<Piece>>(), first = 0
   for bin in 0..from.bin_count() {
@@ -127,8 +127,9 @@ fn uncut(bins: Size) -> CutAxis {
   }
 }
 
-// Returns the stretches that a new axis makes, mirrored as the old one's `edges` have been.
-fn stretches_of(to: Axis, from: Axis, edges: [F64]) -> List<Stretch> {
+// Returns the stretches that a new axis makes, mirrored as the old one's `edges` have been. If it
+// wraps, one that ends within `error` of an edge ends there.
+pub fn stretches_of(to: Axis, from: Axis, edges: [F64], error: F64) -> List<Stretch> {
   claim every stretch in result { is_stretch_of(stretch, to, from.direction()) }
   claim if to.period is none { are_rising(result) and has_each_once(result) }
   claim if to.period is none {
@@ -141,7 +142,7 @@ fn stretches_of(to: Axis, from: Axis, edges: [F64]) -> List<Stretch> {
   if to.period is some(period) {
     // A closed axis's last edge is the first of its next turn.
     if to.is_closed { boundaries.truncate(to.bin_count()) }
-    boundaries = unrolled(boundaries, period, edges, from.shift_error() + to.shift_error())
+    boundaries = unrolled(boundaries, period, edges, error)
   }
 
   stretches_between(boundaries)
@@ -294,7 +295,7 @@ fn unrolled(turn: [Boundary], period: F64, old_edges: [F64], error: F64) -> List
 }
 
 // Returns the nearest edge, if that's within `error`.
-fn snapped(at: F64, edges: [F64], error: F64) -> F64 {
+pub fn snapped(at: F64, edges: [F64], error: F64) -> F64 {
   next = edges.partition_point(edge => edge < at).clamp(1, edges.size - 1)
   (below, above) = (edges[next - 1], edges[next])
   nearest = if at - below < above - at { below } else { above }

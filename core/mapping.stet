@@ -221,7 +221,12 @@ internal fn Mapping.solid_targets(self, old_bin: Int) -> List<Int> {
   var targets: List<Int> = [0]
   for axis, cut in @cuts {
     along = @pieces(old_bin, axis)
-      .filter_map(piece => if piece.is_sliver() { none } else { piece.target })
+      .filter_map(piece => if cuts.is_sliver(piece.share_of_old, piece.share_of_new) {
+        none
+      } else {
+        piece.target
+      })
+
     targets = targets.flat_map(outer => along.map(at => outer * cut.coverage.size + at))
   }
 

@@ -1,0 +1,101 @@
+// Cuts an axis at both its old and its new edges, and finds the weights' bins in each segment.
+import ./axis { Axis }
+import ./cuts { Stretch, snapped, stretches_of }
+import ./fitting { Fitted }
+import ./mass { Mass }
+
+// A length of the axis that's in one old bin or none, and in one new bin or none. Its ends are
+// mirrored if the old edges fall. An old bin's segments are the pieces that `cuts` gives it.
+pub data Segment { start: F64, end: F64, source: Size?, target: Size?, is_sliver: Bool }
+
+// The share of one of the weights' bins that lies in a segment.
+pub data Portion { bin: Size, share: Mass }
+
+// Divides the whole line into rising segments, or if it wraps, the turn that starts at the first
+// old edge.
+pub fn divide(from: Axis, to: Axis) -> List<Segment> {
+  last = from.bin_count() - 1
+  var edges = from.edges.map(edge => edge * from.direction())
+  var sources = List.filled_by(last + 1, bin => some(Size(bin)))
+  if from.period is some(period) {
+    if not from.is_closed {
+      edges.push(edges[0] + period)
+      sources.push(none)
+    }
+  } else {
+    edges = [-F64.infinity()] + edges + [F64.infinity()]
+    sources = [none] + sources + [none]
+  }
+
+  stretches = stretches_of(to, from, edges, from.shift_error() + to.shift_error())
+  var segments = List<Segment>()
+  for at, source in sources {
+    old_width = from.width(source else if at == 0 { 0 } else { last })  // It's in or beside this.
+    for stretch in meeting(stretches, edges[at], edges[at + 1]) {
+      (start, end) = (max(stretch.start, edges[at]), min(stretch.end, edges[at + 1]))
+      is_sliver =
+        cuts.is_sliver((end - start) / old_width, (end - start) / (stretch.end - stretch.start))
+      segments.push(Segment { start, end, source, target: stretch.target, is_sliver })
+    }
+  }
+
+  segments
+}
+
+// Returns the portions of each of the segments that `divide` made, or none if the weights don't
+// span every old and new bin.
+pub fn portions_of(
+  segments: [Segment],
+  weights: Fitted,
+  from: Axis,
+  to: Axis,
+) -> List<List<Portion>>? {
+  var ends = [segments[0].start] + segments.map(segment => segment.end)
+
+  // The segments are moved to the weights' turn, since rounding could close up a bin of the weights
+  // that went the other way, and lose its weight.
+  if from.period is some(period) {
+    turns = ((weights.axis.edges[0] * from.direction() - ends[0]) / period).round()
+    ends = ends.map(end => turns.mul_add(period, end))
+  }
+
+  stretches = stretches_of(weights.axis, from, ends, error: 0.0)
+  if from.period is not none {
+    ends =
+      rejoined(ends, stretches, from.shift_error() + to.shift_error() + weights.axis.shift_error())
+  }
+
+  var portions = List.filled(segments.size, List<Portion>())
+  for at, segment in segments {
+    if segment.source is none and segment.target is none { continue }
+    for stretch in meeting(stretches, ends[at], ends[at + 1]) {
+      bin = weights.bins[try stretch.target] else continue
+      width = min(stretch.end, ends[at + 1]) - max(stretch.start, ends[at])
+      portions[at].push(Portion { bin, share: Mass(width).over(Mass(stretch.end - stretch.start)) })
+    }
+  }
+
+  portions
+}
+
+// Undoes the rounding of a move by whole turns. Each stretch's start takes the nearest of the ends,
+// if that's within `error`.
+fn rejoined(ends: [F64], stretches: [Stretch], error: F64) -> List<F64> {
+  starts = stretches.map(stretch => stretch.start)
+  ends.map(end => {
+    start = snapped(end, starts, error)
+    if snapped(start, ends, error) == end { start } else { end }
+  })
+}
+
+// Returns the stretches that have some length between `start` and `end`.
+fn meeting(stretches: [Stretch], start: F64, end: F64) -> [Stretch] {
+  first = stretches.partition_point(stretch => stretch.end <= start)
+  stretches[
+    first..if start < end {
+      stretches.partition_point(stretch => stretch.start < end)
+    } else {
+      first
+    }
+  ]
+}
