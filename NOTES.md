@@ -35,7 +35,7 @@ They hold with any weights, and with none.
 - A count's share is worked out in floats, so above about 10^12 it may be further than 1 from the ideal one, though the total is still exact. The same goes for a band, `outside` and `withheld`, when the old counts behind them add up to that much. A huge count elsewhere in the grid doesn't loosen the bound on a small total.
 - A count's error is that of its unrounded share.
 - A result that's too large for a float, or counts whose total is too large for an Int, are refused. For averages that includes `outside` and `withheld`. But `covariance` and `error_of_sum` return infinity.
-- With weights, a shortfall in coverage is forgiven if it's less than a billionth of the new bin's weight. Holes are still told by their widths. One that has any weight, however little, keeps the bin below 1, and one that has none is ignored.
+- With weights, a shortfall in coverage is forgiven if it's less than a billionth of the new bin's weight. Holes are still told by their widths. One that has any weight, however little, keeps the bin below 1, and one that has none is ignored. So is weight that reaches less far into it than a hole is wide, and by no more than a thousandth of its own bin.
 - A weightless old bin's count or amount goes by widths even into new bins that have weight, but adds nothing to their coverage. A weightless bin's average adds 0 to `outside` and `withheld`.
 - `overlaps` lists the same parts with weights as without. A weightless part has a share of 0 of any bin that has weight.
 - An edge of the weights is compared with an old edge by the bins of those two grids, and likewise with a new edge, as it was passed. If it counts as both, and they don't count as each other, no weight lies between them.

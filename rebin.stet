@@ -13,6 +13,7 @@ import ./core/propagation
 import ./core/sum { Sum }
 import ./core/transfer
 import ./core/uncertainty as uncertainties
+import ./core/weights
 
 pub type Axis = axis.Axis
 pub type Correlation = uncertainties.Correlation
@@ -23,12 +24,13 @@ pub type Problem = problem.Problem
 pub type Share = cuts.Share
 pub type Slope = fields.Slope
 pub type Uncertainty = uncertainties.Uncertainty
+pub type Weights = weights.Weights
 
 pub data Options {
   // A new bin that's covered less than this, or not at all, is missing.
   required_coverage: Share = 1.0,
 
-  // How each old value is taken to be spread through its bin.
+  // How each old value is taken to be spread through its bin. With weights, it has to be flat.
   slope: Slope = :flat,
 }
 
@@ -59,10 +61,13 @@ pub fn amounts(
   }
 
   claim if mapping.has_same_edges() and are_valid(mapping, values) and uncertainty is none {
-    succeeds
+    succeeds or slopes_with_weights(mapping, options)
   }
 
+  claim if slopes_with_weights(mapping, options) { fails }
+
   check_values(mapping, values)
+  check_slope(mapping, options)
   coverage = coverage_of(mapping, values, options)
   field = Field { mapping, values, kind: :amounts, slope: options.slope }
   landed = transfer.amounts(field)
@@ -87,7 +92,8 @@ pub fn amounts(
 }
 
 // Rebins values that are means over their bins, such as temperatures. A new bin gets the mean over
-// its covered part, weighted by volume. `outside` and `withheld` are averages times volumes.
+// its covered part, by weight. `outside` and `withheld` are averages times weights. If the mapping
+// has no weights, volumes stand in for them.
 pub fn averages(
   mapping: Mapping,
   values: [F64?],
@@ -105,10 +111,13 @@ pub fn averages(
   }
 
   claim if mapping.has_same_edges() and are_valid(mapping, values) and uncertainty is none {
-    succeeds
+    succeeds or slopes_with_weights(mapping, options)
   }
 
+  claim if slopes_with_weights(mapping, options) { fails }
+
   check_values(mapping, values)
+  check_slope(mapping, options)
   coverage = coverage_of(mapping, values, options)
   field = Field { mapping, values, kind: :averages, slope: options.slope }
   landed = transfer.averages(field)
@@ -121,7 +130,7 @@ pub fn averages(
     invariant if mapping.has_same_edges() or has_every_bin(kept) { withheld == 0.0 }
 
     if kept[bin] is none and coverage[bin] > 0.0 {
-      withheld += average * mappings.new_volume(mapping, bin, coverage[bin])
+      withheld += average * mappings.new_weight(mapping, bin, coverage[bin])
     }
   }
 
@@ -174,11 +183,15 @@ pub fn counts(
     fails
       == (values.size != mapping.old_bin_count
         or values.any(value => (value else 0) < 0)
-        or total_of(values) > Int.max_value())
+        or total_of(values) > Int.max_value()
+        or slopes_with_weights(mapping, options))
   }
+
+  claim if slopes_with_weights(mapping, options) { fails }
 
   floats: List<F64?> = values.map(value => value.map(count => F64(count)))
   check_values(mapping, floats)
+  check_slope(mapping, options)
   present = values.map(value => value else 0)
   check_counts(present)
   coverage = coverage_of(mapping, floats, options)
@@ -227,6 +240,11 @@ fn check_values(mapping: Mapping, values: [F64?]) fails Problem {
   if values.find_where(is_not_finite) is some(bin) { fail :bad_value(bin) }
 }
 
+// The weights already say how a value is spread through its bin.
+fn check_slope(mapping: Mapping, options: Options) fails Problem {
+  if mapping.has_weights and options.slope != :flat { fail :slope_with_weights }
+}
+
 // Finite values can still add up to more than a float holds.
 fn check_finite(take rebinned: Rebinned<F64>) -> Rebinned<F64> fails Problem {
   if rebinned.values.any(is_not_finite) { fail :too_large }
@@ -263,6 +281,10 @@ spec fn supply(mapping: Mapping, values: [Int?], target: Int?) -> Int {
 
 spec fn are_valid(mapping: Mapping, values: [F64?]) -> Bool {
   values.size == mapping.old_bin_count and every value in values { (value else 0.0).is_finite() }
+}
+
+spec fn slopes_with_weights(mapping: Mapping, options: Options) -> Bool {
+  mapping.has_weights and options.slope == :limited
 }
 
 spec fn has_every_bin<T: Plain>(values: [T?]) -> Bool {

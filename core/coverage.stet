@@ -38,12 +38,12 @@ fn find_holes(mapping: Mapping, has_value: [Bool]) -> List<Bool> {
 }
 
 // What the edges and the missing values say about a new bin's coverage. That leaves out how far it
-// falls where only some of the values are missing.
+// falls where only some of the values are missing, and how weights change it.
 pub spec fn fits_edges(mapping: Mapping, has_value: [Bool], bin: Int, coverage: F64) -> Bool {
   within = mapping.share_within(bin)
   has_gaps = has_value.has(false)
   if has_gaps and reaches_no_value(mapping, has_value, bin) and coverage != 0.0 { return false }
-  if mapping.wraps() { return true }
+  if mapping.wraps() or mapping.has_weights { return true }
 
   coverage <= within + 2e-9
     and (within > 0.0 or coverage == 0.0)
@@ -79,6 +79,7 @@ fn discount_gaps(edit coverage: [Share], mapping: Mapping, has_value: [Bool]) {
       if reaches_no_value(mapping, has_value, at) { total == 0.0 }
     }
 
+    ignored = if is_filled { none } else { mapping.ignored_overlaps(bin) }
     for done, overlap in mapping.overlaps(bin) {
       invariant if mapping.has_same_edges() {
         are_counted(filled, gaps, has_gap, has_value, bin + done)
@@ -91,7 +92,7 @@ fn discount_gaps(edit coverage: [Share], mapping: Mapping, has_value: [Bool]) {
       target = overlap.target else continue
       edit total = if is_filled { filled[target] } else { gaps[target] }
       total += overlap.share_of_new
-      if not is_filled { has_gap[target] = true }
+      if not is_filled and not (ignored is some(flags) and flags[done]) { has_gap[target] = true }
     }
   }
 

@@ -14,7 +14,7 @@ pub const nearly_all = 0.9999999999999999
 // these shares of the new bin, and of the old bin that it's in or beside. The first isn't enough,
 // since whole old bins fit in a billionth of a band such as 65 to 1e12.
 pub const sliver_of_new = 1e-9
-const sliver_of_old = 1e-3
+pub const sliver_of_old = 1e-3
 
 // The part of an old bin that lies in one new bin, or outside them all.
 pub data Piece {
@@ -24,8 +24,8 @@ pub data Piece {
   offset: F64,          // From the old bin's center to this piece's, in widths of the old bin.
 }
 
-pub fn is_sliver(share_of_old: F64, share_of_new: F64) -> Bool {
-  share_of_old <= sliver_of_old and share_of_new <= sliver_of_new
+pub fn Piece.is_sliver(self) -> Bool {
+  @share_of_old <= sliver_of_old and @share_of_new <= sliver_of_new
 }
 
 pub data CutAxis {

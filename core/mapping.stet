@@ -3,22 +3,30 @@ import ./alignment { is_alignment_of }
 import ./axis { Axis, volume }
 import ./cuts { CutAxis, Share, is_cut_of, measures }
 import ./geometry { bins_from, reaches, reaches_along, share_along, share_within }
+import ./mass { Mass }
 import ./problem { Problem }
+import ./weighting { Weighting }
+import ./weights { Weights }
 
 part proofs/mapping
 
 // A grid has one axis for each dimension. Its bins are numbered in row-major order, so the last
 // axis changes fastest. A mapping keeps each axis's pieces apart, and multiplies them out on
-// demand, so its size follows the number of edges and not the number of bins.
+// demand, so without weights its size follows the number of edges and not the number of bins.
 pub type Mapping {
   pub readonly old_axes: List<Axis>,
   pub readonly new_axes: List<Axis>,
   pub readonly old_bin_count: Size,
   pub readonly new_bin_count: Size,
+  pub readonly has_weights: Bool,
 
   // The new axes, with each edge that counts as an old one moved onto it. Everything goes by these.
   aligned_axes: List<Axis>,
   cuts: List<CutAxis>,
+
+  // This is none if there are no weights, or if no edge changes, since they then make no
+  // difference.
+  weighting: Weighting?,
 }
   claim @aligned_axes.size == @old_axes.size
     and @aligned_axes.size == @new_axes.size
@@ -33,6 +41,7 @@ pub type Mapping {
   }
   claim @old_bin_count == bins_from(@old_axes, 0) and @new_bin_count == bins_from(@aligned_axes, 0)
   claim if @has_same_edges() { @old_bin_count == @new_bin_count }
+  claim (@weighting is not none) == (@has_weights and not @has_same_edges())
 
 // By the first claim above, this holds if the new edges all count as the old ones.
 pub spec fn Mapping.has_same_edges(self) -> Bool {
@@ -54,7 +63,7 @@ pub spec fn Mapping.reaches(self, old_bin: Int, target: Int?) -> Bool {
 }
 
 // A part of an old bin that lies in one new bin. If it's outside the new edges, it has no target,
-// and its share_of_new is 0.
+// and its share_of_new is 0. Each share is of that bin's weight, or if it has none, of its volume.
 pub data Overlap { target: Size?, share_of_old: Share, share_of_new: Share }
 
 // It's all of an old bin, and all of the new one that has the same number.
@@ -62,21 +71,25 @@ pub spec fn Overlap.is_all_of(self, bin: Int) -> Bool {
   @target == bin and @share_of_old == 1.0 and @share_of_new == 1.0
 }
 
-pub fn Mapping.new(from: [Axis], to: [Axis]) -> Mapping fails Problem {
+pub fn Mapping.new(from: [Axis], to: [Axis], weights: Weights? = none) -> Mapping fails Problem {
   if from.size != to.size { fail :axis_counts_differ(from.size, to.size) }
   for axis in 0..from.size {
     if from[axis].period != to[axis].period { fail :periods_differ(axis) }
   }
 
   aligned = List.filled_by(from.size, axis => alignment.align(from[axis], to[axis]))
+  weighting = weights.map(given => Weighting(given, from, to, aligned))
+  is_same = List.filled_by(from.size, axis => from[axis].edges == aligned[axis].edges)
   proof same_bins(from, aligned, 0)
   Mapping {
     old_axes: from,
     new_axes: to,
     old_bin_count: bin_count(from),
     new_bin_count: bin_count(aligned),
+    has_weights: weights is not none,
     aligned_axes: aligned,
     cuts: List.filled_by(from.size, axis => cuts.cut(from[axis], aligned[axis])),
+    weighting: if is_same.has(false) { weighting } else { none },
   }
 }
 
@@ -98,6 +111,28 @@ pub fn bin_count(axes: [Axis]) -> Size fails Problem {
 pub fn Mapping.overlaps(self, old_bin: Int) -> List<Overlap> {
   require 0 <= old_bin < @old_bin_count
 
+  claim every overlap in result { @reaches(old_bin, overlap.target) }
+  claim if @has_same_edges() { result is [only] and only.is_all_of(old_bin) }
+
+  var overlaps = @overlaps_by_widths(old_bin)
+  weighting = @weighting else return overlaps
+  for at, part in weighting.parts(old_bin) {
+    edit overlap = overlaps[at]
+    if part.weight.share_of(weighting.old_totals[old_bin]) is some(share) {
+      overlap.share_of_old = share
+    }
+
+    target = overlap.target else continue
+    if part.weight.share_of(weighting.new_totals[target].weight) is some(share) {
+      overlap.share_of_new = share
+    }
+  }
+
+  overlaps
+}
+
+fn Mapping.overlaps_by_widths(self, old_bin: Int) -> List<Overlap> {
+  proved require 0 <= old_bin < @old_bin_count
   claim every overlap in result { @reaches(old_bin, overlap.target) }
   claim if @has_same_edges() { result is [only] and only.is_all_of(old_bin) }
 
@@ -158,15 +193,22 @@ fn Overlap.within(self, piece: cuts.Piece, new_bins: Size) -> Overlap {
   }
 }
 
-// Returns the share of each new bin that lies within the old edges.
+// Returns the share of each new bin that lies within the old edges, by weight if it has any.
 pub fn Mapping.coverage(self) -> List<Share> {
   claim result.size == @new_bin_count
-  claim if not @wraps() {
+  claim if not @wraps() and not @has_weights {
     every bin, share in result { share == @share_within(bin) }
   }
 
   claim if @has_same_edges() {
     every share in result { share == 1.0 }
+  }
+
+  if @weighting is some(weighting) {
+    return List.filled_by(
+      @new_bin_count,
+      bin => weighting.new_totals[bin].within else @coverage_of(bin),
+    )
   }
 
   List.filled_by(@new_bin_count, bin => @coverage_of(bin))
@@ -202,13 +244,43 @@ fn Mapping.coverage_of(self, new_bin: Size) -> Share {
   share
 }
 
-// Returns the volume of a share of a new bin. As a method, it would be part of the package's API.
-pub fn new_volume(mapping: Mapping, new_bin: Int, share: Share) -> F64 {
-  volume(mapping.aligned_axes, new_bin, share)
+// Returns the weight in a share of an old bin, or with no weights, its volume.
+pub fn old_weight(mapping: Mapping, old_bin: Int, share: Share) -> F64 {
+  claim not (result < 0.0)
+
+  weighting = mapping.weighting else return volume(mapping.old_axes, old_bin, share)
+  weighting.old_totals[old_bin].times(Mass(share)).value()
 }
 
-// A new bin crosses an end of the old grid, by more than a sliver.
+// The same for a new bin. As a method, it would be part of the package's API.
+pub fn new_weight(mapping: Mapping, new_bin: Int, share: Share) -> F64 {
+  claim not (result < 0.0)
+
+  weighting = mapping.weighting else return volume(mapping.aligned_axes, new_bin, share)
+  weighting.new_totals[new_bin].weight.times(Mass(share)).value()
+}
+
+// For each of an old bin's overlaps, returns whether it's a weightless part of a new bin that has
+// weight. A share of 0 doesn't show that, since it may only be too small for a float.
+internal fn Mapping.ignored_overlaps(self, old_bin: Int) -> List<Bool>? {
+  require 0 <= old_bin < @old_bin_count
+
+  weighting = @weighting else return none
+  (overlaps, parts) = (@overlaps_by_widths(old_bin), weighting.parts(old_bin))
+  List.filled_by(parts.size, at => {
+    parts[at].weight.is_zero()
+      and overlaps[at].target is some(target)
+      and weighting.has_weight(target)
+  })
+}
+
+// A new bin crosses an end of the old grid, by more than a sliver. If the bin has weight, its
+// weightless parts are left out.
 internal fn Mapping.straddles(self, new_bin: Int) -> Bool {
+  if @weighting is some(weighting) and weighting.has_weight(new_bin) {
+    return weighting.new_totals[new_bin].straddles
+  }
+
   for axis, cut in @cuts {
     if cut.straddlers.any(bin => bin == position(@aligned_axes, new_bin, axis)) { return true }
   }
@@ -216,17 +288,27 @@ internal fn Mapping.straddles(self, new_bin: Int) -> Bool {
   false
 }
 
-// Returns the new bins that an old one overlaps by more than a sliver along every axis.
+// Returns the new bins that an old one overlaps by more than a sliver along every axis. Where a new
+// bin has weight, its weightless parts are left out.
 internal fn Mapping.solid_targets(self, old_bin: Int) -> List<Int> {
+  require 0 <= old_bin < @old_bin_count
+
+  weighting = @weighting else return @solid_targets_by_widths(old_bin)
+  overlaps = @overlaps_by_widths(old_bin)
+  var targets = @solid_targets_by_widths(old_bin)
+  targets.retain(target => not weighting.has_weight(target))
+  for at, part in weighting.parts(old_bin) {
+    if part.is_solid and overlaps[at].target is some(target) { targets.push(target) }
+  }
+
+  targets
+}
+
+fn Mapping.solid_targets_by_widths(self, old_bin: Int) -> List<Int> {
   var targets: List<Int> = [0]
   for axis, cut in @cuts {
     along = @pieces(old_bin, axis)
-      .filter_map(piece => if cuts.is_sliver(piece.share_of_old, piece.share_of_new) {
-        none
-      } else {
-        piece.target
-      })
-
+      .filter_map(piece => if piece.is_sliver() { none } else { piece.target })
     targets = targets.flat_map(outer => along.map(at => outer * cut.coverage.size + at))
   }
 

@@ -16,6 +16,10 @@ pub type Problem =
   | too_large
   | bad_weight(Int)
   | wrong_weight_count(Int, Int)
+  | weight_axis_counts_differ(Int, Int)
+  | weight_periods_differ(Int)
+  | weights_fall_short(Int)
+  | slope_with_weights
 
 Problem is Shown {
   fn text(self) -> Text {
@@ -38,6 +42,13 @@ Problem is Shown {
       :bad_weight(bin) => "weight {bin} is negative, or isn't a finite number"
       :wrong_weight_count(bins, weights) =>
         "the weights' grid has {bins} bins, but there are {weights} weights"
+      :weight_axis_counts_differ(grids, weights) =>
+        "the old and new grids have {grids} axes, and the weights have {weights}"
+      :weight_periods_differ(axis) =>
+        "axis {axis} has to wrap with the same period in the weights and the grids, or in none"
+      :weights_fall_short(axis) =>
+        "the weights don't span both the old and the new edges of axis {axis}"
+      :slope_with_weights => "a limited slope can't be used with weights"
     }
   }
 }

@@ -1,7 +1,7 @@
 // Adds up what each new bin gets from the old bins that overlap it.
-import ./axis
 import ./cuts { Share }
 import ./field { Field, Part, is_nonnegative }
+import ./mapping { old_weight }
 import ./sum { Sum }
 
 // What landed in each new bin, whether or not that bin is covered well enough.
@@ -43,7 +43,7 @@ pub fn amounts(field: Field) -> Landed<F64> {
   Landed { bins: bins.map(sum => sum.value()), outside: outside.value() }
 }
 
-// Each new bin gets the mean over its covered part. What's outside is an average times a volume.
+// Each new bin gets the mean over its covered part. What's outside is an average times a weight.
 pub fn averages(field: Field) -> Landed<F64> {
   claim result.bins.size == field.mapping.new_bin_count
   claim if is_nonnegative(field.values) { has_no_negative(result) }
@@ -64,7 +64,7 @@ pub fn averages(field: Field) -> Landed<F64> {
       invariant if is_nonnegative(field.values) { has_no_negative(Landed { bins, outside }) }
 
       target = overlap.target else {
-        outside += level * axis.volume(field.mapping.old_axes, bin, overlap.share_of_old)
+        outside += level * old_weight(field.mapping, bin, overlap.share_of_old)
         continue
       }
 

@@ -1,0 +1,140 @@
+// How much weight is in each old bin, each new bin, and each of their parts.
+import ./axis { Axis }
+import ./cuts { Share, nearly_all }
+import ./fitting
+import ./mapping { bin_count }
+import ./mass { Mass }
+import ./problem { Problem }
+import ./segments { Portion, Segment, divide, portions_of }
+import ./weights { Weights }
+
+// Only the bins' totals are kept. There can be far more parts than bins, so those are weighed on
+// demand.
+pub type Weighting {
+  grid: Grid,
+  pub readonly old_totals: List<Mass>,
+  pub readonly new_totals: List<NewTotal>,
+}
+
+pub data NewTotal {
+  weight: Mass,
+  within: Share?,   // How much of the weight lies within the old edges, if there's any weight.
+  straddles: Bool,  // Some of it lies beyond them, and not just in a sliver.
+}
+
+// A box that has one segment of each axis. It's solid if it has weight that isn't in a sliver.
+pub data Part { weight: Mass, is_solid: Bool, is_within: Bool }
+
+data Load { weight: Mass, is_solid: Bool }
+
+type Grid { lines: List<Line>, loads: List<Load> }
+
+// One axis of the grid.
+data Line {
+  segments: List<Segment>,
+  portions: List<List<Portion>>,  // For each segment.
+  in_old: List<List<Size>>,       // For each old bin, the numbers of its segments.
+  in_new: List<List<Size>>,
+  weight_count: Size,
+}
+
+type Side = old_bins | new_bins
+
+// `to` has the new axes as they were passed, and `aligned` has them where they're taken to be.
+pub fn Weighting.new(weights: Weights, from: [Axis], to: [Axis], aligned: [Axis]) -> Weighting
+    fails Problem {
+  if weights.axes.size != from.size {
+    fail :weight_axis_counts_differ(from.size, weights.axes.size)
+  }
+
+  var lines = List<Line>()
+  for axis, along in weights.axes {
+    if along.period != from[axis].period { fail :weight_periods_differ(axis) }
+    fitted = fitting.fit(along, from[axis], to[axis], aligned[axis])
+    divided = divide(from[axis], aligned[axis])
+    lines.push(Line {
+      portions: portions_of(divided, fitted, from[axis], aligned[axis])
+        else fail :weights_fall_short(axis),
+      in_old: grouped(divided.map(segment => segment.source), from[axis].bin_count()),
+      in_new: grouped(divided.map(segment => segment.target), to[axis].bin_count()),
+      segments: divided,
+      weight_count: along.bin_count(),
+    })
+  }
+
+  loads = weights.values.map(weight => Load { weight: Mass(weight), is_solid: weight > 0.0 })
+  grid = Grid { lines, loads }
+  old_totals = List.filled_by(bin_count(from), bin => weight_of(grid.parts(:old_bins, bin)))
+  new_totals = List.filled_by(bin_count(aligned), bin => new_total(grid.parts(:new_bins, bin)))
+  Weighting { grid, old_totals, new_totals }
+}
+
+// Given each segment's bin, returns each bin's segments.
+fn grouped(bins: [Size?], count: Size) -> List<List<Size>> {
+  var groups = List.filled(count, List<Size>())
+  for segment, bin in bins {
+    if bin is some(at) { groups[at].push(segment) }
+  }
+
+  groups
+}
+
+fn weight_of(parts: [Part]) -> Mass { mass.total(parts, part => part.weight) }
+
+fn new_total(parts: [Part]) -> NewTotal {
+  weight = weight_of(parts)
+  beyond = parts.filter(part => not part.is_within and not part.weight.is_zero())
+  within = weight_of(parts.filter(part => part.is_within)).share_of(weight)
+  NewTotal {
+    weight,
+    within: within.map(
+      share => Share(if beyond.is_empty() { 1.0 } else { min(share, nearly_all) })
+    ),
+    straddles: beyond.any(part => part.is_solid),
+  }
+}
+
+pub fn Weighting.has_weight(self, new_bin: Int) -> Bool {
+  not @new_totals[new_bin].weight.is_zero()
+}
+
+// Returns an old bin's parts, in the order of its overlaps.
+pub fn Weighting.parts(self, old_bin: Int) -> List<Part> { @grid.parts(:old_bins, old_bin) }
+
+// A bin's parts are numbered row by row, as bins are.
+fn Grid.parts(self, side: Side, bin: Int) -> List<Part> {
+  var parts = List<Part>(), box = List<Size>.filled(@lines.size, 0)
+  loop {
+    var outer_bin = bin, outer_part = Int(parts.size), is_within = true
+    for axis, line in reverse @lines {
+      bins = if side == :old_bins { line.in_old[..] } else { line.in_new[..] }
+      choices = bins[outer_bin % bins.size]
+      if choices.is_empty() { return parts }  // It's too narrow to tell apart in the old turn.
+
+      box[axis] = choices[outer_part % choices.size]
+      (outer_bin, outer_part) = (outer_bin / bins.size, outer_part / choices.size)
+      if line.segments[box[axis]].source is none { is_within = false }
+    }
+
+    if outer_part > 0 { return parts }
+    Load { weight, is_solid } = @weigh(box, axis: 0, row: 0)
+    parts.push(Part { weight, is_solid, is_within })
+  }
+}
+
+// Adds up a box's weight along the axes from `axis` on, in one row of the axes before it.
+fn Grid.weigh(self, box: [Size], axis: Int, row: Int) -> Load {
+  line = @lines.get(axis) else return @loads[row]
+  gather(line.portions[box[axis]], bin => @weigh(box, axis + 1, row * line.weight_count + bin))
+}
+
+fn gather(portions: [Portion], load_of: fn(Size) -> Load) -> Load {
+  var is_solid = false
+  weight = mass.total(portions, portion => {
+    load = load_of(portion.bin)
+    if load.is_solid and not portion.is_sliver { is_solid = true }
+    load.weight.times(portion.share)
+  })
+
+  Load { weight, is_solid }
+}
