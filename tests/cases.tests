@@ -75,3 +75,9 @@ pub fn random_counts(edit rng: Rng, count: Size, limit: Int) -> List<Int?> {
   random_values(edit rng, count, 0.0)
     .map(value => value.map(x => if x == 0.0 { 0 } else { rng.below(limit) }))
 }
+
+// Returns small whole weights. In some lists none is 0, and in some nearly all are.
+pub fn random_weights(edit rng: Rng, count: Size) -> List<F64> {
+  empty = rng.choice([0.0, 0.5, 0.9]) else panic("there are some")
+  List.filled_by(count, _ => if rng.chance(empty) { 0.0 } else { F64(1 + rng.below(4)) })
+}

@@ -30,7 +30,7 @@ pub fn cubes_of(dimensions: [Dimension]) -> List<Cube> {
 }
 
 // Finds the bin that holds the unit from x to x + 1.
-fn bin_at(edges: [Int], x: Int, period: Int?) -> Int? {
+pub fn bin_at(edges: [Int], x: Int, period: Int?) -> Int? {
   for bin in 0..edges.size - 1 {
     past_start = x - min(edges[bin], edges[bin + 1])
     distance = if period is some(length) { past_start.floor_mod(length) } else { past_start }
