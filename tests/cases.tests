@@ -1,6 +1,6 @@
 // Random grids and values for the tests in this folder.
 import random { Rng }
-import rebin { Axis, Mapping }
+import rebin { Axis, Mapping, Weights }
 
 // One dimension of a pair of grids. Its edges are whole numbers, so that the model can count.
 pub data Dimension { from: List<Int>, to: List<Int>, period: Int? }
@@ -80,4 +80,38 @@ pub fn random_counts(edit rng: Rng, count: Size, limit: Int) -> List<Int?> {
 pub fn random_weights(edit rng: Rng, count: Size) -> List<F64> {
   empty = rng.choice([0.0, 0.5, 0.9]) else panic("there are some")
   List.filled_by(count, _ => if rng.chance(empty) { 0.0 } else { F64(1 + rng.below(4)) })
+}
+
+pub fn with_weights(edit rng: Rng, mapping: Mapping, spread: Int = 0) -> Mapping {
+  (from, to) = (mapping.old_axes, mapping.new_axes)
+  Mapping(from, to, weights_for(edit rng, from, to, spread))
+}
+
+// Returns weights on an uneven grid of their own. Each is multiplied by a power of 2, up to
+// `spread` either way.
+pub fn weights_for(edit rng: Rng, from: [Axis], to: [Axis], spread: Int) -> Weights {
+  axes = List.filled_by(from.size, axis => spanning_axis(edit rng, from[axis], to[axis]))
+  weights = random_weights(edit rng, Mapping(axes, axes).old_bin_count)
+    .map(weight => weight.ldexp(rng.below(2 * spread + 1) - spread))
+  Weights(axes, weights)
+}
+
+fn spanning_axis(edit rng: Rng, from: Axis, to: Axis) -> Axis {
+  places = if from.period is some(period) {
+    start = if rng.chance(0.5) { from.edges[0] } else { to.edges[0] }
+    List.filled_by(8, at => start + period * (F64(at) / 7.0))
+  } else {
+    var both = (from.edges + to.edges).sorted_by(edge => edge)
+    both.dedup()
+    List.filled_by(
+      2 * both.size - 1,
+      at => both[at / 2] + (both[(at + 1) / 2] - both[at / 2]) / 3.0,
+    )
+  }
+
+  last = places.size - 1
+  inner = rng.sample(places[1..last], min(rng.below(6), last - 1)).sorted_by(edge => edge)
+  var edges = [places[0]] + inner + [places[last]]
+  if rng.chance(0.3) { edges.reverse() }
+  if from.period is some(period) { Axis.wrapping(edges, period) } else { Axis(edges) }
 }

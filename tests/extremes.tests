@@ -1,6 +1,7 @@
 // Edges and values from all over a float's range, where widths and products overflow or underflow.
 import random { Rng }
-import rebin { Axis, Mapping, Options, Rebinned, Slope, Uncertainty }
+import rebin { Axis, Mapping, Options, Rebinned, Slope, Uncertainty, Weights }
+import ./cases { with_weights }
 
 fn wild_number(edit rng: Rng) -> F64 {
   exponent =
@@ -161,4 +162,52 @@ test "a tiny share of a vast bin is withheld in full, whatever its other widths 
   other = Axis([0, width])
   mapping = Mapping([Axis([85, 86]), other], [Axis([85, F64.max_value()]), other])
   expect rebin.averages(mapping, [5]).withheld.is_near(5.0 * width, 1e-9 * width)
+}
+
+test "counts are near their fair shares with any weights, on any edges" (seed: u32) {
+  var rng = random.new(seed)
+  mapping = with_weights(edit rng, wild_mapping(edit rng), spread: each(0, 1000))
+  counts: List<Int?> = List.filled_by(mapping.old_bin_count, _ => rng.below(1 << rng.below(32)))
+  options = Options { required_coverage: 0.0 }
+  rounded = rebin.counts(mapping, counts, options, Uncertainty.poisson(counts))
+  fair = rebin.amounts(mapping, counts.map(count => count.map(n => F64(n))), options)
+  expect (F64(rounded.outside) - fair.outside).abs() < 1.0
+  expect (F64(rounded.withheld) - fair.withheld).abs() < 1.0
+  for bin, count in rounded.values {
+    expect (F64(count else 0) - (fair.values[bin] else 0.0)).abs() < 1.0
+  }
+}
+
+test "averages with errors stay in range with any weights, on any edges" (seed: u32) {
+  var rng = random.new(seed)
+  mapping = with_weights(edit rng, wild_mapping(edit rng), spread: each(0, 1000))
+  values = List.filled_by(mapping.old_bin_count, _ => if rng.chance(0.2) {
+    none
+  } else {
+    some(1.0 + rng.float())
+  })
+
+  options = Options { required_coverage: 0.0 }
+  rebinned = rebin.averages(mapping, values, options, Uncertainty.independent(values))
+  expect rebinned.values.all(value => 1.0 <= (value else 1.0) <= 2.0)
+}
+
+test "even weights act as widths do, however many turns apart the three grids are" (seed: u32) {
+  var rng = random.new(seed)
+  plain = far_mapping(edit rng)
+  period = plain.old_axes[0].period else panic("it wraps")
+  axis = far_axis(edit rng, period, is_closed: true)
+  widths = List.filled_by(axis.bin_count(), bin => (axis.edges[bin + 1] - axis.edges[bin]).abs())
+  weighted = Mapping(plain.old_axes, plain.new_axes, Weights([axis], widths))
+
+  // An edge is only as exact as the farthest of them, and no bin is under a fifteenth of a turn.
+  turns = (plain.old_axes + plain.new_axes + [axis]).sum(each => each.edges[0].abs() / period + 1.0)
+  tolerance = 15.0 * 8.0 * turns * F64.epsilon()
+  for bin in 0..plain.old_bin_count {
+    expected = plain.overlaps(bin)
+    for at, overlap in weighted.overlaps(bin) {
+      expect overlap.share_of_old.is_near(expected[at].share_of_old, tolerance)
+      expect overlap.share_of_new.is_near(expected[at].share_of_new, tolerance)
+    }
+  }
 }

@@ -1,7 +1,7 @@
 // The bounds on rounded counts, up to the size for which they're promised. Fair totals are worked
 // out here in whole numbers, so a count that's exactly 1 away can't pass as a float's error.
 import random { Rng }
-import rebin { Axis, Mapping, Options, Rebinned }
+import rebin { Axis, Mapping, Options, Rebinned, Weights }
 import ./cases { Dimension, mapping_of, random_dimensions }
 import ./cubes { Cube, cubes_of }
 
@@ -141,4 +141,12 @@ test "many amounts add up to well within 1 of their total, wherever they land" {
 
   apart = Mapping(mapping.old_axes, [unit_bins(rows), to[1]])
   expect rebin.amounts(apart, List<F64?>.filled(rows, amount)).withheld.is_near(3.0 * tenth, 0.001)
+}
+
+test "a large count is divided exactly by many small weights" {
+  (bins, tenth) = (100_000, 99_999_912_345)
+  weights = Weights([unit_bins(bins)], List.filled(bins, 0.1))
+  mapping = Mapping([Axis([0, 1e5])], [Axis([1e4, 4e4, 1e5])], weights)
+  rebinned = rebin.counts(mapping, [10 * tenth])
+  expect rebinned.values == [3 * tenth, 6 * tenth] and rebinned.outside == tenth
 }

@@ -1,7 +1,9 @@
 // The rules in NOTES.md, on uneven grids.
 import random
 import rebin { Axis, Mapping, Options, Slope, Uncertainty }
-import ./cases { is_close, random_counts, random_values, rough_mapping, total }
+import ./cases {
+  is_close, random_counts, random_values, rough_mapping, total, weights_for, with_weights,
+}
 
 fn volumes(axes: [Axis]) -> List<F64> {
   var products: List<F64> = [1.0]
@@ -151,5 +153,52 @@ test "splitting bins and rejoining them gives each its old error back" (seed: u3
   for bin, error in carried.errors() {
     expect (error is none) == (values[bin] is none)
     expect is_close(error else 0.0, errors[bin] else 0.0)
+  }
+}
+
+test "with weights, totals and signs are kept, and averages stay within the old range" (seed: u32) {
+  var rng = random.new(seed)
+  mapping = with_weights(edit rng, rough_mapping(edit rng), spread: each(0, 1000))
+  values = random_values(edit rng, mapping.old_bin_count, 0.0)
+  options = Options { required_coverage: rng.float() }
+  amounts = rebin.amounts(mapping, values, options)
+  expect is_close(total(amounts.values) + amounts.outside + amounts.withheld, total(values))
+  expect amounts.values.all(value => (value else 0.0) >= 0.0)
+
+  for mean in rebin.averages(mapping, values, options).values.filter_map(value => value) {
+    expect values.any(other => other is some(low) and low <= mean)
+    expect values.any(other => other is some(high) and high >= mean)
+  }
+}
+
+test "with weights, the same edges give values and errors back, and so does rejoining" (seed: u32) {
+  var rng = random.new(seed)
+  axes = rough_mapping(edit rng).old_axes
+  finer = axes.map(axis => split_bins(axis, edit rng))
+  weights = weights_for(edit rng, axes, finer, spread: 20)
+  (apart, together) = (Mapping(axes, finer, weights), Mapping(finer, axes, weights))
+  same = Mapping(axes, axes, weights)
+  values = random_values(edit rng, apart.old_bin_count, -30.0)
+  errors = Uncertainty.independent(values.map(value => value.map(_ => rng.float())))
+
+  (kept, rejoined) = if rng.chance(0.5) {
+    split = rebin.amounts(apart, values, uncertainty: errors)
+    (
+      rebin.amounts(same, values, uncertainty: errors),
+      rebin.amounts(together, split.values, uncertainty: split.uncertainty),
+    )
+  } else {
+    split = rebin.averages(apart, values, uncertainty: errors)
+    (
+      rebin.averages(same, values, uncertainty: errors),
+      rebin.averages(together, split.values, uncertainty: split.uncertainty),
+    )
+  }
+
+  expect kept.values == values and kept.uncertainty == errors
+  for bin, value in rejoined.values {
+    expect (value is none) == (values[bin] is none)
+      and is_close(value else 0.0, values[bin] else 0.0)
+    expect is_close(rejoined.uncertainty?.error(bin) else 0.0, errors.error(bin) else 0.0)
   }
 }

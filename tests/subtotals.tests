@@ -1,7 +1,7 @@
 // What rounded counts add up to, over a band or some other set of new bins.
 import random { Rng }
 import rebin { Axis, Mapping, Options, Rebinned, Slope }
-import ./cases { mapping_of, random_counts, random_dimensions, rough_mapping }
+import ./cases { mapping_of, random_counts, random_dimensions, rough_mapping, with_weights }
 
 // Returns an axis of equal bins that starts at 0.
 fn even_axis(bins: Size, width: Int = 1) -> Axis {
@@ -155,6 +155,23 @@ test "outside and withheld are less than 1 from fair, however many axes change" 
   counts = repeating_counts(edit rng, mapping, 1 + rng.below(30), each_limit(mapping))
   excess = excess_of(mapping, counts, each_option())
   expect is_less_than_one(excess.outside) and is_less_than_one(excess.withheld)
+}
+
+test "counts keep their bounds with any weights" (seed: u32) {
+  var rng = random.new(seed)
+  grids = any_mapping(edit rng)
+  (last, changes_one) = (grids.old_axes.size - 1, rng.chance(0.6))
+  to = if changes_one { grids.old_axes[..last] + [grids.new_axes[last]] } else { grids.new_axes }
+  rows = even_axis(1 + rng.below(6))
+  mapping = with_weights(edit rng, Mapping([rows] + grids.old_axes, [rows] + to))
+  counts = repeating_counts(edit rng, mapping, 1 + rng.below(30), each_limit(mapping))
+  excess = excess_of(mapping, counts, Options { required_coverage: F64(rng.below(3)) / 2.0 })
+
+  expect excess.bins.all(bin => is_less_than_one(bin else 0.0))
+  expect is_less_than_one(excess.outside) and is_less_than_one(excess.withheld)
+  if changes_one {
+    expect band_totals(excess.bins, to[last].bin_count()).all(is_less_than_one)
+  }
 }
 
 // If a coin rounded each of n bins, their total's standard deviation would be at most sqrt(n) / 2.
