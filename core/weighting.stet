@@ -63,7 +63,9 @@ pub fn Weighting.new(weights: Weights, from: [Axis], to: [Axis], aligned: [Axis]
   }
 
   loads = weights.values.map(weight => Load { weight: Mass(weight), is_solid: weight > 0.0 })
-  grid = Grid { lines, loads }
+  var grid = Grid { lines, loads }
+  for axis in 0..from.size { grid.coarsen(axis) }
+
   old_totals = List.filled_by(bin_count(from), bin => weight_of(grid.parts(:old_bins, bin)))
   new_totals = List.filled_by(bin_count(aligned), bin => new_total(grid.parts(:new_bins, bin)))
   Weighting { grid, old_totals, new_totals }
@@ -101,6 +103,24 @@ pub fn Weighting.has_weight(self, new_bin: Int) -> Bool {
 // Returns an old bin's parts, in the order of its overlaps.
 pub fn Weighting.parts(self, old_bin: Int) -> List<Part> { @grid.parts(:old_bins, old_bin) }
 
+// If the weights have more bins along an axis than it has segments, adds them up into one for each
+// segment. Otherwise a long row of weights would be added up again for every part that it's in.
+fn Grid.coarsen(edit self, axis: Int) {
+  (before, after) = (@lines[axis].weight_count, @lines[axis].segments.size)
+  if before <= after { return }
+
+  var stride = 1
+  for line in @lines[axis + 1..] { stride *= line.weight_count }
+  @loads = List.filled_by(@loads.size / before * after, at => {
+    (row, segment, column) = (at / stride / after, at / stride % after, at % stride)
+    gather(@lines[axis].portions[segment], bin => @loads[(row * before + bin) * stride + column])
+  })
+
+  @lines[axis].weight_count = after
+  @lines[axis].portions =
+    List.filled_by(after, bin => [Portion { bin, share: Mass(1), is_sliver: false }])
+}
+
 // A bin's parts are numbered row by row, as bins are.
 fn Grid.parts(self, side: Side, bin: Int) -> List<Part> {
   var parts = List<Part>(), box = List<Size>.filled(@lines.size, 0)
@@ -124,6 +144,9 @@ fn Grid.parts(self, side: Side, bin: Int) -> List<Part> {
 
 // Adds up a box's weight along the axes from `axis` on, in one row of the axes before it.
 fn Grid.weigh(self, box: [Size], axis: Int, row: Int) -> Load {
+  claim terminates
+  decreases @lines.size - axis
+
   line = @lines.get(axis) else return @loads[row]
   gather(line.portions[box[axis]], bin => @weigh(box, axis + 1, row * line.weight_count + bin))
 }

@@ -1,6 +1,6 @@
 // Rebins grids of about a million bins, checks their totals, and prints how long each call took.
 import random
-import rebin { Axis, Mapping, Options, Uncertainty }
+import rebin { Axis, Mapping, Options, Uncertainty, Weights }
 
 data Unbalanced { grid: Text }
 
@@ -60,6 +60,37 @@ fn run_round_trip(fine: [Axis], coarse: [Axis]) {
   if not error.is_near(F64(ones.size).sqrt(), 1e-6) { fail Unbalanced { grid: "round trip" } }
 }
 
+fn unit_square(rows: Size, columns: Size) -> List<Axis> {
+  [Axis(even_edges(0, 1, rows)), Axis(even_edges(0, 1, columns))]
+}
+
+// Takes a map of 100 by 100 cells to 70 by 70, by weights that are 0 in a third of their bins.
+fn run_weighted(rows: Size, columns: Size) {
+  var rng = random.new(1)
+  weights = List.filled_by(rows * columns, _ => F64(rng.below(3)))
+  (grid, cells) = ("{rows} by {columns} weights", 100 * 100)
+
+  start = Clock.monotonic()
+  mapping = Mapping(
+    unit_square(100, 100),
+    unit_square(70, 70),
+    Weights(unit_square(rows, columns), weights),
+  )
+  counts = List<Int?>.filled(cells, 1000)
+  whole = rebin.counts(mapping, counts)
+
+  // Every new cell has a missing value, so what's withheld is the weight of the even rows.
+  stripes = List.filled_by(cells, cell => if cell / 100 % 2 == 0 { some(1.0) } else { none })
+  means = rebin.averages(mapping, stripes, uncertainty: Uncertainty.poisson(counts))
+  Console.print("{grid}: mapping, counts and averages with errors {Clock.monotonic() - start}")
+
+  striped = weights.chunks(weights.size / 50).map(pair => pair[..pair.size / 2].sum()).sum()
+  if whole.values.sum(count => count else 0) != 1000 * cells
+      or not means.withheld.is_near(striped, 1e-9 * striped) {
+    fail Unbalanced { grid }
+  }
+}
+
 fn main() {
   run("line", Mapping([Axis(even_edges(0, 1, 1_000_000))], [Axis(even_edges(0.01, 1.01, 999_983))]))
   run(
@@ -95,4 +126,7 @@ fn main() {
     List.filled(2, Axis(even_edges(0, 1, 1000))),
     List.filled(2, Axis(even_edges(0, 1, 7))),
   )
+
+  run_weighted(1000, 1000)
+  run_weighted(1_000_000, 1)
 }
