@@ -72,6 +72,9 @@ pub spec fn Overlap.is_all_of(self, bin: Int) -> Bool {
 }
 
 pub fn Mapping.new(from: [Axis], to: [Axis], weights: Weights? = none) -> Mapping fails Problem {
+  claim if succeeds { result.has_weights == (weights is not none) }
+  claim if succeeds and weights is some(given) { given.wraps_like(from) }
+
   if from.size != to.size { fail :axis_counts_differ(from.size, to.size) }
   for axis in 0..from.size {
     if from[axis].period != to[axis].period { fail :periods_differ(axis) }
@@ -117,18 +120,28 @@ pub fn Mapping.overlaps(self, old_bin: Int) -> List<Overlap> {
   var overlaps = @overlaps_by_widths(old_bin)
   weighting = @weighting else return overlaps
   for at, part in weighting.parts(old_bin) {
-    edit overlap = overlaps[at]
-    if part.weight.share_of(weighting.old_totals[old_bin]) is some(share) {
-      overlap.share_of_old = share
-    }
-
-    target = overlap.target else continue
-    if part.weight.share_of(weighting.new_totals[target].weight) is some(share) {
-      overlap.share_of_new = share
-    }
+    new_total = overlaps[at].target.map(target => weighting.new_totals[target].weight) else Mass(0)
+    overlaps[at] = overlaps[at].weighed(part.weight, weighting.old_totals[old_bin], new_total)
   }
 
   overlaps
+}
+
+// Turns an overlap's shares by widths into shares of its old and new bins' weights.
+fn Overlap.weighed(self, weight: Mass, old_total: Mass, new_total: Mass) -> Overlap {
+  claim result.target == @target
+
+  // A weightless part has no share of a bin that has weight, and a bin with none goes by widths.
+  claim if weight.is_zero() and not old_total.is_zero() { result.share_of_old == 0.0 }
+  claim if weight.is_zero() and not new_total.is_zero() { result.share_of_new == 0.0 }
+  claim if old_total.is_zero() { result.share_of_old == @share_of_old }
+  claim if new_total.is_zero() { result.share_of_new == @share_of_new }
+
+  Overlap {
+    target: @target,
+    share_of_old: weight.share_of(old_total) else @share_of_old,
+    share_of_new: weight.share_of(new_total) else @share_of_new,
+  }
 }
 
 fn Mapping.overlaps_by_widths(self, old_bin: Int) -> List<Overlap> {

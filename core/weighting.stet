@@ -43,6 +43,8 @@ type Side = old_bins | new_bins
 // `to` has the new axes as they were passed, and `aligned` has them where they're taken to be.
 pub fn Weighting.new(weights: Weights, from: [Axis], to: [Axis], aligned: [Axis]) -> Weighting
     fails Problem {
+  claim if succeeds { weights.wraps_like(from) }
+
   if weights.axes.size != from.size {
     fail :weight_axis_counts_differ(from.size, weights.axes.size)
   }
@@ -148,6 +150,8 @@ fn Grid.weigh(self, box: [Size], axis: Int, row: Int) -> Load {
   decreases @lines.size - axis
 
   line = @lines.get(axis) else return @loads[row]
+
+  // allow(deep-input): There's one level for each axis.
   gather(line.portions[box[axis]], bin => @weigh(box, axis + 1, row * line.weight_count + bin))
 }
 

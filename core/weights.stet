@@ -7,6 +7,10 @@ import ./problem { Problem }
 // Each bin of the axes' grid has one weight, which is an amount that's spread evenly through it.
 pub type Weights { pub readonly axes: List<Axis>, pub readonly values: List<F64> }
 
+pub spec fn Weights.wraps_like(self, axes: [Axis]) -> Bool {
+  @axes.size == axes.size and every at, axis in axes { @axes[at].period == axis.period }
+}
+
 // The last axis changes fastest.
 pub fn Weights.new(axes: [Axis], values: [F64]) -> Weights fails Problem {
   claim if succeeds {
