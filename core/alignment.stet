@@ -69,7 +69,7 @@ fn aligned_edge(from: Axis, to: Axis, edge: Int) -> F64 {
 }
 
 // Returns the old edge that a new one is the same as. Only those on either side of it can be.
-pub fn same_edge(from: Axis, to: Axis, edge: Int) -> Int? {
+pub inline fn same_edge(from: Axis, to: Axis, edge: Int) -> Int? {
   require 0 <= edge < to.edges.size
   claim if neither_wraps(from, to) {
     if result is some(old_edge) {

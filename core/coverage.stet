@@ -79,7 +79,12 @@ fn discount_gaps(edit coverage: [Share], mapping: Mapping, has_value: [Bool]) {
       if reaches_no_value(mapping, has_value, at) { total == 0.0 }
     }
 
-    ignored = if is_filled { none } else { mapping.ignored_overlaps(bin) }
+    ignored = if mapping.has_weights and not is_filled {
+      mapping.ignored_overlaps(bin)
+    } else {
+      none
+    }
+
     for done, overlap in mapping.overlaps(bin) {
       invariant if mapping.has_same_edges() {
         are_counted(filled, gaps, has_gap, has_value, bin + done)

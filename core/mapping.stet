@@ -111,14 +111,21 @@ pub fn bin_count(axes: [Axis]) -> Size fails Problem {
 }
 
 // Returns the parts of an old bin. A new bin or the outside may be the target of several.
-pub fn Mapping.overlaps(self, old_bin: Int) -> List<Overlap> {
+pub inline fn Mapping.overlaps(self, old_bin: Int) -> List<Overlap> {
   require 0 <= old_bin < @old_bin_count
 
   claim every overlap in result { @reaches(old_bin, overlap.target) }
   claim if @has_same_edges() { result is [only] and only.is_all_of(old_bin) }
 
+  weighting = @weighting else return @overlaps_by_widths(old_bin)
+  @overlaps_by_weight(old_bin, weighting)
+}
+
+fn Mapping.overlaps_by_weight(self, old_bin: Int, weighting: Weighting) -> List<Overlap> {
+  proved require 0 <= old_bin < @old_bin_count
+  claim every overlap in result { @reaches(old_bin, overlap.target) }
+
   var overlaps = @overlaps_by_widths(old_bin)
-  weighting = @weighting else return overlaps
   for at, part in weighting.parts(old_bin) {
     new_total = overlaps[at].target.map(target => weighting.new_totals[target].weight) else Mass(0)
     overlaps[at] = overlaps[at].weighed(part.weight, weighting.old_totals[old_bin], new_total)
@@ -304,9 +311,13 @@ internal fn Mapping.straddles(self, new_bin: Int) -> Bool {
 // Returns the new bins that an old one overlaps by more than a sliver along every axis. Where a new
 // bin has weight, its weightless parts are left out.
 internal fn Mapping.solid_targets(self, old_bin: Int) -> List<Int> {
+  weighting = @weighting else return @solid_targets_by_widths(old_bin)
+  @solid_targets_by_weight(old_bin, weighting)
+}
+
+fn Mapping.solid_targets_by_weight(self, old_bin: Int, weighting: Weighting) -> List<Int> {
   require 0 <= old_bin < @old_bin_count
 
-  weighting = @weighting else return @solid_targets_by_widths(old_bin)
   overlaps = @overlaps_by_widths(old_bin)
   var targets = @solid_targets_by_widths(old_bin)
   targets.retain(target => not weighting.has_weight(target))
@@ -317,7 +328,7 @@ internal fn Mapping.solid_targets(self, old_bin: Int) -> List<Int> {
   targets
 }
 
-fn Mapping.solid_targets_by_widths(self, old_bin: Int) -> List<Int> {
+inline fn Mapping.solid_targets_by_widths(self, old_bin: Int) -> List<Int> {
   var targets: List<Int> = [0]
   for axis, cut in @cuts {
     along = @pieces(old_bin, axis)
