@@ -29,6 +29,8 @@ demo/main.stet is a whole program, with a slope and an axis that wraps.
 | `Axis(edges)` | Makes one dimension from finite edges, which may rise or fall. |
 | `Axis.wrapping(edges, period)` | Makes one that wraps, such as a longitude. The edges span one period or less, and start anywhere. Write 22:00 to 06:00 as `[22, 30]`, since `[22, 6]` falls through the daytime. |
 | `Mapping(old_axes, new_axes)` | Works out the overlaps, to use for any number of datasets. `overlaps(old_bin)` and `coverage()` show them. |
+| `Weights(axes, values)` | Makes a grid of weights, such as a population. |
+| `Mapping(old_axes, new_axes, weights)` | Makes a mapping that goes by those weights, and not by widths. |
 | `rebin.counts(mapping, values)` | Rebins whole numbers, which stay whole. |
 | `rebin.amounts(mapping, values)` | Rebins floats that add up when bins are joined, such as masses. |
 | `rebin.averages(mapping, values)` | Rebins floats that are means over their bins, such as temperatures. |
@@ -38,16 +40,49 @@ Values are one flat list, in which the last axis changes fastest and `none` mark
 
 `counts`, `amounts` and `averages` also take these:
 - `Options { required_coverage: 0.8 }` keeps a new bin if 80% of it lies in old bins that have a value. The default is 1. A partly covered bin holds what landed in it, or the average of its covered part, and is never scaled up.
-- `Options { slope: :limited }` lets each old bin slope with its neighbors, but never past their values. The default is `:flat`.
+- `Options { slope: :limited }` lets each old bin slope with its neighbors, but never past their values. The default is `:flat`, which weights require.
 - `uncertainty:` takes `Uncertainty.independent(standard_errors)`, `Uncertainty.poisson(counts)` or an earlier result's `uncertainty`, whose correlations are then kept. With a slope, errors are carried to first order.
 
-They return the new `values`, their `coverage` and `uncertainty`, what lay `outside` the new edges, and what was `withheld` because it landed in missing bins. For averages, those two are averages times volumes. An Uncertainty has `error(bin)`, `errors()`, `error_of_sum(bins)`, `covariance(a, b)`, `correlation(a, b)` and `correlations()`. That last one lists every correlated pair, so it's long if a bin is split many ways.
+They return the new `values`, their `coverage` and `uncertainty`, what lay `outside` the new edges, and what was `withheld` because it landed in missing bins. For averages, those two are averages times volumes, or times weights if there are any. An Uncertainty has `error(bin)`, `errors()`, `error_of_sum(bins)`, `covariance(a, b)`, `correlation(a, b)` and `correlations()`. That last one lists every correlated pair, so it's long if a bin is split many ways.
 
-Averages are weighted by the bins' widths. To weight by area on a sphere, pass the sines of the latitudes as edges. To weight by population, rebin the totals and the populations as amounts, and divide.
+Without weights, everything goes by the bins' widths. To weight by area on a sphere, pass the sines of the latitudes as edges.
 
 An open band such as "85 and over" needs a finite end, and is best given a realistic one. Gaps are judged by the widths of the bins around them, so a lone old bin from 85 to 1e12 is taken to cover 65 to 1e12.
 
 A million bins take about 0.2 s for amounts, up to 1 s with errors, and up to 4 s for counts.
+
+## Weights
+If you know how things lie within the bins, from a population, an exposure or a land mask, give that to the mapping.
+
+```stet
+import you/rebin { Axis, Mapping, Weights }
+
+test "a population says where the people are" {
+  ages = [Axis([60, 70, 80, 100])]
+  people = Weights(ages, [500, 300, 200])
+
+  split = Mapping([Axis([60, 100])], [Axis([60, 65, 80, 100])], people)
+  expect rebin.counts(split, [1000]).values == [250, 550, 200]  // By widths, [125, 375, 500].
+
+  joined = Mapping(ages, [Axis([60, 100])], people)
+  death_rates = rebin.averages(joined, [1, 3, 13])
+  expect death_rates.values is [some(rate)] and rate.is_near(4, 1e-12)  // By widths, 7.5.
+}
+```
+The weights have a grid of their own, which has to span both the old grid and the new. Its axes may rise or fall, and wrap as the mapping's do. Each bin has one finite weight of 0 or more. That's an amount, spread evenly through the bin, so multiply a density or a mask by the bins' sizes if those differ.
+
+| What | How it goes by weight |
+|-|-|
+| Counts and amounts | An old bin is divided by the weight in each of its parts, including any outside the new edges. |
+| Averages | A new bin gets the mean of its covered part, by weight. |
+| Coverage | It's the share of a new bin's weight that lies in old bins with a value. A missing value does no harm where there's no weight. |
+| A bin with no weight at all | An old one is divided by widths. A new one takes its coverage and its average by widths. |
+| Errors, `overlaps` and `correlations` | They go by the same shares as the values. The weights are taken to be exact. |
+| Rounding | Counts keep the bounds below. The weights' edges never make an axis count as changed. |
+
+An edge of the weights counts as an old or a new edge by the rule below, and then no weight crosses it.
+
+A million weights, under a map that goes from 100 by 100 cells to 70 by 70, take up to 0.2 s and 90 MB. If the map has a million bins too, building the mapping takes up to 2 s, and each call up to 1 s more than without weights.
 
 ## When two edges are the same
 An old edge and a new edge count as the same edge when they're nearer than a billionth of the narrowest bin, old or new, that ends at either. So `3 * 0.1` and `0.3` are one edge, and no value, coverage or error crosses it. That holds for every call, on axes that rise, fall or wrap. Any other overlap counts, however small it is.
@@ -76,16 +111,18 @@ One kind of total can stray further than chance. In a long run of bands that sha
 Shares are worked out in floats. Where the old counts behind a bin or a total add up to more than about 10^12, it may be further than 1 from fair. The grand total is still exact.
 
 ## What's proved
-These hold for every call that returns, with or without a slope. Where they go by the edges, a new edge that counts as an old one is taken to be at that old one.
+These hold for every call that returns, with or without a slope or weights. Where they go by the edges, a new edge that counts as an old one is taken to be at that old one.
 - Along an axis that doesn't wrap, each new edge that's near enough to an old one counts as it, and no other edge is moved.
 - The new counts, `outside` and `withheld` add up exactly to the old counts, and none is negative. Rounding hands out all of each old bin, and no more.
 - A count only goes to a new bin that its old bin overlaps, going by the edges, and only goes outside if its old bin sticks out. So no new bin holds more than the old bins that overlap it did. Likewise, `overlaps` lists no bin that isn't overlapped. Along an axis that wraps, this is only tested.
-- Identical edges return identical counts, amounts and averages, with nothing outside or withheld. That includes axes that wrap and missing values. An axis that doesn't wrap only has to be unchanged. If no uncertainty is passed, valid values on such edges aren't refused.
+- Identical edges return identical counts, amounts and averages, with nothing outside or withheld. That includes axes that wrap and missing values. An axis that doesn't wrap only has to be unchanged. If no uncertainty is passed, valid values on such edges aren't refused, unless a limited slope is asked for with weights.
 - If no amount or average is negative, then no new value is, and nor is `outside` or `withheld`.
 - A new bin is missing exactly when the coverage reported for it is 0, or less than is required. If none is missing, nothing is withheld.
 - A new bin that overlaps only missing values has a coverage of 0, where overlapping is judged along the axes that don't wrap.
-- If no axis wraps, a new bin's coverage is at most the share of it that lies within the old edges, plus 2e-9, and is 0 if none of it does. If no value is missing either, it's also at least that share, unless that's below about 1e-308. The share is the product, in floats, of the shares along each axis.
-- If no uncertainty is passed, counts are only refused if there's the wrong number of them, one is negative, or their total doesn't fit in an Int.
+- If there are no weights and no axis wraps, a new bin's coverage is at most the share of it that lies within the old edges, plus 2e-9, and is 0 if none of it does. If no value is missing either, it's also at least that share, unless that's below about 1e-308. The share is the product, in floats, of the shares along each axis.
+- If no uncertainty is passed, counts are only refused if there's the wrong number of them, one is negative, their total doesn't fit in an Int, or a limited slope is asked for with weights.
+- Weights are refused if one is negative or isn't finite, if there's the wrong number of them, or if their number of axes or a period differs from the mapping's. So is a limited slope with weights.
+- A part that's found to be weightless is given a share of 0 of a bin that has weight, and a bin that's found to have none keeps its shares by widths. Finding the weights, and what a share of 0 does to the values, are only tested.
 
 ## What's only tested
 - How much of an old bin goes to each new one, how far missing values lower a bin's coverage, and overlaps and coverage along axes that wrap. Coverage, and amounts and averages with no slope, agree with a model that counts unit cubes, in one to three dimensions, with axes that wrap or fall and with missing values.
@@ -94,6 +131,8 @@ These hold for every call that returns, with or without a slope. Where they go b
 - Amounts and averages keep their totals, apart from float rounding and the distance between edges that count as the same, and averages stay within the old range. Where the edges differ, valid ones are only refused if they're too large for a float.
 - Each new count, each band, `outside` and `withheld` keep the bounds under "How counts are rounded", with wrapping and missing values, and with up to 10^12 counts behind them. Without a slope, that's checked against exact fractions, also beside counts that fill an Int. With one, and on a million bins, it's checked against `amounts`.
 - On repeating data, other totals stay within six standard deviations of chance, apart from the kind named there.
+- With weights, coverage, amounts, averages and their errors agree with a model that weighs unit cubes, in one to three dimensions, with axes that wrap or fall and with missing values. No count or amount lands in a weightless part of a bin that has weight, and no such part affects an average, even if the weights' edges are nearly a billionth of a bin off.
+- With weights, counts keep their bounds against `amounts`, amounts keep their total, and unchanged or rejoined bins get their errors back. A hole that has any weight isn't forgiven, and a rounding error is. Weights that don't span both grids are refused, and valid ones aren't, unless their total overflows.
 - Splitting bins and rejoining them gives the old counts and errors back, and unchanged axes return identical errors.
 - A slope is exact on a straight ramp, away from the grid's ends.
 - Covariances agree with nudging each old value in turn, and they and the total's error survive two rebinnings. Taking errors to a coarse grid and back needs memory in proportion to the bins.
