@@ -52,10 +52,6 @@ pub fn averages(field: Field) -> Landed<F64> {
   var bins = List.filled(field.mapping.new_bin_count, 0.0), outside = 0.0
   var covered = List.filled(field.mapping.new_bin_count, 0.0)
   for bin in 0..field.values.size {
-    invariant if field.stays_put() {
-      outside == 0.0 and are_blended(bins, covered, field.values, bin)
-    }
-
     for done, Part { overlap, level } in field.parts(bin) {
       invariant if field.stays_put() {
         outside == 0.0 and are_blended(bins, covered, field.values, bin + done)
