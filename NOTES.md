@@ -4,7 +4,7 @@
 None.
 
 ## Rules that must always hold
-They hold with any weights, and with none.
+They hold with any weights, and with none, and whether or not I ask for the scatter.
 
 1. No count is lost or invented: the new counts, those outside the new edges and those withheld add up exactly to the old ones. Amounts add up too, apart from float rounding.
 2. What was in a bin only goes to the bins that overlap it, and each gets its fair share. A new count is within 1 of that share.
@@ -18,10 +18,16 @@ They hold with any weights, and with none.
 10. Nothing crosses an edge that both grids share: no value, no coverage and no error.
 11. Where there's no weight, nothing lands and nothing counts. No count or amount goes to a weightless part of an old bin that has weight, and no weightless part affects the average of a new bin that has weight.
 12. No weight crosses an edge of the weights that counts as an old or a new edge.
+13. Asking for the scatter changes no count and no coverage, nor what's outside or withheld.
+14. No new bin's error is smaller with the scatter than without.
 
 ## Other rules
 - A negative count is refused. Amounts and averages may be negative.
-- Only the old values' errors are carried. None is added for how a value really lies inside its old bin.
+- Only the old values' errors are carried, unless counts ask for the scatter. None is added for how far the widths, the slope or the weights are from how a value really lies inside its old bin.
+- With the scatter, a new bin that gets the share p of an old count N gains N × p × (1 − p) in variance. p is of the whole old bin, including what's outside or withheld. If they meet in several places, as on an axis that wraps, p is the sum of those.
+- What one piece of a count gains by chance, the others lose, as rule 6 needs. So the scatter takes N × p × q from the covariance of two new bins that get the shares p and q.
+- Scatter cancels only to within float rounding. An exact count that's split and rejoined may have an error of about 10^-15 of its square root, and `correlations()` may list pieces of a Poisson count with a coefficient of about 10^-16.
+- With the scatter and no errors passed, a new bin that takes only whole old bins has an error of 0.
 - A new edge that counts as an old one is taken to be where the old one is, for every share and volume. `new_axes` still has the edges that were passed. If that makes the new edges span more than a float holds, the mapping is refused.
 - Coverage that falls short of 1, or of the required share, by less than one part in a billion is reported as that share. Rounded edges that don't count as the same would otherwise make a bin go missing. But a bin with a hole stays below 1, however wide it is. A hole is a gap that's wider, along every axis, than a thousandth of the old bin that it's in or beside, or than a billionth of the new bin.
 - A new bin is missing if each of its overlaps is too small a share of it for a float, which is below about 10^-323.
