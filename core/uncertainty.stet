@@ -140,6 +140,19 @@ internal fn Uncertainty.with_bins(self, take sums: List<List<Term>?>) -> Uncerta
   Uncertainty { bins, source_count: @source_count }
 }
 
+// Adds a source that's independent of all the others. It moves no bin twice, and no missing one.
+internal fn Uncertainty.add_source(edit self, effects: [Effect]) {
+  for Effect { bin, weight } in effects {
+    edit mix = @bins[bin] else panic("no source moves a missing bin")
+    if weight != 0.0 {
+      mix.terms.push(Term { source: @source_count, weight })
+      mix.error = mix.error.hypot(weight)
+    }
+  }
+
+  @source_count += 1
+}
+
 // The terms may be in any order, and may repeat a source.
 fn Mix.new(take terms: List<Term>) -> Mix {
   terms.sort_by(term => term.source)

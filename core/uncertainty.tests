@@ -37,6 +37,17 @@ test "bins that share a source are correlated" {
   expect uncertainty.covariance(2, 0) == -16 and uncertainty.error_of_sum([0, 2]) == 3
 }
 
+test "an added source is shared by the bins that it moves, and independent of the others" {
+  var uncertainty = Uncertainty.independent([3, none, 0, 7])
+  uncertainty.add_source([
+    Effect { bin: 0, weight: 4 },
+    Effect { bin: 2, weight: -2 },
+    Effect { bin: 3, weight: 0 },
+  ])
+  expect uncertainty.errors() == [5, none, 2, 7]
+  expect uncertainty.correlations() == [Correlation { a: 0, b: 2, coefficient: -0.8 }]
+}
+
 fn even_axis(bins: Int) -> Axis { Axis(List.filled_by(bins + 1, at => F64(at) / F64(bins))) }
 
 // Carries errors through a series of grids, each given as its number of bins along each axis.
