@@ -10,6 +10,7 @@ import ./core/field as fields { Field, is_nonnegative }
 import ./core/mapping as mappings
 import ./core/problem
 import ./core/propagation
+import ./core/scatter as scatters
 import ./core/sum { Sum }
 import ./core/transfer
 import ./core/uncertainty as uncertainties
@@ -39,7 +40,7 @@ pub data Rebinned<T> {
   coverage: List<Share>,      // How much of each new bin lies in old bins that have a value.
   outside: T,                 // What lay outside the new edges.
   withheld: T,                // What landed in the missing bins.
-  uncertainty: Uncertainty?,  // The errors of the values, if the old ones' were given.
+  uncertainty: Uncertainty?,  // The errors, if old ones were given or the scatter was asked for.
 }
 
 // Rebins values that add up when bins are joined, such as masses. There's one for each old bin,
@@ -146,11 +147,15 @@ pub fn averages(
 // Rebins whole-number counts, which stay whole. The values, `outside` and `withheld` add up exactly
 // to the old counts, and each is less than 1 from what `amounts` gives. If just one axis's edges
 // change, so is the total of the values at each position along it.
+//
+// With `scatter`, the errors also allow for how unevenly the events of a split bin would fall. If
+// no uncertainty is passed, the old counts are then taken to be exact.
 pub fn counts(
   mapping: Mapping,
   values: [Int?],
   options: Options = Options {},
   uncertainty: Uncertainty? = none,
+  scatter: Bool = false,
 ) -> Rebinned<Int> fails Problem {
   claim if succeeds {
     total_of(result.values) + result.outside + result.withheld == total_of(values)
@@ -199,7 +204,10 @@ pub fn counts(
   is_kept = coverage.map(share => coverages.is_enough(share, options.required_coverage))
   landed = dealing.deal(field, present, is_kept)
   kept = without_missing(landed.bins, coverage, options.required_coverage)
-  carried = carry(field, uncertainty, kept)
+  var carried = carry(field, uncertainty, kept)
+  if scatter {
+    carried = scatters.added(carried else uncertainties.exact(is_kept), field)
+  }
 
   var withheld = 0
   for bin, count in landed.bins {

@@ -38,6 +38,12 @@ pub fn Uncertainty.poisson(counts: [Int?]) -> Uncertainty fails Problem {
   Uncertainty.independent(counts.map(count => count.map(n => F64(n).sqrt())))
 }
 
+// Gives an error of 0 to each bin that has a value.
+pub fn exact(has_value: [Bool]) -> Uncertainty {
+  bins = has_value.map(has => if has { some(Mix { terms: [], error: 0.0 }) } else { none })
+  Uncertainty { bins, source_count: 0 }
+}
+
 pub fn Uncertainty.bin_count(self) -> Size { @bins.size }
 
 // Returns a bin's standard error, or none if the bin is missing.

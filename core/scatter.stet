@@ -1,0 +1,56 @@
+// Adds the scatter of split counts to their errors.
+//
+// Each of an old bin's N events lands in one place, so the new counts are multinomial. A share p
+// has a variance of N * p * (1 - p), and two shares have a covariance of -N * p * q. That's the
+// same as dividing the events between two halves of the places, then within each half, and so on.
+// Each division is one independent source, which gives to one half what it takes from the other. So
+// the pieces rejoin with no scatter, and each of n pieces needs about log n terms.
+import ./field { Field }
+import ./sources { Effect }
+import ./uncertainty { Uncertainty }
+
+// The fair count that an old bin sends to one new bin, which is above 0. With no target, it's all
+// that's outside or withheld.
+data Portion { target: Size?, count: F64 }
+
+// The field holds counts, and the errors are those of the new bins.
+pub fn added(take errors: Uncertainty, field: Field) -> Uncertainty {
+  for bin in 0..field.values.size { divide(edit errors, portions_of(field, bin, errors)) }
+  errors
+}
+
+// Returns one portion for each target, in order.
+fn portions_of(field: Field, bin: Int, errors: Uncertainty) -> List<Portion> {
+  var portions = field.parts(bin).map(part => {
+    is_kept = part.overlap.target is some(target) and errors.error(target) is not none
+    Portion { target: if is_kept { part.overlap.target } else { none }, count: part.amount() }
+  })
+
+  portions.retain(portion => portion.count > 0.0)
+  portions.sort_by_int(portion => portion.target else errors.bin_count())
+  portions
+    .chunks_by(portion => portion.target)
+    .map(run => Portion { target: run[0].target, count: total(run) })
+}
+
+fn divide(edit errors: Uncertainty, portions: [Portion]) {
+  if portions.size < 2 { return }
+
+  middle = portions.size / 2
+  (first, second) = (total(portions[..middle]), total(portions[middle..]))
+
+  // This is the root of N * p * (1 - p), in a form that keeps its digits if p is nearly 0 or 1.
+  deviation = (min(first, second) * (max(first, second) / (first + second))).sqrt()
+
+  var effects = List<Effect>()
+  for at, Portion { target, count } in portions {
+    share = if at < middle { count / first } else { -count / second }
+    if target is some(bin) { effects.push(Effect { bin, weight: share * deviation }) }
+  }
+
+  errors.add_source(effects)
+  divide(edit errors, portions[..middle])
+  divide(edit errors, portions[middle..])
+}
+
+fn total(portions: [Portion]) -> F64 { portions.sum(portion => portion.count) }
