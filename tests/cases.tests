@@ -57,6 +57,17 @@ fn rough_axis(edit rng: Rng, scale: F64, wraps: Bool) -> Axis {
   if wraps { Axis.wrapping(scaled, scale) } else { Axis(scaled) }
 }
 
+// Adds an edge inside each bin.
+pub fn split_bins(axis: Axis, edit rng: Rng) -> Axis {
+  var edges: List<F64> = [axis.edges[0]]
+  for bin in 0..axis.bin_count() {
+    (a, b) = (axis.edges[bin], axis.edges[bin + 1])
+    edges += [a + (b - a) * (0.1 + 0.8 * rng.float()), b]
+  }
+
+  if axis.period is some(period) { Axis.wrapping(edges, period) } else { Axis(edges) }
+}
+
 // Returns values from `low` to `low + 100`, many of them at `low`. Some lists have missing ones.
 pub fn random_values(edit rng: Rng, count: Size, low: F64) -> List<F64?> {
   gaps = if rng.chance(0.5) { 0.15 } else { 0.0 }

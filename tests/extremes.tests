@@ -211,3 +211,36 @@ test "even weights act as widths do, however many turns apart the three grids ar
     }
   }
 }
+
+test "flat Poisson counts with their scatter have the root of their fair count, on any edges" (
+  seed: u32,
+) {
+  var rng = random.new(seed)
+  grids = if rng.chance(0.7) { wild_mapping(edit rng) } else { far_mapping(edit rng) }
+  mapping = if rng.chance(0.5) { with_weights(edit rng, grids, spread: 1000) } else { grids }
+  counts: List<Int?> = List.filled_by(mapping.old_bin_count, _ => rng.below(1 << rng.below(55)))
+  options = Options { required_coverage: 0.0 }
+  split = rebin.counts(mapping, counts, options, Uncertainty.poisson(counts), scatter: true)
+  fair = rebin.amounts(mapping, counts.map(count => count.map(n => F64(n))), options)
+  for bin, value in fair.values {
+    count = value else continue
+    expect split.uncertainty?.error(bin) is some(error)
+      and (error * error).is_near(count, 1e-12 * count + F64.smallest_normal())
+  }
+}
+
+test "with a slope, an exact count's scatter is no more than a Poisson one's, on any edges" (
+  seed: u32,
+) {
+  var rng = random.new(seed)
+  mapping = wild_mapping(edit rng)
+  counts: List<Int?> = List.filled_by(mapping.old_bin_count, _ => rng.below(1 << rng.below(55)))
+  options = Options { required_coverage: 0.0, slope: :limited }
+  split = rebin.counts(mapping, counts, options, scatter: true)
+  fair = rebin.amounts(mapping, counts.map(count => count.map(n => F64(n))), options)
+  for bin, value in fair.values {
+    count = value else continue
+    expect split.uncertainty?.error(bin) is some(error)
+      and error * error <= (1.0 + 1e-12) * count + F64.smallest_normal()
+  }
+}

@@ -2,7 +2,8 @@
 import random
 import rebin { Axis, Mapping, Options, Slope, Uncertainty }
 import ./cases {
-  is_close, random_counts, random_values, rough_mapping, total, weights_for, with_weights,
+  is_close, random_counts, random_values, rough_mapping, split_bins, total, weights_for,
+  with_weights,
 }
 
 fn volumes(axes: [Axis]) -> List<F64> {
@@ -119,17 +120,6 @@ test "identical edges return identical counts, and so does splitting and rejoini
   finer = axes.map(axis => split_bins(axis, edit rng))
   split = rebin.counts(Mapping(axes, finer), counts, options)
   expect rebin.counts(Mapping(finer, axes), split.values, options).values == counts
-}
-
-// Adds an edge inside each bin.
-fn split_bins(axis: Axis, edit rng: random.Rng) -> Axis {
-  var edges: List<F64> = [axis.edges[0]]
-  for bin in 0..axis.bin_count() {
-    (a, b) = (axis.edges[bin], axis.edges[bin + 1])
-    edges += [a + (b - a) * (0.1 + 0.8 * rng.float()), b]
-  }
-
-  if axis.period is some(period) { Axis.wrapping(edges, period) } else { Axis(edges) }
 }
 
 test "splitting bins and rejoining them gives each its old error back" (seed: u32) {

@@ -33,6 +33,10 @@ test "a rounding error in an edge brings no error and no correlation" {
   expect rebin.correlations(tenths(), each(Kind.all)).is_empty()
 }
 
+test "a rounding error in an edge brings no scatter" {
+  expect rebin.counts(tenths(), [1 << 60, 7], scatter: true).uncertainty?.errors() == [0, 0]
+}
+
 test "a huge amount doesn't leak into a small neighbor" {
   expect rebin.amounts(tenths(), [1e20, 1], Options { slope: each(Slope.all) }).values == [1e20, 1]
 }
