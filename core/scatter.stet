@@ -7,6 +7,7 @@
 // the pieces rejoin with no scatter, and each of n pieces needs about log n terms.
 import ./field { Field }
 import ./sources { Effect }
+import ./sum { Sum }
 import ./uncertainty { Uncertainty }
 
 // The fair count that an old bin sends to one new bin, which is above 0. With no target, it's all
@@ -53,4 +54,9 @@ fn divide(edit errors: Uncertainty, portions: [Portion]) {
   divide(edit errors, portions[middle..])
 }
 
-fn total(portions: [Portion]) -> F64 { portions.sum(portion => portion.count) }
+// A plain sum of many portions would be too far off for their scatter to cancel.
+fn total(portions: [Portion]) -> F64 {
+  var sum = Sum()
+  for portion in portions { sum.add(portion.count) }
+  sum.value()
+}

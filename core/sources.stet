@@ -5,7 +5,7 @@
 // most one source for each set of bins.
 
 // A difference that's this small a share of its terms is only their rounding.
-const cancellation = 1e-13
+pub const cancellation = 1e-13
 
 // How far a source moves a bin.
 pub data Effect { bin: Size, weight: F64 }

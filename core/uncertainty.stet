@@ -1,6 +1,7 @@
 // The errors of a grid's values, and how they're correlated.
 import ./problem { Problem }
-import ./sources { Effect }
+import ./sources { Effect, cancellation }
+import ./sum { Sum }
 
 // Copying this many terms costs less than condensing them.
 const few_terms = 16
@@ -8,7 +9,14 @@ const few_terms = 16
 // Each bin's error is a weighted sum of independent sources, whose variances are all 1. That's much
 // smaller than a covariance matrix, where a bin that's split into n needs n * n entries, and
 // rounding can never make a variance negative.
-pub type Uncertainty { bins: List<Mix?>, source_count: Size }
+pub type Uncertainty {
+  bins: List<Mix?>,
+  source_count: Size,
+
+  // Scatter is meant to cancel, in a rejoined count and in the covariance of a Poisson count's
+  // pieces. Where there's some, what rounding leaves of such a sum is dropped.
+  has_scatter: Bool = false,
+}
 
 // The terms are in order of their sources, with no source twice and no weight of 0.
 type Mix { terms: List<Term>, error: F64 }
@@ -61,7 +69,7 @@ pub fn Uncertainty.error_of_sum(self, bins: [Int]) -> F64? {
 
   var terms = List<Term>()
   for bin in bins { terms.extend((try @bins[bin]).terms) }
-  Mix(terms).error
+  @mix_of(terms).error
 }
 
 // Returns none if either bin is missing.
@@ -70,7 +78,7 @@ pub fn Uncertainty.covariance(self, a: Int, b: Int) -> F64? {
 
   first = try @bins[a]
   second = try @bins[b]
-  first.correlation(second) * first.error * second.error
+  first.correlation(second, @has_scatter) * first.error * second.error
 }
 
 // Returns a number from -1 to 1, or none if either bin is missing or has an error of 0.
@@ -79,7 +87,11 @@ pub fn Uncertainty.correlation(self, a: Int, b: Int) -> F64? {
 
   first = try @bins[a]
   second = try @bins[b]
-  if first.error == 0.0 or second.error == 0.0 { none } else { first.correlation(second) }
+  if first.error == 0.0 or second.error == 0.0 {
+    none
+  } else {
+    first.correlation(second, @has_scatter)
+  }
 }
 
 // Lists each pair of bins whose errors are correlated, in order.
@@ -141,12 +153,12 @@ internal fn Uncertainty.add_terms(self, edit sum: List<Term>, bin: Int, times: F
 // Returns the errors of other bins, each of which is a sum of terms from these.
 internal fn Uncertainty.with_bins(self, take sums: List<List<Term>?>) -> Uncertainty fails Problem {
   var bins = List<Mix?>()
-  for sum in take sums { bins.push(sum.map(terms => Mix(terms))) }
+  for sum in take sums { bins.push(sum.map(terms => @mix_of(terms))) }
   if bins.any(bin => bin is some(mix) and not mix.error.is_finite()) { fail :too_large }
-  Uncertainty { bins, source_count: @source_count }
+  Uncertainty { bins, source_count: @source_count, has_scatter: @has_scatter }
 }
 
-// Adds a source that's independent of all the others. It moves no bin twice, and no missing one.
+// Adds a source of scatter, independent of the others. It moves no bin twice, and no missing one.
 internal fn Uncertainty.add_source(edit self, effects: [Effect]) {
   for Effect { bin, weight } in effects {
     edit mix = @bins[bin] else panic("no source moves a missing bin")
@@ -157,7 +169,29 @@ internal fn Uncertainty.add_source(edit self, effects: [Effect]) {
   }
 
   @source_count += 1
+  @has_scatter = true
 }
+
+fn Uncertainty.mix_of(self, take terms: List<Term>) -> Mix {
+  Mix(if @has_scatter { net_terms(terms) } else { terms })
+}
+
+// Returns one term for each source, whose weight is 0 if that source's terms cancel.
+fn net_terms(take terms: List<Term>) -> List<Term> {
+  terms.sort_by(term => term.source)
+  terms.chunks_by(term => term.source).map(run => {
+    var sum = Sum()
+    for term in run { sum.add(term.weight) }
+    noise = run.sum(term => noise_of(term.weight))
+    Term {
+      source: run[0].source,
+      weight: if sum.value().abs() < noise { 0.0 } else { sum.value() },
+    }
+  })
+}
+
+// How much of a number may be left by rounding, when others cancel it.
+fn noise_of(x: F64) -> F64 { cancellation * x.abs() }
 
 // The terms may be in any order, and may repeat a source.
 fn Mix.new(take terms: List<Term>) -> Mix {
@@ -180,19 +214,29 @@ fn Mix.new(take terms: List<Term>) -> Mix {
 }
 
 // Returns 0 if the two share no source.
-fn Mix.correlation(self, other: Mix) -> F64 {
-  if @terms.size <= other.terms.size { agreement(self, other) } else { agreement(other, self) }
+fn Mix.correlation(self, other: Mix, has_scatter: Bool) -> F64 {
+  (total, noise) = if @terms.size <= other.terms.size {
+    agreement(self, other)
+  } else {
+    agreement(other, self)
+  }
+
+  // The clamp only undoes rounding.
+  if has_scatter and total.abs() < noise { 0.0 } else { total.clamp(-1.0, 1.0) }
 }
 
-// Looks up each term of the short mix in the long one. The clamp only undoes rounding.
-fn agreement(short: Mix, long: Mix) -> F64 {
-  var total = 0.0
+// Looks up each term of the short mix in the long one. Returns the sum of the products, and its
+// noise.
+fn agreement(short: Mix, long: Mix) -> (F64, F64) {
+  var total = 0.0, noise = 0.0
   for term in short.terms {
     at = long.terms.partition_point(other => other.source < term.source)
     if long.terms.get(at) is some(other) and other.source == term.source {
-      total += (term.weight / short.error) * (other.weight / long.error)
+      product = (term.weight / short.error) * (other.weight / long.error)
+      total += product
+      noise += noise_of(product)
     }
   }
 
-  total.clamp(-1.0, 1.0)
+  (total, noise)
 }

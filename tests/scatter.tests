@@ -86,3 +86,21 @@ test "a share that's nearly all of a count scatters as much as the rest does" {
   split = rebin.counts(line([0, 1], [0, 1e-30, 1]), [1_000_000], scatter: true)
   expect errors_of(split).errors().all(error => error is some(x) and x.is_near(1e-12, 1e-24))
 }
+
+fn even_edges(bins: Size) -> List<F64> { List.filled_by(bins + 1, at => F64(at) / F64(bins)) }
+
+test "an exact count is exact again when its pieces are put together" {
+  pieces = even_edges(each(3, 7, 10_000))
+  split = rebin.counts(line([0, 1], pieces), [123_456_789], scatter: true)
+  expect errors_of(split).error_of_sum(List.filled_by(split.values.size, bin => bin)) == 0
+
+  joined = rebin.counts(line(pieces, [0, 1]), split.values, uncertainty: split.uncertainty)
+  expect joined.values == [123_456_789] and errors_of(joined).errors() == [0]
+}
+
+test "a total that overflows isn't taken for scatter that cancels" {
+  huge = Uncertainty.independent([1.5e308, 1.5e308])
+  split = rebin.counts(line([0, 2, 4], [0, 1, 2, 4]), [8, 8], uncertainty: huge, scatter: true)
+  whole = line([0, 1, 2, 4], [0, 4])
+  expect rebin.counts(whole, split.values, uncertainty: split.uncertainty) fails :too_large
+}

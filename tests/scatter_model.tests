@@ -95,10 +95,9 @@ test "flat Poisson counts stay Poisson and independent, however they're rebinned
   for bin, fair in call.fair() {
     count = fair else continue
     expect scattered.error(bin) is some(error) and error.is_near(count.sqrt(), 1e-12 * error)
-
-    other = rng.below(scattered.bin_count())
-    expect other == bin or (scattered.correlation(bin, other) else 0.0).abs() < 1e-14
   }
+
+  expect scattered.correlations().is_empty()
 }
 
 test "the scatter changes nothing but the errors, and makes none smaller" (seed: u32) {
