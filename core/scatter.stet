@@ -6,6 +6,7 @@
 // Each division is one independent source, which gives to one half what it takes from the other. So
 // the pieces rejoin with no scatter, and each of n pieces needs about log n terms.
 import ./field { Field }
+import ./mapping { Mapping }
 import ./sources { Effect }
 import ./sum { Sum }
 import ./uncertainty { Uncertainty }
@@ -16,7 +17,10 @@ data Portion { target: Size?, count: F64 }
 
 // The field holds counts, and the errors are those of the new bins.
 pub fn added(take errors: Uncertainty, field: Field) -> Uncertainty {
-  for bin in 0..field.values.size { divide(edit errors, portions_of(field, bin, errors)) }
+  for bin in 0..field.values.size {
+    divide(edit errors, portions_of(field, bin, errors), field.mapping)
+  }
+
   errors
 }
 
@@ -34,10 +38,10 @@ fn portions_of(field: Field, bin: Int, errors: Uncertainty) -> List<Portion> {
     .map(run => Portion { target: run[0].target, count: total(run) })
 }
 
-fn divide(edit errors: Uncertainty, portions: [Portion]) {
+fn divide(edit errors: Uncertainty, portions: [Portion], mapping: Mapping) {
   if portions.size < 2 { return }
 
-  middle = portions.size / 2
+  middle = middle_of(portions, mapping)
   (first, second) = (total(portions[..middle]), total(portions[middle..]))
 
   // This is the root of N * p * (1 - p), in a form that keeps its digits if p is nearly 0 or 1.
@@ -50,8 +54,26 @@ fn divide(edit errors: Uncertainty, portions: [Portion]) {
   }
 
   errors.add_source(effects)
-  divide(edit errors, portions[..middle])
-  divide(edit errors, portions[middle..])
+  divide(edit errors, portions[..middle], mapping)
+  divide(edit errors, portions[middle..], mapping)
+}
+
+// Halves the portions across the first axis along which they differ. Any other cut would give the
+// same errors, but this one cuts every row alike, so that a later sum over rows has few sources.
+fn middle_of(portions: [Portion], mapping: Mapping) -> Int {
+  first = portions[0].target else panic("only the last portion may have no target")
+  last = portions[portions.size - 1].target else return portions.size - 1
+
+  var stride = Int(mapping.new_bin_count)
+  for axis in mapping.new_axes {
+    stride /= axis.bin_count()
+    if first / stride < last / stride {
+      cut = (first / stride + last / stride + 1) / 2 * stride
+      return portions.partition_point(portion => portion.target is some(bin) and bin < cut)
+    }
+  }
+
+  panic("no two portions have the same target")
 }
 
 // A plain sum of many portions would be too far off for their scatter to cancel.

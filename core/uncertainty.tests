@@ -3,6 +3,7 @@ import ./axis { Axis }
 import ./field { Field, Kind, Slope }
 import ./mapping { Mapping }
 import ./propagation
+import ./scatter
 
 test "independent errors come back as they were given, with no correlations" {
   errors: List<F64?> = [3, none, 0, 1e-200, 1e200]
@@ -87,4 +88,20 @@ test "the size of carried errors follows the coarsest grid, however fine the oth
   // There are this many sets of coarse bins for a source to be shared by.
   sets = (1 << (coarse * other)) - 1
   expect carried_through(grids, each(Kind.all), each(Slope.all)).most_terms() <= sets
+}
+
+test "scatter has few terms in each bin, even after a sum over rows is split again" {
+  grids = [[1, 1], [60, 60], [1, 60], [60, 60]].map(bins => bins.map(even_axis))
+  var errors = Uncertainty.poisson([1])
+  for at in 1..grids.size {
+    mapping = Mapping(grids[at - 1], grids[at])
+    values = List<F64?>.filled(mapping.old_bin_count, 1000.0)
+    field = Field { mapping, values, kind: :amounts, slope: :flat }
+    is_kept = List.filled(mapping.new_bin_count, true)
+    errors = scatter.added(propagation.carry(field, errors, is_kept), field)
+
+    // One for the old count, and 6 for halving each axis of 60. A sum keeps those of all its rows,
+    // and rounding leaves a few extra when they're condensed.
+    expect errors.most_terms() <= [1 + 6 + 6, 1 + 60 * 6, 20][at - 1]
+  }
 }
