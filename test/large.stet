@@ -91,6 +91,37 @@ fn run_weighted(rows: Size, columns: Size) {
   }
 }
 
+// Rebins Poisson counts through a series of grids, with their scatter. Only the last call may have
+// to round, since a rounded count no longer has the error of a Poisson one.
+fn run_scatter(name: Str, grids: [List<Axis>]) {
+  var counts = List<Int?>.filled(Mapping(grids[0], grids[1]).old_bin_count, 7_000_000)
+  var errors: Uncertainty? = Uncertainty.poisson(counts)
+  for at in 1..grids.size {
+    mapping = Mapping(grids[at - 1], grids[at])
+    fair = rebin.amounts(mapping, counts.map(count => count.map(n => F64(n))))
+
+    start = Clock.monotonic()
+    whole = rebin.counts(mapping, counts, uncertainty: errors, scatter: true)
+    Console.print("{name}, call {at}: counts with scatter {Clock.monotonic() - start}")
+
+    (counts, errors) = (whole.values, whole.uncertainty)
+    for bin, value in fair.values {
+      expected = (value else panic("no bin is missing")).sqrt()
+      if not (errors?.error(bin) is some(error) and error.is_near(expected, 1e-9 * expected)) {
+        fail Unbalanced { grid: name }
+      }
+    }
+
+    // Poisson counts are independent, so a total's error is its square root.
+    half = List.filled_by(counts.size / 2, bin => bin)
+    expected = half.sum(bin => fair.values[bin] else panic("no bin is missing")).sqrt()
+    if not (errors?.error_of_sum(half) is some(error)
+        and error.is_near(expected, 1e-9 * expected)) {
+      fail Unbalanced { grid: name }
+    }
+  }
+}
+
 fn main() {
   run("line", Mapping([Axis(even_edges(0, 1, 1_000_000))], [Axis(even_edges(0.01, 1.01, 999_983))]))
   run(
@@ -129,4 +160,9 @@ fn main() {
 
   run_weighted(1000, 1000)
   run_weighted(1_000_000, 1)
+
+  run_scatter("10,000 ways", [[one], [Axis(even_edges(0, 1, 10_000))]])
+  run_scatter("map", [unit_square(1000, 1000), unit_square(999, 999)])
+  fine = unit_square(1000, 1000)
+  run_scatter("columns", [unit_square(1, 1), fine, unit_square(1, 1000), fine])
 }
