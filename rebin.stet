@@ -194,7 +194,24 @@ pub fn counts(
 
   claim if slopes_with_weights(mapping, options) { fails }
 
-  floats: List<F64?> = values.map(value => value.map(count => F64(count)))
+  var rebinned = counts_without_scatter(mapping, values, options, uncertainty)
+  if scatter {
+    field = Field { mapping, values: floats_of(values), kind: :amounts, slope: options.slope }
+    carried = rebinned.uncertainty.take()
+      else uncertainties.exact(rebinned.values.map(value => value is not none))
+    rebinned.uncertainty = scatters.added(carried, field)
+  }
+
+  rebinned
+}
+
+fn counts_without_scatter(
+  mapping: Mapping,
+  values: [Int?],
+  options: Options,
+  uncertainty: Uncertainty?,
+) -> Rebinned<Int> fails Problem {
+  floats = floats_of(values)
   check_values(mapping, floats)
   check_slope(mapping, options)
   present = values.map(value => value else 0)
@@ -204,10 +221,7 @@ pub fn counts(
   is_kept = coverage.map(share => coverages.is_enough(share, options.required_coverage))
   landed = dealing.deal(field, present, is_kept)
   kept = without_missing(landed.bins, coverage, options.required_coverage)
-  var carried = carry(field, uncertainty, kept)
-  if scatter {
-    carried = scatters.added(carried else uncertainties.exact(is_kept), field)
-  }
+  carried = carry(field, uncertainty, kept)
 
   var withheld = 0
   for bin, count in landed.bins {
@@ -260,6 +274,8 @@ fn check_finite(take rebinned: Rebinned<F64>) -> Rebinned<F64> fails Problem {
   rebinned
 }
 
+fn floats_of(counts: [Int?]) -> List<F64?> { counts.map(value => value.map(count => F64(count))) }
+
 fn is_not_finite(value: F64?) -> Bool { value is some(number) and not number.is_finite() }
 
 fn coverage_of(mapping: Mapping, values: [F64?], options: Options) -> List<Share> {
@@ -277,6 +293,29 @@ fn without_missing<T: Plain>(bins: [T], coverage: [Share], required: Share) -> L
 fn carry<T: Plain>(field: Field, uncertainty: Uncertainty?, kept: [T?]) -> Uncertainty?
     fails Problem {
   propagation.carry(field, try uncertainty, kept.map(value => value is not none))
+}
+
+// Asking for the scatter changes nothing but the errors, and makes none of those smaller.
+pub proof fn scatter_only_adds_error(
+  mapping: Mapping,
+  values: [Int?],
+  options: Options,
+  uncertainty: Uncertainty?,
+) {
+  claim if counts(mapping, values, options, uncertainty, scatter: false) returns plain {
+    if counts(mapping, values, options, uncertainty, scatter: true) returns scattered {
+      only_adds_error(scattered, plain)
+    }
+  }
+}
+
+spec fn only_adds_error(scattered: Rebinned<Int>, plain: Rebinned<Int>) -> Bool {
+  scattered.values == plain.values
+    and identical(scattered.coverage, plain.coverage)
+    and scattered.outside == plain.outside
+    and scattered.withheld == plain.withheld
+    and scattered.uncertainty is some(errors)
+    and if plain.uncertainty is some(carried) { errors.is_at_least(carried) }
 }
 
 // The claims above are written in these terms.

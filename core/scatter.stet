@@ -17,6 +17,8 @@ data Portion { target: Size?, count: F64 }
 
 // The field holds counts, and the errors are those of the new bins.
 pub fn added(take errors: Uncertainty, field: Field) -> Uncertainty {
+  claim result.is_at_least(old errors)
+
   for bin in 0..field.values.size {
     divide(edit errors, portions_of(field, bin, errors), field.mapping)
   }
@@ -38,7 +40,10 @@ fn portions_of(field: Field, bin: Int, errors: Uncertainty) -> List<Portion> {
     .map(run => Portion { target: run[0].target, count: total(run) })
 }
 
+// allow(may-not-terminate): neither half is empty, and each cut halves their span along an axis.
 fn divide(edit errors: Uncertainty, portions: [Portion], mapping: Mapping) {
+  claim errors.is_at_least(old errors)
+
   if portions.size < 2 { return }
 
   middle = middle_of(portions, mapping)

@@ -160,11 +160,14 @@ internal fn Uncertainty.with_bins(self, take sums: List<List<Term>?>) -> Uncerta
 
 // Adds a source of scatter, independent of the others. It moves no bin twice, and no missing one.
 internal fn Uncertainty.add_source(edit self, effects: [Effect]) {
+  claim @is_at_least(old self)
+
   for Effect { bin, weight } in effects {
     edit mix = @bins[bin] else panic("no source moves a missing bin")
     if weight != 0.0 {
       mix.terms.push(Term { source: @source_count, weight })
-      mix.error = mix.error.hypot(weight)
+      error = mix.error.hypot(weight)
+      if error > mix.error { mix.error = error }  // No rounding in `hypot` may lower it.
     }
   }
 
@@ -239,4 +242,15 @@ fn agreement(short: Mix, long: Mix) -> (F64, F64) {
   }
 
   (total, noise)
+}
+
+// The same bins are missing in both, and none has a smaller error here.
+pub spec fn Uncertainty.is_at_least(self, other: Uncertainty) -> Bool {
+  @bins.size == other.bins.size and every bin, mix in @bins {
+    if other.bins[bin] is some(before) {
+      mix is some(after) and (identical(after.error, before.error) or after.error > before.error)
+    } else {
+      mix is none
+    }
+  }
 }
