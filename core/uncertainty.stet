@@ -78,7 +78,7 @@ pub fn Uncertainty.covariance(self, a: Int, b: Int) -> F64? {
 
   first = try @bins[a]
   second = try @bins[b]
-  first.correlation(second, @has_scatter) * first.error * second.error
+  @correlation_of(first, second) * first.error * second.error
 }
 
 // Returns a number from -1 to 1, or none if either bin is missing or has an error of 0.
@@ -87,11 +87,7 @@ pub fn Uncertainty.correlation(self, a: Int, b: Int) -> F64? {
 
   first = try @bins[a]
   second = try @bins[b]
-  if first.error == 0.0 or second.error == 0.0 {
-    none
-  } else {
-    first.correlation(second, @has_scatter)
-  }
+  if first.error == 0.0 or second.error == 0.0 { none } else { @correlation_of(first, second) }
 }
 
 // Lists each pair of bins whose errors are correlated, in order.
@@ -185,7 +181,7 @@ fn net_terms(take terms: List<Term>) -> List<Term> {
   terms.chunks_by(term => term.source).map(run => {
     var sum = Sum()
     for term in run { sum.add(term.weight) }
-    noise = run.sum(term => noise_of(term.weight))
+    noise = run.sum(term => cancellation * term.weight.abs())
     Term {
       source: run[0].source,
       weight: if sum.value().abs() < noise { 0.0 } else { sum.value() },
@@ -193,8 +189,10 @@ fn net_terms(take terms: List<Term>) -> List<Term> {
   })
 }
 
-// How much of a number may be left by rounding, when others cancel it.
-fn noise_of(x: F64) -> F64 { cancellation * x.abs() }
+fn Uncertainty.correlation_of(self, a: Mix, b: Mix) -> F64 {
+  coefficient = a.correlation(b)
+  if @has_scatter and coefficient.abs() < cancellation { 0.0 } else { coefficient }
+}
 
 // The terms may be in any order, and may repeat a source.
 fn Mix.new(take terms: List<Term>) -> Mix {
@@ -217,31 +215,21 @@ fn Mix.new(take terms: List<Term>) -> Mix {
 }
 
 // Returns 0 if the two share no source.
-fn Mix.correlation(self, other: Mix, has_scatter: Bool) -> F64 {
-  (total, noise) = if @terms.size <= other.terms.size {
-    agreement(self, other)
-  } else {
-    agreement(other, self)
-  }
-
-  // The clamp only undoes rounding.
-  if has_scatter and total.abs() < noise { 0.0 } else { total.clamp(-1.0, 1.0) }
+fn Mix.correlation(self, other: Mix) -> F64 {
+  if @terms.size <= other.terms.size { agreement(self, other) } else { agreement(other, self) }
 }
 
-// Looks up each term of the short mix in the long one. Returns the sum of the products, and its
-// noise.
-fn agreement(short: Mix, long: Mix) -> (F64, F64) {
-  var total = 0.0, noise = 0.0
+// Looks up each term of the short mix in the long one. The clamp only undoes rounding.
+fn agreement(short: Mix, long: Mix) -> F64 {
+  var total = 0.0
   for term in short.terms {
     at = long.terms.partition_point(other => other.source < term.source)
     if long.terms.get(at) is some(other) and other.source == term.source {
-      product = (term.weight / short.error) * (other.weight / long.error)
-      total += product
-      noise += noise_of(product)
+      total += (term.weight / short.error) * (other.weight / long.error)
     }
   }
 
-  (total, noise)
+  total.clamp(-1.0, 1.0)
 }
 
 // The same bins are missing in both, and none has a smaller error here.
