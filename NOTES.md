@@ -24,8 +24,7 @@ They hold with any weights, and with none, and whether or not I ask for the scat
 ## Other rules
 - A negative count is refused. Amounts and averages may be negative.
 - Only the old values' errors are carried, unless counts ask for the scatter. None is added for how far the widths, the slope or the weights are from how a value really lies inside its old bin.
-- With the scatter, a new bin that gets the share p of an old count N gains N × p × (1 − p) in variance. p is of the whole old bin, including what's outside or withheld. If they meet in several places, as on an axis that wraps, p is the sum of those.
-- What one piece of a count gains by chance, the others lose, as rule 6 needs. So the scatter takes N × p × q from the covariance of two new bins that get the shares p and q.
+- For the scatter, a share is of the whole old bin, including what's outside or withheld. If an old bin and a new one meet in several places, as on an axis that wraps, those make one share.
 - Once errors hold some scatter, whatever cancels in them to within 10^-13 is taken to be 0, and so is a correlation below that. So an exact count that's split and rejoined has an error of 0, and `correlations()` doesn't list the pieces of a flat Poisson count. After several rebinnings, a trace of rounding may be left.
 - With the scatter and no errors passed, a new bin that takes only whole old bins has an error of 0.
 - A new edge that counts as an old one is taken to be where the old one is, for every share and volume. `new_axes` still has the edges that were passed. If that makes the new edges span more than a float holds, the mapping is refused.

@@ -43,6 +43,8 @@ Values are one flat list, in which the last axis changes fastest and `none` mark
 - `Options { slope: :limited }` lets each old bin slope with its neighbors, but never past their values. The default is `:flat`, which weights require.
 - `uncertainty:` takes `Uncertainty.independent(standard_errors)`, `Uncertainty.poisson(counts)` or an earlier result's `uncertainty`, whose correlations are then kept. With a slope, errors are carried to first order.
 
+`counts` alone takes `scatter: true`, which adds [the scatter of split counts](#the-scatter-of-split-counts) to their errors.
+
 They return the new `values`, their `coverage` and `uncertainty`, what lay `outside` the new edges, and what was `withheld` because it landed in missing bins. For averages, those two are averages times volumes, or times weights if there are any. An Uncertainty has `error(bin)`, `errors()`, `error_of_sum(bins)`, `covariance(a, b)`, `correlation(a, b)` and `correlations()`. That last one lists every correlated pair, so it's long if a bin is split many ways.
 
 Without weights, everything goes by the bins' widths. To weight by area on a sphere, pass the sines of the latitudes as edges.
@@ -84,6 +86,29 @@ An edge of the weights counts as an old or a new edge by the rule below, and the
 
 A million weights, under a map that goes from 100 by 100 cells to 70 by 70, take up to 0.2 s and 90 MB. If the map has a million bins too, building the mapping takes up to 2 s, and each call up to 1 s more than without weights.
 
+## The scatter of split counts
+Events don't fall evenly, so a count's real pieces differ from their fair shares by chance. Pass `scatter: true` to have the errors allow for that. Do so when you compare split counts with ones that were measured on the finer edges, or chance differences will look significant. Leave it off if you want the error of the fair share itself, such as a fitted rate.
+
+```stet
+import you/rebin { Axis, Mapping, Uncertainty }
+
+test "quarters of a count are as uncertain as if they'd been counted" {
+  quarters = Mapping([Axis([0, 4])], [Axis([0, 1, 2, 3, 4])])
+  errors = Uncertainty.poisson([100])
+  split = rebin.counts(quarters, [100], uncertainty: errors, scatter: true)
+
+  expect split.values == [25, 25, 25, 25]
+  expect split.uncertainty?.error(0) is some(error) and error.is_near(5, 1e-12)  // Without, 2.5.
+}
+```
+- A new bin that gets the share p of an old count N gains N × p × (1 − p) in variance, from each old bin that it draws on. p is the fair share of the whole old bin, before rounding, by the widths, the slope or the weights.
+- With Poisson errors and no slope, each error then comes to the square root of its fair count, and no two bins are correlated.
+- If you pass no errors, the old counts are taken to be exact, as a census is, and you get errors from the scatter alone.
+- What one piece gains by chance, the others lose, so the covariance of shares p and q falls by N × p × q. Pieces that are put together again have their old error. To add up pieces, use `error_of_sum`, and not their separate errors.
+- Only the errors change, and none gets smaller. It doesn't allow for the widths, the slope or the weights being a poor guide to where the events lie.
+
+One count split 10,000 ways takes under 0.01 s. A million bins take 1 to 2 s in one or two dimensions and up to 7 s in three, in about 650 MB. Splitting the result again takes more, such as 6 s and 2.3 GB for a count that was split a million ways. Take care with a count that weights have split hundreds of ways along two axes: summing its rows and splitting them again can take gigabytes, so rebin from the old grid instead.
+
 ## When two edges are the same
 An old edge and a new edge count as the same edge when they're nearer than a billionth of the narrowest bin, old or new, that ends at either. So `3 * 0.1` and `0.3` are one edge, and no value, coverage or error crosses it. That holds for every call, on axes that rise, fall or wrap. Any other overlap counts, however small it is.
 
@@ -123,6 +148,7 @@ These hold for every call that returns, with or without a slope or weights. Wher
 - If no uncertainty is passed, counts are only refused if there's the wrong number of them, one is negative, their total doesn't fit in an Int, or a limited slope is asked for with weights.
 - Weights are refused if one is negative or isn't finite, if there's the wrong number of them, or if their number of axes or a period differs from the mapping's. So is a limited slope with weights.
 - A part that's found to be weightless is given a share of 0 of a bin that has weight, and a bin that's found to have none keeps its shares by widths. Finding the weights, and what a share of 0 does to the values, are only tested.
+- Asking for the scatter changes no count and no coverage, nor what's outside or withheld, and always returns errors. If errors were passed, the same bins have one, and none is smaller than without it. How much each gains is only tested.
 
 ## What's only tested
 - How much of an old bin goes to each new one, how far missing values lower a bin's coverage, and overlaps and coverage along axes that wrap. Coverage, and amounts and averages with no slope, agree with a model that counts unit cubes, in one to three dimensions, with axes that wrap or fall and with missing values.
@@ -134,6 +160,7 @@ These hold for every call that returns, with or without a slope or weights. Wher
 - With weights, coverage, amounts, averages and their errors agree with a model that weighs unit cubes, in one to three dimensions, with axes that wrap or fall and with missing values. No count or amount lands in a weightless part of a bin that has weight, and no such part affects an average, even if the weights' edges are nearly a billionth of a bin off.
 - With weights, counts keep their bounds against `amounts`, amounts keep their total, and unchanged or rejoined bins get their errors back. A hole that has any weight isn't forgiven, and a rounding error is. Weights that don't span both grids are refused, and valid ones aren't, unless their total overflows.
 - Splitting bins and rejoining them gives the old counts and errors back, and unchanged axes return identical errors.
+- The scatter's variances and covariances agree with its formula, with weights, wrapping and missing values, and with a slope its variances do. Flat Poisson counts get the root of their fair count, even with extreme edges or a million bins, and aren't correlated. Unchanged edges bring no scatter, rejoined pieces lose it, and a missing bin has no error.
 - A slope is exact on a straight ramp, away from the grid's ends.
 - Covariances agree with nudging each old value in turn, and they and the total's error survive two rebinnings. Taking errors to a coarse grid and back needs memory in proportion to the bins.
 - Valid input doesn't cause a panic or an endless loop, even with edges from 1e-319 to 1e307.
