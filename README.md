@@ -136,19 +136,31 @@ One kind of total can stray further than chance. In a long run of bands that sha
 Shares are worked out in floats. Where the old counts behind a bin or a total add up to more than about 10^12, it may be further than 1 from fair. The grand total is still exact.
 
 ## What's proved
-These hold for every call that returns, with or without a slope or weights. Where they go by the edges, a new edge that counts as an old one is taken to be at that old one.
-- Along an axis that doesn't wrap, each new edge that's near enough to an old one counts as it, and no other edge is moved.
+These hold for every call that returns, with or without a slope or weights. A new edge that counts as an old one is taken to be at that old one. Along an axis that wraps, which edges count as the same and which bins overlap are only tested.
+
+**Values**
 - The new counts, `outside` and `withheld` add up exactly to the old counts, and none is negative. Rounding hands out all of each old bin, and no more.
-- A count only goes to a new bin that its old bin overlaps, going by the edges, and only goes outside if its old bin sticks out. So no new bin holds more than the old bins that overlap it did. Likewise, `overlaps` lists no bin that isn't overlapped. Along an axis that wraps, this is only tested.
-- Identical edges return identical counts, amounts and averages, with nothing outside or withheld. That includes axes that wrap and missing values. An axis that doesn't wrap only has to be unchanged. If no uncertainty is passed, valid values on such edges aren't refused, unless a limited slope is asked for with weights.
+- A count only goes to a new bin that its old bin overlaps, and only goes outside if its old bin sticks out. So no new bin holds more than the old bins that overlap it did. Likewise, `overlaps` lists no bin that isn't overlapped.
 - If no amount or average is negative, then no new value is, and nor is `outside` or `withheld`.
+- If the new edges are the old ones, or count as them, you get your own counts, amounts or averages back, with the same bins missing and nothing outside or withheld.
+- Each new edge that's near enough to an old one counts as it, and no other edge is moved.
+
+**Coverage**
 - A new bin is missing exactly when the coverage reported for it is 0, or less than is required. If none is missing, nothing is withheld.
-- A new bin that overlaps only missing values has a coverage of 0, where overlapping is judged along the axes that don't wrap.
-- If there are no weights and no axis wraps, a new bin's coverage is at most the share of it that lies within the old edges, plus 2e-9, and is 0 if none of it does. If no value is missing either, it's also at least that share, unless that's below about 1e-308. The share is the product, in floats, of the shares along each axis.
-- If no uncertainty is passed, counts are only refused if there's the wrong number of them, one is negative, their total doesn't fit in an Int, or a limited slope is asked for with weights.
-- Weights are refused if one is negative or isn't finite, if there's the wrong number of them, or if their number of axes or a period differs from the mapping's. So is a limited slope with weights.
-- A part that's found to be weightless is given a share of 0 of a bin that has weight, and a bin that's found to have none keeps its shares by widths. Finding the weights, and what a share of 0 does to the values, are only tested.
-- Asking for the scatter changes no count and no coverage, nor what's outside or withheld, and always returns errors. If errors were passed, the same bins have one, and none is smaller than without it. How much each gains is only tested.
+- A new bin that overlaps only missing values has a coverage of 0.
+- If there are no weights and no axis wraps, a new bin's coverage is the share of it that lies within the old edges, to within 2e-9, and is 0 if none of it does. Missing values can only lower it.
+
+**Weights**
+- A weightless part has no share of a bin that has weight, and a bin with no weight goes by widths. Only the step from weights to shares is proved. Finding each part's weight, and moving the values by those shares, are only tested.
+
+**The scatter**
+- Asking for it changes no count and no coverage, nor what's outside or withheld.
+- If you pass errors, the same bins have one with the scatter as without, and no bin's error is smaller. Everything else about the size of an error is only tested, with or without the scatter. That includes correlations, errors of sums, and the errors that you get if you pass none.
+
+**Refusals**
+- Weights are refused if one is negative or isn't finite, if there's the wrong number of them, or if their number of axes or a period differs from the mapping's.
+- A limited slope is refused if the mapping has weights.
+- Apart from that, `counts` only refuses the wrong number of counts, a negative one, or a total that doesn't fit in an Int. On unchanged edges, `amounts` and `averages` accept all valid values. Both are proved for calls that pass no errors. That valid errors, axes, weights and mappings are accepted is only tested.
 
 ## What's only tested
 - How much of an old bin goes to each new one, how far missing values lower a bin's coverage, and overlaps and coverage along axes that wrap. Coverage, and amounts and averages with no slope, agree with a model that counts unit cubes, in one to three dimensions, with axes that wrap or fall and with missing values.
@@ -162,7 +174,7 @@ These hold for every call that returns, with or without a slope or weights. Wher
 - Splitting bins and rejoining them gives the old counts and errors back, and unchanged axes return identical errors.
 - The scatter's variances and covariances agree with its formula, with weights, wrapping and missing values, and with a slope its variances do. Flat Poisson counts get the root of their fair count, even with extreme edges or a million bins, and aren't correlated. Unchanged edges bring no scatter, rejoined pieces lose it, and a missing bin has no error.
 - A slope is exact on a straight ramp, away from the grid's ends.
-- Covariances agree with nudging each old value in turn, and they and the total's error survive two rebinnings. Taking errors to a coarse grid and back needs memory in proportion to the bins.
+- Covariances agree with nudging each old value in turn, where no two values tie. (With a slope, a tie can make the errors depend on the unit of the edges: see REVIEWS.md.) They and the total's error survive two rebinnings. Taking errors to a coarse grid and back needs memory in proportion to the bins.
 - Valid input doesn't cause a panic or an endless loop, even with edges from 1e-319 to 1e307.
 
 ## What's checked at run time
