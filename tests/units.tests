@@ -1,6 +1,7 @@
 // The unit that the edges are written in makes no difference, even where a slope's choices tie.
-import rebin { Axis, Mapping, Options, Rebinned, Uncertainty }
-import ./cases { is_close }
+import random { Rng }
+import rebin { Axis, Kind, Mapping, Options, Rebinned, Uncertainty }
+import ./cases { Dimension, is_close, mapping_of, total }
 
 const limited = Options { slope: :limited }
 
@@ -66,4 +67,84 @@ test "a difference of one part in a million makes a slope" {
 
   counts = rebin.counts(mapping, [1_000_000, 1_000_008, 1_000_016], limited).values
   expect counts == [1_000_000, 500_003, 500_005, 1_000_016]
+}
+
+// Returns a few old bins of one to three widths, each of which is halved, cut in three or left
+// whole. They lie up to a million widths from 0.
+fn round_dimension(edit rng: Rng, bins: Size) -> Dimension {
+  (start, widths) = (rng.below(6 * 10.pow(rng.below(7))), 1 + rng.below(3))
+  var from: List<Int> = [start], to: List<Int> = [start]
+  for bin in 0..bins {
+    (width, pieces) = (6 * (1 + rng.below(widths)), 1 + (2 + rng.below(7)) / 3)
+    for piece in 1..=pieces { to.push(from[bin] + width * piece / pieces) }
+    from.push(from[bin] + width)
+  }
+
+  period = if rng.chance(0.3) { some(from[bins] - start) } else { none }
+  if rng.chance(0.3) { from.reverse() }
+  Dimension { from, to, period }
+}
+
+// Returns values whose densities are small whole numbers on a rough ramp. So most bins slope, and
+// all that a slope compares is often equal.
+fn round_values(edit rng: Rng, dimensions: [Dimension], kind: Kind) -> List<F64?> {
+  var cells: List<(Int, Int)> = [(rng.below(8) - 4, 1)]
+  for Dimension { from, .. } in dimensions {
+    step = rng.below(7) - 3
+    cells = cells.flat_map(((level, volume)) => List.filled_by(from.size - 1, at => {
+      (level + step * at, volume * (from[at + 1] - from[at]).abs() / 6)
+    }))
+  }
+
+  cells.map(((level, volume)) => {
+    if rng.chance(0.02) { return none }
+    some(F64((level + rng.below(4)) * if kind == :amounts { volume } else { 1 }))
+  })
+}
+
+fn sloped(kind: Kind, mapping: Mapping, values: [F64?], errors: Uncertainty) -> Rebinned<F64> {
+  match kind {
+    :amounts => rebin.amounts(mapping, values, limited, errors)
+    :averages => rebin.averages(mapping, values, limited, errors)
+  }
+}
+
+// A million widths from 0, a width is only good to about nine digits.
+fn agree(a: F64?, b: F64?) -> Bool {
+  x = a else return b is none
+  b is some(y) and x.is_near(y, 1e-7 * max(1.0, y.abs()))
+}
+
+test "no value, coverage, error or correlation depends on the unit" (seed: u32) {
+  var rng = random.new(seed)
+  (axes, bins) = each((1, 20), (2, 5), (3, 3))
+  dimensions = List.filled_by(axes, _ => round_dimension(edit rng, bins))
+  kind = each(Kind.all)
+  values = round_values(edit rng, dimensions, kind)
+  errors = Uncertainty.independent(values.map(_ => some(F64(rng.below(4)) * (1.0 + rng.float()))))
+
+  whole = sloped(kind, mapping_of(dimensions), values, errors)
+  scaled = sloped(kind, mapping_of(dimensions, (40.0 * rng.float() - 20.0).exp()), values, errors)
+  expect scaled.coverage == whole.coverage
+  for bin, value in whole.values { expect agree(scaled.values[bin], value) }
+
+  (expected, found) = (errors_of(whole), errors_of(scaled))
+  for bin, error in expected.errors() { expect agree(found.error(bin), error) }
+
+  for pair in expected.correlations() + found.correlations() {
+    expect agree(found.correlation(pair.a, pair.b), expected.correlation(pair.a, pair.b))
+  }
+}
+
+test "amounts that all but tie keep their total to its last digits" (seed: u32) {
+  var rng = random.new(seed)
+  dimensions = List.filled_by(each(1..4), _ => round_dimension(edit rng, 3))
+  step = 10.0.pow(-6.0 - 4.0 * rng.float())
+  values =
+    round_values(edit rng, dimensions, :averages).map(value => value.map(x => 1.0 + step * x))
+
+  // A slope that's too steep shows first in thin pieces at the ends of its bin.
+  (from, to) = (Axis([0, 1, 2, 3]), Axis([0, 1, 1.1, 1.9, 2, 3]))
+  mapping = Mapping(dimensions.map(_ => from), dimensions.map(_ => to))
+  expect total(rebin.amounts(mapping, values, limited).values).is_near(total(values), 1e-13)
 }
