@@ -20,6 +20,7 @@ They hold with any weights, and with none, and whether or not I ask for the scat
 12. No weight crosses an edge of the weights that counts as an old or a new edge.
 13. Asking for the scatter changes no count and no coverage, nor what's outside or withheld.
 14. No new bin's error is smaller with the scatter than without.
+15. The unit that I write my edges in changes no new bin's fair share, average, coverage, error or correlation, apart from float rounding and the limits in README.md.
 
 ## Other rules
 - A negative count is refused. Amounts and averages may be negative.
@@ -35,6 +36,7 @@ They hold with any weights, and with none, and whether or not I ask for the scat
 - An axis has to wrap with the same period in both grids, or in neither.
 - On an axis that wraps, a new edge that's within float rounding of an old one is put on the nearest, even if that's more than a billionth of a bin away. A bin that's too narrow to survive a shift by one period is refused. A new bin that's too narrow to tell apart at the old edges' magnitude is missing.
 - A slope is flat at a peak, at a trough, beside a missing bin and at the ends of an axis that doesn't go all the way around. It's also flat where neighboring values differ by more than a float holds.
+- Where two of a slope's limits tie, the values keep to the tighter one, and the errors go by the first of these: the slope between the two neighbors before either neighbor's limit, no damping before damping, the floor before the ceiling, and an earlier axis's neighbor before a later one's or the diagonal one.
 - A bin that's split takes its slope from its neighbors, even across a shared edge. Their values and errors then affect how it's divided, but not its total or that total's error.
 - The same call always rounds its counts the same way. Changing one count may move the odd counts of any bin.
 - A count's share is worked out in floats, so above about 10^12 it may be further than 1 from the ideal one, though the total is still exact. The same goes for a band, `outside` and `withheld`, when the old counts behind them add up to that much. A huge count elsewhere in the grid doesn't loosen the bound on a small total.

@@ -116,6 +116,14 @@ An axis whose edges all count as the old ones, one for one and in order, is *unc
 
 You can't set how near edges have to be. Edges that were stored as 32-bit floats differ by more than this, so work them out again in 64 bits, or pass the same edges for both grids.
 
+## When a slope's values tie
+Rounded edges give `[0, 0.1, 0.2, 0.3]` slightly unequal widths, so floats can't tell equal densities from nearly equal ones. Two numbers that a slope compares therefore *tie* if they differ by no more than 2^-26 (about 1.5e-8) of the bin's own value, or of the smaller of the two if that's more. A bin that ties with a neighbor is flat along that axis, and a slope that ties with its limit has the errors of one that's within it. So 1,000,000 and 1,000,001 make a slope, but 100,000,000 and 100,000,001 don't. Subtract a baseline from such averages first.
+
+The unit of the edges then changes no fair share, average, coverage, error or correlation, apart from float rounding, within these limits:
+- The edges are no more than a million bins' widths from 0. Further out, as timestamps can be, rounding may break a tie or part two edges. Count from a nearer origin, or use whole numbers.
+- A difference that's within rounding of 2^-26 itself may fall either way.
+- Rounding may leave a trace where an error or a correlation should be 0. `correlations()` then lists such a pair, and the correlations of a bin whose whole error is a trace mean nothing.
+
 ## How counts are rounded
 A *fair* share or total is what the same values give as amounts. A *band* is all the new bins at one position along one axis, such as one age in every district, leaving out missing ones.
 
@@ -174,7 +182,8 @@ These hold for every call that returns, with or without a slope or weights. A ne
 - Splitting bins and rejoining them gives the old counts and errors back, and unchanged axes return identical errors.
 - The scatter's variances and covariances agree with its formula, with weights, wrapping and missing values, and with a slope its variances do. Flat Poisson counts get the root of their fair count, even with extreme edges or a million bins, and aren't correlated. Unchanged edges bring no scatter, rejoined pieces lose it, and a missing bin has no error.
 - A slope is exact on a straight ramp, away from the grid's ends.
-- Covariances agree with nudging each old value in turn, where no two values tie. (With a slope, a tie can make the errors depend on the unit of the edges: see REVIEWS.md.) They and the total's error survive two rebinnings. Taking errors to a coarse grid and back needs memory in proportion to the bins.
+- With a slope, values, coverage, errors and correlations are the same in any unit, on data that's full of ties, in one to three dimensions and up to a million widths from 0.
+- Covariances agree with nudging each old value in turn, where no two values tie. They and the total's error survive two rebinnings. Taking errors to a coarse grid and back needs memory in proportion to the bins.
 - Valid input doesn't cause a panic or an endless loop, even with edges from 1e-319 to 1e307.
 
 ## What's checked at run time

@@ -3,15 +3,28 @@
 // Along each axis, the slope is van Leer's monotonized central one. In several dimensions the
 // slopes add up at the corners, so they're then damped together until the corners too stay within
 // the values around the bin. A slope turns about the bin's center, and so keeps the bin's total.
+//
+// Each choice among the limits decides which old bins' errors the slope takes on. Round data often
+// makes that a tie, which the rounding of the edges mustn't break, so every choice asks `ties`.
 import ./field { Field, Partial, is_nonnegative }
+
+// Half of a float's digits, or about 1.5e-8. Decimal data would often land right on a round limit.
+const tie_share = F64.epsilon().sqrt()
+
+// Two levels, or two differences of levels, are too near to tell apart in the fit of a bin.
+fn ties(a: F64, b: F64, center: Reading) -> Bool {
+  (a - b).abs() <= tie_share * max(center.level.abs(), min(a.abs(), b.abs()))
+}
 
 // An old bin's value, made comparable with the bin that's being fitted. For amounts, `scale` is the
 // ratio of their volumes, and `level` is the value times that.
 data Reading { bin: Int, scale: F64, level: F64 }
 
-data Difference { from: Reading, to: Reading, factor: F64 = 1.0 }
+data Difference { from: Reading, to: Reading, factor: F64, value: F64 }
 
-fn Difference.value(self) -> F64 { (@to.level - @from.level) * @factor }
+fn Difference.new(from: Reading, to: Reading, factor: F64 = 1.0) -> Difference {
+  Difference { from, to, factor, value: (to.level - from.level) * factor }
+}
 
 fn Difference.partials(self, times: F64) -> [Partial; 2] {
   by = times * @factor
@@ -32,6 +45,7 @@ pub type Plane {
   floor: Reading,
   ceiling: Reading,
   damping: F64 = 1.0,
+  is_damped: Bool = false,  // By more than a tie.
 }
 
 // Returns none if the bin is flat.
@@ -49,11 +63,15 @@ pub fn fit(field: Field, bin: Int, value: F64) -> Plane? {
 
   if tilts.is_empty() { return none }
 
-  floor = try around(field, bin, tilts.map(tilt => tilt.lower)).min_by(reading => reading.level)
-  ceiling = try around(field, bin, tilts.map(tilt => tilt.higher)).max_by(reading => reading.level)
+  floor = try furthest(around(field, bin, tilts.map(tilt => tilt.lower)), -1.0, center)
+  ceiling = try furthest(around(field, bin, tilts.map(tilt => tilt.higher)), 1.0, center)
   var plane = Plane { center, tilts, floor, ceiling }
-  room = plane.room().value()
-  if room < plane.reach() { plane.damping = room / plane.reach() }
+  (room, reach) = (plane.room().value, plane.reach())
+  if room < reach {
+    plane.damping = room / reach
+    plane.is_damped = not ties(room, reach, center)
+  }
+
   plane
 }
 
@@ -69,35 +87,50 @@ pub fn Plane.level(self, overlap: Int) -> F64 {
 // is damped, the damping is room / reach, and so it too moves with the values.
 pub fn Plane.gradient(self, overlap: Int) -> List<Partial> {
   var partials: List<Partial> = [Partial { bin: @center.bin, by: 1.0 }]
-  by_room = if @damping < 1.0 { @lift(overlap) / @reach() } else { 0.0 }
+  by_room = if @is_damped { without_trace(@lift(overlap) / @reach()) } else { 0.0 }
   if by_room != 0.0 { partials.extend(@room().partials(by_room)) }
   for tilt in @tilts {
-    by_rise = @damping * (tilt.offsets[overlap] - by_room * tilt.rise.value().sign() / 2.0)
-    partials.extend(tilt.rise.partials(by_rise))
+    lever = without_trace(tilt.offsets[overlap] - by_room * tilt.rise.value.sign() / 2.0)
+    partials.extend(tilt.rise.partials(@damping * lever))
   }
 
   partials
 }
 
+// A piece that the slope turns about owes nothing to the neighbors, but rounded edges put it a
+// trace off center. Dropping much more than this would keep rejoined pieces from their old error.
+fn without_trace(lever: F64) -> F64 {
+  if lever.abs() < 1e-12 { 0.0 } else { lever }
+}
+
 // How far an overlap would be above the center, without damping.
 fn Plane.lift(self, overlap: Int) -> F64 {
-  @tilts.sum(tilt => tilt.rise.value() * tilt.offsets[overlap])
+  @tilts.sum(tilt => tilt.rise.value * tilt.offsets[overlap])
 }
 
 // How far the highest corner would be above the center, without damping.
-fn Plane.reach(self) -> F64 { @tilts.sum(tilt => tilt.rise.value().abs() / 2.0) }
+fn Plane.reach(self) -> F64 { @tilts.sum(tilt => tilt.rise.value.abs() / 2.0) }
 
 // How far a corner may be from the center.
 fn Plane.room(self) -> Difference {
-  smaller(Difference { from: @floor, to: @center }, Difference { from: @center, to: @ceiling })
+  smaller(Difference(@floor, @center), Difference(@center, @ceiling), @center)
 }
 
-fn smaller(a: Difference, b: Difference) -> Difference {
-  if b.value().abs() < a.value().abs() { b } else { a }
+// A tie goes to the first. It still takes the smaller value, so that no slope passes a limit.
+fn smaller(a: Difference, b: Difference, center: Reading) -> Difference {
+  if not (b.value.abs() < a.value.abs()) { return a }
+  if ties(a.value, b.value, center) { Difference { ..a, value: b.value } } else { b }
 }
 
-// A bin has no tilt at a peak, at a trough, or next to the grid's end or a missing bin. It needs
-// none along an axis that doesn't cut it.
+// Returns the highest reading if the direction is 1, or the lowest if it's -1. Here too a tie goes
+// to the first, which takes the furthest level.
+fn furthest(readings: [Reading], direction: F64, center: Reading) -> Reading? {
+  level = (try readings.max_by(reading => direction * reading.level)).level
+  Reading { ..try readings.first_where(reading => ties(reading.level, level, center)), level }
+}
+
+// A bin has no tilt at a peak, at a trough, or next to the grid's end, a missing bin or one that it
+// ties with. It needs none along an axis that doesn't cut it.
 fn tilt_along(field: Field, center: Reading, axis: Int) -> Tilt? {
   claim if is_nonnegative(field.values) and result is some(tilt) { tilt.lower.is_nonnegative() }
   claim if field.mapping.has_same_edges() { result is none }
@@ -107,15 +140,14 @@ fn tilt_along(field: Field, center: Reading, axis: Int) -> Tilt? {
   (after, after_width) = try neighbor(field, center.bin, axis, 1)
   rises = before.level < center.level < after.level
   if not rises and not (before.level > center.level > after.level) { return none }
+  if ties(before.level, center.level, center) or ties(center.level, after.level, center) {
+    return none
+  }
 
-  central = Difference { from: before, to: after, factor: 2.0 / (before_width + 2.0 + after_width) }
-  limit = smaller(
-    Difference { from: before, to: center, factor: 2.0 },
-    Difference { from: center, to: after, factor: 2.0 },
-  )
-
-  rise = smaller(central, limit)
-  if not rise.value().is_finite() { return none }  // The values differ by more than a float holds.
+  central = Difference(before, after, 2.0 / (before_width + 2.0 + after_width))
+  limit = smaller(Difference(before, center, 2.0), Difference(center, after, 2.0), center)
+  rise = smaller(central, limit, center)
+  if not rise.value.is_finite() { return none }  // The values differ by more than a float holds.
 
   (lower, higher) = if rises { (before, after) } else { (after, before) }
   Tilt { rise, lower, higher, offsets: field.mapping.offsets(center.bin, axis) }

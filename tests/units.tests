@@ -1,6 +1,6 @@
 // The unit that the edges are written in makes no difference, even where a slope's choices tie.
 import random { Rng }
-import rebin { Axis, Kind, Mapping, Options, Rebinned, Uncertainty }
+import rebin { Axis, Correlation, Kind, Mapping, Options, Rebinned, Uncertainty }
 import ./cases { Dimension, is_close, mapping_of, total }
 
 const limited = Options { slope: :limited }
@@ -69,6 +69,20 @@ test "a difference of one part in a million makes a slope" {
   expect counts == [1_000_000, 500_003, 500_005, 1_000_016]
 }
 
+test "neighbors tie if they differ by up to 1.5 parts in a hundred million" {
+  (step, is_flat) = each((14.0, true), (16.0, false))
+  values: List<F64?> = [1e9 - 100.0, 1e9, 1e9 + step]
+  halves = sloped(each(Kind.all), each_halving(), values, Uncertainty.independent(values)).values
+  expect halves is [_, some(low), some(high), _] and low.is_near(high, 1e-5) == is_flat
+}
+
+test "the middle third of an exact bin is exact, though its slope isn't" {
+  thirds = Dimension { from: [0, 3, 6, 9], to: [0, 3, 4, 5, 6, 9], period: none }
+  mapping = mapping_of([thirds], each(1.0, 0.1, 0.7, 1e-3))
+  errors = errors_of(sloped(each(Kind.all), mapping, [1, 2, 3], Uncertainty.independent([1, 0, 1])))
+  expect errors.error(2) == 0 and errors.correlations().all(pair => pair.a != 2 and pair.b != 2)
+}
+
 // Returns a few old bins of one to three widths, each of which is halved, cut in three or left
 // whole. They lie up to a million widths from 0.
 fn round_dimension(edit rng: Rng, bins: Size) -> Dimension {
@@ -131,8 +145,11 @@ test "no value, coverage, error or correlation depends on the unit" (seed: u32) 
   (expected, found) = (errors_of(whole), errors_of(scaled))
   for bin, error in expected.errors() { expect agree(found.error(bin), error) }
 
-  for pair in expected.correlations() + found.correlations() {
-    expect agree(found.correlation(pair.a, pair.b), expected.correlation(pair.a, pair.b))
+  // An error that's only a trace of rounding has no true correlation.
+  is_exact = expected.errors().map(error => agree(error, 0.0))
+  for Correlation { a, b, .. } in expected.correlations() + found.correlations() {
+    expect agree(found.covariance(a, b), expected.covariance(a, b))
+    expect is_exact[a] or is_exact[b] or agree(found.correlation(a, b), expected.correlation(a, b))
   }
 }
 
