@@ -21,6 +21,7 @@ They hold with any weights, and with none, and whether or not I ask for the scat
 13. Asking for the scatter changes no count and no coverage, nor what's outside or withheld.
 14. No new bin's error is smaller with the scatter than without.
 15. The unit that I write my edges in changes no new bin's fair share, average, coverage, error or correlation, apart from float rounding and the limits in README.md.
+16. An axis that I write as t to t + p, with period p, goes all the way around, unless its bins are too narrow to wrap.
 
 ## Other rules
 - A negative count is refused. Amounts and averages may be negative.
@@ -31,7 +32,7 @@ They hold with any weights, and with none, and whether or not I ask for the scat
 - A new edge that counts as an old one is taken to be where the old one is, for every share and volume. `new_axes` still has the edges that were passed. If that makes the new edges span more than a float holds, the mapping is refused.
 - Coverage that falls short of 1, or of the required share, by less than one part in a billion is reported as that share. Rounded edges that don't count as the same would otherwise make a bin go missing. But a bin with a hole stays below 1, however wide it is. A hole is a gap that's wider, along every axis, than a thousandth of the old bin that it's in or beside, or than a billionth of the new bin.
 - A new bin is missing if each of its overlaps is too small a share of it for a float, which is below about 10^-323.
-- An axis that wraps goes all the way around if its edges span the period to within one part in a billion. Its last edge is then moved to close it exactly, before it's compared with another grid's. Its first and last bins both end at that edge.
+- An axis that wraps goes all the way around if its edges span the period to within one part in a billion, or to within their own float rounding, which is taken to be 2^-51 (about 4.4e-16) of the end that's further from 0. Its last edge is then moved to close it as exactly as a float can, before it's compared with another grid's. Its first and last bins both end at that edge.
 - An axis that wraps is unchanged if it's only moved by whole turns. It changes if it starts at another of its edges.
 - An axis has to wrap with the same period in both grids, or in neither.
 - On an axis that wraps, a new edge that's within float rounding of an old one is put on the nearest, even if that's more than a billionth of a bin away. A bin that's too narrow to survive a shift by one period is refused. A new bin that's too narrow to tell apart at the old edges' magnitude is missing.

@@ -27,7 +27,7 @@ demo/main.stet is a whole program, with a slope and an axis that wraps.
 | Call | What it does |
 |-|-|
 | `Axis(edges)` | Makes one dimension from finite edges, which may rise or fall. |
-| `Axis.wrapping(edges, period)` | Makes one that wraps, such as a longitude. The edges span one period or less, and start anywhere. Write 22:00 to 06:00 as `[22, 30]`, since `[22, 6]` falls through the daytime. |
+| `Axis.wrapping(edges, period)` | Makes one that wraps, such as a longitude. The edges span one period or less, and start anywhere. If they span it to within a billionth, or their own float rounding, they go all the way around. Write 22:00 to 06:00 as `[22, 30]`, since `[22, 6]` falls through the daytime. |
 | `Mapping(old_axes, new_axes)` | Works out the overlaps, to use for any number of datasets. `overlaps(old_bin)` and `coverage()` show them. |
 | `Weights(axes, values)` | Makes a grid of weights, such as a population. |
 | `Mapping(old_axes, new_axes, weights)` | Makes a mapping that goes by those weights, and not by widths. |
@@ -173,6 +173,7 @@ These hold for every call that returns, with or without a slope or weights. A ne
 ## What's only tested
 - How much of an old bin goes to each new one, how far missing values lower a bin's coverage, and overlaps and coverage along axes that wrap. Coverage, and amounts and averages with no slope, agree with a model that counts unit cubes, in one to three dimensions, with axes that wrap or fall and with missing values.
 - Which edges count as the same along an axis that wraps, and that no amount, average, error or correlation crosses a shared edge. Edges are drawn 5% to either side of the limit.
+- Edges from t to t + p go all the way around, rising or falling, up to 10^11 periods from 0. A real excess is refused, and a real gap stays open.
 - A bin with a hole in its data isn't fully covered, even if it ends at 1e300, and one that's only short by a rounding error is. A gap that's wider than a thousandth of the old bin that it's in or beside is a hole.
 - Amounts and averages keep their totals, apart from float rounding and the distance between edges that count as the same, and averages stay within the old range. Where the edges differ, valid ones are only refused if they're too large for a float.
 - Each new count, each band, `outside` and `withheld` keep the bounds under "How counts are rounded", with wrapping and missing values, and with up to 10^12 counts behind them. Without a slope, that's checked against exact fractions, also beside counts that fill an Int. With one, and on a million bins, it's checked against `amounts`.

@@ -46,8 +46,9 @@ pub fn Axis.wrapping(edges: [F64], period: F64) -> Axis fails Problem {
   axis.period = period
 
   excess = (axis.span() - period) / period
-  if excess > closing_slack { fail :longer_than_period }
-  if excess >= -closing_slack {
+  slack = max(closing_slack, axis.span_error() / period)
+  if excess > slack { fail :longer_than_period }
+  if excess >= -slack {
     axis.is_closed = true
     axis.edges[axis.bin_count()] = edges[0] + axis.direction() * period
   }
@@ -77,6 +78,11 @@ internal fn Axis.shift_error(self) -> F64 {
 }
 
 fn Axis.span(self) -> F64 { (@edges[@bin_count()] - @edges[0]).abs() }
+
+// Returns how far off the span may be, if each end was rounded twice: in a sum, and to a new unit.
+fn Axis.span_error(self) -> F64 {
+  2.0 * F64.epsilon() * max(@edges[0].abs(), @edges[@bin_count()].abs())
+}
 
 internal fn Axis.width(self, bin: Int) -> F64 { @distance(bin, bin + 1) }
 
