@@ -1,0 +1,81 @@
+// Calls that join some axes and split another have to take seconds, and under 1 GB.
+import rebin { Axis, Correlation, Mapping, Uncertainty }
+import unix
+
+const max_seconds = 10.0
+const max_bytes = 1_000_000_000
+
+type Failure = wrong(Text) | too_costly(Text)
+
+fn check(name: Str, is_right: Bool) {
+  if not is_right { fail Failure.wrong(name) }
+}
+
+// Returns the processor time so far, which other scripts can't add to, and the peak of memory.
+fn usage() -> (F64, Int) {
+  :ok(user, system, bytes) = Process.resource_usage() else panic("a process can read its usage")
+  (F64(user + system) / 1e6, bytes)
+}
+
+fn within_limits<T, E>(name: Str, call: fn() -> T fails E) -> T {
+  (start, _) = usage()
+  answer = call()
+  (end, bytes) = usage()
+  Console.print("{name}: {(end - start).to_fixed(2)} s, {bytes / 1_000_000} MB so far")
+  if end - start > max_seconds or bytes > max_bytes { fail Failure.too_costly(name) }
+  answer
+}
+
+fn even_axis(end: Int, bins: Size) -> Axis {
+  Axis(List.filled_by(bins + 1, at => F64(end * at) / F64(bins)))
+}
+
+// Takes a year's map to a total for each day.
+fn map_to_days(rows: Size, columns: Size) -> Mapping {
+  Mapping(
+    [even_axis(rows, rows), even_axis(columns, columns), even_axis(365, 1)],
+    [even_axis(rows, 1), even_axis(columns, 1), even_axis(365, 365)],
+  )
+}
+
+fn all_are(errors: Uncertainty?, expected: Str) -> Bool {
+  errors is some(found) and found.errors().all(error => error?.to_fixed(3) == expected)
+}
+
+fn run_daily_counts() {
+  whole = within_limits("daily counts", () => {
+    rebin.counts(map_to_days(360, 720), List<Int?>.filled(360 * 720, 1000))
+  })
+
+  check("each day", whole.values.all(count => count == 710_136 or count == 710_137))
+  check("the year", whole.values.sum(count => count else 0) == 259_200_000)
+
+  counts = List<Int?>.filled(180 * 360, 1000)
+  (mapping, errors) = (map_to_days(180, 360), Uncertainty.poisson(counts))
+  quarter = within_limits("daily scatter", () => {
+    rebin.counts(mapping, counts, uncertainty: errors, scatter: true)
+  })
+
+  check("each day of a quarter", quarter.values.all(count => count == 177_534 or count == 177_535))
+  check("the scatter", all_are(quarter.uncertainty, "421.348"))
+}
+
+fn ties_every_day(pairs: [Correlation]) -> Bool {
+  pairs.size == 66_430 and pairs.all(pair => pair.coefficient.is_near(1, 1e-9))
+}
+
+fn run_daily_correlations() {
+  (mapping, ones) = (map_to_days(180, 360), List<F64?>.filled(180 * 360, 1.0))
+  days = rebin.amounts(mapping, ones, uncertainty: Uncertainty.independent(ones))
+  errors = days.uncertainty else panic("errors were passed")
+  check("daily errors", all_are(errors, "0.697"))
+
+  of_result = within_limits("the result's pairs", () => errors.correlations())
+  of_mapping = within_limits("the mapping's pairs", () => rebin.correlations(mapping, :amounts))
+  check("daily correlations", ties_every_day(of_result) and ties_every_day(of_mapping))
+}
+
+fn main() {
+  run_daily_counts()
+  run_daily_correlations()
+}
