@@ -1,5 +1,6 @@
 // Calls that join some axes and split another have to take seconds, and under 1 GB.
-import rebin { Axis, Correlation, Mapping, Uncertainty }
+import random
+import rebin { Axis, Correlation, Kind, Mapping, Options, Uncertainty }
 import unix
 
 const max_seconds = 10.0
@@ -75,7 +76,58 @@ fn run_daily_correlations() {
   check("daily correlations", ties_every_day(of_result) and ties_every_day(of_mapping))
 }
 
+// Each change is an old axis and a new one. Returns a mapping that starts with each of them.
+fn in_each_order(changes: [(Axis, Axis)]) -> List<Mapping> {
+  List.filled_by(changes.size, first => {
+    ordered = changes[first..] + changes[..first]
+    Mapping(ordered.map(((from, _)) => from), ordered.map(((_, to)) => to))
+  })
+}
+
+// Rebins uneven counts, half of them missing, with their errors and scatter.
+fn run_counts(name: Str, changes: [(Axis, Axis)]) {
+  var rng = random.new(1)
+  for mapping in in_each_order(changes) {
+    counts = List.filled_by(mapping.old_bin_count, _ => {
+      if rng.chance(0.5) { some(rng.below(1000)) } else { none }
+    })
+
+    whole = within_limits(name, () => {
+      options = Options { required_coverage: 0.45 }
+      rebin.counts(mapping, counts, options, Uncertainty.poisson(counts), scatter: true)
+    })
+
+    kept = whole.values.sum(count => count else 0)
+    check(name, kept > whole.withheld)
+    check(name, kept + whole.outside + whole.withheld == counts.sum(count => count else 0))
+
+    // The variance of a Poisson count is its fair share.
+    for bin, value in whole.values {
+      count = F64(value else continue)
+      check(name, whole.uncertainty?.error(bin) is some(error) and count.is_near(error * error, 1))
+    }
+  }
+}
+
+fn run_correlations(name: Str, changes: [(Axis, Axis)], pair_count: Size) {
+  for mapping in in_each_order(changes) {
+    for kind in Kind.all {
+      check(name, within_limits(name, () => rebin.correlations(mapping, kind)).size == pair_count)
+    }
+  }
+}
+
 fn main() {
   run_daily_counts()
   run_daily_correlations()
+
+  days = (even_axis(365, 1), even_axis(365, 365))
+  cropped = (even_axis(360, 360), Axis([300.5, 20.5]))
+  circle = (Axis.wrapping(even_axis(360, 720).edges, 360), Axis.wrapping([-90.2, 3.1, 269.8], 360))
+  run_counts("regions that cut cells", [cropped, circle, days])
+  run_correlations("their pairs", [cropped, circle, days], pair_count: 730 * 729 / 2)
+  run_counts("months to hours", [cropped, cropped, (even_axis(365, 12), even_axis(365, 8760))])
+
+  (one, many) = (even_axis(1, 1), even_axis(1, 300_000))
+  run_counts("a row to a column", [(many, one), (one, many)])
 }

@@ -12,8 +12,30 @@ pub fn random_dimensions(edit rng: Rng) -> List<Dimension> {
   })
 }
 
+// Returns one dimension that's split many ways, among one or two whose bins are joined.
+pub fn joined_and_split(edit rng: Rng) -> List<Dimension> {
+  var dimensions = List.filled_by(2 + rng.below(2), at => {
+    period = if rng.chance(0.4) { some(12) } else { none }
+    fine = some_edges(edit rng, period, 9 + rng.below(3))
+    coarse = some_edges(edit rng, period, 2)
+    if at == 0 {
+      Dimension { from: coarse, to: fine, period }
+    } else {
+      Dimension { from: fine, to: coarse, period }
+    }
+  })
+
+  rng.shuffle(edit dimensions)
+  dimensions
+}
+
 fn whole_edges(edit rng: Rng, period: Int?) -> List<Int> {
-  var edges = rng.sample(List.filled_by(11, i => i + 1), 2 + rng.below(4))
+  some_edges(edit rng, period, 2 + rng.below(4))
+}
+
+// Returns `count` edges that lie inside a length of 12, and half the time its two ends as well.
+fn some_edges(edit rng: Rng, period: Int?, count: Size) -> List<Int> {
+  var edges = rng.sample(List.filled_by(11, i => i + 1), count)
   if rng.chance(0.5) { edges += [0, 12] }
   edges.sort()
   if rng.chance(0.3) { edges.reverse() }

@@ -2,7 +2,7 @@
 // out here in whole numbers, so a count that's exactly 1 away can't pass as a float's error.
 import random { Rng }
 import rebin { Axis, Mapping, Options, Rebinned, Weights }
-import ./cases { Dimension, mapping_of, random_dimensions }
+import ./cases { Dimension, joined_and_split, mapping_of, random_dimensions }
 import ./cubes { Cube, cubes_of }
 
 // A total is bounded if the old counts behind it add up to no more than this.
@@ -106,6 +106,14 @@ test "bins, bands, outside and withheld are less than 1 from fair, at any size" 
   limit = each(1_000_000, promised / bins, promised, Int.max_value() / bins)
   required = rng.choice([0.0, 0.6, 1.0]) else panic("there are some")
   expect broken_totals(dimensions, mixed_counts(edit rng, bins, limit), required).is_empty()
+}
+
+test "the bounds hold where some axes are joined and another is split" (seed: u32) {
+  var rng = random.new(seed)
+  dimensions = joined_and_split(edit rng)
+  bins = mapping_of(dimensions).old_bin_count
+  counts = mixed_counts(edit rng, bins, each(9, promised / bins, Int.max_value() / bins))
+  expect broken_totals(dimensions, counts, required: F64(rng.below(3)) / 2.0).is_empty()
 }
 
 test "a band of small counts keeps its bound beside huge ones" {

@@ -1,7 +1,9 @@
 // Compares the package with a model that cuts space into unit cubes, and looks at each in turn.
 import random
 import rebin { Options }
-import ./cases { Dimension, is_close, mapping_of, random_dimensions, random_values }
+import ./cases {
+  Dimension, is_close, joined_and_split, mapping_of, random_dimensions, random_values,
+}
 import ./cubes { cubes_of }
 
 fn new_volumes(dimensions: [Dimension]) -> List<Int> {
@@ -18,7 +20,12 @@ fn new_volumes(dimensions: [Dimension]) -> List<Int> {
 
 test "amounts, averages and coverage agree with the model" (seed: u32) {
   var rng = random.new(seed)
-  dimensions = random_dimensions(edit rng)
+  dimensions = if each(true, false) {
+    random_dimensions(edit rng)
+  } else {
+    joined_and_split(edit rng)
+  }
+
   unit = each(1.0, 0.1)
   cube_volume = unit.powi(dimensions.size)
   mapping = mapping_of(dimensions, unit)

@@ -2,8 +2,8 @@
 import random { Rng }
 import rebin { Axis, Mapping, Options, Rebinned, Slope, Uncertainty }
 import ./cases {
-  is_close, mapping_of, random_counts, random_dimensions, rough_mapping, split_bins, weights_for,
-  with_weights,
+  is_close, joined_and_split, mapping_of, random_counts, random_dimensions, rough_mapping,
+  split_bins, weights_for, with_weights,
 }
 
 data Call { mapping: Mapping, counts: List<Int?>, options: Options, errors: Uncertainty? }
@@ -21,6 +21,8 @@ fn Call.fair(self) -> List<F64?> {
 }
 
 fn random_mapping(edit rng: Rng) -> Mapping {
+  if each(false, true) { return mapping_of(joined_and_split(edit rng), 0.1) }
+
   grids = if rng.chance(0.5) {
     rough_mapping(edit rng)
   } else {

@@ -1,0 +1,119 @@
+// One call that joins some axes and splits another gives what each old bin's own overlaps say.
+import math
+import random { Rng }
+import rebin { Axis, Kind, Mapping, Options, Rebinned, Uncertainty }
+import ./cases { is_close, joined_and_split, mapping_of, random_values }
+
+fn run(kind: Kind, mapping: Mapping, values: [F64?], errors: Uncertainty) -> Rebinned<F64> {
+  options = Options { required_coverage: 0.0 }
+  match kind {
+    :amounts => rebin.amounts(mapping, values, options, errors)
+    :averages => rebin.averages(mapping, values, options, errors)
+  }
+}
+
+// Returns how much each old value counts toward a new one.
+fn shares_in(kind: Kind, mapping: Mapping, values: [F64?], target: Int) -> List<F64> {
+  shares = List.filled_by(values.size, bin => {
+    if values[bin] is none { return 0.0 }
+    mapping.overlaps(bin)
+      .filter(part => part.target == target)
+      .sum(part => F64(if kind == :amounts { part.share_of_old } else { part.share_of_new }))
+  })
+
+  whole = if kind == :amounts { 1.0 } else { shares.sum() }
+  shares.map(share => share / whole)
+}
+
+test "covariances go by each old bin's overlaps" (seed: u32) {
+  var rng = random.new(seed)
+  (kind, mapping) = (each(Kind.all), mapping_of(joined_and_split(edit rng), 0.1))
+  values = random_values(edit rng, mapping.old_bin_count, 0.0)
+  rebinned = run(kind, mapping, values, Uncertainty.independent(values))
+  kept = List.filled_by(mapping.new_bin_count, bin => bin).filter(bin => rebinned.coverage[bin] > 0)
+  bins = rng.sample(kept, min(kept.size, 3))
+  moves = bins.map(target => {
+    shares = shares_in(kind, mapping, values, target)
+    List.filled_by(values.size, bin => shares[bin] * (values[bin] else 0.0))
+  })
+
+  for i, a in bins {
+    for j, b in bins {
+      expect rebinned.uncertainty?.covariance(a, b) is some(covariance)
+        and is_close(covariance, math.dot(moves[i], moves[j]))
+    }
+  }
+}
+
+test "errors that are already correlated come out as they would from a call for each axis" (
+  seed: u32,
+) {
+  var rng = random.new(seed)
+  (kind, mapping) = (each(Kind.all), mapping_of(joined_and_split(edit rng)))
+
+  // An earlier call halves the old grid along each axis, so that many bins share each source.
+  halves = mapping.old_axes.map(axis => halved(axis))
+  values: List<F64?> = List.filled_by(1 << halves.size, _ => rng.float())
+  start = run(kind, Mapping(halves, mapping.old_axes), values, Uncertainty.independent(values))
+
+  var stepped = start, axes = copy mapping.old_axes
+  for at, axis in mapping.new_axes {
+    before = axes
+    axes[at] = axis
+    stepped = run(kind, Mapping(before, axes), stepped.values, errors_of(stepped))
+  }
+
+  (found, expected) =
+    (errors_of(run(kind, mapping, start.values, errors_of(start))), errors_of(stepped))
+  for a in 0..mapping.new_bin_count {
+    for b in [a, rng.below(mapping.new_bin_count)] {
+      expect (found.covariance(a, b) is none) == (expected.covariance(a, b) is none)
+      expect is_close(found.covariance(a, b) else 0.0, expected.covariance(a, b) else 0.0)
+    }
+  }
+}
+
+fn halved(axis: Axis) -> Axis {
+  (start, end) = (axis.edges[0], axis.edges[axis.bin_count()])
+  edges = [start, (start + end) / 2.0, end]
+  if axis.period is some(period) { Axis.wrapping(edges, period) } else { Axis(edges) }
+}
+
+fn errors_of(rebinned: Rebinned<F64>) -> Uncertainty {
+  rebinned.uncertainty else panic("errors were passed")
+}
+
+// Joins the bins between these edges, and splits another axis ten ways.
+fn to_tenths(edges: [F64]) -> Mapping {
+  tenths = Axis(List.filled_by(11, at => F64(at)))
+  Mapping([Axis(edges), Axis([0, 10])], [Axis([edges[0], edges[edges.size - 1]]), tenths])
+}
+
+test "errors aren't refused just because their total would overflow before it's split" {
+  mapping = to_tenths(List.filled_by(17, at => F64(at)))
+  errors = Uncertainty.independent(List<F64?>.filled(16, 1e308))
+  split = run(:amounts, mapping, List<F64?>.filled(16, 1.0), errors)
+  expect errors_of(split).errors().all(error => error is some(x) and is_close(x, 4e307))
+}
+
+test "tiny bins beside a vast one that's missing keep their average and its error" {
+  mapping = to_tenths([0, 1, 2, 3, 4, 1e308])
+  errors = Uncertainty.independent(List<F64?>.filled(5, 1e-30))
+  split = run(:averages, mapping, [5, 5, 5, 5, none], errors)
+  expect split.values.all(value => value == 5)
+  expect split.coverage.all(share => is_close(share * 1e308, 4))
+  expect errors_of(split).errors().all(error => error is some(x) and is_close(x * 1e30, 0.5))
+}
+
+test "a bin is missing if each overlap is too small for a float, however many there are" {
+  mapping = to_tenths(List.filled_by(101, at => F64(at) * 1e-16) + [1e308])
+  values = List<F64?>.filled(100, 5.0) + [none]
+  split = run(:averages, mapping, values, Uncertainty.independent(values))
+  expect split.values.all(value => value is none)
+}
+
+test "one tiny bin that's missing is a hole in every bin that it reaches" {
+  var values = List<F64?>.filled(5, 1.0)
+  values[each(0..4)] = none
+  expect rebin.amounts(to_tenths([0, 1, 2, 3, 4, 1e300]), values).values.all(value => value is none)
+}
