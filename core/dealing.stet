@@ -2,6 +2,7 @@
 import splitmix
 import ./field { Field, Part }
 import ./mapping { Mapping }
+import ./pools
 import ./rounding { Column, Entry, has_whole_rows, one, row_sum, ups_in_row }
 import ./transfer { Landed }
 
@@ -58,6 +59,13 @@ spec fn Ledger.allows(self, fractions: [Entry]) -> Bool {
 // The field has the same counts as floats, and only decides the proportions. Here a missing count
 // is 0, and the counts' total fits in an Int. `is_kept` is false for each new bin that's missing.
 pub fn deal(field: Field, counts: [Int], is_kept: [Bool]) -> Landed<Int> {
+  seed = seed_of(counts)
+  totals = pools.totals(field, counts) else return deal_each(field, counts, is_kept, seed)
+  floats = totals.map(total => some(F64(total)))
+  deal_each(Field { ..field, values: floats }, totals, is_kept, seed)
+}
+
+fn deal_each(field: Field, counts: [Int], is_kept: [Bool], seed: u64) -> Landed<Int> {
   claim result.bins.sum() + result.outside == counts.sum()
   claim result.bins.size == field.mapping.new_bin_count
   claim result.outside >= 0 and every count in result.bins { count >= 0 }
@@ -98,7 +106,7 @@ pub fn deal(field: Field, counts: [Int], is_kept: [Bool]) -> Landed<Int> {
     }
   }
 
-  ledger.deal_odd(fractions, rounding.rounds_up(fractions, columns, seed_of(counts)))
+  ledger.deal_odd(fractions, rounding.rounds_up(fractions, columns, seed))
   Landed { bins: ledger.dealt[..outside].map(count => Int(count)), outside: ledger.dealt[outside] }
 }
 

@@ -364,6 +364,38 @@ internal fn Mapping.offsets(self, old_bin: Int, axis: Int) -> List<F64> {
   List.filled_by(count, at => pieces[at / run % pieces.size].offset)
 }
 
+// Old bins are in one pool if they're in the same run along every axis. Returns the first bin of
+// each one's pool, or none if there's no gain in pooling. With weights, no two bins divide alike.
+internal fn Mapping.pools(self) -> List<Int>? {
+  if @has_weights or not @gains_by_pooling() { return none }
+
+  var firsts: List<Int> = [0]
+  for cut in @cuts {
+    (runs, bins) = (cut.runs(), cut.pieces.size)
+    firsts = List.filled_by(firsts.size * bins, bin => firsts[bin / bins] * bins + runs[bin % bins])
+  }
+
+  firsts
+}
+
+// Pooling takes a step for each old bin, and one for each overlap of a pool. It has to halve the
+// work, which only happens if one axis is joined while others are cut.
+fn Mapping.gains_by_pooling(self) -> Bool {
+  var of_bins = 1.0, of_pools = 1.0  // There may be more overlaps than an Int holds.
+  for cut in @cuts {
+    var all = 0, pooled = 0
+    for bin, pieces in cut.pieces {
+      all += pieces.size
+      if not cut.continues_run(bin) { pooled += pieces.size }
+    }
+
+    of_bins *= F64(all)
+    of_pools *= F64(pooled)
+  }
+
+  of_bins > 2.0 * (F64(@old_bin_count) + of_pools)
+}
+
 internal fn Mapping.splits_any(self) -> Bool {
   @cuts.any(cut => cut.pieces.any(pieces => pieces.size > 1))
 }

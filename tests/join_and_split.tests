@@ -117,3 +117,14 @@ test "one tiny bin that's missing is a hole in every bin that it reaches" {
   values[each(0..4)] = none
   expect rebin.amounts(to_tenths([0, 1, 2, 3, 4, 1e300]), values).values.all(value => value is none)
 }
+
+test "maps that have the same total don't all round the same way" {
+  mapping = to_tenths(List.filled_by(201, at => F64(at)))
+  var tenths = List.filled(10, 0)
+  for cell in 0..200 {
+    counts: List<Int?> = List.filled_by(200, bin => Int(bin == cell))
+    for bin, count in rebin.counts(mapping, counts).values { tenths[bin] += count else 0 }
+  }
+
+  expect tenths.all(total => 3 <= total <= 45)
+}
