@@ -378,6 +378,17 @@ internal fn Mapping.pools(self) -> List<Int>? {
   firsts
 }
 
+// Returns each old bin's volume, in a unit that's the same throughout its pool.
+internal fn Mapping.volumes_in_pools(self) -> List<F64> {
+  var volumes: List<F64> = [1.0]
+  for cut in @cuts {
+    widths = cut.pieces.map(pieces => if pieces is [only] { F64(only.share_of_new) } else { 1.0 })
+    volumes = volumes.flat_map(outer => widths.map(width => outer * width))
+  }
+
+  volumes
+}
+
 // Pooling takes a step for each old bin, and one for each overlap of a pool. It has to halve the
 // work, which only happens if one axis is joined while others are cut.
 fn Mapping.gains_by_pooling(self) -> Bool {

@@ -1,5 +1,6 @@
 // Carries the old values' errors into the new bins. With a slope, it does so to first order.
 import ./field { Field }
+import ./pools { StandIns }
 import ./problem { Problem }
 import ./uncertainty { Term, Uncertainty }
 
@@ -8,27 +9,58 @@ pub fn carry(field: Field, errors: Uncertainty, is_kept: [Bool]) -> Uncertainty 
   check_errors(field, errors)
 
   // Each piece of a bin gets all of its sources, and a bin that was joined from many has many.
-  if field.mapping.splits_any() and errors.is_bulky() {
+  if stand_ins_of(field) is some(stand_ins) {
+    spread(field, pooled(field, errors, stand_ins).condensed(), is_kept, stand_ins)
+  } else if field.mapping.splits_any() and errors.is_bulky() {
     spread(field, errors.condensed(), is_kept)
   } else {
     spread(field, errors, is_kept)
   }
 }
 
-fn spread(field: Field, errors: Uncertainty, is_kept: [Bool]) -> Uncertainty fails Problem {
-  covered = if field.kind == :averages { some(covered_shares(field)) } else { none }
+fn stand_ins_of(field: Field) -> StandIns? {
+  if field.slope != :flat { return none }
+
+  has_value = field.values.map(value => value is not none)
+  match field.kind {
+    :amounts => pools.by_number(field.mapping, has_value)
+    :averages => pools.by_volume(field.mapping, has_value)
+  }
+}
+
+// Gives each stand-in the error of its members' mean. That of their sum could overflow.
+fn pooled(field: Field, errors: Uncertainty, stand_ins: StandIns) -> Uncertainty fails Problem {
+  var sums = field.values.map(value => value.map(_ => List<Term>()))
+  for bin, member in stand_ins.members {
+    edit sum = sums[member.stand_in] else continue
+    errors.add_terms(edit sum, bin, member.share)
+  }
+
+  errors.with_bins(sums)
+}
+
+fn spread(
+  field: Field,
+  errors: Uncertainty,
+  is_kept: [Bool],
+  stand_ins: StandIns? = none,
+) -> Uncertainty fails Problem {
+  covered = if field.kind == :averages { some(covered_shares(field, stand_ins)) } else { none }
   var sums = is_kept.map(keeps => if keeps { some(List<Term>()) } else { none })
   for bin in 0..field.values.size {
+    multiple = stand_ins?.multiples[bin] else 1.0
+    if multiple == 0.0 { continue }
     for (overlap, gradient) in field.gradients(bin) {
       target = overlap.target else continue
       edit sum = sums[target] else continue
 
       // The shares are divided first, since a small error times a tiny share would underflow to 0.
-      weight = if covered is some(shares) {
-        overlap.share_of_new / shares[target]
-      } else {
-        overlap.share_of_old
-      }
+      weight = multiple
+        * if covered is some(shares) {
+          overlap.share_of_new / shares[target]
+        } else {
+          overlap.share_of_old
+        }
 
       for partial in gradient { errors.add_terms(edit sum, partial.bin, weight * partial.by) }
     }
@@ -38,12 +70,13 @@ fn spread(field: Field, errors: Uncertainty, is_kept: [Bool]) -> Uncertainty fai
 }
 
 // Adds up each new bin's overlaps with the old bins that have a value.
-fn covered_shares(field: Field) -> List<F64> {
+fn covered_shares(field: Field, stand_ins: StandIns?) -> List<F64> {
   var covered = List.filled(field.mapping.new_bin_count, 0.0)
   for bin, value in field.values {
-    if value is none { continue }
+    multiple = stand_ins?.multiples[bin] else 1.0
+    if value is none or multiple == 0.0 { continue }
     for overlap in field.mapping.overlaps(bin) {
-      if overlap.target is some(target) { covered[target] += overlap.share_of_new }
+      if overlap.target is some(target) { covered[target] += multiple * overlap.share_of_new }
     }
   }
 
