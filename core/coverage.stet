@@ -1,6 +1,7 @@
 // How much of each new bin the old values cover, and whether that's enough.
 import ./cuts { Share, nearly_all, sliver_of_new }
 import ./mapping { Mapping }
+import ./pools { StandIns, multiple_of }
 
 // Returns the share of each new bin that lies in old bins that have a value.
 pub fn measure(mapping: Mapping, has_value: [Bool], required: Share) -> List<Share> {
@@ -14,12 +15,13 @@ pub fn measure(mapping: Mapping, has_value: [Bool], required: Share) -> List<Sha
     }
   }
 
-  var coverage = mapping.coverage()
+  var coverage = mapping.coverage(), stand_ins: StandIns? = none
   if has_value.has(false) or coverage.any(may_underflow) {
-    discount_gaps(edit coverage, mapping, has_value)
+    stand_ins = pools.by_volume(mapping, has_value)
+    discount_gaps(edit coverage, mapping, has_value, stand_ins)
   }
 
-  has_hole = find_holes(mapping, has_value)
+  has_hole = find_holes(mapping, has_value, stand_ins)
   List.filled_by(
     coverage.size,
     bin => without_rounding_error(coverage[bin], required, has_hole[bin]),
@@ -27,10 +29,10 @@ pub fn measure(mapping: Mapping, has_value: [Bool], required: Share) -> List<Sha
 }
 
 // Returns whether each new bin that has some data lacks more than a sliver of it.
-fn find_holes(mapping: Mapping, has_value: [Bool]) -> List<Bool> {
+fn find_holes(mapping: Mapping, has_value: [Bool], stand_ins: StandIns?) -> List<Bool> {
   var has_hole = List.filled_by(mapping.new_bin_count, bin => mapping.straddles(bin))
   for bin, is_filled in has_value {
-    if is_filled { continue }
+    if is_filled or multiple_of(bin, stand_ins) == 0.0 { continue }
     for target in mapping.solid_targets(bin) { has_hole[target] = true }
   }
 
@@ -59,7 +61,12 @@ fn may_underflow(share: Share) -> Bool { 0.0 < share < F64.smallest_normal() }
 
 // Scaling the edges' coverage by a ratio leaves it exact in a bin that has no gaps, however many
 // overlaps that bin has.
-fn discount_gaps(edit coverage: [Share], mapping: Mapping, has_value: [Bool]) {
+fn discount_gaps(
+  edit coverage: [Share],
+  mapping: Mapping,
+  has_value: [Bool],
+  stand_ins: StandIns?,
+) {
   proved require has_value.size == mapping.old_bin_count and coverage.size == mapping.new_bin_count
   claim every bin, share in coverage {
     is_discounted(mapping, has_value, bin, (old coverage)[bin], share)
@@ -79,6 +86,9 @@ fn discount_gaps(edit coverage: [Share], mapping: Mapping, has_value: [Bool]) {
       if reaches_no_value(mapping, has_value, at) { total == 0.0 }
     }
 
+    multiple = multiple_of(bin, stand_ins)
+    if multiple == 0.0 { continue }
+
     ignored = if mapping.has_weights and not is_filled {
       mapping.ignored_overlaps(bin)
     } else {
@@ -96,7 +106,7 @@ fn discount_gaps(edit coverage: [Share], mapping: Mapping, has_value: [Bool]) {
 
       target = overlap.target else continue
       edit total = if is_filled { filled[target] } else { gaps[target] }
-      total += overlap.share_of_new
+      total += multiple * overlap.share_of_new
       if not is_filled and not (ignored is some(flags) and flags[done]) { has_gap[target] = true }
     }
   }

@@ -27,19 +27,22 @@ pub data StandIns {
 // An old bin's stand-in, and how much it makes up of all that that stands for.
 pub data Member { stand_in: Size, share: F64 }
 
+// If there are no stand-ins, each bin stands for itself.
+pub fn multiple_of(bin: Int, stand_ins: StandIns?) -> F64 { stand_ins?.multiples[bin] else 1.0 }
+
 // Sizes are volumes here, as they are in coverage and averages.
 pub fn by_volume(mapping: Mapping, has_value: [Bool]) -> StandIns? {
-  stand_ins(try mapping.pools(), has_value, mapping.volumes_in_pools())
+  choose(try mapping.pools(), has_value, mapping.volumes_in_pools())
 }
 
 // Every bin has the same size here, as it does in a sum of amounts.
 pub fn by_number(mapping: Mapping, has_value: [Bool]) -> StandIns? {
-  stand_ins(try mapping.pools(), has_value, List.filled(has_value.size, 1.0))
+  choose(try mapping.pools(), has_value, List.filled(has_value.size, 1.0))
 }
 
 // The largest bin stands in, so that its overlaps are only too small for a float if all of them
 // are.
-fn stand_ins(firsts: [Int], has_value: [Bool], sizes: [F64]) -> StandIns {
+fn choose(firsts: [Int], has_value: [Bool], sizes: [F64]) -> StandIns {
   var largest = List<[Size?; 2]>.filled(firsts.size, [none, none])
   for bin, size in sizes {
     edit best = largest[firsts[bin]][Int(has_value[bin])]

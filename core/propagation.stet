@@ -1,6 +1,6 @@
 // Carries the old values' errors into the new bins. With a slope, it does so to first order.
 import ./field { Field }
-import ./pools { StandIns }
+import ./pools { StandIns, multiple_of }
 import ./problem { Problem }
 import ./uncertainty { Term, Uncertainty }
 
@@ -48,7 +48,7 @@ fn spread(
   covered = if field.kind == :averages { some(covered_shares(field, stand_ins)) } else { none }
   var sums = is_kept.map(keeps => if keeps { some(List<Term>()) } else { none })
   for bin in 0..field.values.size {
-    multiple = stand_ins?.multiples[bin] else 1.0
+    multiple = multiple_of(bin, stand_ins)
     if multiple == 0.0 { continue }
     for (overlap, gradient) in field.gradients(bin) {
       target = overlap.target else continue
@@ -73,7 +73,7 @@ fn spread(
 fn covered_shares(field: Field, stand_ins: StandIns?) -> List<F64> {
   var covered = List.filled(field.mapping.new_bin_count, 0.0)
   for bin, value in field.values {
-    multiple = stand_ins?.multiples[bin] else 1.0
+    multiple = multiple_of(bin, stand_ins)
     if value is none or multiple == 0.0 { continue }
     for overlap in field.mapping.overlaps(bin) {
       if overlap.target is some(target) { covered[target] += multiple * overlap.share_of_new }
