@@ -199,7 +199,7 @@ pub fn counts(
     field = Field { mapping, values: floats_of(values), kind: :amounts, slope: options.slope }
     carried = rebinned.uncertainty.take()
       else uncertainties.exact(rebinned.values.map(value => value is not none))
-    rebinned.uncertainty = scatters.added(carried, field)
+    rebinned.uncertainty = scatters.added(carried, field, values.map(value => value else 0))
   }
 
   rebinned

@@ -7,6 +7,7 @@
 // the pieces rejoin with no scatter, and each of n pieces needs about log n terms.
 import ./field { Field }
 import ./mapping { Mapping }
+import ./pools
 import ./sources { Effect }
 import ./sum { Sum }
 import ./uncertainty { Uncertainty }
@@ -15,12 +16,16 @@ import ./uncertainty { Uncertainty }
 // that's outside or withheld.
 data Portion { target: Size?, count: F64 }
 
-// The field holds counts, and the errors are those of the new bins.
-pub fn added(take errors: Uncertainty, field: Field) -> Uncertainty {
+// The field has the same counts as floats, and the errors are those of the new bins.
+pub fn added(take errors: Uncertainty, field: Field, counts: [Int]) -> Uncertainty {
   claim result.is_at_least(old errors)
 
-  for bin in 0..field.values.size {
-    divide(edit errors, portions_of(field, bin, errors), field.mapping)
+  // Counts that have the same shares scatter as their total would.
+  totals = pools.totals(field, counts).map(all => all.map(total => some(F64(total))))
+  pooled = if totals is some(values) { Field { ..field, values } } else { field }
+  for bin, value in pooled.values {
+    if value == 0.0 { continue }
+    divide(edit errors, portions_of(pooled, bin, errors), field.mapping)
   }
 
   errors

@@ -98,7 +98,7 @@ test "scatter has few terms in each bin, even after a sum over rows is split aga
     values = List<F64?>.filled(mapping.old_bin_count, 1000.0)
     field = Field { mapping, values, kind: :amounts, slope: :flat }
     is_kept = List.filled(mapping.new_bin_count, true)
-    errors = scatter.added(propagation.carry(field, errors, is_kept), field)
+    errors = scatter.added(propagation.carry(field, errors, is_kept), field, values.map(_ => 1000))
 
     // One for the old count, and 6 for halving each axis of 60. A sum keeps those of all its rows,
     // and rounding leaves a few extra when they're condensed.
