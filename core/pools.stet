@@ -18,14 +18,17 @@ pub fn totals(field: Field, counts: [Int]) -> List<Int>? {
   pooled
 }
 
-// One bin stands in for all of a pool's bins that have a value, and another for its missing ones.
+// A pool's bins that have a value make one group, and its missing ones another. Each group's
+// largest bin stands in for it, since that one's overlaps are only too small for a float if all of
+// them are.
 pub data StandIns {
+  group_count: Size,
   members: List<Member>,  // For each old bin.
   multiples: List<F64>,   // How many of its own size each old bin stands for, which may be 0.
 }
 
-// An old bin's stand-in, and how much it makes up of all that that stands for.
-pub data Member { stand_in: Size, share: F64 }
+// An old bin's group, and how much of that group it makes up.
+pub data Member { group: Size, share: F64 }
 
 // If there are no stand-ins, each bin stands for itself.
 pub fn multiple_of(bin: Int, stand_ins: StandIns?) -> F64 { stand_ins?.multiples[bin] else 1.0 }
@@ -40,23 +43,23 @@ pub fn by_number(mapping: Mapping, has_value: [Bool]) -> StandIns? {
   choose(try mapping.pools(), has_value, List.filled(has_value.size, 1.0))
 }
 
-// The largest bin stands in, so that its overlaps are only too small for a float if all of them
-// are.
 fn choose(firsts: [Int], has_value: [Bool], sizes: [F64]) -> StandIns {
-  var largest = List<[Size?; 2]>.filled(firsts.size, [none, none])
+  var numbers = Map<(Int, Bool), Size>(), groups = List<Size>(), largest = List<Size>()
   for bin, size in sizes {
-    edit best = largest[firsts[bin]][Int(has_value[bin])]
-    if not (best is some(other) and sizes[other] >= size) { best = bin }
+    group = numbers.get_or_insert((firsts[bin], has_value[bin]), largest.size)
+    largest.grow_to(group + 1, bin)
+    if size > sizes[largest[group]] { largest[group] = bin }
+    groups.push(group)
   }
 
   var members = List<Member>(), multiples = List.filled(sizes.size, 0.0)
-  for bin, size in sizes {
-    stand_in = largest[firsts[bin]][Int(has_value[bin])] else panic("this bin is one of them")
-    ratio = if size == sizes[stand_in] { 1.0 } else { size / sizes[stand_in] }  // Both may be 0.
-    members.push(Member { stand_in, share: ratio })
-    multiples[stand_in] += ratio
+  for bin, group in groups {
+    (size, most) = (sizes[bin], sizes[largest[group]])
+    ratio = if size == most { 1.0 } else { size / most }  // Both may be 0.
+    members.push(Member { group, share: ratio })
+    multiples[largest[group]] += ratio
   }
 
-  for edit member in members { member.share /= multiples[member.stand_in] }
-  StandIns { members, multiples }
+  for edit member in members { member.share /= multiples[largest[member.group]] }
+  StandIns { group_count: largest.size, members, multiples }
 }

@@ -28,17 +28,19 @@ fn stand_ins_of(field: Field) -> StandIns? {
   }
 }
 
-// Gives each stand-in the error of its members' mean. That of their sum could overflow.
+// Returns the error of each group's mean. That of its sum could overflow.
 fn pooled(field: Field, errors: Uncertainty, stand_ins: StandIns) -> Uncertainty fails Problem {
-  var sums = field.values.map(value => value.map(_ => List<Term>()))
+  var sums = List.filled(stand_ins.group_count, some(List<Term>()))
   for bin, member in stand_ins.members {
-    edit sum = sums[member.stand_in] else continue
-    errors.add_terms(edit sum, bin, member.share)
+    if field.values[bin] is not none and edit sums[member.group] is some(sum) {
+      errors.add_terms(edit sum, bin, member.share)
+    }
   }
 
   errors.with_bins(sums)
 }
 
+// If there are stand-ins, the errors are those of their groups.
 fn spread(
   field: Field,
   errors: Uncertainty,
@@ -55,14 +57,16 @@ fn spread(
       edit sum = sums[target] else continue
 
       // The shares are divided first, since a small error times a tiny share would underflow to 0.
-      weight = multiple
-        * if covered is some(shares) {
-          overlap.share_of_new / shares[target]
-        } else {
-          overlap.share_of_old
-        }
+      weight = if covered is some(shares) {
+        overlap.share_of_new / shares[target]
+      } else {
+        overlap.share_of_old
+      }
 
-      for partial in gradient { errors.add_terms(edit sum, partial.bin, weight * partial.by) }
+      for partial in gradient {
+        from = stand_ins?.members[partial.bin].group else partial.bin
+        errors.add_terms(edit sum, from, multiple * weight * partial.by)
+      }
     }
   }
 

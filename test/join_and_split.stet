@@ -126,7 +126,7 @@ fn main() {
   circle = (Axis.wrapping(even_axis(360, 720).edges, 360), Axis.wrapping([-90.2, 3.1, 269.8], 360))
   run_counts("regions that cut cells", [cropped, circle, days])
   run_correlations("their pairs", [cropped, circle, days], pair_count: 730 * 729 / 2)
-  run_counts("months to hours", [cropped, cropped, (even_axis(365, 12), even_axis(365, 8760))])
+  run_counts("months to hours", [cropped, circle, (even_axis(365, 12), even_axis(365, 8760))])
 
   (one, many) = (even_axis(1, 1), even_axis(1, 300_000))
   run_counts("a row to a column", [(many, one), (one, many)])
