@@ -407,6 +407,22 @@ fn Mapping.gains_by_pooling(self) -> Bool {
   of_bins > 2.0 * (F64(@old_bin_count) + of_pools)
 }
 
+// The joined grid has the new edges of each axis that gets fewer bins, and the old edges of the
+// others. Returns its bin that holds the overlap of an old bin and a new one.
+internal fn Mapping.joined_bin(self, old_bin: Int, new_bin: Int) -> Int {
+  var joined = 0
+  for axis, from in @old_axes {
+    (before, after) = (from.bin_count(), @new_axes[axis].bin_count())
+    joined = if after < before {
+      joined * after + position(@new_axes, new_bin, axis)
+    } else {
+      joined * before + position(@old_axes, old_bin, axis)
+    }
+  }
+
+  joined
+}
+
 internal fn Mapping.splits_any(self) -> Bool {
   @cuts.any(cut => cut.pieces.any(pieces => pieces.size > 1))
 }

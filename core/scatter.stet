@@ -21,17 +21,49 @@ pub fn added(take errors: Uncertainty, field: Field, counts: [Int]) -> Uncertain
   claim result.is_at_least(old errors)
 
   // Counts that have the same shares scatter as their total would.
-  totals = pools.totals(field, counts).map(all => all.map(total => some(F64(total))))
-  pooled = if totals is some(values) { Field { ..field, values } } else { field }
-  for bin, value in pooled.values {
-    if value == 0.0 { continue }
-    divide(edit errors, portions_of(pooled, bin, errors), field.mapping)
+  if pools.totals(field, counts) is some(totals) {
+    values = totals.map(total => if total > 0 { some(F64(total)) } else { none })
+    divide_pools(edit errors, Field { ..field, values })
+  } else {
+    for bin in 0..field.values.size {
+      divide(edit errors, portions_of(field, bin, errors), field.mapping)
+    }
   }
 
   errors
 }
 
-// Returns one portion for each target, in order.
+// Divides each pool among the bins of the joined grid, and then divides all that each of those got.
+// A region can draw on nine pools, and each of its days would otherwise need the terms of all nine.
+fn divide_pools(edit errors: Uncertainty, field: Field) {
+  claim errors.is_at_least(old errors)
+
+  var joined = Map<Int?, List<Portion>>()
+  for bin in 0..field.values.size {
+    groups = portions_of(field, bin, errors)
+      .group_by(portion => portion.target.map(target => field.mapping.joined_bin(bin, target)))
+
+    divide_among(edit errors, groups.values())
+    for place, group in groups {
+      edit gathered = joined.get_or_insert(place, [])
+      gathered = merged(gathered + group)
+    }
+  }
+
+  for _, portions in joined { divide(edit errors, portions, field.mapping) }
+}
+
+fn divide_among(edit errors: Uncertainty, groups: [List<Portion>]) {
+  claim errors.is_at_least(old errors)
+
+  if groups.size < 2 { return }
+
+  (first, second) = (groups[..groups.size / 2], groups[groups.size / 2..])
+  add_division(edit errors, groups.flat_map(group => group), first.sum(group => group.size))
+  divide_among(edit errors, first)
+  divide_among(edit errors, second)
+}
+
 fn portions_of(field: Field, bin: Int, errors: Uncertainty) -> List<Portion> {
   var portions = field.parts(bin).map(part => {
     is_kept = part.overlap.target is some(target) and errors.error(target) is not none
@@ -39,7 +71,12 @@ fn portions_of(field: Field, bin: Int, errors: Uncertainty) -> List<Portion> {
   })
 
   portions.retain(portion => portion.count > 0.0)
-  portions.sort_by_int(portion => portion.target else errors.bin_count())
+  merged(portions)
+}
+
+// Returns one portion for each target, in order.
+fn merged(take portions: List<Portion>) -> List<Portion> {
+  portions.sort_by_int(portion => portion.target else Int.max_value())
   portions
     .chunks_by(portion => portion.target)
     .map(run => Portion { target: run[0].target, count: total(run) })
@@ -52,6 +89,15 @@ fn divide(edit errors: Uncertainty, portions: [Portion], mapping: Mapping) {
   if portions.size < 2 { return }
 
   middle = middle_of(portions, mapping)
+  add_division(edit errors, portions, middle)
+  divide(edit errors, portions[..middle], mapping)
+  divide(edit errors, portions[middle..], mapping)
+}
+
+// Adds the source that moves events between the portions before `middle` and the rest.
+fn add_division(edit errors: Uncertainty, portions: [Portion], middle: Int) {
+  claim errors.is_at_least(old errors)
+
   (first, second) = (total(portions[..middle]), total(portions[middle..]))
 
   // This is the root of N * p * (1 - p), in a form that keeps its digits if p is nearly 0 or 1.
@@ -64,8 +110,6 @@ fn divide(edit errors: Uncertainty, portions: [Portion], mapping: Mapping) {
   }
 
   errors.add_source(effects)
-  divide(edit errors, portions[..middle], mapping)
-  divide(edit errors, portions[middle..], mapping)
 }
 
 // Halves the portions across the first axis along which they differ. Any other cut would give the

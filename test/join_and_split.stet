@@ -18,12 +18,12 @@ fn usage() -> (F64, Int) {
   (F64(user + system) / 1e6, bytes)
 }
 
-fn within_limits<T, E>(name: Str, call: fn() -> T fails E) -> T {
+fn within_limits<T, E>(name: Str, call: fn() -> T fails E, seconds: F64 = max_seconds) -> T {
   (start, _) = usage()
   answer = call()
   (end, bytes) = usage()
   Console.print("{name}: {(end - start).to_fixed(2)} s, {bytes / 1_000_000} MB so far")
-  if end - start > max_seconds or bytes > max_bytes { fail Failure.too_costly(name) }
+  if end - start > seconds or bytes > max_bytes { fail Failure.too_costly(name) }
   answer
 }
 
@@ -85,7 +85,7 @@ fn in_each_order(changes: [(Axis, Axis)]) -> List<Mapping> {
 }
 
 // Rebins uneven counts, half of them missing, with their errors and scatter.
-fn run_counts(name: Str, changes: [(Axis, Axis)]) {
+fn run_counts(name: Str, changes: [(Axis, Axis)], seconds: F64 = max_seconds) {
   var rng = random.new(1)
   for mapping in in_each_order(changes) {
     counts = List.filled_by(mapping.old_bin_count, _ => {
@@ -95,7 +95,7 @@ fn run_counts(name: Str, changes: [(Axis, Axis)]) {
     whole = within_limits(name, () => {
       options = Options { required_coverage: 0.45 }
       rebin.counts(mapping, counts, options, Uncertainty.poisson(counts), scatter: true)
-    })
+    }, seconds)
 
     kept = whole.values.sum(count => count else 0)
     check(name, kept > whole.withheld)
@@ -127,6 +127,14 @@ fn main() {
   run_counts("regions that cut cells", [cropped, circle, days])
   run_correlations("their pairs", [cropped, circle, days], pair_count: 730 * 729 / 2)
   run_counts("months to hours", [cropped, circle, (even_axis(365, 12), even_axis(365, 8760))])
+
+  // This has half a million new bins, and takes about 3 s, so it leaves room for a slow machine.
+  coarser = (even_axis(1, 300), even_axis(1, 37))
+  run_counts("a coarser map", [coarser, coarser, days], seconds: 30)
+
+  // This axis ends up with fewer bins, but its last is split 5,000 ways.
+  uneven = (Axis(even_axis(1, 10_000).edges + [5001]), even_axis(5001, 5001))
+  run_counts("an open band", [uneven, cropped, (even_axis(1, 1), even_axis(1, 12))])
 
   (one, many) = (even_axis(1, 1), even_axis(1, 300_000))
   run_counts("a row to a column", [(many, one), (one, many)])
