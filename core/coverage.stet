@@ -68,6 +68,7 @@ fn discount_gaps(
   stand_ins: StandIns?,
 ) {
   proved require has_value.size == mapping.old_bin_count and coverage.size == mapping.new_bin_count
+  proved require if mapping.has_same_edges() { stand_ins is none }
   claim every bin, share in coverage {
     is_discounted(mapping, has_value, bin, (old coverage)[bin], share)
   }

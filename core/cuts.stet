@@ -1,6 +1,6 @@
 // Cuts the bins of an old axis into pieces, at the edges of a new axis.
 import ./axis { Axis }
-import ./geometry { reaches_along, share_along, share_of }
+import ./geometry { lies_within, reaches_along, share_along, share_of }
 
 part proofs/cuts
 
@@ -46,6 +46,11 @@ pub fn CutAxis.keeps_every_bin(self) -> Bool {
 // Neighboring old bins make a run if they all lie wholly in one new bin, or wholly outside. Returns
 // the first bin of each one's run.
 pub fn CutAxis.runs(self) -> List<Int> {
+  claim result.size == @pieces.size
+  claim every bin, first in result {
+    first == bin or 0 <= first < bin and @share_target(first, bin)
+  }
+
   var firsts = List<Int>()
   for bin in 0..@pieces.size {
     firsts.push(if @continues_run(bin) { firsts[bin - 1] } else { bin })
@@ -54,11 +59,10 @@ pub fn CutAxis.runs(self) -> List<Int> {
   firsts
 }
 
-pub fn CutAxis.continues_run(self, bin: Int) -> Bool {
-  bin > 0
-    and @pieces[bin] is [here]
-    and @pieces[bin - 1] is [before]
-    and here.target == before.target
+pub fn CutAxis.continues_run(self, bin: Int) -> Bool { bin > 0 and @share_target(bin - 1, bin) }
+
+pub fn CutAxis.share_target(self, bin: Int, other: Int) -> Bool {
+  @pieces[bin] is [a] and @pieces[other] is [b] and a.target == b.target
 }
 
 // A stretch of the line that's in one new bin, or in none.
@@ -69,12 +73,20 @@ data Boundary { at: F64, next: Size? }
 
 // Each piece lies where it says it does, and if the edges are the same, no bin is cut.
 pub spec fn is_cut_of(cut: CutAxis, from: Axis, to: Axis) -> Bool {
-  cut.pieces.size == from.bin_count()
+  from.period == to.period
+    and cut.pieces.size == from.bin_count()
     and cut.coverage.size == to.bin_count()
     and (from.edges != to.edges or is_uncut(cut))
     and every bin, pieces in cut.pieces {
       every piece in pieces { reaches_along(from, bin, to, piece.target) }
     }
+}
+
+// An old bin that has just one piece lies wholly in that piece's target.
+pub spec fn keeps_whole(pieces: [List<Piece>], from: Axis, to: Axis) -> Bool {
+  every bin, of_bin in pieces {
+    if of_bin is [only] { lies_within(from, bin, to, only.target) }
+  }
 }
 
 // Each new bin's coverage is what the edges say.
@@ -94,7 +106,7 @@ spec fn is_uncut(cut: CutAxis) -> Bool {
 
 pub fn cut(from: Axis, to: Axis) -> CutAxis {
   proved require from.period == to.period
-  claim is_cut_of(result, from, to)
+  claim is_cut_of(result, from, to) and keeps_whole(result.pieces, from, to)
   claim if to.period is none { measures(result, from, to) }
 
   if from.edges == to.edges {
@@ -106,10 +118,27 @@ pub fn cut(from: Axis, to: Axis) -> CutAxis {
   edges = from.edges.map(edge => edge * from.direction())
   stretches = stretches_of(to, from, edges, from.shift_error() + to.shift_error())
 
+  prove every bin in 0..from.bin_count() {
+    if to.period is none { edges[bin] < edges[bin + 1] }
+  } by {
+    if to.period is none {
+      mirror_is_exact(from.edges[bin], from.direction())
+      mirror_is_exact(from.edges[bin + 1], from.direction())
+    }
+  }
+
   var pieces = List<List<Piece>>(), first = 0
   for bin in 0..from.bin_count() {
+    invariant pieces.size == bin and keeps_whole(pieces, from, to)
+    invariant if to.period is none { starts_by(stretches, first, edges[bin]) }
+
     (start, end) = (edges[bin], edges[bin + 1])
-    while stretches[first].end <= start { first += 1 }
+    while stretches[first].end <= start {
+      invariant if to.period is none { starts_by(stretches, first, start) }
+
+      first += 1
+    }
+
     next = cut_bin(start, end, stretches[first..])
     prove every piece in next { reaches_along(from, bin, to, piece.target) } by {
       if stretches[first..].find_where(
@@ -119,6 +148,7 @@ pub fn cut(from: Axis, to: Axis) -> CutAxis {
       }
     }
 
+    proof if next.size == 1 { stretch_holds_bin(from, bin, to, stretches[first]) }
     pieces.push(next)
   }
 
@@ -149,7 +179,10 @@ fn uncut(bins: Size) -> CutAxis {
 // wraps, one that ends within `error` of an edge ends there.
 pub fn stretches_of(to: Axis, from: Axis, edges: [F64], error: F64) -> List<Stretch> {
   claim every stretch in result { is_stretch_of(stretch, to, from.direction()) }
-  claim if to.period is none { are_rising(result) and has_each_once(result) }
+  claim if to.period is none {
+    are_rising(result) and has_each_once(result) and fill_line(result)
+  }
+
   claim if to.period is none {
     every bin in 0..to.bin_count() {
       result.get(rank_of(bin, to, from.direction()))?.target == bin
@@ -224,6 +257,10 @@ fn straddlers_of(edges: [F64], is_closed: Bool, stretches: [Stretch]) -> List<Si
 fn cut_bin(start: F64, end: F64, stretches: [Stretch]) -> List<Piece> {
   claim every piece in result {
     any stretch in stretches { holds(stretch, piece, start, end, stretches) }
+  }
+
+  claim if result is [only] {
+    only.target == stretches[0].target and (stretches.size == 1 or stretches[1].start >= end)
   }
 
   var pieces = List<Piece>()

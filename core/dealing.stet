@@ -56,9 +56,22 @@ spec fn Ledger.allows(self, fractions: [Entry]) -> Bool {
   }
 }
 
+// No count is lost, none goes where its old bin doesn't reach, and on the same edges none moves.
+spec fn is_deal_of(landed: Landed<Int>, field: Field, counts: [Int]) -> Bool {
+  landed.bins.sum() + landed.outside == counts.sum()
+    and landed.bins.size == field.mapping.new_bin_count
+    and 0 <= landed.outside <= supply(field.mapping, counts, none)
+    and (every bin, count in landed.bins { 0 <= count <= supply(field.mapping, counts, bin) })
+    and if field.stays_put() and counts.size == field.values.size {
+      landed.bins == counts and landed.outside == 0
+    }
+}
+
 // The field has the same counts as floats, and only decides the proportions. Here a missing count
 // is 0, and the counts' total fits in an Int. `is_kept` is false for each new bin that's missing.
 pub fn deal(field: Field, counts: [Int], is_kept: [Bool]) -> Landed<Int> {
+  claim is_deal_of(result, field, counts)
+
   seed = seed_of(counts)
   totals = pools.totals(field, counts) else return deal_each(field, counts, is_kept, seed)
   floats = totals.map(total => some(F64(total)))
@@ -66,14 +79,7 @@ pub fn deal(field: Field, counts: [Int], is_kept: [Bool]) -> Landed<Int> {
 }
 
 fn deal_each(field: Field, counts: [Int], is_kept: [Bool], seed: u64) -> Landed<Int> {
-  claim result.bins.sum() + result.outside == counts.sum()
-  claim result.bins.size == field.mapping.new_bin_count
-  claim result.outside >= 0 and every count in result.bins { count >= 0 }
-  claim result.outside <= supply(field.mapping, counts, none)
-  claim every bin, count in result.bins { count <= supply(field.mapping, counts, bin) }
-  claim if field.stays_put() and counts.size == field.values.size {
-    result.bins == counts and result.outside == 0
-  }
+  claim is_deal_of(result, field, counts)
 
   outside = field.mapping.new_bin_count
   var ledger = Ledger {

@@ -63,6 +63,19 @@ pub spec fn reaches_along(from: Axis, bin: Int, to: Axis, target: Int?) -> Bool 
   }
 }
 
+// All of an old bin lies in the target. On an axis that wraps, this too allows any target.
+pub spec fn lies_within(from: Axis, bin: Int, to: Axis, target: Int?) -> Bool {
+  if not (0 <= bin < from.bin_count()) { return false }
+  if to.period is not none { return true }
+
+  (start, end) = (low(from, bin, bin + 1), high(from, bin, bin + 1))
+  if target is some(at) {
+    0 <= at < to.bin_count() and low(to, at, at + 1) <= start and end <= high(to, at, at + 1)
+  } else {
+    end <= low(to, 0, to.bin_count()) or high(to, 0, to.bin_count()) <= start
+  }
+}
+
 // Returns how many bins the axes from `first` on make.
 pub spec fn bins_from(axes: [Axis], first: Int) -> Int {
   decreases axes.size - first

@@ -1,8 +1,8 @@
 // How the bins of one grid overlap those of another.
 import ./alignment { is_alignment_of }
 import ./axis { Axis, volume }
-import ./cuts { CutAxis, Share, is_cut_of, measures }
-import ./geometry { bins_from, reaches, reaches_along, share_along, share_within }
+import ./cuts { CutAxis, Share, is_cut_of, keeps_whole, measures }
+import ./geometry { bins_from, lies_within, reaches, reaches_along, share_along, share_within }
 import ./mass { Mass }
 import ./problem { Problem }
 import ./weighting { Weighting }
@@ -38,6 +38,9 @@ pub type Mapping {
     and every axis, cut in @cuts { is_cut_of(cut, @old_axes[axis], @aligned_axes[axis]) }
   claim every axis, cut in @cuts {
     if @aligned_axes[axis].period is none { measures(cut, @old_axes[axis], @aligned_axes[axis]) }
+  }
+  claim every axis, cut in @cuts {
+    keeps_whole(cut.pieces, @old_axes[axis], @aligned_axes[axis])
   }
   claim @old_bin_count == bins_from(@old_axes, 0) and @new_bin_count == bins_from(@aligned_axes, 0)
   claim if @has_same_edges() { @old_bin_count == @new_bin_count }
@@ -367,12 +370,27 @@ internal fn Mapping.offsets(self, old_bin: Int, axis: Int) -> List<F64> {
 // Old bins are in one pool if they're in the same run along every axis. Returns the first bin of
 // each one's pool, or none if there's no gain in pooling. With weights, no two bins divide alike.
 internal fn Mapping.pools(self) -> List<Int>? {
+  claim if @has_same_edges() { result is none }
+  claim if result is some(firsts) {
+    firsts.size == @old_bin_count and every bin, first in firsts {
+      every target: Int? { @reaches(first, target) == @reaches(bin, target) }
+    }
+  }
+
   if @has_weights or not @gains_by_pooling() { return none }
 
   var firsts: List<Int> = [0]
-  for cut in @cuts {
+  for axis, cut in @cuts {
+    invariant firsts.size * bins_from(@old_axes, axis) == @old_bin_count
+    invariant every bin, first in firsts { @reach_alike(first, bin, axis) }
+
     (runs, bins) = (cut.runs(), cut.pieces.size)
-    firsts = List.filled_by(firsts.size * bins, bin => firsts[bin / bins] * bins + runs[bin % bins])
+    finer = List.filled_by(firsts.size * bins, bin => firsts[bin / bins] * bins + runs[bin % bins])
+    prove every bin in 0..finer.size { @reach_alike(finer[bin], bin, axis + 1) } by {
+      alike_further(self, axis, bin, firsts[bin / bins], runs[bin % bins])
+    }
+
+    firsts = finer
   }
 
   firsts
@@ -392,10 +410,16 @@ internal fn Mapping.volumes_in_pools(self) -> List<F64> {
 // Pooling takes a step for each old bin, and one for each overlap of a pool. It has to halve the
 // work, which only happens if one axis is joined while others are cut.
 fn Mapping.gains_by_pooling(self) -> Bool {
+  claim if @has_same_edges() { not result }
+
   var of_bins = 1.0, of_pools = 1.0  // There may be more overlaps than an Int holds.
   for cut in @cuts {
+    invariant if @has_same_edges() { identical(of_bins, of_pools) and not (of_pools < 0.0) }
+
     var all = 0, pooled = 0
     for bin, pieces in cut.pieces {
+      invariant all >= 0 and if @has_same_edges() { pooled == all }
+
       all += pieces.size
       if not cut.continues_run(bin) { pooled += pieces.size }
     }

@@ -3,18 +3,43 @@
 // If a map is joined while its year is split, every cell has a part in every day. But the cells
 // that lie wholly in one region go to the same new bins, in the same shares. Such old bins make a
 // pool.
+import ./dealing { supply, supply_falls }
 import ./field { Field }
 import ./mapping { Mapping }
 
 // Returns the counts with each pool's total in its first bin, and 0 in its others, or none if
 // there are no pools. No count is negative, and their total fits in an Int.
 pub fn totals(field: Field, counts: [Int]) -> List<Int>? {
+  claim if field.mapping.has_same_edges() { result is none }
+  claim if result is some(pooled) {
+    pooled.sum() == counts.sum() and every target: Int? {
+      supply(field.mapping, pooled, target) == supply(field.mapping, counts, target)
+    }
+  }
+
   // With a slope, each bin divides in its own way.
   if field.slope != :flat { return none }
 
   firsts = try field.mapping.pools()
-  var pooled = List.filled(counts.size, 0)
-  for bin, count in counts { pooled[firsts[bin]] += count }
+  var pooled = copy counts
+  for bin, first in firsts {
+    invariant pooled.size == counts.size and pooled.sum() == counts.sum()
+    invariant every target: Int? {
+      supply(field.mapping, pooled, target) == supply(field.mapping, counts, target)
+    }
+
+    spec before = pooled
+    count = replace(edit pooled[bin], 0)
+    spec between = pooled
+    pooled[first] += count
+    prove every target: Int? {
+      supply(field.mapping, pooled, target) == supply(field.mapping, before, target)
+    } by {
+      supply_falls(field.mapping, before, bin, count, target)
+      supply_falls(field.mapping, between, first, -count, target)
+    }
+  }
+
   pooled
 }
 
@@ -35,6 +60,8 @@ pub fn multiple_of(bin: Int, stand_ins: StandIns?) -> F64 { stand_ins?.multiples
 
 // Sizes are volumes here, as they are in coverage and averages.
 pub fn by_volume(mapping: Mapping, has_value: [Bool]) -> StandIns? {
+  claim if mapping.has_same_edges() { result is none }
+
   choose(try mapping.pools(), has_value, mapping.volumes_in_pools())
 }
 

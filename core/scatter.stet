@@ -54,12 +54,15 @@ fn divide_pools(edit errors: Uncertainty, field: Field) {
 }
 
 fn divide_among(edit errors: Uncertainty, groups: [List<Portion>]) {
+  claim terminates
   claim errors.is_at_least(old errors)
 
   if groups.size < 2 { return }
 
   (first, second) = (groups[..groups.size / 2], groups[groups.size / 2..])
   add_division(edit errors, groups.flat_map(group => group), first.sum(group => group.size))
+
+  // allow(deep-input): Each level halves the groups.
   divide_among(edit errors, first)
   divide_among(edit errors, second)
 }

@@ -42,6 +42,18 @@ spec fn are_rising(stretches: [Stretch]) -> Bool {
   every at in 1..stretches.size { stretches[at - 1].end < stretches[at].end }
 }
 
+// They leave no gap, from one end of the line to the other.
+spec fn fill_line(stretches: [Stretch]) -> Bool {
+  stretches.size > 0
+    and stretches[0].start == -F64.infinity()
+    and stretches[stretches.size - 1].end == F64.infinity()
+    and every at in 1..stretches.size { stretches[at - 1].end == stretches[at].start }
+}
+
+spec fn starts_by(stretches: [Stretch], at: Int, place: F64) -> Bool {
+  0 <= at < stretches.size and stretches[at].start <= place
+}
+
 // The stretch is its target, mirrored, or else it's all on one side of the axis's edges.
 spec fn is_stretch_of(stretch: Stretch, axis: Axis, mirror: F64) -> Bool {
   if not is_below(stretch.target, axis.bin_count()) { return false }
@@ -81,6 +93,20 @@ proof fn stretch_is_reached(from: Axis, bin: Int, to: Axis, stretch: Stretch) {
 
   (a, b, c, d) = (from.edges[bin], from.edges[bin + 1], to.edges[first], to.edges[last])
   mirror_keeps_order(a, b, c, d, from.direction())
+}
+
+proof fn stretch_holds_bin(from: Axis, bin: Int, to: Axis, stretch: Stretch) {
+  require 0 <= bin < from.bin_count() and from.period == to.period
+  require is_stretch_of(stretch, to, from.direction())
+  require to.period is not none or stretch.start <= from.edges[bin] * from.direction()
+  require to.period is not none or stretch.end >= from.edges[bin + 1] * from.direction()
+  claim lies_within(from, bin, to, stretch.target)
+
+  if to.period is not none { return }
+  mirror_is_exact(from.edges[bin], from.direction())
+  mirror_is_exact(from.edges[bin + 1], from.direction())
+  mirror_is_exact(to.edges[stretch.target else 0], from.direction())
+  mirror_is_exact(to.edges[(stretch.target else (to.bin_count() - 1)) + 1], from.direction())
 }
 
 // An old bin runs from a to b, and some new ones lie between c and d.

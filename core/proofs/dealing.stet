@@ -1,7 +1,7 @@
 // Why no new bin gets more than the old bins that reach it had.
 part of dealing
 
-proof fn supply_falls(mapping: Mapping, counts: [Int], from: Int, count: Int, target: Int?) {
+pub proof fn supply_falls(mapping: Mapping, counts: [Int], from: Int, count: Int, target: Int?) {
   require 0 <= from < counts.size
 
   spec after = counts.with_item_at(from, counts[from] - count)
