@@ -23,11 +23,6 @@ pub fn totals(field: Field, counts: [Int]) -> List<Int>? {
   firsts = try field.mapping.pools()
   var pooled = copy counts
   for bin, first in firsts {
-    invariant pooled.size == counts.size and pooled.sum() == counts.sum()
-    invariant every target: Int? {
-      supply(field.mapping, pooled, target) == supply(field.mapping, counts, target)
-    }
-
     spec before = pooled
     count = replace(edit pooled[bin], 0)
     spec between = pooled

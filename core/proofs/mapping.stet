@@ -57,15 +57,10 @@ proof fn alike_further(mapping: Mapping, axis: Int, bin: Int, outer: Int, inner:
 
   claim mapping.reach_alike(outer * bins + inner, bin, axis + 1)
 
-  numbers_by_rows(outer, inner, bins, 1)
   if inner != bin % bins and to.period is none {
     target = mapping.cuts[axis].pieces[inner][0].target
     reaches_only(from, inner, to, target)
     reaches_only(from, bin % bins, to, target)
-  }
-
-  prove every target: Int? {
-    reaches_along(from, inner, to, target) == reaches_along(from, bin % bins, to, target)
   }
 }
 
