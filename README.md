@@ -51,7 +51,28 @@ Without weights, everything goes by the bins' widths. To weight by area on a sph
 
 An open band such as "85 and over" needs a finite end, and is best given a realistic one. Gaps are judged by the widths of the bins around them, so a lone old bin from 85 to 1e12 is taken to cover 65 to 1e12.
 
-A million bins take about 0.2 s for amounts, up to 1 s with errors, and up to 4 s for counts.
+## How long calls take
+Time and memory follow the number of overlaps, which about doubles with each axis whose edges don't line up. These are rough times for a million old bins and nearly as many new ones, on one core.
+
+| Axes that change | Amounts or averages | The same, with errors | Counts | Counts, with errors and the scatter |
+|-|-|-|-|-|
+| 1 | 0.2 s | 0.5 s | 2 s, 0.4 GB | 2.5 s, 0.7 GB |
+| 2 | 0.2 s | 0.7 s | 3 s, 0.3 GB | 3.5 s, 0.5 GB |
+| 3 | 0.3 s | 1 s | 7 s, 0.5 GB | 10 s, 0.7 GB |
+| 4 | 0.5 s | 2 s | 15 to 20 s, 0.8 GB | 20 s, 2 GB |
+| 5 | 0.7 s | 3 s | 40 s, 1.2 GB | 50 s, 3.3 GB |
+| 6 | 0.9 s | 4 s | 65 s, 1.7 GB | 85 s, 4.7 GB |
+
+A slope makes amounts, averages and errors take up to four times as long.
+
+One call may join some axes and split another, as when a year's map goes to a total for each day. Old bins that divide alike are then added up first, for counts, coverage, errors, the scatter and correlations. A million cells go to 365 daily counts in under 1 s and 0.3 GB with all of those, in any order of the axes. If there are a million new bins too, allow 2 to 11 s and 0.9 GB.
+
+| What's still slow | How to get around it |
+|-|-|
+| Counts, if four or more axes change | Change one axis in each call, which takes under 2 s for a million. Each call rounds, so a count may end up more than 1 from its fair share. Or use `amounts`. |
+| Joining some axes and splitting another, with a slope or weights. Taking a map of just 180 by 360 to 365 days takes 25 s and 1.1 GB for counts, more with the scatter, and minutes to list correlations. | Join in one call, and split in the next. The split then goes by the joined bins' slope or weights, and not by each cell's. |
+| The values of amounts and averages on such a mapping, even with neither. A million cells to 365 days take 3 to 8 s, in proportion to cells times days. | Join in one call, and split in the next. |
+| `correlations()` of a bin that's split thousands of ways. It looks at every pair, even if the scatter leaves none to list, and takes 6 s for 10,000 pieces. | Ask for the pairs that you need, with `correlation(a, b)`. |
 
 ## Weights
 If you know how things lie within the bins, from a population, an exposure or a land mask, give that to the mapping.
@@ -84,7 +105,7 @@ The weights have a grid of their own, which has to span both the old grid and th
 
 An edge of the weights counts as an old or a new edge by the rule below, and then no weight crosses it.
 
-A million weights, under a map that goes from 100 by 100 cells to 70 by 70, take up to 0.2 s and 90 MB. If the map has a million bins too, building the mapping takes up to 2 s, and each call up to 1 s more than without weights.
+A million weights, under a map that goes from 100 by 100 cells to 70 by 70, take about 0.2 s and 90 MB. If the map has a million bins too, building the mapping takes up to 2 s, and each call about 1 s more than without weights.
 
 ## The scatter of split counts
 Events don't fall evenly, so a count's real pieces differ from their fair shares by chance. Pass `scatter: true` to have the errors allow for that. Do so when you compare split counts with ones that were measured on the finer edges, or chance differences will look significant. Leave it off if you want the error of the fair share itself, such as a fitted rate.
@@ -107,7 +128,7 @@ test "quarters of a count are as uncertain as if they'd been counted" {
 - What one piece gains by chance, the others lose, so the covariance of shares p and q falls by N × p × q. Pieces that are put together again have their old error. To add up pieces, use `error_of_sum`, and not their separate errors.
 - Only the errors change, and none gets smaller. It doesn't allow for the widths, the slope or the weights being a poor guide to where the events lie.
 
-One count split 10,000 ways takes under 0.01 s. A million bins take 1 to 2 s in one or two dimensions and up to 7 s in three, in about 650 MB. Splitting the result again takes more, such as 6 s and 2.3 GB for a count that was split a million ways. Take care with a count that weights have split hundreds of ways along two axes: summing its rows and splitting them again can take gigabytes, so rebin from the old grid instead.
+One count split 10,000 ways takes about 0.01 s, and a million ways 2.5 s and 0.7 GB. Splitting the result again takes more, such as 6 s and 2.3 GB for a count that was split a million ways. Take care with a count that weights have split hundreds of ways along two axes: summing its rows and splitting them again can take gigabytes, so rebin from the old grid instead.
 
 ## When two edges are the same
 An old edge and a new edge count as the same edge when they're nearer than a billionth of the narrowest bin, old or new, that ends at either. So `3 * 0.1` and `0.3` are one edge, and no value, coverage or error crosses it. That holds for every call, on axes that rise, fall or wrap. Any other overlap counts, however small it is.
@@ -120,7 +141,7 @@ You can't set how near edges have to be. Edges that were stored as 32-bit floats
 Rounded edges give `[0, 0.1, 0.2, 0.3]` slightly unequal widths, so floats can't tell equal densities from nearly equal ones. Two numbers that a slope compares therefore *tie* if they differ by no more than 2^-26 (about 1.5e-8) of the bin's own value, or of the smaller of the two if that's more. A bin that ties with a neighbor is flat along that axis, and a slope that ties with its limit has the errors of one that's within it. So 1,000,000 and 1,000,001 make a slope, but 100,000,000 and 100,000,001 don't. Subtract a baseline from such averages first.
 
 The unit of the edges then changes no fair share, average, coverage, error or correlation, apart from float rounding, within these limits:
-- The edges are no more than a million bins' widths from 0. Further out, as timestamps can be, rounding may break a tie or part two edges. Count from a nearer origin, or use whole numbers.
+- No bin, old or new, is more than a million of its own widths from 0. Further out, as timestamps can be, rounding may break a tie or part two edges. Count from a nearer origin, or use whole numbers.
 - A difference that's within rounding of 2^-26 itself may fall either way.
 - Rounding may leave a trace where an error or a correlation should be 0. `correlations()` then lists such a pair, and the correlations of a bin whose whole error is a trace mean nothing.
 
@@ -185,6 +206,7 @@ These hold for every call that returns, with or without a slope or weights. A ne
 - A slope is exact on a straight ramp, away from the grid's ends.
 - With a slope, values, coverage, errors and correlations are the same in any unit, on data that's full of ties, in one to three dimensions and up to a million widths from 0.
 - Covariances agree with nudging each old value in turn, where no two values tie. They and the total's error survive two rebinnings. Taking errors to a coarse grid and back needs memory in proportion to the bins.
+- Where one call joins some axes and splits another, coverage, the bounds on counts, covariances and the scatter agree with the models above. With no slope or weights, such calls take seconds and under 1 GB, on up to three million old bins.
 - Valid input doesn't cause a panic or an endless loop, even with edges from 1e-319 to 1e307.
 
 ## What's checked at run time

@@ -1,4 +1,5 @@
 # Reviews
+Bugs 1 to 4 and item 8 have since been fixed. For bug 5, README.md now gives the real times.
 
 ## 2027-01-08, at 55d74e2
 Two bugs. I saw no panic, no lost count, and no wrong value or coverage.
