@@ -144,3 +144,12 @@ test "errors from a fine grid keep their covariances through a second rebinning"
   same = run(is_amounts, Mapping(axes, axes), middle.values, flat, before)
   expect same.uncertainty?.errors() == before.errors()
 }
+
+test "a slope's errors are only first order, even where a neighbor is within them" {
+  mapping = Mapping([rebin.Axis([0, 1, 2, 3])], [rebin.Axis([1, 1.9, 2])])
+  errors = Uncertainty.independent([0.1, 5, 0.1])
+  split = rebin.averages(mapping, [0, 10, 11], Options { slope: :limited }, errors)
+  expect split.values.map(value => value?.to_fixed(3) else "missing") == ["9.900", "10.900"]
+  expect split.uncertainty?.error(0)?.to_fixed(3) == "5.500"
+  expect split.uncertainty?.error(1)?.to_fixed(3) == "0.508"
+}

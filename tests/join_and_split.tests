@@ -128,3 +128,47 @@ test "maps that have the same total don't all round the same way" {
 
   expect tenths.all(total => 3 <= total <= 45)
 }
+
+// Returns numbers to three decimals.
+fn shown(numbers: [F64?]) -> Text {
+  numbers.map(number => number.map(x => x.to_fixed(3)) else "missing").join(" ")
+}
+
+test "with a slope, each bin that's joined keeps its own slope in the errors too" {
+  sevenths = Axis([7, 8, 9, 10, 11, 12, 13, 14])
+  from = [Axis([0, 1, 2, 3, 4, 5, 6, 7]), Axis([0, 7, 14, 21])]
+  values: List<F64?> = [91, 140, 189] + List<F64?>.filled(18, 140.0)
+  errors = Uncertainty.independent(List<F64?>.filled(21, 7.0))
+  options = Options { slope: :limited }
+  split = rebin.amounts(Mapping(from, [Axis([0, 7]), sevenths]), values, options, errors)
+  expect shown(split.values) == "137.000 138.000 139.000 140.000 141.000 142.000 143.000"
+  expect shown(errors_of(split).errors()) == "2.663 2.653 2.648 2.646 2.648 2.653 2.663"
+  expect is_close(split.outside, 1960)
+}
+
+// Joins six narrow districts and a wide one, and splits their week into days.
+fn week_to_days() -> Mapping {
+  days = Axis([0, 1, 2, 3, 4, 5, 6, 7])
+  Mapping([Axis([0, 1, 2, 3, 4, 5, 6, 10]), Axis([0, 7])], [Axis([0, 10]), days])
+}
+
+test "averages that are joined go by their volumes, and a missing one lowers the coverage" {
+  values: List<F64?> = [10, 10, 10, 10, 10, none, 20]
+  errors = Uncertainty.independent(List<F64?>.filled(7, 1.0))
+  kept = rebin.averages(week_to_days(), values, Options { required_coverage: 0.9 }, errors)
+  expect kept.values.size == 7 and kept.values.all(value => shown([value]) == "14.444")
+  expect errors_of(kept).errors().all(error => shown([error]) == "0.509")
+  expect kept.coverage.all(share => is_close(share, 0.9))
+
+  strict = rebin.averages(week_to_days(), values, uncertainty: errors)
+  expect strict.values == List<F64?>.filled(7, none) and is_close(strict.withheld, 910)
+}
+
+test "counts that are joined are rounded and scattered as their total would be" {
+  options = Options { required_coverage: 0.9 }
+  split = rebin.counts(week_to_days(), [1, 2, 3, 4, 5, none, 9], options, scatter: true)
+  errors = split.uncertainty else panic("the scatter was asked for")
+  expect split.values == [4, 3, 4, 3, 3, 3, 4]
+  expect errors.errors().all(error => shown([error]) == "1.714")
+  expect errors.error_of_sum([0, 1, 2, 3, 4, 5, 6]) == 0
+}

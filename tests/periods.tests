@@ -59,3 +59,10 @@ test "an end that's moved by more than rounding could is an excess or a gap" (se
   expect Axis.wrapping([first, last + step], period) fails :longer_than_period
   expect not Axis.wrapping([first, last - step], period).is_closed
 }
+
+test "edges that run past the period make a night, and ones that fall make a day" {
+  (end, inside, outside) = each((30.0, 10, 1208), (6.0, 1208, 10))
+  mapping = Mapping([Axis.wrapping([0, 6, 12, 18, 24], 24)], [Axis.wrapping([22, end], 24)])
+  rebinned = rebin.counts(mapping, [6, 600, 600, 12])
+  expect rebinned.values == [inside] and rebinned.outside == outside
+}

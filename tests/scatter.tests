@@ -104,3 +104,15 @@ test "a total that overflows isn't taken for scatter that cancels" {
   whole = line([0, 1, 2, 4], [0, 4])
   expect rebin.counts(whole, split.values, uncertainty: split.uncertainty) fails :too_large
 }
+
+test "a second split's scatter goes by the rounded counts" {
+  (tens, ones) = (List.filled_by(11, at => F64(10 * at)), List.filled_by(101, at => F64(at)))
+  errors = Uncertainty.poisson([3])
+  first = rebin.counts(line([0, 100], tens), [3], uncertainty: errors, scatter: true)
+  second =
+    rebin.counts(line(tens, ones), first.values, uncertainty: first.uncertainty, scatter: true)
+  expect shown(second).count("0.305") == 30 and shown(second).count("0.055") == 70
+
+  straight = rebin.counts(line([0, 100], ones), [3], uncertainty: errors, scatter: true)
+  expect shown(straight).count("0.173") == 100
+}

@@ -161,3 +161,26 @@ test "weights that don't fit the mapping are refused" {
   expect rebin.amounts(mapping, [1], sloped) fails :slope_with_weights
   expect rebin.averages(mapping, [1], sloped) fails :slope_with_weights
 }
+
+// Joins a bin that has no weight to one that has some.
+fn weightless_and_weighty() -> Mapping { line([0, 1, 2], [0, 2], weights_on([0, 1, 2], [0, 5])) }
+
+test "a weightless bin's count is kept, but adds nothing to an average or to coverage" {
+  (mapping, options) = (weightless_and_weighty(), Options { required_coverage: 0.0 })
+  expect rebin.counts(mapping, [7, 3], options).values == [10]
+  expect rebin.averages(mapping, [7, 3], options).values == [3]
+
+  counts = rebin.counts(mapping, [7, none], options)
+  expect counts.values == [none] and counts.coverage == [0] and counts.withheld == 7
+  averages = rebin.averages(mapping, [7, none], options)
+  expect averages.values == [none] and averages.coverage == [0] and averages.withheld == 0
+}
+
+test "a call that's wrong in several ways is refused for the same one each time" {
+  (mapping, one_error) = (weightless_and_weighty(), Uncertainty.independent([1]))
+  (sloped, flat) = (Options { slope: :limited }, Options { slope: :flat })
+  expect rebin.counts(mapping, [-1], sloped, one_error) fails :wrong_value_count(2, 1)
+  expect rebin.counts(mapping, [-1, 2], sloped, one_error) fails :slope_with_weights
+  expect rebin.counts(mapping, [-1, 2], flat, one_error) fails :negative_count(0)
+  expect rebin.counts(mapping, [1, 2], flat, one_error) fails :wrong_error_count(2, 1)
+}
