@@ -12,6 +12,7 @@ import ./core/problem
 import ./core/propagation
 import ./core/scatter as scatters
 import ./core/sum { Sum }
+import ./core/supplies
 import ./core/transfer
 import ./core/uncertainty as uncertainties
 import ./core/weights
@@ -323,7 +324,7 @@ spec fn only_adds_error(scattered: Rebinned<Int>, plain: Rebinned<Int>) -> Bool 
 spec fn total_of(values: [Int?]) -> Int { values.sum(value => value else 0) }
 
 spec fn supply(mapping: Mapping, values: [Int?], target: Int?) -> Int {
-  dealing.supply(mapping, values.map(value => value else 0), target)
+  supplies.supply(mapping, values.map(value => value else 0), target)
 }
 
 spec fn are_valid(mapping: Mapping, values: [F64?]) -> Bool {

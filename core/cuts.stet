@@ -43,28 +43,6 @@ pub fn CutAxis.keeps_every_bin(self) -> Bool {
   @coverage.size == @pieces.size
 }
 
-// Neighboring old bins make a run if they all lie wholly in one new bin, or wholly outside. Returns
-// the first bin of each one's run.
-pub fn CutAxis.runs(self) -> List<Int> {
-  claim result.size == @pieces.size
-  claim every bin, first in result {
-    first == bin or 0 <= first < bin and @share_target(first, bin)
-  }
-
-  var firsts = List<Int>()
-  for bin in 0..@pieces.size {
-    firsts.push(if @continues_run(bin) { firsts[bin - 1] } else { bin })
-  }
-
-  firsts
-}
-
-pub fn CutAxis.continues_run(self, bin: Int) -> Bool { bin > 0 and @share_target(bin - 1, bin) }
-
-pub fn CutAxis.share_target(self, bin: Int, other: Int) -> Bool {
-  @pieces[bin] is [a] and @pieces[other] is [b] and a.target == b.target
-}
-
 // A stretch of the line that's in one new bin, or in none.
 pub data Stretch { start: F64, end: F64, target: Size? }
 

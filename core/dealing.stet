@@ -4,9 +4,8 @@ import ./field { Field, Part }
 import ./mapping { Mapping }
 import ./pools
 import ./rounding { Column, Entry, has_whole_rows, one, row_sum, ups_in_row }
+import ./supplies { supply, supply_falls }
 import ./transfer { Landed }
-
-part proofs/dealing
 
 type Count = Int where it >= 0
 
@@ -21,12 +20,6 @@ type Ledger { mapping: read Mapping, counts: [Int], left: List<Count>, dealt: Li
 
 spec fn target_of(mapping: Mapping, column: Int) -> Int? {
   if column < mapping.new_bin_count { some(column) } else { none }
-}
-
-// Adds up the counts of the old bins that reach a new bin, or the outside.
-pub spec fn supply(mapping: Mapping, counts: [Int], target: Int?) -> Int {
-  range_list(0, counts.size)
-    .sum(bin => if mapping.reaches(bin, target) { counts.get(bin) else 0 } else { 0 })
 }
 
 fn Ledger.move(edit self, from: Int, to: Int, count: Count) {

@@ -21,8 +21,8 @@ pub type Mapping {
   pub readonly has_weights: Bool,
 
   // The new axes, with each edge that counts as an old one moved onto it. Everything goes by these.
-  aligned_axes: List<Axis>,
-  cuts: List<CutAxis>,
+  internal readonly aligned_axes: List<Axis>,
+  internal readonly cuts: List<CutAxis>,
 
   // This is none if there are no weights, or if no edge changes, since they then make no
   // difference.
@@ -365,70 +365,6 @@ internal fn Mapping.offsets(self, old_bin: Int, axis: Int) -> List<F64> {
 
   pieces = @pieces(old_bin, axis)
   List.filled_by(count, at => pieces[at / run % pieces.size].offset)
-}
-
-// Old bins are in one pool if they're in the same run along every axis. Returns the first bin of
-// each one's pool, or none if there's no gain in pooling. With weights, no two bins divide alike.
-internal fn Mapping.pools(self) -> List<Int>? {
-  claim if @has_same_edges() { result is none }
-  claim if result is some(firsts) {
-    firsts.size == @old_bin_count and every bin, first in firsts {
-      every target: Int? { @reaches(first, target) == @reaches(bin, target) }
-    }
-  }
-
-  if @has_weights or not @gains_by_pooling() { return none }
-
-  var firsts: List<Int> = [0]
-  for axis, cut in @cuts {
-    invariant firsts.size * bins_from(@old_axes, axis) == @old_bin_count
-    invariant every bin, first in firsts { @reach_alike(first, bin, axis) }
-
-    (runs, bins) = (cut.runs(), cut.pieces.size)
-    finer = List.filled_by(firsts.size * bins, bin => firsts[bin / bins] * bins + runs[bin % bins])
-    prove every bin in 0..finer.size { @reach_alike(finer[bin], bin, axis + 1) } by {
-      alike_further(self, axis, bin, firsts[bin / bins], runs[bin % bins])
-    }
-
-    firsts = finer
-  }
-
-  firsts
-}
-
-// Returns each old bin's volume, in a unit that's the same throughout its pool.
-internal fn Mapping.volumes_in_pools(self) -> List<F64> {
-  var volumes: List<F64> = [1.0]
-  for cut in @cuts {
-    widths = cut.pieces.map(pieces => if pieces is [only] { F64(only.share_of_new) } else { 1.0 })
-    volumes = volumes.flat_map(outer => widths.map(width => outer * width))
-  }
-
-  volumes
-}
-
-// Pooling takes a step for each old bin, and one for each overlap of a pool. It has to halve the
-// work, which only happens if one axis is joined while others are cut.
-fn Mapping.gains_by_pooling(self) -> Bool {
-  claim if @has_same_edges() { not result }
-
-  var of_bins = 1.0, of_pools = 1.0  // There may be more overlaps than an Int holds.
-  for cut in @cuts {
-    invariant if @has_same_edges() { identical(of_bins, of_pools) and not (of_pools < 0.0) }
-
-    var all = 0, pooled = 0
-    for bin, pieces in cut.pieces {
-      invariant all >= 0 and if @has_same_edges() { pooled == all }
-
-      all += pieces.size
-      if not cut.continues_run(bin) { pooled += pieces.size }
-    }
-
-    of_bins *= F64(all)
-    of_pools *= F64(pooled)
-  }
-
-  of_bins > 2.0 * (F64(@old_bin_count) + of_pools)
 }
 
 // The joined grid has the new edges of each axis that gets fewer bins, and the old edges of the

@@ -37,38 +37,6 @@ proof fn leads_further(
   }
 }
 
-// Two old bins reach the same targets, in the grids of the first `count` axes.
-spec fn Mapping.reach_alike(self, first: Int, bin: Int, count: Int) -> Bool {
-  first >= 0 and every target: Int? {
-    reaches(@old_axes, first, @aligned_axes, target, count)
-      == reaches(@old_axes, bin, @aligned_axes, target, count)
-  }
-}
-
-proof fn alike_further(mapping: Mapping, axis: Int, bin: Int, outer: Int, inner: Int) {
-  require 0 <= axis < mapping.cuts.size and bin >= 0
-
-  spec from = mapping.old_axes[axis]
-  spec to = mapping.aligned_axes[axis]
-  spec bins = from.bin_count()
-
-  require mapping.reach_alike(outer, bin / bins, axis) and 0 <= inner < bins
-  require inner == bin % bins or mapping.cuts[axis].share_target(inner, bin % bins)
-
-  claim mapping.reach_alike(outer * bins + inner, bin, axis + 1)
-
-  if inner != bin % bins and to.period is none {
-    target = mapping.cuts[axis].pieces[inner][0].target
-    reaches_only(from, inner, to, target)
-    reaches_only(from, bin % bins, to, target)
-  }
-}
-
-proof fn reaches_only(from: Axis, bin: Int, to: Axis, target: Int?) {
-  require from.period is none and to.period is none and lies_within(from, bin, to, target)
-  claim every other: Int? { reaches_along(from, bin, to, other) == (other == target) }
-}
-
 proof fn divides_twice(n: Int, first: Int, second: Int) {
   require n >= 0 and first > 0 and second > 0
   claim n / (second * first) == n / first / second
