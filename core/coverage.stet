@@ -1,7 +1,7 @@
 // How much of each new bin the old values cover, and whether that's enough.
 import ./cuts { Share, nearly_all, sliver_of_new }
 import ./mapping { Mapping }
-import ./pools { StandIns, multiple_of }
+import ./pools { Pools, StandIn }
 
 // Returns the share of each new bin that lies in old bins that have a value.
 pub fn measure(mapping: Mapping, has_value: [Bool], required: Share) -> List<Share> {
@@ -15,28 +15,28 @@ pub fn measure(mapping: Mapping, has_value: [Bool], required: Share) -> List<Sha
     }
   }
 
-  var coverage = mapping.coverage(), stand_ins: StandIns? = none
+  var coverage = mapping.coverage()
+  var has_hole = List.filled_by(mapping.new_bin_count, bin => mapping.straddles(bin))
   if has_value.has(false) or coverage.any(may_underflow) {
-    stand_ins = pools.by_volume(mapping, has_value)
-    discount_gaps(edit coverage, mapping, has_value, stand_ins)
+    // Coverage goes by volumes, as an average does, and no slope affects it.
+    pools = Pools(mapping, :averages, :flat, bin => has_value[bin])
+    discount_gaps(edit coverage, mapping, has_value, pools)
+    mark_holes(edit has_hole, mapping, has_value, pools)
   }
 
-  has_hole = find_holes(mapping, has_value, stand_ins)
   List.filled_by(
     coverage.size,
     bin => without_rounding_error(coverage[bin], required, has_hole[bin]),
   )
 }
 
-// Returns whether each new bin that has some data lacks more than a sliver of it.
-fn find_holes(mapping: Mapping, has_value: [Bool], stand_ins: StandIns?) -> List<Bool> {
-  var has_hole = List.filled_by(mapping.new_bin_count, bin => mapping.straddles(bin))
-  for bin, is_filled in has_value {
-    if is_filled or multiple_of(bin, stand_ins) == 0.0 { continue }
+// Marks the new bins that lack more than a sliver because an old value is missing.
+fn mark_holes(edit has_hole: [Bool], mapping: Mapping, has_value: [Bool], pools: Pools) {
+  for at in 0..pools.count {
+    bin = pools.stand_in(at).bin
+    if has_value[bin] { continue }
     for target in mapping.solid_targets(bin) { has_hole[target] = true }
   }
-
-  has_hole
 }
 
 // What the edges and the missing values say about a new bin's coverage. That leaves out how far it
@@ -61,14 +61,9 @@ fn may_underflow(share: Share) -> Bool { 0.0 < share < F64.smallest_normal() }
 
 // Scaling the edges' coverage by a ratio leaves it exact in a bin that has no gaps, however many
 // overlaps that bin has.
-fn discount_gaps(
-  edit coverage: [Share],
-  mapping: Mapping,
-  has_value: [Bool],
-  stand_ins: StandIns?,
-) {
+fn discount_gaps(edit coverage: [Share], mapping: Mapping, has_value: [Bool], pools: Pools) {
   proved require has_value.size == mapping.old_bin_count and coverage.size == mapping.new_bin_count
-  proved require if mapping.has_same_edges() { stand_ins is none }
+  proved require if mapping.has_same_edges() { not pools.joins_bins and pools.are_of(mapping) }
   claim every bin, share in coverage {
     is_discounted(mapping, has_value, bin, (old coverage)[bin], share)
   }
@@ -81,15 +76,14 @@ fn discount_gaps(
 
   var filled = List.filled(coverage.size, 0.0), gaps = List.filled(coverage.size, 0.0)
   var has_gap = List.filled(coverage.size, false)  // A gap's share may be too small for a float.
-  for bin, is_filled in has_value {
-    invariant if mapping.has_same_edges() { are_counted(filled, gaps, has_gap, has_value, bin) }
+  for next in 0..pools.count {
+    invariant if mapping.has_same_edges() { are_counted(filled, gaps, has_gap, has_value, next) }
     invariant every at, total in filled {
       if reaches_no_value(mapping, has_value, at) { total == 0.0 }
     }
 
-    multiple = multiple_of(bin, stand_ins)
-    if multiple == 0.0 { continue }
-
+    StandIn { bin, multiple } = pools.stand_in(next)
+    is_filled = has_value[bin]
     ignored = if mapping.has_weights and not is_filled {
       mapping.ignored_overlaps(bin)
     } else {

@@ -67,8 +67,7 @@ pub fn deal(field: Field, counts: [Int], is_kept: [Bool]) -> Landed<Int> {
 
   seed = seed_of(counts)
   totals = pools.totals(field, counts) else return deal_each(field, counts, is_kept, seed)
-  floats = totals.map(total => some(F64(total)))
-  deal_each(Field { ..field, values: floats }, totals, is_kept, seed)
+  deal_each(Field { ..field, values: totals.values }, totals.counts, is_kept, seed)
 }
 
 fn deal_each(field: Field, counts: [Int], is_kept: [Bool], seed: u64) -> Landed<Int> {

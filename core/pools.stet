@@ -2,108 +2,152 @@
 //
 // If a map is joined while its year is split, every cell has a part in every day. But the cells
 // that lie wholly in one region go to the same new bins, in the same shares. Such old bins make a
-// pool.
+// pool, and only one of them is divided. It stands in for them all.
 import ./axis { Axis }
 import ./cuts { CutAxis }
-import ./field { Field }
+import ./field { Field, Kind, Slope }
 import ./geometry { bins_from, lies_within, reaches, reaches_along }
 import ./mapping { Mapping }
 import ./supplies { supply, supply_falls }
 
 part proofs/pools
 
-// Returns the counts with each pool's total in its first bin, and 0 in its others, or none if
-// there are no pools. No count is negative, and their total fits in an Int.
-pub fn totals(field: Field, counts: [Int]) -> List<Int>? {
+// Pools are numbered in the order of their first bins. If no bins are pooled, each is a pool by
+// itself, and the lists are empty.
+pub type Pools {
+  pub readonly count: Size,
+  pub readonly joins_bins: Bool = false,
+  numbers: List<Size> = [],       // For each old bin, its pool.
+  stand_ins: List<StandIn> = [],  // For each pool.
+  order: List<Size> = [],         // The pools, in the order of their stand-ins.
+  sizes: Sizes = none,
+}
+
+// A pool's largest bin, or the first of its largest. That one's overlaps are only too small for a
+// float if all of them are. The whole pool is `multiple` times its size.
+pub data StandIn { bin: Size, multiple: F64 }
+
+// In a mean, each old bin counts by its volume. In a sum of amounts, each has a size of 1, and this
+// is none.
+type Sizes = List<F64>?
+
+// Pools the old bins, where that's possible and worth it. No pool mixes missing bins with others.
+pub fn Pools.new(mapping: Mapping, kind: Kind, slope: Slope, has_value: fn(Int) -> Bool) -> Pools {
+  claim if mapping.has_same_edges() { not result.joins_bins }
+  claim result.are_of(mapping)
+
+  // With a slope or weights, each bin divides in its own way.
+  if slope != :flat or mapping.has_weights or not gains_by_pooling(mapping) {
+    return Pools { count: mapping.old_bin_count }
+  }
+
+  sizes = if kind == :averages { some(volumes_in_pools(mapping)) } else { none }
+  gathered(mapping, sizes, has_value)
+}
+
+// Makes a pool of each set of bins that divide alike, and all have a value or all lack one.
+fn gathered(mapping: Mapping, take sizes: Sizes, has_value: fn(Int) -> Bool) -> Pools {
+  claim result.are_of(mapping)
+
+  firsts = firsts_of(mapping)
+  var numbers = List<Size>(), largest = List<Size>(), known = Map<(Int, Bool), Size>()
+  numbers.reserve(firsts.size)
+  for bin, first in firsts {
+    invariant numbers.size == bin
+    invariant every at, pool in numbers { stands_in(mapping, largest.get(pool), at) }
+    invariant every key, pool in known { stands_in(mapping, largest.get(pool), key.0) }
+
+    // Most bins are like their first, and needn't be looked up.
+    pool = if first < bin and has_value(bin) == has_value(first) {
+      numbers[first]
+    } else {
+      known.get_or_insert((first, has_value(bin)), largest.size)
+    }
+
+    if pool == largest.size { largest.push(bin) }
+    if size_ratio(sizes, bin, largest[pool]) > 1.0 { largest[pool] = bin }
+    numbers.push(pool)
+  }
+
+  var stand_ins = largest.map(bin => StandIn { bin, multiple: 0.0 })
+  for bin, pool in numbers {
+    stand_ins[pool].multiple += size_ratio(sizes, bin, largest[pool])
+  }
+
+  var order = List<Size>.filled_by(largest.size, pool => pool)
+  order.sort_by_int(pool => largest[pool])
+  Pools { count: largest.size, joins_bins: true, numbers, stand_ins, order, sizes }
+}
+
+fn size_ratio(sizes: Sizes, bin: Int, other: Int) -> F64 {
+  volumes = sizes else return 1.0
+
+  // Both may be 0.
+  if volumes[bin] == volumes[other] { 1.0 } else { volumes[bin] / volumes[other] }
+}
+
+// Returns one of the `count` stand-ins, which come in the order of their bins.
+pub fn Pools.stand_in(self, at: Size) -> StandIn {
+  if @joins_bins { @stand_ins[@order[at]] } else { StandIn { bin: at, multiple: 1.0 } }
+}
+
+pub fn Pools.pool_of(self, bin: Int) -> Int {
+  if @joins_bins { @numbers[bin] } else { bin }
+}
+
+// Returns how much of its pool an old bin makes up.
+pub fn Pools.share_of(self, bin: Int) -> F64 {
+  if not @joins_bins { return 1.0 }
+
+  stand_in = @stand_ins[@numbers[bin]]
+  size_ratio(@sizes, bin, stand_in.bin) / stand_in.multiple
+}
+
+// For each old bin, the count that's in it once each pool's total is in its stand-in. `values` has
+// the same as floats, in which an empty bin is missing, so that it has no parts to work out.
+pub data Totals { counts: List<Int>, values: List<F64?> }
+
+// Returns none if no bins are pooled. No count is negative, and their total fits in an Int.
+pub fn totals(field: Field, counts: [Int]) -> Totals? {
   claim if field.mapping.has_same_edges() { result is none }
   claim if result is some(pooled) {
-    pooled.sum() == counts.sum() and every target: Int? {
-      supply(field.mapping, pooled, target) == supply(field.mapping, counts, target)
+    pooled.counts.sum() == counts.sum() and every target: Int? {
+      supply(field.mapping, pooled.counts, target) == supply(field.mapping, counts, target)
     }
   }
 
-  // With a slope, each bin divides in its own way.
-  if field.slope != :flat { return none }
+  // A missing count is 0 here, which needs no pool apart.
+  pools = Pools(field.mapping, :amounts, field.slope, _ => true)
+  if not pools.joins_bins { return none }
 
-  firsts = try firsts_of(field.mapping)
   var pooled = copy counts
-  for bin, first in firsts {
+  for bin, pool in pools.numbers {
     spec before = pooled
     count = replace(edit pooled[bin], 0)
     spec between = pooled
-    pooled[first] += count
+    stand_in = pools.stand_ins[pool].bin
+    pooled[stand_in] += count
     prove every target: Int? {
       supply(field.mapping, pooled, target) == supply(field.mapping, before, target)
     } by {
       supply_falls(field.mapping, before, bin, count, target)
-      supply_falls(field.mapping, between, first, -count, target)
+      supply_falls(field.mapping, between, stand_in, -count, target)
     }
   }
 
-  pooled
+  values = pooled.map(total => if total > 0 { some(F64(total)) } else { none })
+  Totals { counts: pooled, values }
 }
 
-// A pool's bins that have a value make one group, and its missing ones another. Each group's
-// largest bin stands in for it, since that one's overlaps are only too small for a float if all of
-// them are.
-pub data StandIns {
-  group_count: Size,
-  members: List<Member>,  // For each old bin.
-  multiples: List<F64>,   // How many of its own size each old bin stands for, which may be 0.
-}
-
-// An old bin's group, and how much of that group it makes up.
-pub data Member { group: Size, share: F64 }
-
-// If there are no stand-ins, each bin stands for itself.
-pub fn multiple_of(bin: Int, stand_ins: StandIns?) -> F64 { stand_ins?.multiples[bin] else 1.0 }
-
-// Sizes are volumes here, as they are in coverage and averages.
-pub fn by_volume(mapping: Mapping, has_value: [Bool]) -> StandIns? {
-  claim if mapping.has_same_edges() { result is none }
-
-  choose(try firsts_of(mapping), has_value, volumes_in_pools(mapping))
-}
-
-// Every bin has the same size here, as it does in a sum of amounts.
-pub fn by_number(mapping: Mapping, has_value: [Bool]) -> StandIns? {
-  choose(try firsts_of(mapping), has_value, List.filled(has_value.size, 1.0))
-}
-
-fn choose(firsts: [Int], has_value: [Bool], sizes: [F64]) -> StandIns {
-  var numbers = Map<(Int, Bool), Size>(), groups = List<Size>(), largest = List<Size>()
-  for bin, size in sizes {
-    group = numbers.get_or_insert((firsts[bin], has_value[bin]), largest.size)
-    largest.grow_to(group + 1, bin)
-    if size > sizes[largest[group]] { largest[group] = bin }
-    groups.push(group)
-  }
-
-  var members = List<Member>(), multiples = List.filled(sizes.size, 0.0)
-  for bin, group in groups {
-    (size, most) = (sizes[bin], sizes[largest[group]])
-    ratio = if size == most { 1.0 } else { size / most }  // Both may be 0.
-    members.push(Member { group, share: ratio })
-    multiples[largest[group]] += ratio
-  }
-
-  for edit member in members { member.share /= multiples[largest[member.group]] }
-  StandIns { group_count: largest.size, members, multiples }
-}
-
-// Old bins are in one pool if they're in the same run along every axis. Returns the first bin of
-// each one's pool, or none if there's no gain in pooling. With weights, no two bins divide alike.
-fn firsts_of(mapping: Mapping) -> List<Int>? {
-  claim if mapping.has_same_edges() { result is none }
-  claim if result is some(firsts) {
-    firsts.size == mapping.old_bin_count and every bin, first in firsts {
-      every target: Int? {
-        mapping.reaches(first, target) == mapping.reaches(bin, target)
-      }
+// Old bins divide alike if they're in the same run along every axis. For each, returns the first
+// of those.
+fn firsts_of(mapping: Mapping) -> List<Int> {
+  claim result.size == mapping.old_bin_count
+  claim every bin, first in result {
+    every target: Int? {
+      mapping.reaches(first, target) == mapping.reaches(bin, target)
     }
   }
-
-  if mapping.has_weights or not gains_by_pooling(mapping) { return none }
 
   var firsts: List<Int> = [0]
   for axis, cut in mapping.cuts {
@@ -111,9 +155,19 @@ fn firsts_of(mapping: Mapping) -> List<Int>? {
     invariant every bin, first in firsts { reach_alike(mapping, first, bin, axis) }
 
     (runs, bins) = (runs_of(cut), cut.pieces.size)
-    finer = List.filled_by(firsts.size * bins, bin => firsts[bin / bins] * bins + runs[bin % bins])
-    prove every bin in 0..finer.size { reach_alike(mapping, finer[bin], bin, axis + 1) } by {
-      alike_further(mapping, axis, bin, firsts[bin / bins], runs[bin % bins])
+    var finer = List<Int>()
+    finer.reserve(firsts.size * bins)
+    for row, outer in firsts {
+      invariant finer.size == row * bins
+      invariant every bin, first in finer { reach_alike(mapping, first, bin, axis + 1) }
+
+      for at, inner in runs {
+        invariant finer.size == row * bins + at
+        invariant every bin, first in finer { reach_alike(mapping, first, bin, axis + 1) }
+
+        proof alike_further(mapping, axis, row * bins + at, outer, inner)
+        finer.push(outer * bins + inner)
+      }
     }
 
     firsts = finer

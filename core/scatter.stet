@@ -22,8 +22,7 @@ pub fn added(take errors: Uncertainty, field: Field, counts: [Int]) -> Uncertain
 
   // Counts that have the same shares scatter as their total would.
   if pools.totals(field, counts) is some(totals) {
-    values = totals.map(total => if total > 0 { some(F64(total)) } else { none })
-    divide_pools(edit errors, Field { ..field, values })
+    divide_pools(edit errors, Field { ..field, values: totals.values })
   } else {
     for bin in 0..field.values.size {
       divide(edit errors, portions_of(field, bin, errors), field.mapping)

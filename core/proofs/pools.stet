@@ -1,6 +1,20 @@
 // Why the bins of a pool all reach the same targets.
 part of pools
 
+pub spec fn Pools.are_of(self, mapping: Mapping) -> Bool {
+  if not @joins_bins { return @count == mapping.old_bin_count }
+
+  @numbers.size == mapping.old_bin_count
+    and every bin, pool in @numbers { stands_in(mapping, @stand_ins.get(pool)?.bin, bin) }
+}
+
+// There's a stand-in, and it reaches the same targets as the old bin.
+spec fn stands_in(mapping: Mapping, stand_in: Size?, bin: Int) -> Bool {
+  stand_in is some(other) and every target: Int? {
+    mapping.reaches(other, target) == mapping.reaches(bin, target)
+  }
+}
+
 // Two old bins reach the same targets, in the grids of the first `count` axes.
 spec fn reach_alike(mapping: Mapping, first: Int, bin: Int, count: Int) -> Bool {
   first >= 0 and every target: Int? {
