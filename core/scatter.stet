@@ -25,7 +25,8 @@ pub fn added(take errors: Uncertainty, field: Field, counts: [Int]) -> Uncertain
     divide_pools(edit errors, Field { ..field, values: totals.values })
   } else {
     for bin in 0..field.values.size {
-      divide(edit errors, portions_of(field, bin, errors), field.mapping)
+      portions = portions_of(field, bin, errors)
+      add_halvings(edit errors, portions, span => halve_portions(span, field.mapping))
     }
   }
 
@@ -33,37 +34,60 @@ pub fn added(take errors: Uncertainty, field: Field, counts: [Int]) -> Uncertain
 }
 
 // Divides each pool among the bins of the joined grid, and then divides all that each of those got.
-// A region can draw on nine pools, and each of its days would otherwise need the terms of all nine.
+//
+// Along each axis that's joined, a region draws on up to three runs of cells: those inside it, and
+// the cell that its edge cuts at either end. On a map that makes three by three pools, and each of
+// the region's days would otherwise need the terms of all nine.
 fn divide_pools(edit errors: Uncertainty, field: Field) {
   claim errors.is_at_least(old errors)
 
   var joined = Map<Int?, List<Portion>>()
   for bin in 0..field.values.size {
-    groups = portions_of(field, bin, errors)
+    places = portions_of(field, bin, errors)
       .group_by(portion => portion.target.map(target => field.mapping.joined_bin(bin, target)))
 
-    divide_among(edit errors, groups.values())
-    for place, group in groups {
+    add_halvings(edit errors, places.values(), halve_places)
+    for place, portions in places {
       edit gathered = joined.get_or_insert(place, [])
-      gathered = merged(gathered + group)
+      gathered = merged(gathered + portions)
     }
   }
 
-  for _, portions in joined { divide(edit errors, portions, field.mapping) }
+  for _, portions in joined {
+    add_halvings(edit errors, portions, span => halve_portions(span, field.mapping))
+  }
 }
 
-fn divide_among(edit errors: Uncertainty, groups: [List<Portion>]) {
+// A cut before the item at `middle`, and what the chance of events crossing it does to the new
+// bins.
+data Halving { middle: Int, effects: List<Effect> }
+
+// Adds a source for halving the items, then for halving each half, and so on down to single items.
+fn add_halvings<T>(edit errors: Uncertainty, items: [T], halve: fn([T]) -> Halving) {
   claim terminates
   claim errors.is_at_least(old errors)
 
-  if groups.size < 2 { return }
+  if items.size < 2 { return }
 
-  (first, second) = (groups[..groups.size / 2], groups[groups.size / 2..])
-  add_division(edit errors, groups.flat_map(group => group), first.sum(group => group.size))
+  Halving { middle, effects } = halve(items)
+  if not (0 < middle < items.size) { panic("neither half is empty") }
+  errors.add_source(effects)
 
-  // allow(deep-input): Each level halves the groups.
-  divide_among(edit errors, first)
-  divide_among(edit errors, second)
+  // allow(deep-input): Each level halves the items, or their span along an axis.
+  add_halvings(edit errors, items[..middle], halve)
+  add_halvings(edit errors, items[middle..], halve)
+}
+
+// Each place is a bin of the joined grid, whose portions stay together.
+fn halve_places(places: [List<Portion>]) -> Halving {
+  middle = places.size / 2
+  portions = places.flat_map(place => place)
+  Halving { middle, effects: effects_of(portions, places[..middle].sum(place => place.size)) }
+}
+
+fn halve_portions(portions: [Portion], mapping: Mapping) -> Halving {
+  middle = middle_of(portions, mapping)
+  Halving { middle, effects: effects_of(portions, middle) }
 }
 
 fn portions_of(field: Field, bin: Int, errors: Uncertainty) -> List<Portion> {
@@ -84,22 +108,9 @@ fn merged(take portions: List<Portion>) -> List<Portion> {
     .map(run => Portion { target: run[0].target, count: total(run) })
 }
 
-// allow(may-not-terminate): neither half is empty, and each cut halves their span along an axis.
-fn divide(edit errors: Uncertainty, portions: [Portion], mapping: Mapping) {
-  claim errors.is_at_least(old errors)
-
-  if portions.size < 2 { return }
-
-  middle = middle_of(portions, mapping)
-  add_division(edit errors, portions, middle)
-  divide(edit errors, portions[..middle], mapping)
-  divide(edit errors, portions[middle..], mapping)
-}
-
-// Adds the source that moves events between the portions before `middle` and the rest.
-fn add_division(edit errors: Uncertainty, portions: [Portion], middle: Int) {
-  claim errors.is_at_least(old errors)
-
+// Returns the effects of the source that moves events between the portions before `middle` and the
+// rest.
+fn effects_of(portions: [Portion], middle: Int) -> List<Effect> {
   (first, second) = (total(portions[..middle]), total(portions[middle..]))
 
   // This is the root of N * p * (1 - p), in a form that keeps its digits if p is nearly 0 or 1.
@@ -111,7 +122,7 @@ fn add_division(edit errors: Uncertainty, portions: [Portion], middle: Int) {
     if target is some(bin) { effects.push(Effect { bin, weight: share * deviation }) }
   }
 
-  errors.add_source(effects)
+  effects
 }
 
 // Halves the portions across the first axis along which they differ. Any other cut would give the
