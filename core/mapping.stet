@@ -2,17 +2,18 @@
 import ./alignment { is_alignment_of }
 import ./axis { Axis, volume }
 import ./cuts { CutAxis, Share, is_cut_of, keeps_whole, measures }
-import ./geometry { bins_from, lies_within, reaches, reaches_along, share_along, share_within }
+import ./geometry { bins_from, reaches, reaches_along, share_along, share_within }
 import ./mass { Mass }
+import ./numbering { bin_count, position }
 import ./problem { Problem }
 import ./weighting { Weighting }
 import ./weights { Weights }
 
 part proofs/mapping
 
-// A grid has one axis for each dimension. Its bins are numbered in row-major order, so the last
-// axis changes fastest. A mapping keeps each axis's pieces apart, and multiplies them out on
-// demand, so without weights its size follows the number of edges and not the number of bins.
+// A grid's bins are numbered row by row, so its last axis changes fastest. A mapping keeps each
+// axis's pieces apart, and multiplies them out on demand, so without weights its size follows the
+// number of edges and not the number of bins.
 pub type Mapping {
   pub readonly old_axes: List<Axis>,
   pub readonly new_axes: List<Axis>,
@@ -99,20 +100,6 @@ pub fn Mapping.new(from: [Axis], to: [Axis], weights: Weights? = none) -> Mappin
   }
 }
 
-pub fn bin_count(axes: [Axis]) -> Size fails Problem {
-  claim if succeeds { result == bins_from(axes, 0) }
-
-  var count: Size = 1
-  for at, axis in axes {
-    invariant count * bins_from(axes, at) == bins_from(axes, 0)
-
-    product = count.checked_mul(axis.bin_count()) else fail :too_large
-    count = Size.of(product) else fail :too_large
-  }
-
-  count
-}
-
 // Returns the parts of an old bin. A new bin or the outside may be the target of several.
 pub inline fn Mapping.overlaps(self, old_bin: Int) -> List<Overlap> {
   require 0 <= old_bin < @old_bin_count
@@ -154,6 +141,8 @@ fn Overlap.weighed(self, weight: Mass, old_total: Mass, new_total: Mass) -> Over
   }
 }
 
+// There's an overlap for each choice of one piece along every axis. They come row by row, as bins
+// do, and slopes and weights rely on that order.
 fn Mapping.overlaps_by_widths(self, old_bin: Int) -> List<Overlap> {
   proved require 0 <= old_bin < @old_bin_count
   claim every overlap in result { @reaches(old_bin, overlap.target) }
@@ -355,75 +344,11 @@ fn Mapping.changes(self, axis: Int) -> Bool {
     or not @cuts[axis].keeps_every_bin()
 }
 
-// For each of an old bin's overlaps, in the same order, returns its piece's offset along an axis.
-internal fn Mapping.offsets(self, old_bin: Int, axis: Int) -> List<F64> {
-  var count = 1, run = 1
-  for other in 0..@cuts.size {
-    count *= @pieces(old_bin, other).size
-    if other > axis { run *= @pieces(old_bin, other).size }
-  }
-
-  pieces = @pieces(old_bin, axis)
-  List.filled_by(count, at => pieces[at / run % pieces.size].offset)
-}
-
-// The joined grid has the new edges of each axis that gets fewer bins, and the old edges of the
-// others. Returns its bin that holds the overlap of an old bin and a new one.
-internal fn Mapping.joined_bin(self, old_bin: Int, new_bin: Int) -> Int {
-  var joined = 0
-  for axis, from in @old_axes {
-    (before, after) = (from.bin_count(), @new_axes[axis].bin_count())
-    joined = if after < before {
-      joined * after + position(@new_axes, new_bin, axis)
-    } else {
-      joined * before + position(@old_axes, old_bin, axis)
-    }
-  }
-
-  joined
-}
-
 internal fn Mapping.splits_any(self) -> Bool {
   @cuts.any(cut => cut.pieces.any(pieces => pieces.size > 1))
 }
 
-internal fn Mapping.is_split(self, old_bin: Int, axis: Int) -> Bool {
-  claim if @has_same_edges() { not result }
-
-  @pieces(old_bin, axis).size > 1
-}
-
-// Returns the old bin that's `step` bins away along an axis, and its width as a multiple of this
-// one's.
-internal fn Mapping.neighbor(self, old_bin: Int, axis: Int, step: Int) -> (Int, F64)? {
-  along = @old_axes[axis]
-  here = position(@old_axes, old_bin, axis)
-  there = if along.is_closed { (here + step).floor_mod(along.bin_count()) } else { here + step }
-  if not (0 <= there < along.bin_count()) { return none }
-  (old_bin + (there - here) * stride(@old_axes, axis), along.width(there) / along.width(here))
-}
-
-fn Mapping.pieces(self, old_bin: Int, axis: Int) -> [cuts.Piece] {
+// Returns what an old bin is cut into along one axis.
+internal fn Mapping.pieces(self, old_bin: Int, axis: Int) -> [cuts.Piece] {
   @cuts[axis].pieces[position(@old_axes, old_bin, axis)]
-}
-
-// Returns how far along one of a grid's axes a bin is.
-fn position(axes: [Axis], bin: Int, axis: Int) -> Int {
-  claim result == bin / bins_from(axes, axis + 1) % axes[axis].bin_count()
-
-  bin / stride(axes, axis) % axes[axis].bin_count()
-}
-
-// Returns how much a bin's number grows with one step along an axis.
-fn stride(axes: [Axis], axis: Int) -> Int {
-  claim result == bins_from(axes, axis + 1)
-
-  var product = 1
-  for at, later in axes[axis + 1..] {
-    invariant product * bins_from(axes, axis + 1 + at) == bins_from(axes, axis + 1)
-
-    product *= later.bin_count()
-  }
-
-  product
 }

@@ -7,6 +7,7 @@
 // the pieces rejoin with no scatter, and each of n pieces needs about log n terms.
 import ./field { Field }
 import ./mapping { Mapping }
+import ./numbering { position }
 import ./pools
 import ./sources { Effect }
 import ./sum { Sum }
@@ -44,7 +45,7 @@ fn divide_pools(edit errors: Uncertainty, field: Field) {
   var joined = Map<Int?, List<Portion>>()
   for bin in 0..field.values.size {
     places = portions_of(field, bin, errors)
-      .group_by(portion => portion.target.map(target => field.mapping.joined_bin(bin, target)))
+      .group_by(portion => portion.target.map(target => joined_bin(field.mapping, bin, target)))
 
     add_halvings(edit errors, places.values(), halve_places)
     for place, portions in places {
@@ -56,6 +57,22 @@ fn divide_pools(edit errors: Uncertainty, field: Field) {
   for _, portions in joined {
     add_halvings(edit errors, portions, span => halve_portions(span, field.mapping))
   }
+}
+
+// The joined grid has the new edges of each axis that gets fewer bins, and the old edges of the
+// others. Returns its bin that holds the overlap of an old bin and a new one.
+fn joined_bin(mapping: Mapping, old_bin: Int, new_bin: Int) -> Int {
+  var joined = 0
+  for axis, from in mapping.old_axes {
+    (before, after) = (from.bin_count(), mapping.new_axes[axis].bin_count())
+    joined = if after < before {
+      joined * after + position(mapping.new_axes, new_bin, axis)
+    } else {
+      joined * before + position(mapping.old_axes, old_bin, axis)
+    }
+  }
+
+  joined
 }
 
 // A cut before the item at `middle`, and what the chance of events crossing it does to the new

@@ -7,6 +7,8 @@
 // Each choice among the limits decides which old bins' errors the slope takes on. Round data often
 // makes that a tie, which the rounding of the edges mustn't break, so every choice asks `ties`.
 import ./field { Field, Partial, is_nonnegative }
+import ./mapping { Mapping }
+import ./numbering { position, stride }
 
 // Half of a float's digits, or about 1.5e-8. Decimal data would often land right on a round limit.
 const tie_share = F64.epsilon().sqrt()
@@ -135,7 +137,7 @@ fn tilt_along(field: Field, center: Reading, axis: Int) -> Tilt? {
   claim if is_nonnegative(field.values) and result is some(tilt) { tilt.lower.is_nonnegative() }
   claim if field.mapping.has_same_edges() { result is none }
 
-  if not field.mapping.is_split(center.bin, axis) { return none }
+  if not is_split(field.mapping, center.bin, axis) { return none }
   (before, before_width) = try neighbor(field, center.bin, axis, -1)
   (after, after_width) = try neighbor(field, center.bin, axis, 1)
   rises = before.level < center.level < after.level
@@ -150,17 +152,48 @@ fn tilt_along(field: Field, center: Reading, axis: Int) -> Tilt? {
   if not rise.value.is_finite() { return none }  // The values differ by more than a float holds.
 
   (lower, higher) = if rises { (before, after) } else { (after, before) }
-  Tilt { rise, lower, higher, offsets: field.mapping.offsets(center.bin, axis) }
+  Tilt { rise, lower, higher, offsets: offsets_of(field.mapping, center.bin, axis) }
 }
 
-// Returns the bin that's one step away along an axis, and its width as a multiple of this bin's.
+fn is_split(mapping: Mapping, old_bin: Int, axis: Int) -> Bool {
+  claim if mapping.has_same_edges() { not result }
+
+  mapping.pieces(old_bin, axis).size > 1
+}
+
+// For each of an old bin's overlaps, in the same order, returns its piece's offset along an axis.
+fn offsets_of(mapping: Mapping, old_bin: Int, axis: Int) -> List<F64> {
+  var count = 1, run = 1
+  for other in 0..mapping.cuts.size {
+    count *= mapping.pieces(old_bin, other).size
+    if other > axis { run *= mapping.pieces(old_bin, other).size }
+  }
+
+  pieces = mapping.pieces(old_bin, axis)
+  List.filled_by(count, at => pieces[at / run % pieces.size].offset)
+}
+
+// Reads the bin that `bin_beside` finds.
 fn neighbor(field: Field, bin: Int, axis: Int, step: Int) -> (Reading, F64)? {
   claim if is_nonnegative(field.values) and result is some((reading, _)) {
     reading.is_nonnegative()
   }
 
-  (other, width) = try field.mapping.neighbor(bin, axis, step)
+  (other, width) = try bin_beside(field.mapping, bin, axis, step)
   (try reading_of(field, other, if field.kind == :amounts { 1.0 / width } else { 1.0 }), width)
+}
+
+// Returns the old bin that's `step` bins away along an axis, and its width as a multiple of this
+// one's.
+fn bin_beside(mapping: Mapping, old_bin: Int, axis: Int, step: Int) -> (Int, F64)? {
+  along = mapping.old_axes[axis]
+  here = position(mapping.old_axes, old_bin, axis)
+  there = if along.is_closed { (here + step).floor_mod(along.bin_count()) } else { here + step }
+  if not (0 <= there < along.bin_count()) { return none }
+  (
+    old_bin + (there - here) * stride(mapping.old_axes, axis),
+    along.width(there) / along.width(here),
+  )
 }
 
 fn reading_of(field: Field, bin: Int, scale: F64) -> Reading? {

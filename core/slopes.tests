@@ -1,6 +1,5 @@
 import ./axis { Axis }
 import ./field { Kind }
-import ./mapping { Mapping }
 
 // The levels of an old bin's parts.
 fn levels(mapping: Mapping, values: [F64?], kind: Kind, bin: Int) -> List<F64> {

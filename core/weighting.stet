@@ -2,8 +2,8 @@
 import ./axis { Axis }
 import ./cuts { Share, nearly_all }
 import ./fitting
-import ./mapping { bin_count }
 import ./mass { Mass }
+import ./numbering { bin_count }
 import ./problem { Problem }
 import ./segments { Portion, Segment, divide, portions_of }
 import ./weights { Weights }

@@ -1,7 +1,7 @@
 // What a mapping can go by in place of widths, such as a population.
 import ./axis { Axis }
 import ./geometry { bins_from }
-import ./mapping { bin_count }
+import ./numbering { bin_count }
 import ./problem { Problem }
 
 // Each bin of the axes' grid has one weight, which is an amount that's spread evenly through it.
