@@ -1,5 +1,6 @@
 // How much of each new bin the old values cover, and whether that's enough.
 import ./cuts { Share, nearly_all, sliver_of_new }
+import ./holes
 import ./mapping { Mapping }
 import ./pools { Pools, StandIn }
 
@@ -15,28 +16,18 @@ pub fn measure(mapping: Mapping, has_value: [Bool], required: Share) -> List<Sha
     }
   }
 
-  var coverage = mapping.coverage()
-  var has_hole = List.filled_by(mapping.new_bin_count, bin => mapping.straddles(bin))
+  var coverage = mapping.coverage(), has_hole = holes.beyond_edges(mapping)
   if has_value.has(false) or coverage.any(may_underflow) {
     // Coverage goes by volumes, as an average does, and no slope affects it.
     pools = Pools(mapping, :averages, :flat, bin => has_value[bin])
     discount_gaps(edit coverage, mapping, has_value, pools)
-    mark_holes(edit has_hole, mapping, has_value, pools)
+    holes.mark_missing(edit has_hole, mapping, has_value, pools)
   }
 
   List.filled_by(
     coverage.size,
     bin => without_rounding_error(coverage[bin], required, has_hole[bin]),
   )
-}
-
-// Marks the new bins that lack more than a sliver because an old value is missing.
-fn mark_holes(edit has_hole: [Bool], mapping: Mapping, has_value: [Bool], pools: Pools) {
-  for at in 0..pools.count {
-    bin = pools.stand_in(at).bin
-    if has_value[bin] { continue }
-    for target in mapping.solid_targets(bin) { has_hole[target] = true }
-  }
 }
 
 // What the edges and the missing values say about a new bin's coverage. That leaves out how far it
@@ -84,12 +75,6 @@ fn discount_gaps(edit coverage: [Share], mapping: Mapping, has_value: [Bool], po
 
     StandIn { bin, multiple } = pools.stand_in(next)
     is_filled = has_value[bin]
-    ignored = if mapping.has_weights and not is_filled {
-      mapping.ignored_overlaps(bin)
-    } else {
-      none
-    }
-
     for done, overlap in mapping.overlaps(bin) {
       invariant if mapping.has_same_edges() {
         are_counted(filled, gaps, has_gap, has_value, bin + done)
@@ -102,7 +87,14 @@ fn discount_gaps(edit coverage: [Share], mapping: Mapping, has_value: [Bool], po
       target = overlap.target else continue
       edit total = if is_filled { filled[target] } else { gaps[target] }
       total += multiple * overlap.share_of_new
-      if not is_filled and not (ignored is some(flags) and flags[done]) { has_gap[target] = true }
+      if not is_filled and not mapping.goes_by_weight(target) { has_gap[target] = true }
+    }
+
+    // Where a new bin goes by weight, a weightless part is no gap.
+    if not is_filled and mapping.weighting is some(weighting) {
+      for target in weighting.targets(bin, part => not part.weight.is_zero()) {
+        has_gap[target] = true
+      }
     }
   }
 

@@ -27,7 +27,7 @@ pub type Mapping {
 
   // This is none if there are no weights, or if no edge changes, since they then make no
   // difference.
-  weighting: Weighting?,
+  internal readonly weighting: Weighting?,
 }
   claim @aligned_axes.size == @old_axes.size
     and @aligned_axes.size == @new_axes.size
@@ -115,6 +115,8 @@ fn Mapping.overlaps_by_weight(self, old_bin: Int, weighting: Weighting) -> List<
   proved require 0 <= old_bin < @old_bin_count
   claim every overlap in result { @reaches(old_bin, overlap.target) }
 
+  // The two lists line up. Along each axis, an old bin's segments are its pieces, since both are
+  // cut at the same aligned edges, and both are multiplied out row by row.
   var overlaps = @overlaps_by_widths(old_bin)
   for at, part in weighting.parts(old_bin) {
     new_total = overlaps[at].target.map(target => weighting.new_totals[target].weight) else Mass(0)
@@ -272,63 +274,9 @@ pub fn new_weight(mapping: Mapping, new_bin: Int, share: Share) -> F64 {
   weighting.new_totals[new_bin].weight.times(Mass(share)).value()
 }
 
-// For each of an old bin's overlaps, returns whether it's a weightless part of a new bin that has
-// weight. A share of 0 doesn't show that, since it may only be too small for a float.
-internal fn Mapping.ignored_overlaps(self, old_bin: Int) -> List<Bool>? {
-  require 0 <= old_bin < @old_bin_count
-
-  weighting = @weighting else return none
-  (overlaps, parts) = (@overlaps_by_widths(old_bin), weighting.parts(old_bin))
-  List.filled_by(parts.size, at => {
-    parts[at].weight.is_zero()
-      and overlaps[at].target is some(target)
-      and weighting.has_weight(target)
-  })
-}
-
-// A new bin crosses an end of the old grid, by more than a sliver. If the bin has weight, its
-// weightless parts are left out.
-internal fn Mapping.straddles(self, new_bin: Int) -> Bool {
-  if @weighting is some(weighting) and weighting.has_weight(new_bin) {
-    return weighting.new_totals[new_bin].straddles
-  }
-
-  for axis, cut in @cuts {
-    if cut.straddlers.any(bin => bin == position(@aligned_axes, new_bin, axis)) { return true }
-  }
-
-  false
-}
-
-// Returns the new bins that an old one overlaps by more than a sliver along every axis. Where a new
-// bin has weight, its weightless parts are left out.
-internal fn Mapping.solid_targets(self, old_bin: Int) -> List<Int> {
-  weighting = @weighting else return @solid_targets_by_widths(old_bin)
-  @solid_targets_by_weight(old_bin, weighting)
-}
-
-fn Mapping.solid_targets_by_weight(self, old_bin: Int, weighting: Weighting) -> List<Int> {
-  require 0 <= old_bin < @old_bin_count
-
-  overlaps = @overlaps_by_widths(old_bin)
-  var targets = @solid_targets_by_widths(old_bin)
-  targets.retain(target => not weighting.has_weight(target))
-  for at, part in weighting.parts(old_bin) {
-    if part.is_solid and overlaps[at].target is some(target) { targets.push(target) }
-  }
-
-  targets
-}
-
-inline fn Mapping.solid_targets_by_widths(self, old_bin: Int) -> List<Int> {
-  var targets: List<Int> = [0]
-  for axis, cut in @cuts {
-    along = @pieces(old_bin, axis)
-      .filter_map(piece => if piece.is_sliver() { none } else { piece.target })
-    targets = targets.flat_map(outer => along.map(at => outer * cut.coverage.size + at))
-  }
-
-  targets
+// A new bin's coverage and average go by weight if it has any, and otherwise by widths.
+internal fn Mapping.goes_by_weight(self, new_bin: Int) -> Bool {
+  @weighting is some(weighting) and not weighting.new_totals[new_bin].weight.is_zero()
 }
 
 // If just one axis's edges change, returns how far along that axis each new bin is.

@@ -1,3 +1,6 @@
+import random
+import ../tests/cases { mapping_of, random_dimensions, rough_mapping, with_weights }
+
 test "overlaps in two dimensions multiply, and bins are numbered row by row" {
   mapping = Mapping([Axis([0, 4]), Axis([0, 2, 4])], [Axis([0, 1, 5]), Axis([0, 1, 2, 3])])
   expect mapping.old_bin_count == 2 and mapping.new_bin_count == 6
@@ -28,4 +31,21 @@ test "an axis wraps in the same way in both grids" {
   plain = Axis([0, 1])
   other = each(plain, Axis.wrapping([0, 1], 24))
   expect Mapping([plain, Axis.wrapping([0, 1], 360)], [plain, other]) fails :periods_differ(1)
+}
+
+test "an old bin's weighed parts line up with its overlaps" (seed: u32) {
+  var rng = random.new(seed)
+  grids = if each(true, false) {
+    rough_mapping(edit rng)
+  } else {
+    mapping_of(random_dimensions(edit rng), 0.1)
+  }
+
+  mapping = with_weights(edit rng, grids)
+  weighting = mapping.weighting else return
+  for bin in 0..mapping.old_bin_count {
+    overlaps = mapping.overlaps_by_widths(bin)
+    expect weighting.parts(bin).size == overlaps.size
+    expect weighting.targets(bin, _ => true) == overlaps.filter_map(overlap => overlap.target)
+  }
 }

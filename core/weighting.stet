@@ -98,12 +98,18 @@ fn new_total(parts: [Part]) -> NewTotal {
   }
 }
 
-pub fn Weighting.has_weight(self, new_bin: Int) -> Bool {
-  not @new_totals[new_bin].weight.is_zero()
-}
-
 // Returns an old bin's parts, in the order of its overlaps.
 pub fn Weighting.parts(self, old_bin: Int) -> List<Part> { @grid.parts(:old_bins, old_bin) }
+
+// Returns the new bins that hold the wanted parts of an old bin.
+pub fn Weighting.targets(self, old_bin: Int, is_wanted: fn(Part) -> Bool) -> List<Int> {
+  var targets = List<Int>()
+  @grid.visit_parts(:old_bins, old_bin, (part, box) => {
+    if is_wanted(part) and @grid.target_of(box) is some(target) { targets.push(target) }
+  })
+
+  targets
+}
 
 // If the weights have more bins along an axis than it has segments, adds them up into one for each
 // segment. Otherwise a long row of weights would be added up again for every part that it's in.
@@ -123,25 +129,42 @@ fn Grid.coarsen(edit self, axis: Int) {
     List.filled_by(after, bin => [Portion { bin, share: Mass(1), is_sliver: false }])
 }
 
-// A bin's parts are numbered row by row, as bins are.
 fn Grid.parts(self, side: Side, bin: Int) -> List<Part> {
-  var parts = List<Part>(), box = List<Size>.filled(@lines.size, 0)
+  var parts = List<Part>()
+  @visit_parts(side, bin, (part, _) => parts.push(part))
+  parts
+}
+
+// Visits each of a bin's parts, with its segment along each axis. They come row by row, as bins do.
+fn Grid.visit_parts(self, side: Side, bin: Int, visit: fn(Part, [Size])) {
+  var visited = 0, box = List<Size>.filled(@lines.size, 0)
   loop {
-    var outer_bin = bin, outer_part = Int(parts.size), is_within = true
+    var outer_bin = bin, outer_part = visited, is_within = true
     for axis, line in reverse @lines {
       bins = if side == :old_bins { line.in_old[..] } else { line.in_new[..] }
       choices = bins[outer_bin % bins.size]
-      if choices.is_empty() { return parts }  // It's too narrow to tell apart in the old turn.
+      if choices.is_empty() { return }  // It's too narrow to tell apart in the old turn.
 
       box[axis] = choices[outer_part % choices.size]
       (outer_bin, outer_part) = (outer_bin / bins.size, outer_part / choices.size)
       if line.segments[box[axis]].source is none { is_within = false }
     }
 
-    if outer_part > 0 { return parts }
+    if outer_part > 0 { return }
     Load { weight, is_solid } = @weigh(box, axis: 0, row: 0)
-    parts.push(Part { weight, is_solid, is_within })
+    visit(Part { weight, is_solid, is_within }, box)
+    visited += 1
   }
+}
+
+// Returns the new bin that a box is in.
+fn Grid.target_of(self, box: [Size]) -> Int? {
+  var target = 0
+  for axis, line in @lines {
+    target = target * line.in_new.size + try line.segments[box[axis]].target
+  }
+
+  target
 }
 
 // Adds up a box's weight along the axes from `axis` on, in one row of the axes before it.
