@@ -1,4 +1,4 @@
-fn line(from: [F64], to: [F64]) -> Mapping { Mapping([Axis(from)], [Axis(to)]) }
+import ./tests/grids { line, unit_bins }
 
 const any_coverage = Options { required_coverage: 0.0 }
 
@@ -79,7 +79,7 @@ test "counts that divide evenly aren't rounded" {
 }
 
 test "a few counts in a wide bin are spread along it" {
-  rebinned = counts(line([0, 100], List.filled_by(101, i => F64(i))), [5])
+  rebinned = counts(line([0, 100], unit_bins(100).edges), [5])
   expect rebinned.values.chunks(20).all(fifth => fifth.sum(count => count else 0) == 1)
 }
 

@@ -1,3 +1,5 @@
+import ../tests/grids { hours }
+
 // For each old bin, where its pieces go and how much of it each one takes.
 fn shares(from: Axis, to: Axis) -> List<List<(Size?, F64)>> {
   cut(from, to).pieces.map(pieces => pieces.map(piece => (piece.target, F64(piece.share_of_old))))
@@ -29,8 +31,6 @@ test "bins aren't kept if they're cut, joined, widened, reversed or added to" {
   to = each<List<F64>>([0, 1.5, 2], [0, 2], [0, 1, 3], [2, 1, 0], [0, 1, 2, 3])
   expect not cut(from, Axis(to)).keeps_every_bin()
 }
-
-fn hours(edges: [F64]) -> Axis { Axis.wrapping(edges, 24) }
 
 test "a new bin can cross the place where the old edges wrap" {
   day = each(0.0, 24.0, -2400.0)

@@ -1,7 +1,8 @@
+import ../tests/grids { unit_bins }
+
 // Joins four bins, of which the third is the widest, and splits another axis ten ways.
 fn to_tenths() -> Mapping {
-  tenths = Axis(List.filled_by(11, at => F64(at)))
-  Mapping([Axis([0, 1, 2, 6, 8]), Axis([0, 10])], [Axis([0, 8]), tenths])
+  Mapping([Axis([0, 1, 2, 6, 8]), Axis([0, 10])], [Axis([0, 8]), unit_bins(10)])
 }
 
 fn stand_ins_of(pools: Pools) -> List<(Size, F64)> {

@@ -1,4 +1,4 @@
-fn hours(edges: [F64]) -> Axis { Axis.wrapping(edges, 24) }
+import ../tests/grids { hours }
 
 fn bins_of(from: Axis, to: Axis) -> List<(Size?, Size?)> {
   divide(from, to).map(segment => (segment.source, segment.target))

@@ -1,9 +1,9 @@
 import random
-import ./axis { Axis }
 import ./field { Field, Kind, Slope }
 import ./mapping { Mapping }
 import ./propagation
 import ./scatter
+import ../tests/grids { unit_cube }
 
 test "independent errors come back as they were given, with no correlations" {
   errors: List<F64?> = [3, none, 0, 1e-200, 1e200]
@@ -49,13 +49,11 @@ test "an added source is shared by the bins that it moves, and independent of th
   expect uncertainty.correlations() == [Correlation { a: 0, b: 2, coefficient: -0.8 }]
 }
 
-fn even_axis(bins: Int) -> Axis { Axis(List.filled_by(bins + 1, at => F64(at) / F64(bins))) }
-
 // Carries errors through a series of grids, each given as its number of bins along each axis.
 fn carried_through(grids: [List<Int>], kind: Kind = :amounts, slope: Slope = :flat) -> Uncertainty {
   var errors: Uncertainty? = none
   for at in 1..grids.size {
-    mapping = Mapping(grids[at - 1].map(even_axis), grids[at].map(even_axis))
+    mapping = Mapping(unit_cube(grids[at - 1]), unit_cube(grids[at]))
     values: List<F64?> = List.filled_by(mapping.old_bin_count, bin => F64(bin + 1))
     before = errors else Uncertainty.independent(values)
     is_kept = List.filled(mapping.new_bin_count, true)
@@ -91,7 +89,7 @@ test "the size of carried errors follows the coarsest grid, however fine the oth
 }
 
 test "scatter has few terms in each bin, even after a sum over rows is split again" {
-  grids = [[1, 1], [60, 60], [1, 60], [60, 60]].map(bins => bins.map(even_axis))
+  grids = [[1, 1], [60, 60], [1, 60], [60, 60]].map(bins => unit_cube(bins))
   var errors = Uncertainty.poisson([1])
   for at in 1..grids.size {
     mapping = Mapping(grids[at - 1], grids[at])

@@ -2,6 +2,7 @@
 import random
 import rebin { Axis, Correlation, Kind, Mapping, Options, Uncertainty }
 import unix
+import ../tests/grids { even_axis, unit_bins }
 
 const max_seconds = 10.0
 const max_bytes = 1_000_000_000
@@ -27,15 +28,11 @@ fn within_limits<T, E>(name: Str, call: fn() -> T fails E, seconds: F64 = max_se
   answer
 }
 
-fn even_axis(end: Int, bins: Size) -> Axis {
-  Axis(List.filled_by(bins + 1, at => F64(end * at) / F64(bins)))
-}
-
 // Takes a year's map to a total for each day.
 fn map_to_days(rows: Size, columns: Size) -> Mapping {
   Mapping(
-    [even_axis(rows, rows), even_axis(columns, columns), even_axis(365, 1)],
-    [even_axis(rows, 1), even_axis(columns, 1), even_axis(365, 365)],
+    [unit_bins(rows), unit_bins(columns), even_axis(0, 365, 1)],
+    [even_axis(0, F64(rows), 1), even_axis(0, F64(columns), 1), unit_bins(365)],
   )
 }
 
@@ -121,21 +118,21 @@ fn main() {
   run_daily_counts()
   run_daily_correlations()
 
-  days = (even_axis(365, 1), even_axis(365, 365))
-  cropped = (even_axis(360, 360), Axis([300.5, 20.5]))
-  circle = (Axis.wrapping(even_axis(360, 720).edges, 360), Axis.wrapping([-90.2, 3.1, 269.8], 360))
+  days = (even_axis(0, 365, 1), unit_bins(365))
+  cropped = (unit_bins(360), Axis([300.5, 20.5]))
+  circle = (even_axis(0, 360, 720, period: 360), Axis.wrapping([-90.2, 3.1, 269.8], 360))
   run_counts("regions that cut cells", [cropped, circle, days])
   run_correlations("their pairs", [cropped, circle, days], pair_count: 730 * 729 / 2)
-  run_counts("months to hours", [cropped, circle, (even_axis(365, 12), even_axis(365, 8760))])
+  run_counts("months to hours", [cropped, circle, (even_axis(0, 365, 12), even_axis(0, 365, 8760))])
 
   // This has half a million new bins, and takes about 3 s, so it leaves room for a slow machine.
-  coarser = (even_axis(1, 300), even_axis(1, 37))
+  coarser = (even_axis(0, 1, 300), even_axis(0, 1, 37))
   run_counts("a coarser map", [coarser, coarser, days], seconds: 30)
 
   // This axis ends up with fewer bins, but its last is split 5,000 ways.
-  uneven = (Axis(even_axis(1, 10_000).edges + [5001]), even_axis(5001, 5001))
-  run_counts("an open band", [uneven, cropped, (even_axis(1, 1), even_axis(1, 12))])
+  uneven = (Axis(even_axis(0, 1, 10_000).edges + [5001]), unit_bins(5001))
+  run_counts("an open band", [uneven, cropped, (even_axis(0, 1, 1), even_axis(0, 1, 12))])
 
-  (one, many) = (even_axis(1, 1), even_axis(1, 300_000))
+  (one, many) = (even_axis(0, 1, 1), even_axis(0, 1, 300_000))
   run_counts("a row to a column", [(many, one), (one, many)])
 }

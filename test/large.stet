@@ -1,19 +1,16 @@
 // Rebins grids of about a million bins, checks their totals, and prints how long each call took.
 import random
 import rebin { Axis, Mapping, Options, Uncertainty, Weights }
+import ../tests/grids { as_floats, even_axis, unit_cube }
 
 data Unbalanced { grid: Text }
-
-fn even_edges(start: F64, end: F64, bins: Size) -> List<F64> {
-  List.filled_by(bins + 1, at => start + (end - start) * F64(at) / F64(bins))
-}
 
 // If just the last axis changes, `bands` is its number of new bins. No count is below `least`.
 fn run(grid: Str, mapping: Mapping, bands: Size? = none, least: Int = 0) {
   var rng = random.new(1)
   counts: List<Int?> =
     List.filled_by(mapping.old_bin_count, bin => least + bin % 1000 + rng.below(3))
-  values = counts.map(count => count.map(n => F64(n)))
+  values = as_floats(counts)
   total = counts.sum(count => count else 0)
   options = Options { slope: :limited }
 
@@ -60,10 +57,6 @@ fn run_round_trip(fine: [Axis], coarse: [Axis]) {
   if not error.is_near(F64(ones.size).sqrt(), 1e-6) { fail Unbalanced { grid: "round trip" } }
 }
 
-fn unit_square(rows: Size, columns: Size) -> List<Axis> {
-  [Axis(even_edges(0, 1, rows)), Axis(even_edges(0, 1, columns))]
-}
-
 // Takes a map of 100 by 100 cells to 70 by 70, by weights that are 0 in a third of their bins.
 fn run_weighted(rows: Size, columns: Size) {
   var rng = random.new(1)
@@ -72,9 +65,9 @@ fn run_weighted(rows: Size, columns: Size) {
 
   start = Clock.monotonic()
   mapping = Mapping(
-    unit_square(100, 100),
-    unit_square(70, 70),
-    Weights(unit_square(rows, columns), weights),
+    unit_cube([100, 100]),
+    unit_cube([70, 70]),
+    Weights(unit_cube([rows, columns]), weights),
   )
   counts = List<Int?>.filled(cells, 1000)
   whole = rebin.counts(mapping, counts)
@@ -98,7 +91,7 @@ fn run_scatter(name: Str, grids: [List<Axis>]) {
   var errors: Uncertainty? = Uncertainty.poisson(counts)
   for at in 1..grids.size {
     mapping = Mapping(grids[at - 1], grids[at])
-    fair = rebin.amounts(mapping, counts.map(count => count.map(n => F64(n))))
+    fair = rebin.amounts(mapping, as_floats(counts))
 
     start = Clock.monotonic()
     whole = rebin.counts(mapping, counts, uncertainty: errors, scatter: true)
@@ -123,28 +116,22 @@ fn run_scatter(name: Str, grids: [List<Axis>]) {
 }
 
 fn main() {
-  run("line", Mapping([Axis(even_edges(0, 1, 1_000_000))], [Axis(even_edges(0.01, 1.01, 999_983))]))
+  run("line", Mapping([even_axis(0, 1, 1_000_000)], [even_axis(0.01, 1.01, 999_983)]))
   run(
     "globe",
     Mapping(
-      [Axis(even_edges(90, -90, 720)), Axis.wrapping(even_edges(0, 360, 1440), 360)],
-      [Axis(even_edges(-90, 90, 601)), Axis.wrapping(even_edges(-180, 180, 1201), 360)],
+      [even_axis(90, -90, 720), even_axis(0, 360, 1440, period: 360)],
+      [even_axis(-90, 90, 601), even_axis(-180, 180, 1201, period: 360)],
     ),
   )
-  run(
-    "cube",
-    Mapping(
-      List.filled(3, Axis(even_edges(0, 1, 100))),
-      List.filled(3, Axis(even_edges(0, 1, 37))),
-    ),
-  )
-  districts = Axis(even_edges(0, 1, 10_000))
+  run("cube", Mapping(unit_cube([100, 100, 100]), unit_cube([37, 37, 37])))
+  districts = even_axis(0, 1, 10_000)
   run(
     "ages",
-    Mapping([districts, Axis(even_edges(0, 1, 100))], [districts, Axis(even_edges(0, 1, 97))]),
+    Mapping([districts, even_axis(0, 1, 100)], [districts, even_axis(0, 1, 97)]),
     bands: 97,
   )
-  (one, many) = (Axis([0, 1]), Axis(even_edges(0, 1, 1_000_000)))
+  (one, many) = (Axis([0, 1]), even_axis(0, 1, 1_000_000))
   run("split", Mapping([one], [many]))
   run("join", Mapping([many], [one]))
 
@@ -153,16 +140,13 @@ fn main() {
   run("large split", Mapping([one, wide], [many, inset]), least: 999_999_123_457)
   run("large join", Mapping([many, wide], [one, inset]), least: 999_000)
 
-  run_round_trip(
-    List.filled(2, Axis(even_edges(0, 1, 1000))),
-    List.filled(2, Axis(even_edges(0, 1, 7))),
-  )
+  run_round_trip(unit_cube([1000, 1000]), unit_cube([7, 7]))
 
   run_weighted(1000, 1000)
   run_weighted(1_000_000, 1)
 
-  run_scatter("10,000 ways", [[one], [Axis(even_edges(0, 1, 10_000))]])
-  run_scatter("map", [unit_square(1000, 1000), unit_square(999, 999)])
-  fine = unit_square(1000, 1000)
-  run_scatter("columns", [unit_square(1, 1), fine, unit_square(1, 1000), fine])
+  run_scatter("10,000 ways", [[one], [even_axis(0, 1, 10_000)]])
+  run_scatter("map", [unit_cube([1000, 1000]), unit_cube([999, 999])])
+  fine = unit_cube([1000, 1000])
+  run_scatter("columns", [unit_cube([1, 1]), fine, unit_cube([1, 1000]), fine])
 }

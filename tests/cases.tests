@@ -1,6 +1,7 @@
 // Random grids and values for the tests in this folder.
 import random { Rng }
 import rebin { Axis, Mapping, Weights }
+import ./grids { axis_of }
 
 // One dimension of a pair of grids. Its edges are whole numbers, so that the model can count.
 pub data Dimension { from: List<Int>, to: List<Int>, period: Int? }
@@ -46,14 +47,13 @@ fn some_edges(edit rng: Rng, period: Int?, count: Size) -> List<Int> {
 // Multiplies every edge by `unit`. A unit such as 0.1 brings in rounding errors.
 pub fn mapping_of(dimensions: [Dimension], unit: F64 = 1.0) -> Mapping {
   Mapping(
-    dimensions.map(dimension => axis_of(dimension.from, dimension.period, unit)),
-    dimensions.map(dimension => axis_of(dimension.to, dimension.period, unit)),
+    dimensions.map(dimension => scaled_axis(dimension.from, dimension.period, unit)),
+    dimensions.map(dimension => scaled_axis(dimension.to, dimension.period, unit)),
   )
 }
 
-fn axis_of(edges: [Int], period: Int?, unit: F64) -> Axis {
-  scaled = edges.map(edge => F64(edge) * unit)
-  if period is some(length) { Axis.wrapping(scaled, F64(length) * unit) } else { Axis(scaled) }
+fn scaled_axis(edges: [Int], period: Int?, unit: F64) -> Axis {
+  axis_of(edges.map(edge => F64(edge) * unit), period.map(length => F64(length) * unit))
 }
 
 // Returns grids with uneven edges of any scale, which seldom line up.
@@ -75,8 +75,7 @@ fn rough_axis(edit rng: Rng, scale: F64, wraps: Bool) -> Axis {
   edges.sort_by(edge => edge)
   if rng.chance(0.3) { edges.reverse() }
   shift = if wraps { rng.float() * 6.0 - 3.0 } else { 0.0 }
-  scaled = edges.map(edge => (edge + shift) * scale)
-  if wraps { Axis.wrapping(scaled, scale) } else { Axis(scaled) }
+  axis_of(edges.map(edge => (edge + shift) * scale), if wraps { some(scale) } else { none })
 }
 
 // Adds an edge inside each bin.
@@ -87,7 +86,7 @@ pub fn split_bins(axis: Axis, edit rng: Rng) -> Axis {
     edges += [a + (b - a) * (0.1 + 0.8 * rng.float()), b]
   }
 
-  if axis.period is some(period) { Axis.wrapping(edges, period) } else { Axis(edges) }
+  axis_of(edges, axis.period)
 }
 
 // Returns values from `low` to `low + 100`, many of them at `low`. Some lists have missing ones.
@@ -146,5 +145,5 @@ fn spanning_axis(edit rng: Rng, from: Axis, to: Axis) -> Axis {
   inner = rng.sample(places[1..last], min(rng.below(6), last - 1)).sorted_by(edge => edge)
   var edges = [places[0]] + inner + [places[last]]
   if rng.chance(0.3) { edges.reverse() }
-  if from.period is some(period) { Axis.wrapping(edges, period) } else { Axis(edges) }
+  axis_of(edges, from.period)
 }

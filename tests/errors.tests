@@ -3,6 +3,7 @@ import math
 import random
 import rebin { Mapping, Options, Rebinned, Slope, Uncertainty }
 import ./cases { is_close, random_values, rough_mapping }
+import ./grids { axis_of, evened, line }
 
 fn run(
   is_amounts: Bool,
@@ -87,7 +88,7 @@ fn regridded(axis: rebin.Axis, edit rng: random.Rng) -> rebin.Axis {
   (start, end) = (axis.edges[0], axis.edges[axis.bin_count()])
   inner = List.filled_by(rng.below(5), _ => rng.float()).sorted_by(x => x)
   edges = [start] + inner.map(x => start + x * (end - start)) + [end]
-  if axis.period is some(period) { rebin.Axis.wrapping(edges, period) } else { rebin.Axis(edges) }
+  axis_of(edges, axis.period)
 }
 
 test "identical edges return identical errors" (seed: u32) {
@@ -103,18 +104,11 @@ test "identical edges return identical errors" (seed: u32) {
     and carried.correlations().is_empty()
 }
 
-// Returns an axis of many equal bins between the same two ends.
-fn fine_axis(axis: rebin.Axis, bins: Size) -> rebin.Axis {
-  (start, end) = (axis.edges[0], axis.edges[axis.bin_count()])
-  edges = List.filled_by(bins, at => start + (end - start) * F64(at) / F64(bins)) + [end]
-  if axis.period is some(period) { rebin.Axis.wrapping(edges, period) } else { rebin.Axis(edges) }
-}
-
 test "errors from a fine grid keep their covariances through a second rebinning" (seed: u32) {
   var rng = random.new(seed)
   grids = rough_mapping(edit rng)
   axes = grids.old_axes.first_items(2)
-  first = Mapping(axes.map(axis => fine_axis(axis, if axes.size == 1 { 100 } else { 12 })), axes)
+  first = Mapping(axes.map(axis => evened(axis, if axes.size == 1 { 100 } else { 12 })), axes)
   second = Mapping(axes, grids.new_axes.first_items(2))
   values = distinct_values(edit rng, first)
   errors = Uncertainty.independent(random_errors(edit rng, values.size))
@@ -146,7 +140,7 @@ test "errors from a fine grid keep their covariances through a second rebinning"
 }
 
 test "a slope's errors are only first order, even where a neighbor is within them" {
-  mapping = Mapping([rebin.Axis([0, 1, 2, 3])], [rebin.Axis([1, 1.9, 2])])
+  mapping = line([0, 1, 2, 3], [1, 1.9, 2])
   errors = Uncertainty.independent([0.1, 5, 0.1])
   split = rebin.averages(mapping, [0, 10, 11], Options { slope: :limited }, errors)
   expect split.values.map(value => value?.to_fixed(3) else "missing") == ["9.900", "10.900"]

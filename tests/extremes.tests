@@ -2,6 +2,7 @@
 import random { Rng }
 import rebin { Axis, Mapping, Options, Rebinned, Slope, Uncertainty, Weights }
 import ./cases { with_weights }
+import ./grids { as_floats }
 
 fn wild_number(edit rng: Rng) -> F64 {
   exponent =
@@ -98,7 +99,7 @@ test "counts are near their fair shares on any edges" (seed: u32) {
   counts: List<Int?> = List.filled_by(mapping.old_bin_count, _ => rng.below(1 << rng.below(32)))
   options = each_option()
   rounded = rebin.counts(mapping, counts, options)
-  fair = rebin.amounts(mapping, counts.map(count => count.map(n => F64(n))), options)
+  fair = rebin.amounts(mapping, as_floats(counts), options)
   expect (F64(rounded.outside) - fair.outside).abs() < 1.0
   expect (F64(rounded.withheld) - fair.withheld).abs() < 1.0
   for bin, count in rounded.values {
@@ -170,7 +171,7 @@ test "counts are near their fair shares with any weights, on any edges" (seed: u
   counts: List<Int?> = List.filled_by(mapping.old_bin_count, _ => rng.below(1 << rng.below(32)))
   options = Options { required_coverage: 0.0 }
   rounded = rebin.counts(mapping, counts, options, Uncertainty.poisson(counts))
-  fair = rebin.amounts(mapping, counts.map(count => count.map(n => F64(n))), options)
+  fair = rebin.amounts(mapping, as_floats(counts), options)
   expect (F64(rounded.outside) - fair.outside).abs() < 1.0
   expect (F64(rounded.withheld) - fair.withheld).abs() < 1.0
   for bin, count in rounded.values {
@@ -221,7 +222,7 @@ test "flat Poisson counts with their scatter have the root of their fair count, 
   counts: List<Int?> = List.filled_by(mapping.old_bin_count, _ => rng.below(1 << rng.below(55)))
   options = Options { required_coverage: 0.0 }
   split = rebin.counts(mapping, counts, options, Uncertainty.poisson(counts), scatter: true)
-  fair = rebin.amounts(mapping, counts.map(count => count.map(n => F64(n))), options)
+  fair = rebin.amounts(mapping, as_floats(counts), options)
   for bin, value in fair.values {
     count = value else continue
     expect split.uncertainty?.error(bin) is some(error)
@@ -237,7 +238,7 @@ test "with a slope, an exact count's scatter is no more than a Poisson one's, on
   counts: List<Int?> = List.filled_by(mapping.old_bin_count, _ => rng.below(1 << rng.below(55)))
   options = Options { required_coverage: 0.0, slope: :limited }
   split = rebin.counts(mapping, counts, options, scatter: true)
-  fair = rebin.amounts(mapping, counts.map(count => count.map(n => F64(n))), options)
+  fair = rebin.amounts(mapping, as_floats(counts), options)
   for bin, value in fair.values {
     count = value else continue
     expect split.uncertainty?.error(bin) is some(error)

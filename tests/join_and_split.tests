@@ -3,6 +3,7 @@ import math
 import random { Rng }
 import rebin { Axis, Kind, Mapping, Options, Rebinned, Uncertainty }
 import ./cases { is_close, joined_and_split, mapping_of, random_values }
+import ./grids { even_axis, evened, unit_bins }
 
 fn run(kind: Kind, mapping: Mapping, values: [F64?], errors: Uncertainty) -> Rebinned<F64> {
   options = Options { required_coverage: 0.0 }
@@ -52,7 +53,7 @@ test "errors that are already correlated come out as they would from a call for 
   (kind, mapping) = (each(Kind.all), mapping_of(joined_and_split(edit rng)))
 
   // An earlier call halves the old grid along each axis, so that many bins share each source.
-  halves = mapping.old_axes.map(axis => halved(axis))
+  halves = mapping.old_axes.map(axis => evened(axis, 2))
   values: List<F64?> = List.filled_by(1 << halves.size, _ => rng.float())
   start = run(kind, Mapping(halves, mapping.old_axes), values, Uncertainty.independent(values))
 
@@ -73,24 +74,17 @@ test "errors that are already correlated come out as they would from a call for 
   }
 }
 
-fn halved(axis: Axis) -> Axis {
-  (start, end) = (axis.edges[0], axis.edges[axis.bin_count()])
-  edges = [start, (start + end) / 2.0, end]
-  if axis.period is some(period) { Axis.wrapping(edges, period) } else { Axis(edges) }
-}
-
 fn errors_of(rebinned: Rebinned<F64>) -> Uncertainty {
   rebinned.uncertainty else panic("errors were passed")
 }
 
 // Joins the bins between these edges, and splits another axis ten ways.
 fn to_tenths(edges: [F64]) -> Mapping {
-  tenths = Axis(List.filled_by(11, at => F64(at)))
-  Mapping([Axis(edges), Axis([0, 10])], [Axis([edges[0], edges[edges.size - 1]]), tenths])
+  Mapping([Axis(edges), Axis([0, 10])], [Axis([edges[0], edges[edges.size - 1]]), unit_bins(10)])
 }
 
 test "errors aren't refused just because their total would overflow before it's split" {
-  mapping = to_tenths(List.filled_by(17, at => F64(at)))
+  mapping = to_tenths(unit_bins(16).edges)
   errors = Uncertainty.independent(List<F64?>.filled(16, 1e308))
   split = run(:amounts, mapping, List<F64?>.filled(16, 1.0), errors)
   expect errors_of(split).errors().all(error => error is some(x) and is_close(x, 4e307))
@@ -119,7 +113,7 @@ test "one tiny bin that's missing is a hole in every bin that it reaches" {
 }
 
 test "maps that have the same total don't all round the same way" {
-  mapping = to_tenths(List.filled_by(201, at => F64(at)))
+  mapping = to_tenths(unit_bins(200).edges)
   var tenths = List.filled(10, 0)
   for cell in 0..200 {
     counts: List<Int?> = List.filled_by(200, bin => Int(bin == cell))
@@ -135,12 +129,11 @@ fn shown(numbers: [F64?]) -> Text {
 }
 
 test "with a slope, each bin that's joined keeps its own slope in the errors too" {
-  sevenths = Axis([7, 8, 9, 10, 11, 12, 13, 14])
-  from = [Axis([0, 1, 2, 3, 4, 5, 6, 7]), Axis([0, 7, 14, 21])]
+  mapping = Mapping([unit_bins(7), Axis([0, 7, 14, 21])], [Axis([0, 7]), even_axis(7, 14, 7)])
   values: List<F64?> = [91, 140, 189] + List<F64?>.filled(18, 140.0)
   errors = Uncertainty.independent(List<F64?>.filled(21, 7.0))
   options = Options { slope: :limited }
-  split = rebin.amounts(Mapping(from, [Axis([0, 7]), sevenths]), values, options, errors)
+  split = rebin.amounts(mapping, values, options, errors)
   expect shown(split.values) == "137.000 138.000 139.000 140.000 141.000 142.000 143.000"
   expect shown(errors_of(split).errors()) == "2.663 2.653 2.648 2.646 2.648 2.653 2.663"
   expect is_close(split.outside, 1960)
@@ -148,8 +141,7 @@ test "with a slope, each bin that's joined keeps its own slope in the errors too
 
 // Joins six narrow districts and a wide one, and splits their week into days.
 fn week_to_days() -> Mapping {
-  days = Axis([0, 1, 2, 3, 4, 5, 6, 7])
-  Mapping([Axis([0, 1, 2, 3, 4, 5, 6, 10]), Axis([0, 7])], [Axis([0, 10]), days])
+  Mapping([Axis([0, 1, 2, 3, 4, 5, 6, 10]), Axis([0, 7])], [Axis([0, 10]), unit_bins(7)])
 }
 
 test "averages that are joined go by their volumes, and a missing one lowers the coverage" {

@@ -4,6 +4,7 @@ import random { Rng }
 import rebin { Axis, Mapping, Options, Rebinned, Weights }
 import ./cases { Dimension, joined_and_split, mapping_of, random_dimensions }
 import ./cubes { Cube, cubes_of }
+import ./grids { unit_bins }
 
 // A total is bounded if the old counts behind it add up to no more than this.
 const promised = 1_000_000_000_000
@@ -127,8 +128,6 @@ test "a band of small counts keeps its bound beside huge ones" {
   counts: List<Int?> = List.filled_by(6 * 7, bin => pattern[bin % 7])
   expect broken_totals([districts(6), ages], counts, required: 0.0).is_empty()
 }
-
-fn unit_bins(count: Size) -> Axis { Axis(List.filled_by(count + 1, at => F64(at))) }
 
 test "a large count that's cut into many parts leaves its exact share outside" {
   (rows, width) = (100_000, each(7, 10))

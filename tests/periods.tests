@@ -1,6 +1,7 @@
 // One whole period goes all the way around, however far from 0 it starts.
 import random { Rng }
 import rebin { Axis, Mapping, Rebinned, Weights }
+import ./grids { line }
 
 const julian_date = 2460000.5
 
@@ -62,7 +63,7 @@ test "an end that's moved by more than rounding could is an excess or a gap" (se
 
 test "edges that run past the period make a night, and ones that fall make a day" {
   (end, inside, outside) = each((30.0, 10, 1208), (6.0, 1208, 10))
-  mapping = Mapping([Axis.wrapping([0, 6, 12, 18, 24], 24)], [Axis.wrapping([22, end], 24)])
+  mapping = line([0, 6, 12, 18, 24], [22, end], period: 24)
   rebinned = rebin.counts(mapping, [6, 600, 600, 12])
   expect rebinned.values == [inside] and rebinned.outside == outside
 }

@@ -5,6 +5,7 @@ import ./cases {
   is_close, random_counts, random_values, rough_mapping, split_bins, total, weights_for,
   with_weights,
 }
+import ./grids { as_floats }
 
 fn volumes(axes: [Axis]) -> List<F64> {
   var products: List<F64> = [1.0]
@@ -96,7 +97,7 @@ test "each new count is within 1 of its fair share" (seed: u32) {
   counts = random_counts(edit rng, mapping.old_bin_count, each(2, 1000))
   options = each_option()
   rounded = rebin.counts(mapping, counts, options)
-  fair = rebin.amounts(mapping, counts.map(count => count.map(n => F64(n))), options)
+  fair = rebin.amounts(mapping, as_floats(counts), options)
   expect rounded.coverage == fair.coverage
   expect (F64(rounded.outside) - fair.outside).abs() < 1.0
   for bin, amount in fair.values {

@@ -1,7 +1,6 @@
 // The scatter of split counts, on small examples.
 import rebin { Axis, Mapping, Options, Rebinned, Uncertainty, Weights }
-
-fn line(from: [F64], to: [F64]) -> Mapping { Mapping([Axis(from)], [Axis(to)]) }
+import ./grids { even_axis, line, unit_bins }
 
 fn quarters() -> Mapping { line([0, 4], [0, 1, 2, 3, 4]) }
 
@@ -74,11 +73,10 @@ test "what one half of an exact count gains, the other loses" {
 }
 
 test "a new bin that meets both ends of an old one has one share of it" {
-  circle = [Axis.wrapping([0, 24], 24)]
-  halves = Mapping(circle, [Axis.wrapping([6, 18, 30], 24)])
+  halves = line([0, 24], [6, 18, 30], period: 24)
   expect shown(rebin.counts(halves, [100], scatter: true)) == "5.000 5.000"
 
-  turned = Mapping(circle, [Axis.wrapping([7, 31], 24)])
+  turned = line([0, 24], [7, 31], period: 24)
   expect errors_of(rebin.counts(turned, [100], scatter: true)).errors() == [0]
 }
 
@@ -87,10 +85,8 @@ test "a share that's nearly all of a count scatters as much as the rest does" {
   expect errors_of(split).errors().all(error => error is some(x) and x.is_near(1e-12, 1e-24))
 }
 
-fn even_edges(bins: Size) -> List<F64> { List.filled_by(bins + 1, at => F64(at) / F64(bins)) }
-
 test "an exact count is exact again when its pieces are put together" {
-  pieces = even_edges(each(3, 7, 10_000))
+  pieces = even_axis(0, 1, each(3, 7, 10_000)).edges
   split = rebin.counts(line([0, 1], pieces), [123_456_789], scatter: true)
   expect errors_of(split).error_of_sum(List.filled_by(split.values.size, bin => bin)) == 0
 
@@ -106,7 +102,7 @@ test "a total that overflows isn't taken for scatter that cancels" {
 }
 
 test "a second split's scatter goes by the rounded counts" {
-  (tens, ones) = (List.filled_by(11, at => F64(10 * at)), List.filled_by(101, at => F64(at)))
+  (tens, ones) = (even_axis(0, 100, 10).edges, unit_bins(100).edges)
   errors = Uncertainty.poisson([3])
   first = rebin.counts(line([0, 100], tens), [3], uncertainty: errors, scatter: true)
   second =

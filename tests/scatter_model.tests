@@ -5,6 +5,7 @@ import ./cases {
   is_close, joined_and_split, mapping_of, random_counts, random_dimensions, rough_mapping,
   split_bins, weights_for, with_weights,
 }
+import ./grids { as_floats }
 
 data Call { mapping: Mapping, counts: List<Int?>, options: Options, errors: Uncertainty? }
 
@@ -16,9 +17,7 @@ fn Call.scattered(self) -> Uncertainty {
   @run(scatter: true).uncertainty else panic("the scatter was asked for")
 }
 
-fn Call.fair(self) -> List<F64?> {
-  rebin.amounts(@mapping, @counts.map(count => count.map(n => F64(n))), @options).values
-}
+fn Call.fair(self) -> List<F64?> { rebin.amounts(@mapping, as_floats(@counts), @options).values }
 
 fn random_mapping(edit rng: Rng) -> Mapping {
   if each(false, true) { return mapping_of(joined_and_split(edit rng), 0.1) }

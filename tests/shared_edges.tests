@@ -2,16 +2,9 @@
 import random { Rng }
 import rebin { Axis, Kind, Mapping, Options, Rebinned, Slope, Uncertainty }
 import ./cases { random_counts, random_values }
+import ./grids { axis_of, line }
 
 const any_coverage = Options { required_coverage: 0.0 }
-
-fn axis_of(edges: [F64], period: F64?) -> Axis {
-  if period is some(length) { Axis.wrapping(edges, length) } else { Axis(edges) }
-}
-
-fn line(from: [F64], to: [F64], period: F64? = none) -> Mapping {
-  Mapping([axis_of(from, period)], [axis_of(to, period)])
-}
 
 fn tenths() -> Mapping { line([0, 3.0 * 0.1, 0.6], [0, 0.3, 0.6]) }
 
@@ -55,7 +48,7 @@ test "a masked map keeps its mask, however its edges were worked out" {
 
 test "edges a ten-billionth of a bin apart are the same, and a hundred-millionth apart are not" {
   (excess, second) = each<(F64, F64?)>((1e-10, none), (1e-8, 5.0))
-  mapping = line([0, 1.0 + excess, 2], [0, 1, 2], each<F64?>(none, 2.0))
+  mapping = line([0, 1.0 + excess, 2], [0, 1, 2], period: each<F64?>(none, 2.0))
   expect rebin.averages(mapping, [5, none], any_coverage).values == [5, second]
 }
 
@@ -76,18 +69,18 @@ test "an axis whose edges only differ by rounding doesn't loosen the bound on an
 }
 
 test "an average is withheld in full from a bin whose edge counts as an old one" {
-  mapping = line([0, 1.0 + 5e-10], [-1, 1], each<F64?>(none, 24.0))
+  mapping = line([0, 1.0 + 5e-10], [-1, 1], period: each<F64?>(none, 24.0))
   expect rebin.averages(mapping, [1]).withheld.is_near(1.0 + 5e-10, 1e-15)
 }
 
 test "an edge can be the same as both ends of a bin that nearly goes all the way around" {
   (start, length) = (each(-2e-8, 2e-8, 720.0), each(300.0, -300.0))
   edges: List<F64> = each([start, start + length], [start + length, start])
-  expect line([2.5e-7, 360.0 - 2.5e-7], edges, 360.0).coverage() == [1]
+  expect line([2.5e-7, 360.0 - 2.5e-7], edges, period: 360.0).coverage() == [1]
 }
 
 test "a circle that's reversed has the same edges, but not in order" {
-  expect rebin.counts(line([0, 180, 360], [360, 180, 0], 360.0), [1, 2]).values == [2, 1]
+  expect rebin.counts(line([0, 180, 360], [360, 180, 0], period: 360.0), [1, 2]).values == [2, 1]
 }
 
 test "edges that are exactly a billionth of a bin apart aren't the same" {

@@ -2,21 +2,15 @@
 import random { Rng }
 import rebin { Axis, Mapping, Options, Rebinned, Slope }
 import ./cases { mapping_of, random_counts, random_dimensions, rough_mapping, with_weights }
+import ./grids { as_floats, even_axis, hours, unit_bins }
 
-// Returns an axis of equal bins that starts at 0.
-fn even_axis(bins: Size, width: Int = 1) -> Axis {
-  Axis(List.filled_by(bins + 1, at => F64(at * width)))
-}
-
-fn districts() -> Axis { even_axis(1000) }
+fn districts() -> Axis { unit_bins(1000) }
 
 // Rebins a grid that has the same count in every bin.
 fn rebin_filled(from: [Axis], to: [Axis], count: Int) -> Rebinned<Int> {
   mapping = Mapping(from, to)
   rebin.counts(mapping, List<Int?>.filled(mapping.old_bin_count, count))
 }
-
-fn as_floats(counts: [Int?]) -> List<F64?> { counts.map(count => count.map(n => F64(n))) }
 
 // Adds up each band of an axis, on which one step raises a bin's number by `stride`.
 fn band_totals(values: [F64?], bands: Size, stride: Int = 1) -> List<F64> {
@@ -26,7 +20,7 @@ fn band_totals(values: [F64?], bands: Size, stride: Int = 1) -> List<F64> {
 }
 
 test "one death in each district is spread evenly over the ages" {
-  rebinned = rebin_filled([districts(), Axis([0, 5])], [districts(), even_axis(5)], 1)
+  rebinned = rebin_filled([districts(), Axis([0, 5])], [districts(), unit_bins(5)], 1)
   expect band_totals(as_floats(rebinned.values), 5) == [200, 200, 200, 200, 200]
   expect band_totals(as_floats(rebinned.values), 1000, stride: 5).all(total => total == 1)
 }
@@ -52,7 +46,7 @@ test "a band, the outside and the withheld each get their share of the districts
 }
 
 test "neither sex piles up in one age band" {
-  sexes = even_axis(2)
+  sexes = unit_bins(2)
   rebinned =
     rebin_filled([districts(), sexes, Axis([0, 10])], [districts(), sexes, Axis([0, 5, 10])], 1)
   expect band_totals(as_floats(rebinned.values), 2) == [1000, 1000]
@@ -60,20 +54,20 @@ test "neither sex piles up in one age band" {
 }
 
 test "a map that's split both ways has no stripes" {
-  (coarse, fine) = (even_axis(100, width: 2), even_axis(200))
+  (coarse, fine) = (even_axis(0, 200, 100), unit_bins(200))
   values = as_floats(rebin_filled([coarse, coarse], [fine, fine], 1).values)
   expect band_totals(values, 200, stride: each(1, 200)).all(total => 25 <= total <= 75)
 }
 
 test "hours that wrap get their share of the districts" {
-  (day, shifts) = (Axis.wrapping([0, 24], 24), Axis.wrapping([22, 28, 46], 24))
+  (day, shifts) = (hours([0, 24]), hours([22, 28, 46]))
   rebinned = rebin_filled([districts(), day], [districts(), shifts], 1)
   expect band_totals(as_floats(rebinned.values), 2) == [250, 750]
 }
 
 test "float errors in a huge band don't disturb counts that divide evenly" {
   third = 333_333_333_333_333
-  rebinned = rebin_filled([districts(), Axis([0, 3])], [districts(), even_axis(3)], 3 * third)
+  rebinned = rebin_filled([districts(), Axis([0, 3])], [districts(), unit_bins(3)], 3 * third)
   expect rebinned.values.all(count => count == third)
 }
 
@@ -90,8 +84,8 @@ fn with_districts(
   count: Size,
 ) -> Mapping {
   at = rng.below(from.size + 1)
-  from.insert(at, even_axis(count))
-  to.insert(at, even_axis(count))
+  from.insert(at, unit_bins(count))
+  to.insert(at, unit_bins(count))
   Mapping(from, to)
 }
 
@@ -162,7 +156,7 @@ test "counts keep their bounds with any weights" (seed: u32) {
   grids = any_mapping(edit rng)
   (last, changes_one) = (grids.old_axes.size - 1, rng.chance(0.6))
   to = if changes_one { grids.old_axes[..last] + [grids.new_axes[last]] } else { grids.new_axes }
-  rows = even_axis(1 + rng.below(6))
+  rows = unit_bins(1 + rng.below(6))
   mapping = with_weights(edit rng, Mapping([rows] + grids.old_axes, [rows] + to))
   counts = repeating_counts(edit rng, mapping, 1 + rng.below(30), each_limit(mapping))
   excess = excess_of(mapping, counts, Options { required_coverage: F64(rng.below(3)) / 2.0 })
@@ -195,8 +189,8 @@ test "on a regular grid, no regular choice of bins strays further than chance" (
   var rng = random.new(seed), from = List<Axis>(), to = List<Axis>()
   for _ in 0..1 + rng.below(2) {
     (old_bins, new_bins) = (1 + rng.below(3), 1 + rng.below(4))
-    from.push(even_axis(old_bins, width: new_bins))
-    to.push(even_axis(new_bins, width: old_bins))
+    from.push(even_axis(0, F64(old_bins * new_bins), old_bins))
+    to.push(even_axis(0, F64(old_bins * new_bins), new_bins))
   }
 
   mapping = with_districts(edit rng, from, to, 400)
@@ -207,8 +201,10 @@ test "on a regular grid, no regular choice of bins strays further than chance" (
 
 // Rebins two sexes along an axis of `bins` old bins, onto one that starts at `shift`.
 fn two_sexes(bins: Size, old_width: Int, new_width: Int, shift: F64, pattern: [Int]) -> List<F64?> {
-  shifted = even_axis(bins * old_width / new_width, new_width).edges.map(edge => edge + shift)
-  mapping = Mapping([even_axis(bins, old_width), even_axis(2)], [Axis(shifted), even_axis(2)])
+  (new_bins, sexes) = (bins * old_width / new_width, unit_bins(2))
+  from = even_axis(0, F64(bins * old_width), bins)
+  to = even_axis(shift, shift + F64(new_bins * new_width), new_bins)
+  mapping = Mapping([from, sexes], [to, sexes])
   counts: List<Int?> = List.filled_by(mapping.old_bin_count, bin => pattern[bin % pattern.size])
   excess_of(mapping, counts).bins
 }

@@ -2,6 +2,7 @@
 import random { Rng }
 import rebin { Axis, Correlation, Kind, Mapping, Options, Rebinned, Uncertainty }
 import ./cases { Dimension, is_close, mapping_of, total }
+import ./grids { as_floats }
 
 const limited = Options { slope: :limited }
 
@@ -53,7 +54,7 @@ test "an axis along which a cell is level has no say in its other slopes" {
 
   expected = [50, 50, 100, 100, 100, 100, 150, 150]
   expect rebin.counts(mapping, counts, limited).values == expected.map(count => some(count))
-  amounts = rebin.amounts(mapping, counts.map(count => count.map(n => F64(n))), limited)
+  amounts = rebin.amounts(mapping, as_floats(counts), limited)
   for bin, count in expected {
     expect amounts.values[bin] is some(amount) and is_close(amount, F64(count))
   }

@@ -4,6 +4,7 @@ import random { Rng }
 import rebin { Axis, Mapping, Options, Uncertainty, Weights }
 import ./cases { Dimension, is_close, mapping_of, random_dimensions, random_values, random_weights }
 import ./cubes { bin_at }
+import ./grids { as_floats, axis_of }
 
 // A pair of grids, and weights on a third that spans them.
 data Setting { dimensions: List<Dimension>, edges: List<List<Int>>, weights: List<F64> }
@@ -35,11 +36,7 @@ fn Setting.mapping(self, unit: F64, blur: F64) -> Mapping {
       F64(edge) * unit + if has_edge(@dimensions[axis], edge) { shift } else { 0.0 }
     })
 
-    if grids.old_axes[axis].period is some(period) {
-      Axis.wrapping(edges, period)
-    } else {
-      Axis(edges)
-    }
+    axis_of(edges, grids.old_axes[axis].period)
   })
 
   Mapping(grids.old_axes, grids.new_axes, Weights(axes, @weights))
@@ -180,7 +177,7 @@ test "where there's no weight, nothing lands and nothing counts" (seed: u32) {
     0
   })
 
-  values = counts.map(count => count.map(n => F64(n)))
+  values = as_floats(counts)
 
   var may_land = Set<Int?>(), may_count = Set<Int?>()
   for flow in setting.flows() {

@@ -1,16 +1,13 @@
 // Worked examples of rebinning by weights.
 import rebin { Axis, Kind, Mapping, Options, Uncertainty, Weights }
 import ./cases { is_close }
+import ./grids { hours, line, unit_bins }
 
 const ages: List<F64> = [60, 70, 80, 100]
 
 fn weights_on(edges: [F64], values: [F64]) -> Weights { Weights([Axis(edges)], values) }
 
 fn people() -> Weights { weights_on(ages, [500, 300, 200]) }
-
-fn line(from: [F64], to: [F64], weights: Weights?) -> Mapping {
-  Mapping([Axis(from)], [Axis(to)], weights)
-}
 
 fn are_close(values: [F64?], expected: [F64]) -> Bool {
   for bin, value in values {
@@ -47,7 +44,7 @@ test "averages are joined by weight, and what's outside is an average times a we
   joined = rebin.averages(line(ages, [60, 100], people()), [1, 3, 13], uncertainty: errors)
   expect are_close(joined.values, [4])
   expect joined.uncertainty is some(carried) and are_close(carried.errors(), [0.7])
-  expect rebin.averages(line(ages, [60, 100], none), [1, 3, 13]).values == [7.5]
+  expect rebin.averages(line(ages, [60, 100]), [1, 3, 13]).values == [7.5]
 
   younger = rebin.averages(line(ages, [60, 80], people()), [1, 3, 13])
   expect are_close(younger.values, [1.75]) and is_close(younger.outside, 2600)
@@ -88,7 +85,7 @@ test "a weightless part shares no error of an amount" {
 }
 
 test "each district has its own weights, and the bands keep their bound" {
-  districts = Axis(List.filled_by(1001, at => F64(at)))
+  districts = unit_bins(1000)
   to = [districts, Axis([0, 5, 10])]
   weights = Weights(to, List.filled_by(2000, bin => if bin % 4 == 1 { 3.0 } else { 1.0 }))
   mapping = Mapping([districts, Axis([0, 10])], to, weights)
@@ -97,11 +94,9 @@ test "each district has its own weights, and the bands keep their bound" {
   expect [0, 1].map(band => counts.chunks(2).map(district => district[band]).sum()) == [375, 625]
 }
 
-fn hours(edges: [F64]) -> List<Axis> { [Axis.wrapping(edges, 24)] }
-
 test "weights may wrap and fall" {
-  weights = Weights(hours([24, 22, 6, 0]), [20, 160, 10])
-  night = rebin.counts(Mapping(hours([22, 30]), hours([0, 6, 22, 24]), weights), [60])
+  weights = Weights([hours([24, 22, 6, 0])], [20, 160, 10])
+  night = rebin.counts(line([22, 30], [0, 6, 22, 24], weights, period: 24), [60])
   expect night.values == [20, none, 40] and night.outside == 0 and night.withheld == 0
 }
 
@@ -150,7 +145,7 @@ test "weights that don't fit the mapping are refused" {
 
   wrapped = Weights([Axis.wrapping(ages, 100)], [500, 300, 200])
   expect line(from, to, wrapped) fails :weight_periods_differ(0)
-  expect Mapping(hours([0, 6]), hours([0, 3]), wrapped) fails :weight_periods_differ(0)
+  expect line([0, 6], [0, 3], wrapped, period: 24) fails :weight_periods_differ(0)
   expect line(from, to, Weights([Axis(from), Axis(from)], [1])) fails :weight_axis_counts_differ(
     1,
     2,
