@@ -1,6 +1,5 @@
+import ./tests/calls { any_coverage }
 import ./tests/grids { line, unit_bins }
-
-const any_coverage = Options { required_coverage: 0.0 }
 
 test "amounts are split by width and added up" {
   rebinned = amounts(line([0, 4, 8], [0, 1, 6, 8]), [8, 20])

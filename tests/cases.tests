@@ -1,6 +1,6 @@
 // Random grids and values for the tests in this folder.
 import random { Rng }
-import rebin { Axis, Mapping, Weights }
+import rebin { Axis, Kind, Mapping, Weights }
 import ./grids { axis_of }
 
 // One dimension of a pair of grids. Its edges are whole numbers, so that the model can count.
@@ -96,6 +96,10 @@ pub fn random_values(edit rng: Rng, count: Size, low: F64) -> List<F64?> {
     if rng.chance(gaps) { return none }
     some(if rng.chance(0.25) { low } else { low + 100.0 * rng.float() })
   })
+}
+
+pub fn random_kind(edit rng: Rng) -> Kind {
+  if rng.chance(0.5) { :amounts } else { :averages }
 }
 
 pub fn total(values: [F64?]) -> F64 { values.filter_map(value => value).sum() }

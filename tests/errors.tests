@@ -1,23 +1,10 @@
 // Checks carried errors against how the new values really respond to the old ones.
 import math
 import random
-import rebin { Mapping, Options, Rebinned, Slope, Uncertainty }
-import ./cases { is_close, random_values, rough_mapping }
+import rebin { Kind, Mapping, Options, Slope, Uncertainty }
+import ./calls { any_coverage, each_slope, errors_of, rebin_as, shown, shown_errors }
+import ./cases { is_close, random_kind, random_values, rough_mapping }
 import ./grids { axis_of, evened, line }
-
-fn run(
-  is_amounts: Bool,
-  mapping: Mapping,
-  values: [F64?],
-  options: Options,
-  errors: Uncertainty?,
-) -> Rebinned<F64> {
-  if is_amounts {
-    rebin.amounts(mapping, values, options, errors)
-  } else {
-    rebin.averages(mapping, values, options, errors)
-  }
-}
 
 // A limited slope has a kink wherever two values tie, so these never do. They're all of about the
 // same size, so that a small nudge to one isn't lost in the rounding of a sum.
@@ -35,10 +22,10 @@ test "covariances agree with nudging each old value in turn" (seed: u32) {
   mapping = rough_mapping(edit rng)
   values = distinct_values(edit rng, mapping)
   errors = random_errors(edit rng, values.size)
-  is_amounts = rng.chance(0.5)
-  options = Options { required_coverage: 0.3, slope: each(Slope.all) }
-  rebinned = run(is_amounts, mapping, values, options, Uncertainty.independent(errors))
-  carried = rebinned.uncertainty else panic("errors were passed")
+  kind = random_kind(edit rng)
+  options = each_slope(0.3)
+  rebinned = rebin_as(kind, mapping, values, options, Uncertainty.independent(errors))
+  carried = errors_of(rebinned)
 
   // For each new bin, how far each old bin's error moves it.
   step = 1e-7
@@ -47,7 +34,7 @@ test "covariances agree with nudging each old value in turn" (seed: u32) {
     if value is none { continue }
     var nudged = copy values
     nudged[bin] = value.map(x => x + step)
-    for target, moved in run(is_amounts, mapping, nudged, options, none).values {
+    for target, moved in rebin_as(kind, mapping, nudged, options).values {
       change = (moved else continue) - (rebinned.values[target] else continue)
       responses[target].push(change / step * (errors[bin] else panic("every bin has an error")))
     }
@@ -98,7 +85,7 @@ test "identical edges return identical errors" (seed: u32) {
   values: List<F64?> = List.filled_by(mapping.old_bin_count, _ => rng.float())
   errors = random_errors(edit rng, values.size)
   options = Options { slope: each(Slope.all) }
-  rebinned = run(each(true, false), mapping, values, options, Uncertainty.independent(errors))
+  rebinned = rebin_as(each(Kind.all), mapping, values, options, Uncertainty.independent(errors))
   expect rebinned.uncertainty is some(carried)
     and carried.errors() == errors
     and carried.correlations().is_empty()
@@ -112,18 +99,17 @@ test "errors from a fine grid keep their covariances through a second rebinning"
   second = Mapping(axes, grids.new_axes.first_items(2))
   values = distinct_values(edit rng, first)
   errors = Uncertainty.independent(random_errors(edit rng, values.size))
-  (is_amounts, flat) = (rng.chance(0.5), Options { required_coverage: 0.0 })
-  middle = run(is_amounts, first, values, Options { ..flat, slope: each(Slope.all) }, errors)
-  before = middle.uncertainty else panic("errors were passed")
-  after = run(is_amounts, second, middle.values, flat, before).uncertainty
-    else panic("errors were passed")
+  kind = random_kind(edit rng)
+  middle = rebin_as(kind, first, values, each_slope(0.0), errors)
+  before = errors_of(middle)
+  after = errors_of(rebin_as(kind, second, middle.values, any_coverage, before))
 
   // The second call is linear, so a 1 in each bin in turn shows its weight in any two new ones.
   (a, b) = (rng.below(second.new_bin_count), rng.below(second.new_bin_count))
   weights = List.filled_by(second.old_bin_count, bin => {
     unit =
       List.filled_by(second.old_bin_count, at => middle.values[at].map(_ => F64(Int(at == bin))))
-    moved = run(is_amounts, second, unit, flat, none).values
+    moved = rebin_as(kind, second, unit, any_coverage).values
     (moved[a] else 0.0, moved[b] else 0.0)
   })
 
@@ -135,7 +121,7 @@ test "errors from a fine grid keep their covariances through a second rebinning"
   scale = (after.error(a) else 0.0) * (after.error(b) else 0.0)
   expect (after.covariance(a, b) else 0.0).is_near(expected, 1e-10 * scale)
 
-  same = run(is_amounts, Mapping(axes, axes), middle.values, flat, before)
+  same = rebin_as(kind, Mapping(axes, axes), middle.values, any_coverage, before)
   expect same.uncertainty?.errors() == before.errors()
 }
 
@@ -143,7 +129,5 @@ test "a slope's errors are only first order, even where a neighbor is within the
   mapping = line([0, 1, 2, 3], [1, 1.9, 2])
   errors = Uncertainty.independent([0.1, 5, 0.1])
   split = rebin.averages(mapping, [0, 10, 11], Options { slope: :limited }, errors)
-  expect split.values.map(value => value?.to_fixed(3) else "missing") == ["9.900", "10.900"]
-  expect split.uncertainty?.error(0)?.to_fixed(3) == "5.500"
-  expect split.uncertainty?.error(1)?.to_fixed(3) == "0.508"
+  expect shown(split.values) == "9.900 10.900" and shown_errors(split) == "5.500 0.508"
 }

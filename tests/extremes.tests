@@ -1,6 +1,7 @@
 // Edges and values from all over a float's range, where widths and products overflow or underflow.
 import random { Rng }
-import rebin { Axis, Mapping, Options, Rebinned, Slope, Uncertainty, Weights }
+import rebin { Axis, Mapping, Options, Rebinned, Uncertainty, Weights }
+import ./calls { any_coverage, each_slope, errors_of }
 import ./cases { with_weights }
 import ./grids { as_floats }
 
@@ -21,13 +22,11 @@ fn wild_mapping(edit rng: Rng) -> Mapping {
   Mapping(from, from.map(_ => wild_axis(edit rng)))
 }
 
-fn each_option() -> Options { Options { required_coverage: 0.0, slope: each(Slope.all) } }
-
 test "counts are conserved on any edges" (seed: u32) {
   var rng = random.new(seed)
   mapping = wild_mapping(edit rng)
   counts: List<Int?> = List.filled_by(mapping.old_bin_count, _ => rng.below(1 << rng.below(50)))
-  rebinned = rebin.counts(mapping, counts, each_option())
+  rebinned = rebin.counts(mapping, counts, each_slope(0.0))
   total = rebinned.values.sum(count => count else 0) + rebinned.outside + rebinned.withheld
   expect total == counts.sum(count => count else 0)
 }
@@ -37,7 +36,7 @@ test "amounts are conserved on any edges" (seed: u32) {
   mapping = wild_mapping(edit rng)
   values: List<F64?> =
     List.filled_by(mapping.old_bin_count, _ => wild_number(edit rng).abs().sqrt())
-  rebinned = rebin.amounts(mapping, values, each_option())
+  rebinned = rebin.amounts(mapping, values, each_slope(0.0))
   total = rebinned.values.sum(value => value else 0.0) + rebinned.outside + rebinned.withheld
   expect (total / values.sum(value => value else 0.0)).is_near(1.0, 1e-12)
 }
@@ -47,7 +46,7 @@ test "averages with errors stay in range on any edges, or are refused as too lar
   mapping = wild_mapping(edit rng)
   values: List<F64?> = List.filled_by(mapping.old_bin_count, _ => 1.0 + rng.float())
   errors = Uncertainty.independent(values)
-  rebinned = rebin.averages(mapping, values, each_option(), errors) catch :too_large { return }
+  rebinned = rebin.averages(mapping, values, each_slope(0.0), errors) catch :too_large { return }
   expect rebinned.values.all(value => 1.0 <= (value else 1.0) <= 2.0)
 }
 
@@ -55,12 +54,12 @@ test "a bin whose overlaps are too small for a float is missing, and isn't given
   unit = Axis([0, 1])
   mapping = Mapping([Axis([0, 1e-162, 2e-162]), Axis([0, 2e-162])], [unit, unit])
   value = each(some(5.0), none)
-  expect rebin.averages(mapping, [value, value], each_option()).values == [none]
+  expect rebin.averages(mapping, [value, value], each_slope(0.0)).values == [none]
 }
 
 test "a bin that ends at the largest float still gets what overlaps it" {
   mapping = Mapping([Axis([85, 86])], [Axis([85, F64.max_value()])])
-  expect rebin.averages(mapping, [5], each_option()).values == [5]
+  expect rebin.averages(mapping, [5], each_slope(0.0)).values == [5]
 }
 
 // Returns edges that lie up to 10^12 periods from 0, where moving them by whole periods rounds.
@@ -87,7 +86,7 @@ test "a full circle takes everything and covers everything, however far its edge
   var rng = random.new(seed)
   mapping = far_mapping(edit rng)
   counts: List<Int?> = List.filled_by(mapping.old_bin_count, _ => rng.below(1 << 30))
-  rebinned = rebin.counts(mapping, counts, each_option())
+  rebinned = rebin.counts(mapping, counts, each_slope(0.0))
   if mapping.new_axes[0].is_closed { expect rebinned.outside == 0 }
   if mapping.old_axes[0].is_closed { expect rebinned.coverage.all(share => share == 1) }
 }
@@ -97,7 +96,7 @@ test "counts are near their fair shares on any edges" (seed: u32) {
   var rng = random.new(seed)
   mapping = if each(true, false) { wild_mapping(edit rng) } else { far_mapping(edit rng) }
   counts: List<Int?> = List.filled_by(mapping.old_bin_count, _ => rng.below(1 << rng.below(32)))
-  options = each_option()
+  options = each_slope(0.0)
   rounded = rebin.counts(mapping, counts, options)
   fair = rebin.amounts(mapping, as_floats(counts), options)
   expect (F64(rounded.outside) - fair.outside).abs() < 1.0
@@ -128,13 +127,13 @@ test "joining old bins gives the same counts, however many turns away the new ed
 
 test "a small average keeps its error and its total in a bin that ends at the largest float" {
   mapping = Mapping([Axis([85, 86])], [Axis([85, F64.max_value()])])
-  kept = rebin.averages(mapping, [5e-18], each_option(), Uncertainty.independent([1e-19]))
+  kept = rebin.averages(mapping, [5e-18], each_slope(0.0), Uncertainty.independent([1e-19]))
   expect kept.uncertainty?.errors() == [1e-19]
   expect rebin.averages(mapping, [5e-18]).withheld.is_near(5e-18, 1e-30)
 }
 
 fn numbers_of(rebinned: Rebinned<F64>) -> List<F64> {
-  errors = rebinned.uncertainty else panic("errors were passed")
+  errors = errors_of(rebinned)
   (rebinned.values + errors.errors()).filter_map(x => x) + [rebinned.outside, rebinned.withheld]
 }
 
@@ -147,7 +146,7 @@ test "the unit of averages doesn't matter, on any edges" (seed: u32) {
     some(rng.float())
   })
 
-  options = Options { required_coverage: each(0.0, 1.0), slope: each(Slope.all) }
+  options = each_slope(each(0.0, 1.0))
   unit = 1.0.ldexp(-rng.below(900))
   scaled = values.map(value => value.map(x => x * unit))
 
@@ -169,9 +168,8 @@ test "counts are near their fair shares with any weights, on any edges" (seed: u
   var rng = random.new(seed)
   mapping = with_weights(edit rng, wild_mapping(edit rng), spread: each(0, 1000))
   counts: List<Int?> = List.filled_by(mapping.old_bin_count, _ => rng.below(1 << rng.below(32)))
-  options = Options { required_coverage: 0.0 }
-  rounded = rebin.counts(mapping, counts, options, Uncertainty.poisson(counts))
-  fair = rebin.amounts(mapping, as_floats(counts), options)
+  rounded = rebin.counts(mapping, counts, any_coverage, Uncertainty.poisson(counts))
+  fair = rebin.amounts(mapping, as_floats(counts), any_coverage)
   expect (F64(rounded.outside) - fair.outside).abs() < 1.0
   expect (F64(rounded.withheld) - fair.withheld).abs() < 1.0
   for bin, count in rounded.values {
@@ -188,8 +186,7 @@ test "averages with errors stay in range with any weights, on any edges" (seed: 
     some(1.0 + rng.float())
   })
 
-  options = Options { required_coverage: 0.0 }
-  rebinned = rebin.averages(mapping, values, options, Uncertainty.independent(values))
+  rebinned = rebin.averages(mapping, values, any_coverage, Uncertainty.independent(values))
   expect rebinned.values.all(value => 1.0 <= (value else 1.0) <= 2.0)
 }
 
@@ -220,9 +217,8 @@ test "flat Poisson counts with their scatter have the root of their fair count, 
   grids = if rng.chance(0.7) { wild_mapping(edit rng) } else { far_mapping(edit rng) }
   mapping = if rng.chance(0.5) { with_weights(edit rng, grids, spread: 1000) } else { grids }
   counts: List<Int?> = List.filled_by(mapping.old_bin_count, _ => rng.below(1 << rng.below(55)))
-  options = Options { required_coverage: 0.0 }
-  split = rebin.counts(mapping, counts, options, Uncertainty.poisson(counts), scatter: true)
-  fair = rebin.amounts(mapping, as_floats(counts), options)
+  split = rebin.counts(mapping, counts, any_coverage, Uncertainty.poisson(counts), scatter: true)
+  fair = rebin.amounts(mapping, as_floats(counts), any_coverage)
   for bin, value in fair.values {
     count = value else continue
     expect split.uncertainty?.error(bin) is some(error)

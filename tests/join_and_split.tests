@@ -1,17 +1,10 @@
 // One call that joins some axes and splits another gives what each old bin's own overlaps say.
 import math
 import random { Rng }
-import rebin { Axis, Kind, Mapping, Options, Rebinned, Uncertainty }
+import rebin { Axis, Kind, Mapping, Options, Uncertainty }
+import ./calls { any_coverage, errors_of, rebin_as, shown, shown_errors }
 import ./cases { is_close, joined_and_split, mapping_of, random_values }
 import ./grids { even_axis, evened, unit_bins }
-
-fn run(kind: Kind, mapping: Mapping, values: [F64?], errors: Uncertainty) -> Rebinned<F64> {
-  options = Options { required_coverage: 0.0 }
-  match kind {
-    :amounts => rebin.amounts(mapping, values, options, errors)
-    :averages => rebin.averages(mapping, values, options, errors)
-  }
-}
 
 // Returns how much each old value counts toward a new one.
 fn shares_in(kind: Kind, mapping: Mapping, values: [F64?], target: Int) -> List<F64> {
@@ -30,7 +23,7 @@ test "covariances go by each old bin's overlaps" (seed: u32) {
   var rng = random.new(seed)
   (kind, mapping) = (each(Kind.all), mapping_of(joined_and_split(edit rng), 0.1))
   values = random_values(edit rng, mapping.old_bin_count, 0.0)
-  rebinned = run(kind, mapping, values, Uncertainty.independent(values))
+  rebinned = rebin_as(kind, mapping, values, any_coverage, Uncertainty.independent(values))
   kept = List.filled_by(mapping.new_bin_count, bin => bin).filter(bin => rebinned.coverage[bin] > 0)
   bins = rng.sample(kept, min(kept.size, 3))
   moves = bins.map(target => {
@@ -55,27 +48,25 @@ test "errors that are already correlated come out as they would from a call for 
   // An earlier call halves the old grid along each axis, so that many bins share each source.
   halves = mapping.old_axes.map(axis => evened(axis, 2))
   values: List<F64?> = List.filled_by(1 << halves.size, _ => rng.float())
-  start = run(kind, Mapping(halves, mapping.old_axes), values, Uncertainty.independent(values))
+  errors = Uncertainty.independent(values)
+  start = rebin_as(kind, Mapping(halves, mapping.old_axes), values, any_coverage, errors)
 
   var stepped = start, axes = copy mapping.old_axes
   for at, axis in mapping.new_axes {
     before = axes
     axes[at] = axis
-    stepped = run(kind, Mapping(before, axes), stepped.values, errors_of(stepped))
+    stepped =
+      rebin_as(kind, Mapping(before, axes), stepped.values, any_coverage, errors_of(stepped))
   }
 
-  (found, expected) =
-    (errors_of(run(kind, mapping, start.values, errors_of(start))), errors_of(stepped))
+  found = errors_of(rebin_as(kind, mapping, start.values, any_coverage, errors_of(start)))
+  expected = errors_of(stepped)
   for a in 0..mapping.new_bin_count {
     for b in [a, rng.below(mapping.new_bin_count)] {
       expect (found.covariance(a, b) is none) == (expected.covariance(a, b) is none)
       expect is_close(found.covariance(a, b) else 0.0, expected.covariance(a, b) else 0.0)
     }
   }
-}
-
-fn errors_of(rebinned: Rebinned<F64>) -> Uncertainty {
-  rebinned.uncertainty else panic("errors were passed")
 }
 
 // Joins the bins between these edges, and splits another axis ten ways.
@@ -86,14 +77,14 @@ fn to_tenths(edges: [F64]) -> Mapping {
 test "errors aren't refused just because their total would overflow before it's split" {
   mapping = to_tenths(unit_bins(16).edges)
   errors = Uncertainty.independent(List<F64?>.filled(16, 1e308))
-  split = run(:amounts, mapping, List<F64?>.filled(16, 1.0), errors)
+  split = rebin_as(:amounts, mapping, List<F64?>.filled(16, 1.0), any_coverage, errors)
   expect errors_of(split).errors().all(error => error is some(x) and is_close(x, 4e307))
 }
 
 test "tiny bins beside a vast one that's missing keep their average and its error" {
   mapping = to_tenths([0, 1, 2, 3, 4, 1e308])
   errors = Uncertainty.independent(List<F64?>.filled(5, 1e-30))
-  split = run(:averages, mapping, [5, 5, 5, 5, none], errors)
+  split = rebin_as(:averages, mapping, [5, 5, 5, 5, none], any_coverage, errors)
   expect split.values.all(value => value == 5)
   expect split.coverage.all(share => is_close(share * 1e308, 4))
   expect errors_of(split).errors().all(error => error is some(x) and is_close(x * 1e30, 0.5))
@@ -102,7 +93,7 @@ test "tiny bins beside a vast one that's missing keep their average and its erro
 test "a bin is missing if each overlap is too small for a float, however many there are" {
   mapping = to_tenths(List.filled_by(101, at => F64(at) * 1e-16) + [1e308])
   values = List<F64?>.filled(100, 5.0) + [none]
-  split = run(:averages, mapping, values, Uncertainty.independent(values))
+  split = rebin_as(:averages, mapping, values, any_coverage, Uncertainty.independent(values))
   expect split.values.all(value => value is none)
 }
 
@@ -123,11 +114,6 @@ test "maps that have the same total don't all round the same way" {
   expect tenths.all(total => 3 <= total <= 45)
 }
 
-// Returns numbers to three decimals.
-fn shown(numbers: [F64?]) -> Text {
-  numbers.map(number => number.map(x => x.to_fixed(3)) else "missing").join(" ")
-}
-
 test "with a slope, each bin that's joined keeps its own slope in the errors too" {
   mapping = Mapping([unit_bins(7), Axis([0, 7, 14, 21])], [Axis([0, 7]), even_axis(7, 14, 7)])
   values: List<F64?> = [91, 140, 189] + List<F64?>.filled(18, 140.0)
@@ -135,7 +121,7 @@ test "with a slope, each bin that's joined keeps its own slope in the errors too
   options = Options { slope: :limited }
   split = rebin.amounts(mapping, values, options, errors)
   expect shown(split.values) == "137.000 138.000 139.000 140.000 141.000 142.000 143.000"
-  expect shown(errors_of(split).errors()) == "2.663 2.653 2.648 2.646 2.648 2.653 2.663"
+  expect shown_errors(split) == "2.663 2.653 2.648 2.646 2.648 2.653 2.663"
   expect is_close(split.outside, 1960)
 }
 
@@ -159,7 +145,7 @@ test "averages that are joined go by their volumes, and a missing one lowers the
 test "counts that are joined are rounded and scattered as their total would be" {
   options = Options { required_coverage: 0.9 }
   split = rebin.counts(week_to_days(), [1, 2, 3, 4, 5, none, 9], options, scatter: true)
-  errors = split.uncertainty else panic("the scatter was asked for")
+  errors = errors_of(split)
   expect split.values == [4, 3, 4, 3, 3, 3, 4]
   expect errors.errors().all(error => shown([error]) == "1.714")
   expect errors.error_of_sum([0, 1, 2, 3, 4, 5, 6]) == 0

@@ -1,9 +1,10 @@
 // The rules in NOTES.md, on uneven grids.
 import random
 import rebin { Axis, Mapping, Options, Slope, Uncertainty }
+import ./calls { each_option, errors_of, rebin_as }
 import ./cases {
-  is_close, random_counts, random_values, rough_mapping, split_bins, total, weights_for,
-  with_weights,
+  is_close, random_counts, random_kind, random_values, rough_mapping, split_bins, total,
+  weights_for, with_weights,
 }
 import ./grids { as_floats }
 
@@ -15,10 +16,6 @@ fn volumes(axes: [Axis]) -> List<F64> {
   }
 
   products
-}
-
-fn each_option() -> Options {
-  Options { required_coverage: each(0.0, 0.6), slope: each(Slope.all) }
 }
 
 test "amounts keep their total" (seed: u32) {
@@ -132,15 +129,11 @@ test "splitting bins and rejoining them gives each its old error back" (seed: u3
   errors = values.map(value => value.map(_ => rng.float()))
   options = Options { slope: each(Slope.all) }
 
-  rejoined = if rng.chance(0.5) {
-    split = rebin.amounts(apart, values, options, Uncertainty.independent(errors))
-    rebin.amounts(together, split.values, options, split.uncertainty)
-  } else {
-    split = rebin.averages(apart, values, options, Uncertainty.independent(errors))
-    rebin.averages(together, split.values, options, split.uncertainty)
-  }
+  kind = random_kind(edit rng)
+  split = rebin_as(kind, apart, values, options, Uncertainty.independent(errors))
+  rejoined = rebin_as(kind, together, split.values, options, split.uncertainty)
 
-  carried = rejoined.uncertainty else panic("errors were passed")
+  carried = errors_of(rejoined)
   for bin, error in carried.errors() {
     expect (error is none) == (values[bin] is none)
     expect is_close(error else 0.0, errors[bin] else 0.0)
@@ -172,19 +165,10 @@ test "with weights, the same edges give values and errors back, and so does rejo
   values = random_values(edit rng, apart.old_bin_count, -30.0)
   errors = Uncertainty.independent(values.map(value => value.map(_ => rng.float())))
 
-  (kept, rejoined) = if rng.chance(0.5) {
-    split = rebin.amounts(apart, values, uncertainty: errors)
-    (
-      rebin.amounts(same, values, uncertainty: errors),
-      rebin.amounts(together, split.values, uncertainty: split.uncertainty),
-    )
-  } else {
-    split = rebin.averages(apart, values, uncertainty: errors)
-    (
-      rebin.averages(same, values, uncertainty: errors),
-      rebin.averages(together, split.values, uncertainty: split.uncertainty),
-    )
-  }
+  kind = random_kind(edit rng)
+  kept = rebin_as(kind, same, values, errors: errors)
+  split = rebin_as(kind, apart, values, errors: errors)
+  rejoined = rebin_as(kind, together, split.values, errors: split.uncertainty)
 
   expect kept.values == values and kept.uncertainty == errors
   for bin, value in rejoined.values {

@@ -1,43 +1,36 @@
 // The scatter of split counts, on small examples.
-import rebin { Axis, Mapping, Options, Rebinned, Uncertainty, Weights }
+import rebin { Axis, Mapping, Options, Uncertainty, Weights }
+import ./calls { errors_of, shown_errors }
 import ./grids { even_axis, line, unit_bins }
 
 fn quarters() -> Mapping { line([0, 4], [0, 1, 2, 3, 4]) }
 
-fn errors_of(rebinned: Rebinned<Int>) -> Uncertainty {
-  rebinned.uncertainty else panic("errors were passed, or the scatter was asked for")
-}
-
-// Returns the errors to three decimals.
-fn shown(rebinned: Rebinned<Int>) -> Text {
-  errors_of(rebinned).errors().map(error => error.map(x => x.to_fixed(3)) else "missing").join(" ")
-}
-
 test "quarters of a Poisson count get the errors that counting them would give" {
   errors = Uncertainty.poisson([100])
   split = rebin.counts(quarters(), [100], uncertainty: errors, scatter: true)
-  expect split.values == [25, 25, 25, 25] and shown(split) == "5.000 5.000 5.000 5.000"
-  expect shown(rebin.counts(quarters(), [100], uncertainty: errors)) == "2.500 2.500 2.500 2.500"
+  expect split.values == [25, 25, 25, 25] and shown_errors(split) == "5.000 5.000 5.000 5.000"
+  expect shown_errors(rebin.counts(quarters(), [100], uncertainty: errors))
+    == "2.500 2.500 2.500 2.500"
 }
 
 test "with no errors passed, the scatter is all of the error" {
-  expect shown(rebin.counts(quarters(), [100], scatter: true)) == "4.330 4.330 4.330 4.330"
+  expect shown_errors(rebin.counts(quarters(), [100], scatter: true)) == "4.330 4.330 4.330 4.330"
   expect rebin.counts(quarters(), [100]).uncertainty is none
 }
 
 test "the scatter adds to any error that's passed, and a count of 0 has none" {
   wide = rebin.counts(quarters(), [100], uncertainty: Uncertainty.independent([20]), scatter: true)
-  expect shown(wide) == "6.614 6.614 6.614 6.614"
+  expect shown_errors(wide) == "6.614 6.614 6.614 6.614"
 
   empty = rebin.counts(quarters(), [0], uncertainty: Uncertainty.independent([2]), scatter: true)
-  expect shown(empty) == "0.500 0.500 0.500 0.500"
+  expect shown_errors(empty) == "0.500 0.500 0.500 0.500"
 }
 
 test "a share is of the whole old bin, including what's outside or withheld" {
   people: List<Int?> = [400, 900, 100]
   mapping = line([0, 20, 60, 80], [10, 40, 70, 90])
   split = rebin.counts(mapping, people, uncertainty: Uncertainty.poisson(people), scatter: true)
-  expect split.values == [650, 500, none] and shown(split) == "25.495 22.361 missing"
+  expect split.values == [650, 500, none] and shown_errors(split) == "25.495 22.361 missing"
   expect split.outside == 200 and split.withheld == 50
 }
 
@@ -45,25 +38,25 @@ test "the scatter goes by the weights" {
   weights = Weights([Axis([60, 70, 80, 100])], [500, 300, 200])
   mapping = Mapping([Axis([60, 100])], [Axis([60, 65, 80, 100])], weights)
   split = rebin.counts(mapping, [1000], uncertainty: Uncertainty.independent([100]), scatter: true)
-  expect split.values == [250, 550, 200] and shown(split) == "28.504 57.206 23.664"
+  expect split.values == [250, 550, 200] and shown_errors(split) == "28.504 57.206 23.664"
 }
 
 test "the scatter goes by volumes in two dimensions" {
   mapping = Mapping([Axis([0, 2]), Axis([0, 4])], [Axis([0, 1, 2]), Axis([0, 1, 4])])
   split = rebin.counts(mapping, [160], scatter: true)
-  expect split.values == [20, 60, 20, 60] and shown(split) == "4.183 6.124 4.183 6.124"
+  expect split.values == [20, 60, 20, 60] and shown_errors(split) == "4.183 6.124 4.183 6.124"
 }
 
 test "the scatter goes by the slope" {
   mapping = line([0, 2, 4, 6], [0, 2, 3, 4, 6])
   split = rebin.counts(mapping, [80, 160, 240], Options { slope: :limited }, scatter: true)
-  expect split.values == [80, 70, 90, 240] and shown(split) == "0.000 6.275 6.275 0.000"
+  expect split.values == [80, 70, 90, 240] and shown_errors(split) == "0.000 6.275 6.275 0.000"
 }
 
 test "the scatter goes by the shares before they're rounded" {
   errors = Uncertainty.poisson([3])
   split = rebin.counts(line([0, 2], [0, 1, 2]), [3], uncertainty: errors, scatter: true)
-  expect shown(split) == "1.225 1.225"
+  expect shown_errors(split) == "1.225 1.225"
 }
 
 test "what one half of an exact count gains, the other loses" {
@@ -74,7 +67,7 @@ test "what one half of an exact count gains, the other loses" {
 
 test "a new bin that meets both ends of an old one has one share of it" {
   halves = line([0, 24], [6, 18, 30], period: 24)
-  expect shown(rebin.counts(halves, [100], scatter: true)) == "5.000 5.000"
+  expect shown_errors(rebin.counts(halves, [100], scatter: true)) == "5.000 5.000"
 
   turned = line([0, 24], [7, 31], period: 24)
   expect errors_of(rebin.counts(turned, [100], scatter: true)).errors() == [0]
@@ -107,8 +100,8 @@ test "a second split's scatter goes by the rounded counts" {
   first = rebin.counts(line([0, 100], tens), [3], uncertainty: errors, scatter: true)
   second =
     rebin.counts(line(tens, ones), first.values, uncertainty: first.uncertainty, scatter: true)
-  expect shown(second).count("0.305") == 30 and shown(second).count("0.055") == 70
+  expect shown_errors(second).count("0.305") == 30 and shown_errors(second).count("0.055") == 70
 
   straight = rebin.counts(line([0, 100], ones), [3], uncertainty: errors, scatter: true)
-  expect shown(straight).count("0.173") == 100
+  expect shown_errors(straight).count("0.173") == 100
 }

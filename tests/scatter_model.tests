@@ -1,6 +1,7 @@
 // The scatter of split counts on random grids, against its formula and the rules in NOTES.md.
 import random { Rng }
-import rebin { Axis, Mapping, Options, Rebinned, Slope, Uncertainty }
+import rebin { Mapping, Options, Rebinned, Slope, Uncertainty }
+import ./calls { errors_of }
 import ./cases {
   is_close, joined_and_split, mapping_of, random_counts, random_dimensions, rough_mapping,
   split_bins, weights_for, with_weights,
@@ -13,9 +14,7 @@ fn Call.run(self, scatter: Bool) -> Rebinned<Int> {
   rebin.counts(@mapping, @counts, @options, @errors, scatter)
 }
 
-fn Call.scattered(self) -> Uncertainty {
-  @run(scatter: true).uncertainty else panic("the scatter was asked for")
-}
+fn Call.scattered(self) -> Uncertainty { errors_of(@run(scatter: true)) }
 
 fn Call.fair(self) -> List<F64?> { rebin.amounts(@mapping, as_floats(@counts), @options).values }
 

@@ -1,10 +1,9 @@
 // Edges count as the same if they're nearer than a billionth of the narrowest bin that ends there.
 import random { Rng }
 import rebin { Axis, Kind, Mapping, Options, Rebinned, Slope, Uncertainty }
+import ./calls { any_coverage, each_slope, errors_of }
 import ./cases { random_counts, random_values }
 import ./grids { axis_of, line }
-
-const any_coverage = Options { required_coverage: 0.0 }
 
 fn tenths() -> Mapping { line([0, 3.0 * 0.1, 0.6], [0, 0.3, 0.6]) }
 
@@ -150,7 +149,7 @@ fn Layout.axis(self, edges: [F64], falls: Bool) -> Axis {
 
 // For each new bin, whether it got any value, coverage and error. Then, whether any went outside.
 fn traces_of(rebinned: Rebinned<F64>) -> List<Bool> {
-  errors = rebinned.uncertainty else panic("errors were passed")
+  errors = errors_of(rebinned)
   (rebinned.values + errors.errors()).map(number => number is not none)
     + rebinned.coverage.map(share => share > 0.0)
     + [rebinned.outside > 0.0]
@@ -199,7 +198,7 @@ test "edges that all count as the old ones give the same values and errors back"
   mapping = Mapping(from, to)
   expect mapping.new_axes.map(axis => axis.edges) == to.map(axis => axis.edges)
 
-  options = Options { required_coverage: each(0.0, 1.0), slope: each(Slope.all) }
+  options = each_slope(each(0.0, 1.0))
   values = random_values(edit rng, mapping.old_bin_count, -30.0)
   errors = Uncertainty.independent(values.map(value => value.map(_ => rng.float())))
   for rebinned in [

@@ -1,6 +1,7 @@
 // What rounded counts add up to, over a band or some other set of new bins.
 import random { Rng }
-import rebin { Axis, Mapping, Options, Rebinned, Slope }
+import rebin { Axis, Mapping, Options, Rebinned }
+import ./calls { each_option }
 import ./cases { mapping_of, random_counts, random_dimensions, rough_mapping, with_weights }
 import ./grids { as_floats, even_axis, hours, unit_bins }
 
@@ -116,10 +117,6 @@ fn excess_of(mapping: Mapping, counts: [Int?], options: Options = Options {}) ->
 
 // The margin refuses 199 where the fair total is 200, but adds up in floats to 199.99999999999.
 fn is_less_than_one(excess: F64) -> Bool { excess.abs() < 1.0 - 1e-9 }
-
-fn each_option() -> Options {
-  Options { required_coverage: each(0.0, 0.6, 1.0), slope: each(Slope.all) }
-}
 
 test "when one axis changes, each band is less than 1 from its fair total" (seed: u32) {
   var rng = random.new(seed)

@@ -1,6 +1,7 @@
 // The unit that the edges are written in makes no difference, even where a slope's choices tie.
 import random { Rng }
-import rebin { Axis, Correlation, Kind, Mapping, Options, Rebinned, Uncertainty }
+import rebin { Axis, Correlation, Kind, Mapping, Options, Uncertainty }
+import ./calls { errors_of, rebin_as, shown_errors }
 import ./cases { Dimension, is_close, mapping_of, total }
 import ./grids { as_floats }
 
@@ -15,30 +16,21 @@ fn each_halving() -> Mapping {
   }
 }
 
-fn errors_of<T>(rebinned: Rebinned<T>) -> Uncertainty {
-  rebinned.uncertainty else panic("errors were passed")
-}
-
-// Returns the errors to three decimals.
-fn shown(rebinned: Rebinned<Int>) -> Text {
-  errors_of(rebinned).errors().map(error => error.map(x => x.to_fixed(3)) else "missing").join(" ")
-}
-
 test "a channel that's level with its neighbor has the errors of a flat one" {
   counts: List<Int?> = [50, 100, 100]
   (mapping, errors) = (each_halving(), Uncertainty.poisson(counts))
   split = rebin.counts(mapping, counts, limited, errors)
-  expect split.values == [50, 50, 50, 100] and shown(split) == "7.071 5.000 5.000 10.000"
+  expect split.values == [50, 50, 50, 100] and shown_errors(split) == "7.071 5.000 5.000 10.000"
   expect errors_of(split).correlations().map(pair => (pair.a, pair.b)) == [(1, 2)]
 
   scattered = rebin.counts(mapping, counts, limited, errors, scatter: true)
-  expect shown(scattered) == "7.071 7.071 7.071 10.000"
+  expect shown_errors(scattered) == "7.071 7.071 7.071 10.000"
 }
 
 test "a slope that's just at its limit has the errors of one that's within it" {
   counts: List<Int?> = [100, 200, 500]
   split = rebin.counts(each_halving(), counts, limited, Uncertainty.poisson(counts))
-  expect split.values == [100, 75, 125, 500] and shown(split) == "10.000 7.235 7.235 22.361"
+  expect split.values == [100, 75, 125, 500] and shown_errors(split) == "10.000 7.235 7.235 22.361"
 }
 
 test "an axis along which a cell is level has no say in its other slopes" {
@@ -73,14 +65,16 @@ test "a difference of one part in a million makes a slope" {
 test "neighbors tie if they differ by up to 1.5 parts in a hundred million" {
   (step, is_flat) = each((14.0, true), (16.0, false))
   values: List<F64?> = [1e9 - 100.0, 1e9, 1e9 + step]
-  halves = sloped(each(Kind.all), each_halving(), values, Uncertainty.independent(values)).values
+  errors = Uncertainty.independent(values)
+  halves = rebin_as(each(Kind.all), each_halving(), values, limited, errors).values
   expect halves is [_, some(low), some(high), _] and low.is_near(high, 1e-5) == is_flat
 }
 
 test "the middle third of an exact bin is exact, though its slope isn't" {
   thirds = Dimension { from: [0, 3, 6, 9], to: [0, 3, 4, 5, 6, 9], period: none }
   mapping = mapping_of([thirds], each(1.0, 0.1, 0.7, 1e-3))
-  errors = errors_of(sloped(each(Kind.all), mapping, [1, 2, 3], Uncertainty.independent([1, 0, 1])))
+  given = Uncertainty.independent([1, 0, 1])
+  errors = errors_of(rebin_as(each(Kind.all), mapping, [1, 2, 3], limited, given))
   expect errors.error(2) == 0 and errors.correlations().all(pair => pair.a != 2 and pair.b != 2)
 }
 
@@ -117,13 +111,6 @@ fn round_values(edit rng: Rng, dimensions: [Dimension], kind: Kind) -> List<F64?
   })
 }
 
-fn sloped(kind: Kind, mapping: Mapping, values: [F64?], errors: Uncertainty) -> Rebinned<F64> {
-  match kind {
-    :amounts => rebin.amounts(mapping, values, limited, errors)
-    :averages => rebin.averages(mapping, values, limited, errors)
-  }
-}
-
 // A million widths from 0, a width is only good to about nine digits.
 fn agree(a: F64?, b: F64?) -> Bool {
   x = a else return b is none
@@ -138,8 +125,9 @@ test "no value, coverage, error or correlation depends on the unit" (seed: u32) 
   values = round_values(edit rng, dimensions, kind)
   errors = Uncertainty.independent(values.map(_ => some(F64(rng.below(4)) * (1.0 + rng.float()))))
 
-  whole = sloped(kind, mapping_of(dimensions), values, errors)
-  scaled = sloped(kind, mapping_of(dimensions, (40.0 * rng.float() - 20.0).exp()), values, errors)
+  whole = rebin_as(kind, mapping_of(dimensions), values, limited, errors)
+  unit = (40.0 * rng.float() - 20.0).exp()
+  scaled = rebin_as(kind, mapping_of(dimensions, unit), values, limited, errors)
   expect scaled.coverage == whole.coverage
   for bin, value in whole.values { expect agree(scaled.values[bin], value) }
 

@@ -1,7 +1,8 @@
 // Compares weighted mappings with a model that cuts space into unit cubes, and weighs each in turn.
 import math
 import random { Rng }
-import rebin { Axis, Mapping, Options, Uncertainty, Weights }
+import rebin { Mapping, Options, Uncertainty, Weights }
+import ./calls { any_coverage }
 import ./cases { Dimension, is_close, mapping_of, random_dimensions, random_values, random_weights }
 import ./cubes { bin_at }
 import ./grids { as_floats, axis_of }
@@ -168,7 +169,6 @@ test "where there's no weight, nothing lands and nothing counts" (seed: u32) {
   var rng = random.new(seed)
   setting = random_setting(edit rng)
   mapping = setting.mapping(0.1, if rng.chance(0.5) { 0.0 } else { 9e-11 })
-  options = Options { required_coverage: 0.0 }
 
   // These are so large that even a rounding error's share of one would show.
   counts: List<Int?> = List.filled_by(mapping.old_bin_count, _ => if rng.chance(0.3) {
@@ -186,10 +186,10 @@ test "where there's no weight, nothing lands and nothing counts" (seed: u32) {
     if flow.of_new > 0.0 { may_count.add(flow.to) }
   }
 
-  whole = rebin.counts(mapping, counts, options)
-  amounts = rebin.amounts(mapping, values, options)
+  whole = rebin.counts(mapping, counts, any_coverage)
+  amounts = rebin.amounts(mapping, values, any_coverage)
   expect may_land.has(none) or whole.outside == 0 and amounts.outside == 0
-  for bin, average in rebin.averages(mapping, values, options).values {
+  for bin, average in rebin.averages(mapping, values, any_coverage).values {
     expect may_land.has(bin)
       or (whole.values[bin] else 0) == 0 and (amounts.values[bin] else 0.0) == 0
     expect may_count.has(bin) or (average else 0.0) == 0

@@ -1,5 +1,6 @@
 // Worked examples of rebinning by weights.
-import rebin { Axis, Kind, Mapping, Options, Uncertainty, Weights }
+import rebin { Axis, Mapping, Options, Uncertainty, Weights }
+import ./calls { any_coverage, errors_of }
 import ./cases { is_close }
 import ./grids { hours, line, unit_bins }
 
@@ -30,7 +31,7 @@ test "errors are divided by the same shares, and rejoin" {
   bands: List<F64> = [60, 65, 80, 100]
   apart = line([60, 100], bands, people())
   split = rebin.amounts(apart, [1000], uncertainty: Uncertainty.independent([100]))
-  errors = split.uncertainty else panic("errors were passed")
+  errors = errors_of(split)
   expect are_close(errors.errors(), [25, 55, 20])
   expect errors.correlations().map(pair => pair.coefficient) == [1, 1, 1]
 
@@ -161,13 +162,13 @@ test "weights that don't fit the mapping are refused" {
 fn weightless_and_weighty() -> Mapping { line([0, 1, 2], [0, 2], weights_on([0, 1, 2], [0, 5])) }
 
 test "a weightless bin's count is kept, but adds nothing to an average or to coverage" {
-  (mapping, options) = (weightless_and_weighty(), Options { required_coverage: 0.0 })
-  expect rebin.counts(mapping, [7, 3], options).values == [10]
-  expect rebin.averages(mapping, [7, 3], options).values == [3]
+  mapping = weightless_and_weighty()
+  expect rebin.counts(mapping, [7, 3], any_coverage).values == [10]
+  expect rebin.averages(mapping, [7, 3], any_coverage).values == [3]
 
-  counts = rebin.counts(mapping, [7, none], options)
+  counts = rebin.counts(mapping, [7, none], any_coverage)
   expect counts.values == [none] and counts.coverage == [0] and counts.withheld == 7
-  averages = rebin.averages(mapping, [7, none], options)
+  averages = rebin.averages(mapping, [7, none], any_coverage)
   expect averages.values == [none] and averages.coverage == [0] and averages.withheld == 0
 }
 
