@@ -3,7 +3,7 @@
 pub module
 
 import ./core/axis
-import ./core/coverage as coverages
+import ./core/coverage as coverages { Coverage }
 import ./core/cuts
 import ./core/dealing
 import ./core/field as fields { Field, is_nonnegative }
@@ -11,9 +11,8 @@ import ./core/mapping as mappings
 import ./core/problem
 import ./core/propagation
 import ./core/scatter as scatters
-import ./core/sum { Sum }
 import ./core/supplies
-import ./core/transfer
+import ./core/transfer { Landed }
 import ./core/uncertainty as uncertainties
 import ./core/weights
 
@@ -68,29 +67,9 @@ pub fn amounts(
 
   claim if slopes_with_weights(mapping, options) { fails }
 
-  check_values(mapping, values)
-  check_slope(mapping, options)
-  coverage = coverage_of(mapping, values, options)
-  field = Field { mapping, values, kind: :amounts, slope: options.slope }
-  landed = transfer.amounts(field)
-  kept = without_missing(landed.bins, coverage, options.required_coverage)
-  carried = carry(field, uncertainty, kept)
-
-  var withheld = Sum()
-  for bin, amount in landed.bins {
-    invariant if is_nonnegative(values) { not withheld.is_negative() }
-    invariant if mapping.has_same_edges() or has_every_bin(kept) { withheld.is_exactly(0.0) }
-
-    if kept[bin] is none { withheld.add(amount) }
-  }
-
-  check_finite(Rebinned {
-    values: kept,
-    coverage,
-    outside: landed.outside,
-    withheld: withheld.value(),
-    uncertainty: carried,
-  })
+  field = checked_field(mapping, values, :amounts, options)
+  rebinned = rebin_by(field, options, uncertainty, coverage => transfer.amounts(field, coverage))
+  check_finite(rebinned)
 }
 
 // Rebins values that are means over their bins, such as temperatures. A new bin gets the mean over
@@ -118,31 +97,9 @@ pub fn averages(
 
   claim if slopes_with_weights(mapping, options) { fails }
 
-  check_values(mapping, values)
-  check_slope(mapping, options)
-  coverage = coverage_of(mapping, values, options)
-  field = Field { mapping, values, kind: :averages, slope: options.slope }
-  landed = transfer.averages(field)
-  kept = without_missing(landed.bins, coverage, options.required_coverage)
-  carried = carry(field, uncertainty, kept)
-
-  var withheld = 0.0
-  for bin, average in landed.bins {
-    invariant if is_nonnegative(values) { not (withheld < 0.0) }
-    invariant if mapping.has_same_edges() or has_every_bin(kept) { withheld == 0.0 }
-
-    if kept[bin] is none and coverage[bin] > 0.0 {
-      withheld += average * mappings.new_weight(mapping, bin, coverage[bin])
-    }
-  }
-
-  check_finite(Rebinned {
-    values: kept,
-    coverage,
-    outside: landed.outside,
-    withheld,
-    uncertainty: carried,
-  })
+  field = checked_field(mapping, values, :averages, options)
+  rebinned = rebin_by(field, options, uncertainty, coverage => transfer.averages(field, coverage))
+  check_finite(rebinned)
 }
 
 // Rebins whole-number counts, which stay whole. The values, `outside` and `withheld` add up exactly
@@ -195,44 +152,21 @@ pub fn counts(
 
   claim if slopes_with_weights(mapping, options) { fails }
 
-  var rebinned = counts_without_scatter(mapping, values, options, uncertainty)
+  (floats, present) = (floats_of(values), values.map(value => value else 0))
+  field = checked_field(mapping, floats, :amounts, options)
+  check_counts(present)
+  var rebinned =
+    rebin_by(field, options, uncertainty, coverage => dealing.deal(field, present, coverage))
+
+  // The scatter is added to the finished result, so that asking for it can only change the errors.
+  // `scatter_only_adds_error` proves that.
   if scatter {
-    field = Field { mapping, values: floats_of(values), kind: :amounts, slope: options.slope }
     carried = rebinned.uncertainty.take()
       else uncertainties.exact(rebinned.values.map(value => value is not none))
-    rebinned.uncertainty = scatters.added(carried, field, values.map(value => value else 0))
+    rebinned.uncertainty = scatters.added(carried, field, present)
   }
 
   rebinned
-}
-
-fn counts_without_scatter(
-  mapping: Mapping,
-  values: [Int?],
-  options: Options,
-  uncertainty: Uncertainty?,
-) -> Rebinned<Int> fails Problem {
-  floats = floats_of(values)
-  check_values(mapping, floats)
-  check_slope(mapping, options)
-  present = values.map(value => value else 0)
-  check_counts(present)
-  coverage = coverage_of(mapping, floats, options)
-  field = Field { mapping, values: floats, kind: :amounts, slope: options.slope }
-  is_kept = coverage.map(share => coverages.is_enough(share, options.required_coverage))
-  landed = dealing.deal(field, present, is_kept)
-  kept = without_missing(landed.bins, coverage, options.required_coverage)
-  carried = carry(field, uncertainty, kept)
-
-  var withheld = 0
-  for bin, count in landed.bins {
-    invariant withheld >= 0 and total_of(kept[..bin]) + withheld == landed.bins[..bin].sum()
-    invariant if mapping.has_same_edges() or has_every_bin(kept) { withheld == 0 }
-
-    if kept[bin] is none { withheld += count }
-  }
-
-  Rebinned { values: kept, coverage, outside: landed.outside, withheld, uncertainty: carried }
 }
 
 // Returns the correlations that the edges alone bring about, for a caller who has no errors to
@@ -242,6 +176,25 @@ pub fn correlations(mapping: Mapping, kind: Kind) -> List<Correlation> fails Pro
   field = Field { mapping, values: ones, kind, slope: :flat }
   is_covered = mapping.coverage().map(share => share > 0.0)
   propagation.carry(field, Uncertainty.independent(ones), is_covered).correlations()
+}
+
+// The steps that all three kinds of value take. `land` moves the values to the new bins.
+fn rebin_by<T: Plain>(
+  field: Field,
+  options: Options,
+  uncertainty: Uncertainty?,
+  land: fn(Coverage) -> Landed<T>,
+) -> Rebinned<T> fails Problem {
+  has_value = field.values.map(value => value is not none)
+  coverage = Coverage(field.mapping, has_value, options.required_coverage)
+  landed = land(coverage)
+  Rebinned {
+    values: coverage.without_missing(landed.bins),
+    outside: landed.outside,
+    withheld: landed.withheld,
+    uncertainty: uncertainty.map(errors => propagation.carry(field, errors, coverage.is_kept)),
+    coverage: take coverage.shares,
+  }
 }
 
 // Any new bin might get all of the counts, so their total has to fit in an Int.
@@ -255,17 +208,17 @@ fn check_counts(values: [Int]) fails Problem {
   }
 }
 
-fn check_values(mapping: Mapping, values: [F64?]) fails Problem {
+fn checked_field(mapping: Mapping, values: [F64?], kind: Kind, options: Options) -> Field
+    fails Problem {
   if values.size != mapping.old_bin_count {
     fail :wrong_value_count(mapping.old_bin_count, values.size)
   }
 
   if values.find_where(is_not_finite) is some(bin) { fail :bad_value(bin) }
-}
 
-// The weights already say how a value is spread through its bin.
-fn check_slope(mapping: Mapping, options: Options) fails Problem {
+  // The weights already say how a value is spread through its bin.
   if mapping.has_weights and options.slope != :flat { fail :slope_with_weights }
+  Field { mapping, values, kind, slope: options.slope }
 }
 
 // Finite values can still add up to more than a float holds.
@@ -278,23 +231,6 @@ fn check_finite(take rebinned: Rebinned<F64>) -> Rebinned<F64> fails Problem {
 fn floats_of(counts: [Int?]) -> List<F64?> { counts.map(value => value.map(count => F64(count))) }
 
 fn is_not_finite(value: F64?) -> Bool { value is some(number) and not number.is_finite() }
-
-fn coverage_of(mapping: Mapping, values: [F64?], options: Options) -> List<Share> {
-  coverages.measure(mapping, values.map(value => value is not none), options.required_coverage)
-}
-
-fn without_missing<T: Plain>(bins: [T], coverage: [Share], required: Share) -> List<T?> {
-  List.filled_by(bins.size, bin => if coverages.is_enough(coverage[bin], required) {
-    some(bins[bin])
-  } else {
-    none
-  })
-}
-
-fn carry<T: Plain>(field: Field, uncertainty: Uncertainty?, kept: [T?]) -> Uncertainty?
-    fails Problem {
-  propagation.carry(field, try uncertainty, kept.map(value => value is not none))
-}
 
 // Asking for the scatter changes nothing but the errors, and makes none of those smaller.
 pub proof fn scatter_only_adds_error(

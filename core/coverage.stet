@@ -4,8 +4,20 @@ import ./holes
 import ./mapping { Mapping }
 import ./pools { Pools, StandIn }
 
+// For each new bin, the share that `measure` gives, and whether that's enough to keep it.
+pub data Coverage { shares: List<Share>, is_kept: List<Bool> }
+
+pub fn Coverage.new(mapping: Mapping, has_value: [Bool], required: Share) -> Coverage {
+  shares = measure(mapping, has_value, required)
+  Coverage { is_kept: shares.map(share => is_enough(share, required)), shares }
+}
+
+pub fn Coverage.without_missing<T: Plain>(self, bins: [T]) -> List<T?> {
+  List.filled_by(bins.size, bin => if @is_kept[bin] { some(bins[bin]) } else { none })
+}
+
 // Returns the share of each new bin that lies in old bins that have a value.
-pub fn measure(mapping: Mapping, has_value: [Bool], required: Share) -> List<Share> {
+fn measure(mapping: Mapping, has_value: [Bool], required: Share) -> List<Share> {
   require has_value.size == mapping.old_bin_count
 
   claim result.size == mapping.new_bin_count
@@ -133,9 +145,7 @@ fn without_rounding_error(share: Share, required: Share, has_hole: Bool) -> Shar
   if required * (1.0 - sliver_of_new) <= share < required { required } else { share }
 }
 
-pub fn is_enough(coverage: Share, required: Share) -> Bool {
-  coverage > 0.0 and coverage >= required
-}
+fn is_enough(coverage: Share, required: Share) -> Bool { coverage > 0.0 and coverage >= required }
 
 // With the same edges, each bin before `end` is either all filled or not filled at all.
 spec fn are_counted(

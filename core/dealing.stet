@@ -1,5 +1,6 @@
 // Deals out whole-number counts to the new bins.
 import splitmix
+import ./coverage { Coverage }
 import ./field { Field, Part }
 import ./mapping { Mapping }
 import ./pools
@@ -60,18 +61,26 @@ spec fn is_deal_of(landed: Landed<Int>, field: Field, counts: [Int]) -> Bool {
     }
 }
 
-// The field has the same counts as floats, and only decides the proportions. Here a missing count
-// is 0, and the counts' total fits in an Int. `is_kept` is false for each new bin that's missing.
-pub fn deal(field: Field, counts: [Int], is_kept: [Bool]) -> Landed<Int> {
-  claim is_deal_of(result, field, counts)
-
-  seed = seed_of(counts)
-  totals = pools.totals(field, counts) else return deal_each(field, counts, is_kept, seed)
-  deal_each(Field { ..field, values: totals.values }, totals.counts, is_kept, seed)
+// It's the total of the bins that aren't kept.
+spec fn is_withheld(withheld: Int, bins: [Int], coverage: Coverage) -> Bool {
+  withheld == range_list(0, bins.size)
+    .sum(bin => if coverage.is_kept.get(bin) == true { 0 } else { bins.get(bin) else 0 })
 }
 
-fn deal_each(field: Field, counts: [Int], is_kept: [Bool], seed: u64) -> Landed<Int> {
+// The field has the same counts as floats, and only decides the proportions. Here a missing count
+// is 0, and the counts' total fits in an Int.
+pub fn deal(field: Field, counts: [Int], coverage: Coverage) -> Landed<Int> {
   claim is_deal_of(result, field, counts)
+  claim is_withheld(result.withheld, result.bins, coverage)
+
+  seed = seed_of(counts)
+  totals = pools.totals(field, counts) else return deal_each(field, counts, coverage, seed)
+  deal_each(Field { ..field, values: totals.values }, totals.counts, coverage, seed)
+}
+
+fn deal_each(field: Field, counts: [Int], coverage: Coverage, seed: u64) -> Landed<Int> {
+  claim is_deal_of(result, field, counts)
+  claim is_withheld(result.withheld, result.bins, coverage)
 
   outside = field.mapping.new_bin_count
   var ledger = Ledger {
@@ -83,7 +92,7 @@ fn deal_each(field: Field, counts: [Int], is_kept: [Bool], seed: u64) -> Landed<
 
   // Each part gets the whole counts in its share, and the fractions are then rounded together.
   var fractions = List<Entry>()
-  var columns = groups_of(field.mapping, is_kept).map(group => Column { group })
+  var columns = groups_of(field.mapping, coverage.is_kept).map(group => Column { group })
   for bin, count in counts {
     invariant every row in 0..counts.size {
       if row < bin {
@@ -105,7 +114,21 @@ fn deal_each(field: Field, counts: [Int], is_kept: [Bool], seed: u64) -> Landed<
   }
 
   ledger.deal_odd(fractions, rounding.rounds_up(fractions, columns, seed))
-  Landed { bins: ledger.dealt[..outside].map(count => Int(count)), outside: ledger.dealt[outside] }
+  bins = ledger.dealt[..outside].map(count => Int(count))
+  Landed { withheld: withheld_count(bins, coverage), bins, outside: ledger.dealt[outside] }
+}
+
+fn withheld_count(bins: [Int], coverage: Coverage) -> Int {
+  claim is_withheld(result, bins, coverage)
+
+  var withheld = 0
+  for bin, count in bins {
+    invariant is_withheld(withheld, bins[..bin], coverage)
+
+    if not coverage.is_kept[bin] { withheld += count }
+  }
+
+  withheld
 }
 
 // Moves the whole counts in each part's share of an old bin, and adds a row of the fractions.
