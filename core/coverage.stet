@@ -104,7 +104,7 @@ fn discount_gaps(edit coverage: [Share], mapping: Mapping, has_value: [Bool], po
 
     // Where a new bin goes by weight, a weightless part is no gap.
     if not is_filled and mapping.weighting is some(weighting) {
-      for target in weighting.targets(bin, part => not part.weight.is_zero()) {
+      for target in weighting.targets(bin, block => not block.weight.is_zero()) {
         has_gap[target] = true
       }
     }

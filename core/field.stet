@@ -32,8 +32,8 @@ pub fn Field.parts(self, bin: Int) -> List<Part> {
 
   value = @values[bin] else return []
   overlaps = @mapping.overlaps(bin)
-  plane =
-    slopes.fit(self, bin, value) else return overlaps.map(overlap => Part { overlap, level: value })
+  plane = slopes.plane_of(self, bin, value)
+    else return overlaps.map(overlap => Part { overlap, level: value })
 
   List.filled_by(overlaps.size, at => Part { overlap: overlaps[at], level: plane.level(at) })
 }
@@ -46,7 +46,7 @@ pub data Partial { bin: Int, by: F64 }
 pub fn Field.gradients(self, bin: Int) -> List<(Overlap, List<Partial>)> {
   value = @values[bin] else return []
   overlaps = @mapping.overlaps(bin)
-  plane = slopes.fit(self, bin, value)
+  plane = slopes.plane_of(self, bin, value)
     else return overlaps.map(overlap => (overlap, [Partial { bin, by: 1.0 }]))
 
   List.filled_by(overlaps.size, at => (overlaps[at], plane.gradient(at)))

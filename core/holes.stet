@@ -34,7 +34,7 @@ pub fn mark_missing(edit has_hole: [Bool], mapping: Mapping, has_value: [Bool], 
     }
 
     weighting = mapping.weighting else continue
-    for target in weighting.targets(bin, part => part.is_solid) { has_hole[target] = true }
+    for target in weighting.targets(bin, block => block.is_solid) { has_hole[target] = true }
   }
 }
 

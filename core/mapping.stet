@@ -118,9 +118,9 @@ fn Mapping.overlaps_by_weight(self, old_bin: Int, weighting: Weighting) -> List<
   // The two lists line up. Along each axis, an old bin's segments are its pieces, since both are
   // cut at the same aligned edges, and both are multiplied out row by row.
   var overlaps = @overlaps_by_widths(old_bin)
-  for at, part in weighting.parts(old_bin) {
+  for at, block in weighting.blocks(old_bin) {
     new_total = overlaps[at].target.map(target => weighting.new_totals[target].weight) else Mass(0)
-    overlaps[at] = overlaps[at].weighed(part.weight, weighting.old_totals[old_bin], new_total)
+    overlaps[at] = overlaps[at].weighed(block.weight, weighting.old_totals[old_bin], new_total)
   }
 
   overlaps

@@ -33,7 +33,7 @@ test "an axis wraps in the same way in both grids" {
   expect Mapping([plain, Axis.wrapping([0, 1], 360)], [plain, other]) fails :periods_differ(1)
 }
 
-test "an old bin's weighed parts line up with its overlaps" (seed: u32) {
+test "an old bin's blocks of weight line up with its overlaps" (seed: u32) {
   var rng = random.new(seed)
   grids = if each(true, false) {
     rough_mapping(edit rng)
@@ -45,7 +45,7 @@ test "an old bin's weighed parts line up with its overlaps" (seed: u32) {
   weighting = mapping.weighting else return
   for bin in 0..mapping.old_bin_count {
     overlaps = mapping.overlaps_by_widths(bin)
-    expect weighting.parts(bin).size == overlaps.size
+    expect weighting.blocks(bin).size == overlaps.size
     expect weighting.targets(bin, _ => true) == overlaps.filter_map(overlap => overlap.target)
   }
 }

@@ -44,14 +44,14 @@ fn spread(field: Field, pools: Pools, errors: Uncertainty, is_kept: [Bool]) -> U
       edit sum = sums[target] else continue
 
       // The shares are divided first, since a small error times a tiny share would underflow to 0.
-      weight = if covered is some(shares) {
+      share = if covered is some(shares) {
         overlap.share_of_new / shares[target]
       } else {
         overlap.share_of_old
       }
 
       for partial in gradient {
-        errors.add_terms(edit sum, pools.pool_of(partial.bin), multiple * weight * partial.by)
+        errors.add_terms(edit sum, pools.pool_of(partial.bin), multiple * share * partial.by)
       }
     }
   }

@@ -15,7 +15,7 @@ import ./uncertainty { Uncertainty }
 
 // The fair count that an old bin sends to one new bin, which is above 0. With no target, it's all
 // that's outside or withheld.
-data Portion { target: Size?, count: F64 }
+data Delivery { target: Size?, count: F64 }
 
 // The field has the same counts as floats, and the errors are those of the new bins.
 pub fn added(take errors: Uncertainty, field: Field, counts: [Int]) -> Uncertainty {
@@ -23,11 +23,11 @@ pub fn added(take errors: Uncertainty, field: Field, counts: [Int]) -> Uncertain
 
   // Counts that have the same shares scatter as their total would.
   if pools.totals(field, counts) is some(totals) {
-    divide_pools(edit errors, Field { ..field, values: totals.values })
+    add_for_pools(edit errors, Field { ..field, values: totals.values })
   } else {
     for bin in 0..field.values.size {
-      portions = portions_of(field, bin, errors)
-      add_halvings(edit errors, portions, span => halve_portions(span, field.mapping))
+      deliveries = deliveries_of(field, bin, errors)
+      add_halvings(edit errors, deliveries, span => halve_deliveries(span, field.mapping))
     }
   }
 
@@ -39,23 +39,24 @@ pub fn added(take errors: Uncertainty, field: Field, counts: [Int]) -> Uncertain
 // Along each axis that's joined, a region draws on up to three runs of cells: those inside it, and
 // the cell that its edge cuts at either end. On a map that makes three by three pools, and each of
 // the region's days would otherwise need the terms of all nine.
-fn divide_pools(edit errors: Uncertainty, field: Field) {
+fn add_for_pools(edit errors: Uncertainty, field: Field) {
   claim errors.is_at_least(old errors)
 
-  var joined = Map<Int?, List<Portion>>()
+  var joined = Map<Int?, List<Delivery>>()
   for bin in 0..field.values.size {
-    places = portions_of(field, bin, errors)
-      .group_by(portion => portion.target.map(target => joined_bin(field.mapping, bin, target)))
+    places = deliveries_of(field, bin, errors).group_by(delivery => {
+      delivery.target.map(target => joined_bin(field.mapping, bin, target))
+    })
 
     add_halvings(edit errors, places.values(), halve_places)
-    for place, portions in places {
+    for place, deliveries in places {
       edit gathered = joined.get_or_insert(place, [])
-      gathered = merged(gathered + portions)
+      gathered = merged(gathered + deliveries)
     }
   }
 
-  for _, portions in joined {
-    add_halvings(edit errors, portions, span => halve_portions(span, field.mapping))
+  for _, deliveries in joined {
+    add_halvings(edit errors, deliveries, span => halve_deliveries(span, field.mapping))
   }
 }
 
@@ -75,8 +76,7 @@ fn joined_bin(mapping: Mapping, old_bin: Int, new_bin: Int) -> Int {
   joined
 }
 
-// A cut before the item at `middle`, and what the chance of events crossing it does to the new
-// bins.
+// A cut before the item at `middle`, and how events that cross it by chance move the new bins.
 data Halving { middle: Int, effects: List<Effect> }
 
 // Adds a source for halving the items, then for halving each half, and so on down to single items.
@@ -95,74 +95,74 @@ fn add_halvings<T>(edit errors: Uncertainty, items: [T], halve: fn([T]) -> Halvi
   add_halvings(edit errors, items[middle..], halve)
 }
 
-// Each place is a bin of the joined grid, whose portions stay together.
-fn halve_places(places: [List<Portion>]) -> Halving {
+// Each place is a bin of the joined grid, whose deliveries stay together.
+fn halve_places(places: [List<Delivery>]) -> Halving {
   middle = places.size / 2
-  portions = places.flat_map(place => place)
-  Halving { middle, effects: effects_of(portions, places[..middle].sum(place => place.size)) }
+  deliveries = places.flat_map(place => place)
+  Halving { middle, effects: effects_of(deliveries, places[..middle].sum(place => place.size)) }
 }
 
-fn halve_portions(portions: [Portion], mapping: Mapping) -> Halving {
-  middle = middle_of(portions, mapping)
-  Halving { middle, effects: effects_of(portions, middle) }
+fn halve_deliveries(deliveries: [Delivery], mapping: Mapping) -> Halving {
+  middle = middle_of(deliveries, mapping)
+  Halving { middle, effects: effects_of(deliveries, middle) }
 }
 
-fn portions_of(field: Field, bin: Int, errors: Uncertainty) -> List<Portion> {
-  var portions = field.parts(bin).map(part => {
+fn deliveries_of(field: Field, bin: Int, errors: Uncertainty) -> List<Delivery> {
+  var deliveries = field.parts(bin).map(part => {
     is_kept = part.overlap.target is some(target) and errors.error(target) is not none
-    Portion { target: if is_kept { part.overlap.target } else { none }, count: part.amount() }
+    Delivery { target: if is_kept { part.overlap.target } else { none }, count: part.amount() }
   })
 
-  portions.retain(portion => portion.count > 0.0)
-  merged(portions)
+  deliveries.retain(delivery => delivery.count > 0.0)
+  merged(deliveries)
 }
 
-// Returns one portion for each target, in order.
-fn merged(take portions: List<Portion>) -> List<Portion> {
-  portions.sort_by_int(portion => portion.target else Int.max_value())
-  portions
-    .chunks_by(portion => portion.target)
-    .map(run => Portion { target: run[0].target, count: total(run) })
+// Returns one delivery for each target, in order.
+fn merged(take deliveries: List<Delivery>) -> List<Delivery> {
+  deliveries.sort_by_int(delivery => delivery.target else Int.max_value())
+  deliveries
+    .chunks_by(delivery => delivery.target)
+    .map(run => Delivery { target: run[0].target, count: total(run) })
 }
 
-// Returns the effects of the source that moves events between the portions before `middle` and the
-// rest.
-fn effects_of(portions: [Portion], middle: Int) -> List<Effect> {
-  (first, second) = (total(portions[..middle]), total(portions[middle..]))
+// Returns the effects of the source that moves events between the deliveries before `middle` and
+// the rest.
+fn effects_of(deliveries: [Delivery], middle: Int) -> List<Effect> {
+  (first, second) = (total(deliveries[..middle]), total(deliveries[middle..]))
 
   // This is the root of N * p * (1 - p), in a form that keeps its digits if p is nearly 0 or 1.
   deviation = (min(first, second) * (max(first, second) / (first + second))).sqrt()
 
   var effects = List<Effect>()
-  for at, Portion { target, count } in portions {
+  for at, Delivery { target, count } in deliveries {
     share = if at < middle { count / first } else { -count / second }
-    if target is some(bin) { effects.push(Effect { bin, weight: share * deviation }) }
+    if target is some(bin) { effects.push(Effect { bin, deviation: share * deviation }) }
   }
 
   effects
 }
 
-// Halves the portions across the first axis along which they differ. Any other cut would give the
+// Halves the deliveries across the first axis along which they differ. Any other cut would give the
 // same errors, but this one cuts every row alike, so that a later sum over rows has few sources.
-fn middle_of(portions: [Portion], mapping: Mapping) -> Int {
-  first = portions[0].target else panic("only the last portion may have no target")
-  last = portions[portions.size - 1].target else return portions.size - 1
+fn middle_of(deliveries: [Delivery], mapping: Mapping) -> Int {
+  first = deliveries[0].target else panic("only the last delivery may have no target")
+  last = deliveries[deliveries.size - 1].target else return deliveries.size - 1
 
   var stride = Int(mapping.new_bin_count)
   for axis in mapping.new_axes {
     stride /= axis.bin_count()
     if first / stride < last / stride {
       cut = (first / stride + last / stride + 1) / 2 * stride
-      return portions.partition_point(portion => portion.target is some(bin) and bin < cut)
+      return deliveries.partition_point(delivery => delivery.target is some(bin) and bin < cut)
     }
   }
 
-  panic("no two portions have the same target")
+  panic("no two deliveries have the same target")
 }
 
-// A plain sum of many portions would be too far off for their scatter to cancel.
-fn total(portions: [Portion]) -> F64 {
+// A plain sum of many deliveries would be too far off for their scatter to cancel.
+fn total(deliveries: [Delivery]) -> F64 {
   var sum = Sum()
-  for portion in portions { sum.add(portion.count) }
+  for delivery in deliveries { sum.add(delivery.count) }
   sum.value()
 }

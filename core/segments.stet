@@ -6,7 +6,7 @@ import ./mass { Mass }
 
 // A length of the axis that's in one old bin or none, and in one new bin or none. Its ends are
 // mirrored if the old edges fall. An old bin's segments are the pieces that `cuts` gives it.
-pub data Segment { start: F64, end: F64, source: Size?, target: Size?, widest_sliver: F64 }
+pub data Segment { start: F64, end: F64, old_bin: Size?, target: Size?, widest_sliver: F64 }
 
 // The share of one of the weights' bins that lies in a segment. It's a sliver if the segment is
 // one, or if it's as narrow as one and only the very end of its bin.
@@ -14,36 +14,35 @@ pub data Portion { bin: Size, share: Mass, is_sliver: Bool }
 
 // Divides the whole line into rising segments, or if it wraps, the turn that starts at the first
 // old edge.
-pub fn divide(from: Axis, to: Axis) -> List<Segment> {
+pub fn segments_of(from: Axis, to: Axis) -> List<Segment> {
   last = from.bin_count() - 1
   var edges = from.edges.map(edge => edge * from.direction())
-  var sources = List.filled_by(last + 1, bin => some(Size(bin)))
+  var old_bins = List.filled_by(last + 1, bin => some(Size(bin)))
   if from.period is some(period) {
     if not from.is_closed {
       edges.push(edges[0] + period)
-      sources.push(none)
+      old_bins.push(none)
     }
   } else {
     edges = [-F64.infinity()] + edges + [F64.infinity()]
-    sources = [none] + sources + [none]
+    old_bins = [none] + old_bins + [none]
   }
 
   stretches = stretches_of(to, from, edges, from.shift_error() + to.shift_error())
   var segments = List<Segment>()
-  for at, source in sources {
-    old_width = from.width(source else if at == 0 { 0 } else { last })  // It's in or beside this.
+  for at, old_bin in old_bins {
+    old_width = from.width(old_bin else if at == 0 { 0 } else { last })  // It's in or beside this.
     for stretch in meeting(stretches, edges[at], edges[at + 1]) {
       (start, end) = (max(stretch.start, edges[at]), min(stretch.end, edges[at + 1]))
       widest_sliver = min(sliver_of_old * old_width, sliver_of_new * (stretch.end - stretch.start))
-      segments.push(Segment { start, end, source, target: stretch.target, widest_sliver })
+      segments.push(Segment { start, end, old_bin, target: stretch.target, widest_sliver })
     }
   }
 
   segments
 }
 
-// Returns the portions of each of the segments that `divide` made, or none if the weights don't
-// span every old and new bin.
+// Returns each segment's portions, or none if the weights don't span every old and new bin.
 pub fn portions_of(
   segments: [Segment],
   weights: Fitted,
@@ -67,7 +66,7 @@ pub fn portions_of(
 
   var portions = List.filled(segments.size, List<Portion>())
   for at, segment in segments {
-    if segment.source is none and segment.target is none { continue }
+    if segment.old_bin is none and segment.target is none { continue }
     for stretch in meeting(stretches, ends[at], ends[at + 1]) {
       bin = weights.bins[try stretch.target] else continue
       width = min(stretch.end, ends[at + 1]) - max(stretch.start, ends[at])

@@ -1,12 +1,12 @@
 import ../tests/grids { hours }
 
 fn bins_of(from: Axis, to: Axis) -> List<(Size?, Size?)> {
-  divide(from, to).map(segment => (segment.source, segment.target))
+  segments_of(from, to).map(segment => (segment.old_bin, segment.target))
 }
 
 // For each segment, the weights' bins that it has a share of.
 fn shares(from: Axis, to: Axis, weights: Axis) -> List<List<(Size, F64)>>? {
-  portions = try portions_of(divide(from, to), fitting.fit(weights, from, to, to), from, to)
+  portions = try portions_of(segments_of(from, to), fitting.fit(weights, from, to, to), from, to)
   portions.map(along => along.map(portion => (portion.bin, portion.share.value())))
 }
 

@@ -51,7 +51,7 @@ pub type Plane {
 }
 
 // Returns none if the bin is flat.
-pub fn fit(field: Field, bin: Int, value: F64) -> Plane? {
+pub fn plane_of(field: Field, bin: Int, value: F64) -> Plane? {
   claim if is_nonnegative(field.values) and result is some(plane) { plane.is_nonnegative() }
   claim if field.mapping.has_same_edges() { result is none }
 

@@ -7,15 +7,15 @@
 // A difference that's this small a share of its terms is only their rounding.
 pub const cancellation = 1e-13
 
-// How far a source moves a bin.
-pub data Effect { bin: Size, weight: F64 }
+// How far a bin moves if a source moves by 1. That may be negative.
+pub data Effect { bin: Size, deviation: F64 }
 
 // Each source lists its effects in order of their bins.
 pub fn condense(sources: [List<Effect>]) -> List<List<Effect>> {
   var by_bins = Map<List<Size>, List<Effect>>()
   for source in sources {
     var rest = copy source
-    while rest.find_where(effect => effect.weight != 0.0) is some(first) {
+    while rest.find_where(effect => effect.deviation != 0.0) is some(first) {
       rest.remove_range(0, first)
       bins = rest.map(effect => effect.bin)
       edit kept = by_bins.get(bins) else {
@@ -30,19 +30,19 @@ pub fn condense(sources: [List<Effect>]) -> List<List<Effect>> {
   by_bins.values()
 }
 
-// Moves all of the first bin's error to `kept`. The other's first weight isn't 0.
+// Moves all of the first bin's error to `kept`. The other's first deviation isn't 0.
 fn rotate(edit kept: [Effect], edit other: [Effect]) {
   // The tiniest floats have too few digits to give a true angle, unless they're scaled up.
-  scale = max(kept[0].weight.abs(), other[0].weight.abs())
-  (x, y) = (kept[0].weight / scale, other[0].weight / scale)
+  scale = max(kept[0].deviation.abs(), other[0].deviation.abs())
+  (x, y) = (kept[0].deviation / scale, other[0].deviation / scale)
   length = x.hypot(y)
   (cos, sin) = (x / length, y / length)
 
   for at in 0..kept.size {
-    (a, b) = (kept[at].weight, other[at].weight)
+    (a, b) = (kept[at].deviation, other[at].deviation)
     left = cos * b - sin * a
     is_spent = at == 0 or left.abs() <= cancellation * (cos * b).abs()
-    kept[at].weight = cos * a + sin * b
-    other[at].weight = if is_spent { 0.0 } else { left }
+    kept[at].deviation = cos * a + sin * b
+    other[at].deviation = if is_spent { 0.0 } else { left }
   }
 }

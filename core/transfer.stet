@@ -113,12 +113,12 @@ fn withheld_average(mapping: Mapping, bins: [F64], coverage: Coverage) -> F64 {
   withheld
 }
 
-// Moves a running mean toward a value. The clamp only undoes rounding, so that a mean of values
-// that are all 100 is 100, and not 100.00000000000001.
-fn blend(mean: F64, value: F64, weight: Share) -> F64 {
-  claim if mean == 0.0 and weight == 1.0 and value.is_finite() { result == value }
+// Moves a running mean toward a value, by that value's share. The clamp only undoes rounding, so
+// that a mean of values that are all 100 is 100, and not 100.00000000000001.
+fn blend(mean: F64, value: F64, share: Share) -> F64 {
+  claim if mean == 0.0 and share == 1.0 and value.is_finite() { result == value }
 
-  ((1.0 - weight) * mean + weight * value).clamp(min(mean, value), max(mean, value))
+  ((1.0 - share) * mean + share * value).clamp(min(mean, value), max(mean, value))
 }
 
 // A sum that overflows can become NaN here. The caller refuses that.

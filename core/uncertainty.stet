@@ -6,8 +6,8 @@ import ./sum { Sum }
 // Copying this many terms costs less than condensing them.
 const few_terms = 16
 
-// Each bin's error is a weighted sum of independent sources, whose variances are all 1. That's much
-// smaller than a covariance matrix, where a bin that's split into n needs n * n entries, and
+// Each bin's error is a sum of multiples of independent sources, whose variances are all 1. That's
+// much smaller than a covariance matrix, where a bin that's split into n needs n * n entries, and
 // rounding can never make a variance negative.
 pub type Uncertainty {
   bins: List<Mix?>,
@@ -18,10 +18,11 @@ pub type Uncertainty {
   has_scatter: Bool = false,
 }
 
-// The terms are in order of their sources, with no source twice and no weight of 0.
+// The terms are in order of their sources, with no source twice and no deviation of 0.
 type Mix { terms: List<Term>, error: F64 }
 
-internal data Term { source: Size, weight: F64 }
+// A source, and how far it moves the bin, as in an Effect.
+internal data Term { source: Size, deviation: F64 }
 
 // Here a < b.
 pub data Correlation { a: Size, b: Size, coefficient: F64 }
@@ -30,8 +31,11 @@ pub data Correlation { a: Size, b: Size, coefficient: F64 }
 pub fn Uncertainty.independent(errors: [F64?]) -> Uncertainty fails Problem {
   var bins = List<Mix?>()
   for bin, error in errors {
-    if error is some(weight) and not (weight.is_finite() and weight >= 0.0) { fail :bad_error(bin) }
-    bins.push(error.map(weight => Mix([Term { source: bin, weight }])))
+    if error is some(deviation) and not (deviation.is_finite() and deviation >= 0.0) {
+      fail :bad_error(bin)
+    }
+
+    bins.push(error.map(deviation => Mix([Term { source: bin, deviation }])))
   }
 
   Uncertainty { bins, source_count: errors.size }
@@ -124,16 +128,16 @@ internal fn Uncertainty.is_bulky(self) -> Bool {
 internal fn Uncertainty.condensed(self) -> Uncertainty fails Problem {
   var effects = List.filled(@source_count, List<Effect>())
   for bin, mix in @bins {
-    for Term { source, weight } in (mix else continue).terms {
-      effects[source].push(Effect { bin, weight })
+    for Term { source, deviation } in (mix else continue).terms {
+      effects[source].push(Effect { bin, deviation })
     }
   }
 
   var sums = @bins.map(mix => mix.map(_ => List<Term>()))
   for source, moved in sources.condense(effects) {
-    for Effect { bin, weight } in moved {
+    for Effect { bin, deviation } in moved {
       edit sum = sums[bin] else panic("no source moves a missing bin")
-      sum.push(Term { source, weight })
+      sum.push(Term { source, deviation })
     }
   }
 
@@ -143,7 +147,7 @@ internal fn Uncertainty.condensed(self) -> Uncertainty fails Problem {
 // Adds a multiple of a bin's error to a sum of terms. The bin isn't missing.
 internal fn Uncertainty.add_terms(self, edit sum: List<Term>, bin: Int, times: F64) {
   mix = @bins[bin] else panic("a bin that has a value has an error")
-  for term in mix.terms { sum.push(Term { ..term, weight: term.weight * times }) }
+  for term in mix.terms { sum.push(Term { ..term, deviation: term.deviation * times }) }
 }
 
 // Returns the errors of other bins, each of which is a sum of terms from these.
@@ -158,11 +162,11 @@ internal fn Uncertainty.with_bins(self, take sums: List<List<Term>?>) -> Uncerta
 internal fn Uncertainty.add_source(edit self, effects: [Effect]) {
   claim @is_at_least(old self)
 
-  for Effect { bin, weight } in effects {
+  for Effect { bin, deviation } in effects {
     edit mix = @bins[bin] else panic("no source moves a missing bin")
-    if weight != 0.0 {
-      mix.terms.push(Term { source: @source_count, weight })
-      error = mix.error.hypot(weight)
+    if deviation != 0.0 {
+      mix.terms.push(Term { source: @source_count, deviation })
+      error = mix.error.hypot(deviation)
       if error > mix.error { mix.error = error }  // No rounding in `hypot` may lower it.
     }
   }
@@ -175,16 +179,16 @@ fn Uncertainty.mix_of(self, take terms: List<Term>) -> Mix {
   Mix(if @has_scatter { net_terms(terms) } else { terms })
 }
 
-// Returns one term for each source, whose weight is 0 if that source's terms cancel.
+// Returns one term for each source, whose deviation is 0 if that source's terms cancel.
 fn net_terms(take terms: List<Term>) -> List<Term> {
   terms.sort_by(term => term.source)
   terms.chunks_by(term => term.source).map(run => {
     var sum = Sum()
-    for term in run { sum.add(term.weight) }
-    noise = run.sum(term => cancellation * term.weight.abs())
+    for term in run { sum.add(term.deviation) }
+    noise = run.sum(term => cancellation * term.deviation.abs())
     Term {
       source: run[0].source,
-      weight: if sum.value().abs() < noise { 0.0 } else { sum.value() },
+      deviation: if sum.value().abs() < noise { 0.0 } else { sum.value() },
     }
   })
 }
@@ -200,17 +204,17 @@ fn Mix.new(take terms: List<Term>) -> Mix {
   var merged = List<Term>()
   for term in terms {
     if edit merged.last() is some(last) and last.source == term.source {
-      last.weight += term.weight
+      last.deviation += term.deviation
     } else {
       merged.push(term)
     }
   }
 
-  merged.retain(term => term.weight != 0.0)
+  merged.retain(term => term.deviation != 0.0)
 
-  // Squaring the weights would overflow or underflow long before they do.
+  // Squaring the deviations would overflow or underflow long before they do.
   var error = 0.0
-  for term in merged { error = error.hypot(term.weight) }
+  for term in merged { error = error.hypot(term.deviation) }
   Mix { terms: merged, error }
 }
 
@@ -225,7 +229,7 @@ fn agreement(short: Mix, long: Mix) -> F64 {
   for term in short.terms {
     at = long.terms.partition_point(other => other.source < term.source)
     if long.terms.get(at) is some(other) and other.source == term.source {
-      total += (term.weight / short.error) * (other.weight / long.error)
+      total += (term.deviation / short.error) * (other.deviation / long.error)
     }
   }
 

@@ -31,8 +31,8 @@ test "an error that's negative or isn't a number is refused" {
 }
 
 test "bins that share a source are correlated" {
-  both = Mix([Term { source: 1, weight: 4 }, Term { source: 0, weight: 3 }])
-  opposed = Mix([Term { source: 1, weight: -1 }, Term { source: 1, weight: -3 }])
+  both = Mix([Term { source: 1, deviation: 4 }, Term { source: 0, deviation: 3 }])
+  opposed = Mix([Term { source: 1, deviation: -1 }, Term { source: 1, deviation: -3 }])
   uncertainty = Uncertainty { bins: [both, none, opposed], source_count: 2 }
   expect uncertainty.correlations() == [Correlation { a: 0, b: 2, coefficient: -0.8 }]
   expect uncertainty.covariance(2, 0) == -16 and uncertainty.error_of_sum([0, 2]) == 3
@@ -41,9 +41,9 @@ test "bins that share a source are correlated" {
 test "an added source is shared by the bins that it moves, and independent of the others" {
   var uncertainty = Uncertainty.independent([3, none, 0, 7])
   uncertainty.add_source([
-    Effect { bin: 0, weight: 4 },
-    Effect { bin: 2, weight: -2 },
-    Effect { bin: 3, weight: 0 },
+    Effect { bin: 0, deviation: 4 },
+    Effect { bin: 2, deviation: -2 },
+    Effect { bin: 3, deviation: 0 },
   ])
   expect uncertainty.errors() == [5, none, 2, 7]
   expect uncertainty.correlations() == [Correlation { a: 0, b: 2, coefficient: -0.8 }]

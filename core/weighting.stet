@@ -1,14 +1,14 @@
-// How much weight is in each old bin, each new bin, and each of their parts.
+// How much weight is in each old bin, each new bin, and each of the blocks that they're cut into.
 import ./axis { Axis }
 import ./cuts { Share, nearly_all }
 import ./fitting
 import ./mass { Mass }
 import ./numbering { bin_count }
 import ./problem { Problem }
-import ./segments { Portion, Segment, divide, portions_of }
+import ./segments { Portion, Segment, portions_of, segments_of }
 import ./weights { Weights }
 
-// Only the bins' totals are kept. There can be far more parts than bins, so those are weighed on
+// Only the bins' totals are kept. There can be far more blocks than bins, so those are weighed on
 // demand.
 pub type Weighting {
   grid: Grid,
@@ -22,8 +22,9 @@ pub data NewTotal {
   straddles: Bool,  // Some of it lies beyond them, and not just in a sliver.
 }
 
-// A box that has one segment of each axis. It's solid if it has weight that isn't in a sliver.
-pub data Part { weight: Mass, is_solid: Bool, is_within: Bool }
+// A box that has one segment of each axis. An old bin has a block for each of its overlaps, and a
+// new bin may have more, beyond the old edges. It's solid if it has weight that isn't in a sliver.
+pub data Block { weight: Mass, is_solid: Bool, is_within: Bool }
 
 data Load { weight: Mass, is_solid: Bool }
 
@@ -53,13 +54,13 @@ pub fn Weighting.new(weights: Weights, from: [Axis], to: [Axis], aligned: [Axis]
   for axis, along in weights.axes {
     if along.period != from[axis].period { fail :weight_periods_differ(axis) }
     fitted = fitting.fit(along, from[axis], to[axis], aligned[axis])
-    divided = divide(from[axis], aligned[axis])
+    segments = segments_of(from[axis], aligned[axis])
     lines.push(Line {
-      portions: portions_of(divided, fitted, from[axis], aligned[axis])
+      portions: portions_of(segments, fitted, from[axis], aligned[axis])
         else fail :weights_fall_short(axis),
-      in_old: grouped(divided.map(segment => segment.source), from[axis].bin_count()),
-      in_new: grouped(divided.map(segment => segment.target), to[axis].bin_count()),
-      segments: divided,
+      in_old: segments_by_bin(segments.map(segment => segment.old_bin), from[axis].bin_count()),
+      in_new: segments_by_bin(segments.map(segment => segment.target), to[axis].bin_count()),
+      segments,
       weight_count: along.bin_count(),
     })
   }
@@ -68,51 +69,51 @@ pub fn Weighting.new(weights: Weights, from: [Axis], to: [Axis], aligned: [Axis]
   var grid = Grid { lines, loads }
   for axis in 0..from.size { grid.coarsen(axis) }
 
-  old_totals = List.filled_by(bin_count(from), bin => weight_of(grid.parts(:old_bins, bin)))
-  new_totals = List.filled_by(bin_count(aligned), bin => new_total(grid.parts(:new_bins, bin)))
+  old_totals = List.filled_by(bin_count(from), bin => weight_of(grid.blocks(:old_bins, bin)))
+  new_totals = List.filled_by(bin_count(aligned), bin => new_total(grid.blocks(:new_bins, bin)))
   Weighting { grid, old_totals, new_totals }
 }
 
-// Given each segment's bin, returns each bin's segments.
-fn grouped(bins: [Size?], count: Size) -> List<List<Size>> {
-  var groups = List.filled(count, List<Size>())
+// `bins` has each segment's bin.
+fn segments_by_bin(bins: [Size?], count: Size) -> List<List<Size>> {
+  var by_bin = List.filled(count, List<Size>())
   for segment, bin in bins {
-    if bin is some(at) { groups[at].push(segment) }
+    if bin is some(at) { by_bin[at].push(segment) }
   }
 
-  groups
+  by_bin
 }
 
-fn weight_of(parts: [Part]) -> Mass { mass.total(parts, part => part.weight) }
+fn weight_of(blocks: [Block]) -> Mass { mass.total(blocks, block => block.weight) }
 
-fn new_total(parts: [Part]) -> NewTotal {
-  weight = weight_of(parts)
-  beyond = parts.filter(part => not part.is_within and not part.weight.is_zero())
-  within = weight_of(parts.filter(part => part.is_within)).share_of(weight)
+fn new_total(blocks: [Block]) -> NewTotal {
+  weight = weight_of(blocks)
+  beyond = blocks.filter(block => not block.is_within and not block.weight.is_zero())
+  within = weight_of(blocks.filter(block => block.is_within)).share_of(weight)
   NewTotal {
     weight,
     within: within.map(
       share => Share(if beyond.is_empty() { 1.0 } else { min(share, nearly_all) })
     ),
-    straddles: beyond.any(part => part.is_solid),
+    straddles: beyond.any(block => block.is_solid),
   }
 }
 
-// Returns an old bin's parts, in the order of its overlaps.
-pub fn Weighting.parts(self, old_bin: Int) -> List<Part> { @grid.parts(:old_bins, old_bin) }
+// Returns an old bin's blocks, in the order of its overlaps.
+pub fn Weighting.blocks(self, old_bin: Int) -> List<Block> { @grid.blocks(:old_bins, old_bin) }
 
-// Returns the new bins that hold the wanted parts of an old bin.
-pub fn Weighting.targets(self, old_bin: Int, is_wanted: fn(Part) -> Bool) -> List<Int> {
+// Returns the new bins that hold the wanted blocks of an old bin.
+pub fn Weighting.targets(self, old_bin: Int, is_wanted: fn(Block) -> Bool) -> List<Int> {
   var targets = List<Int>()
-  @grid.visit_parts(:old_bins, old_bin, (part, box) => {
-    if is_wanted(part) and @grid.target_of(box) is some(target) { targets.push(target) }
+  @grid.visit_blocks(:old_bins, old_bin, (block, box) => {
+    if is_wanted(block) and @grid.target_of(box) is some(target) { targets.push(target) }
   })
 
   targets
 }
 
 // If the weights have more bins along an axis than it has segments, adds them up into one for each
-// segment. Otherwise a long row of weights would be added up again for every part that it's in.
+// segment. Otherwise a long row of weights would be added up again for every block that it's in.
 fn Grid.coarsen(edit self, axis: Int) {
   (before, after) = (@lines[axis].weight_count, @lines[axis].segments.size)
   if before <= after { return }
@@ -129,30 +130,30 @@ fn Grid.coarsen(edit self, axis: Int) {
     List.filled_by(after, bin => [Portion { bin, share: Mass(1), is_sliver: false }])
 }
 
-fn Grid.parts(self, side: Side, bin: Int) -> List<Part> {
-  var parts = List<Part>()
-  @visit_parts(side, bin, (part, _) => parts.push(part))
-  parts
+fn Grid.blocks(self, side: Side, bin: Int) -> List<Block> {
+  var blocks = List<Block>()
+  @visit_blocks(side, bin, (block, _) => blocks.push(block))
+  blocks
 }
 
-// Visits each of a bin's parts, with its segment along each axis. They come row by row, as bins do.
-fn Grid.visit_parts(self, side: Side, bin: Int, visit: fn(Part, [Size])) {
+// Visits a bin's blocks row by row, each with its segment along every axis.
+fn Grid.visit_blocks(self, side: Side, bin: Int, visit: fn(Block, [Size])) {
   var visited = 0, box = List<Size>.filled(@lines.size, 0)
   loop {
-    var outer_bin = bin, outer_part = visited, is_within = true
+    var outer_bin = bin, outer_block = visited, is_within = true
     for axis, line in reverse @lines {
       bins = if side == :old_bins { line.in_old[..] } else { line.in_new[..] }
       choices = bins[outer_bin % bins.size]
       if choices.is_empty() { return }  // It's too narrow to tell apart in the old turn.
 
-      box[axis] = choices[outer_part % choices.size]
-      (outer_bin, outer_part) = (outer_bin / bins.size, outer_part / choices.size)
-      if line.segments[box[axis]].source is none { is_within = false }
+      box[axis] = choices[outer_block % choices.size]
+      (outer_bin, outer_block) = (outer_bin / bins.size, outer_block / choices.size)
+      if line.segments[box[axis]].old_bin is none { is_within = false }
     }
 
-    if outer_part > 0 { return }
+    if outer_block > 0 { return }
     Load { weight, is_solid } = @weigh(box, axis: 0, row: 0)
-    visit(Part { weight, is_solid, is_within }, box)
+    visit(Block { weight, is_solid, is_within }, box)
     visited += 1
   }
 }

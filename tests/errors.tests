@@ -104,9 +104,9 @@ test "errors from a fine grid keep their covariances through a second rebinning"
   before = errors_of(middle)
   after = errors_of(rebin_as(kind, second, middle.values, any_coverage, before))
 
-  // The second call is linear, so a 1 in each bin in turn shows its weight in any two new ones.
+  // The second call is linear, so a 1 in each bin in turn shows its share in any two new ones.
   (a, b) = (rng.below(second.new_bin_count), rng.below(second.new_bin_count))
-  weights = List.filled_by(second.old_bin_count, bin => {
+  shares = List.filled_by(second.old_bin_count, bin => {
     unit =
       List.filled_by(second.old_bin_count, at => middle.values[at].map(_ => F64(Int(at == bin))))
     moved = rebin_as(kind, second, unit, any_coverage).values
@@ -114,8 +114,8 @@ test "errors from a fine grid keep their covariances through a second rebinning"
   })
 
   var expected = 0.0
-  for i, (in_a, _) in weights {
-    for j, (_, in_b) in weights { expected += in_a * in_b * (before.covariance(i, j) else 0.0) }
+  for i, (in_a, _) in shares {
+    for j, (_, in_b) in shares { expected += in_a * in_b * (before.covariance(i, j) else 0.0) }
   }
 
   scale = (after.error(a) else 0.0) * (after.error(b) else 0.0)

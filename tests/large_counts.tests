@@ -61,16 +61,16 @@ fn broken_totals(dimensions: [Dimension], counts: [Int?], required: F64) -> List
     for total in totals_of(bin, rebinned, bands) { given.get_or_insert(total, 0) += count else 0 }
   }
 
-  var fair = Map<Total, i128>(), sources = Map<Total, Set<Int>>()
+  var fair = Map<Total, i128>(), old_bins = Map<Total, Set<Int>>()
   for flow in flows_of(dimensions, counts) {
     for total in totals_of(flow.to, rebinned, bands) {
       fair.get_or_insert(total, 0) += flow.fair
-      _ = sources.get_or_insert(total, Set()).add(flow.from)
+      _ = old_bins.get_or_insert(total, Set()).add(flow.from)
     }
   }
 
   given.keys().filter(total => {
-    behind = sources.get_or_insert(total, Set()).keys().sum(bin => counts[bin] else 0)
+    behind = old_bins.get_or_insert(total, Set()).keys().sum(bin => counts[bin] else 0)
     excess = i128(given[total]) * denominator - (fair.get(total) else 0)
     behind <= promised and excess.abs() >= denominator
   })
