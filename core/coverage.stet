@@ -1,8 +1,9 @@
 // How much of each new bin the old values cover, and whether that's enough.
-import ./cuts { Share, nearly_all, sliver_of_new }
+import ./cuts { Share, nearly_all }
 import ./holes
 import ./mapping { Mapping }
 import ./pools { Pools, StandIn }
+import ./slivers { nearly_reaches }
 
 // For each new bin, the share that `measure` gives, and whether that's enough to keep it.
 pub data Coverage { shares: List<Share>, is_kept: List<Bool> }
@@ -138,11 +139,11 @@ fn without_rounding_error(share: Share, required: Share, has_hole: Bool) -> Shar
   claim if has_hole and share < 1.0 { result < 1.0 }
 
   if share == 0.0 { return share }
-  if share >= 1.0 - sliver_of_new {
+  if nearly_reaches(share, 1.0) {
     return if has_hole { share } else { 1.0 }
   }
 
-  if required * (1.0 - sliver_of_new) <= share < required { required } else { share }
+  if share < required and nearly_reaches(share, required) { required } else { share }
 }
 
 fn is_enough(coverage: Share, required: Share) -> Bool { coverage > 0.0 and coverage >= required }

@@ -1,6 +1,7 @@
 // Cuts the bins of an old axis into pieces, at the edges of a new axis.
 import ./axis { Axis }
 import ./geometry { lies_within, reaches_along, share_along, share_of }
+import ./slivers
 
 part proofs/cuts
 
@@ -9,23 +10,12 @@ pub type Share = F64 where 0.0 <= it <= 1.0
 // The largest share below 1. A bin with a gap has no more, even if floats would round the gap away.
 pub const nearly_all = 0.9999999999999999
 
-// Beside a narrow bin, rounding can leave two edges too far apart to count as the same. What lies
-// between them is a sliver, which a new bin may lack and still be fully covered. It's no more than
-// these shares of the new bin, and of the old bin that it's in or beside. The first isn't enough,
-// since whole old bins fit in a billionth of a band such as 65 to 1e12.
-pub const sliver_of_new = 1e-9
-pub const sliver_of_old = 1e-3
-
 // The part of an old bin that lies in one new bin, or outside them all.
 pub data Piece {
   target: Size?,
   share_of_old: Share,
   share_of_new: Share,  // This is 0 for a piece that's outside.
   offset: F64,          // From the old bin's center to this piece's, in widths of the old bin.
-}
-
-pub fn Piece.is_sliver(self) -> Bool {
-  @share_of_old <= sliver_of_old and @share_of_new <= sliver_of_new
 }
 
 pub data CutAxis {
@@ -222,8 +212,8 @@ fn straddlers_of(edges: [F64], is_closed: Bool, stretches: [Stretch]) -> List<Si
   if is_closed { return [] }
 
   last = edges.size - 1
-  low_sliver = sliver_of_old * (edges[1] - edges[0])
-  high_sliver = sliver_of_old * (edges[last] - edges[last - 1])
+  low_sliver = slivers.widest_beside(edges[1] - edges[0])
+  high_sliver = slivers.widest_beside(edges[last] - edges[last - 1])
   stretches.filter_map(stretch => {
     crosses_low = edges[0] - stretch.start > low_sliver and stretch.end > edges[0]
     crosses_high = stretch.end - edges[last] > high_sliver and stretch.start < edges[last]

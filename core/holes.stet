@@ -3,6 +3,7 @@
 import ./mapping { Mapping }
 import ./numbering { position }
 import ./pools { Pools }
+import ./slivers { is_sliver }
 
 // Returns whether each new bin has a hole beyond the old edges.
 pub fn beyond_edges(mapping: Mapping) -> List<Bool> {
@@ -42,8 +43,10 @@ pub fn mark_missing(edit has_hole: [Bool], mapping: Mapping, has_value: [Bool], 
 fn solid_targets(mapping: Mapping, old_bin: Int) -> List<Int> {
   var targets: List<Int> = [0]
   for axis, cut in mapping.cuts {
-    along = mapping.pieces(old_bin, axis)
-      .filter_map(piece => if piece.is_sliver() { none } else { piece.target })
+    along = mapping.pieces(old_bin, axis).filter_map(piece => {
+      if is_sliver(piece.share_of_old, piece.share_of_new) { none } else { piece.target }
+    })
+
     targets = targets.flat_map(outer => along.map(at => outer * cut.coverage.size + at))
   }
 

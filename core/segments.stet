@@ -1,15 +1,16 @@
 // Cuts an axis at both its old and its new edges, and finds the weights' bins in each segment.
 import ./axis { Axis }
-import ./cuts { Stretch, sliver_of_new, sliver_of_old, snapped, stretches_of }
+import ./cuts { Stretch, snapped, stretches_of }
 import ./fitting { Fitted }
 import ./mass { Mass }
+import ./slivers
 
 // A length of the axis that's in one old bin or none, and in one new bin or none. Its ends are
 // mirrored if the old edges fall. An old bin's segments are the pieces that `cuts` gives it.
 pub data Segment { start: F64, end: F64, old_bin: Size?, target: Size?, widest_sliver: F64 }
 
 // The share of one of the weights' bins that lies in a segment. It's a sliver if the segment is
-// one, or if it's as narrow as one and only the very end of its bin.
+// one, or if it's as narrow as one and only the tip of its bin.
 pub data Portion { bin: Size, share: Mass, is_sliver: Bool }
 
 // Divides the whole line into rising segments, or if it wraps, the turn that starts at the first
@@ -34,7 +35,7 @@ pub fn segments_of(from: Axis, to: Axis) -> List<Segment> {
     old_width = from.width(old_bin else if at == 0 { 0 } else { last })  // It's in or beside this.
     for stretch in meeting(stretches, edges[at], edges[at + 1]) {
       (start, end) = (max(stretch.start, edges[at]), min(stretch.end, edges[at + 1]))
-      widest_sliver = min(sliver_of_old * old_width, sliver_of_new * (stretch.end - stretch.start))
+      widest_sliver = slivers.widest(old_width, stretch.end - stretch.start)
       segments.push(Segment { start, end, old_bin, target: stretch.target, widest_sliver })
     }
   }
@@ -72,7 +73,7 @@ pub fn portions_of(
       width = min(stretch.end, ends[at + 1]) - max(stretch.start, ends[at])
       share = Mass(width).over(Mass(stretch.end - stretch.start))
       is_sliver = segment.end - segment.start <= segment.widest_sliver
-        or width <= segment.widest_sliver and share.value() <= sliver_of_old
+        or width <= segment.widest_sliver and slivers.is_tip(share.value())
       portions[at].push(Portion { bin, share, is_sliver })
     }
   }
