@@ -1,5 +1,36 @@
-// The examples of weights and of the scatter in README.md.
+// The examples in README.md.
 import rebin { Axis, Mapping, Uncertainty, Weights }
+import system { FakeStdout }
+
+fn first_program() {
+  mapping = Mapping([Axis([0, 20, 60, 80])], [Axis([10, 40, 70, 90])])
+  people: List<Int?> = [400, 900, 100]
+  rebinned = rebin.counts(mapping, people, uncertainty: Uncertainty.poisson(people))
+  errors = rebinned.uncertainty else panic("errors were passed in")
+
+  for band, value in rebinned.values {
+    if value is some(count) and errors.error(band) is some(error) {
+      Console.print("Band {band}: {count} ± {error.to_fixed(2)}")
+    } else {
+      Console.print("Band {band}: missing, with a coverage of {rebinned.coverage[band]}")
+    }
+  }
+
+  Console.print("Outside: {rebinned.outside}, withheld: {rebinned.withheld}")
+  if errors.correlation(0, 1) is some(r) { Console.print("Correlation: {r.to_fixed(2)}") }
+}
+
+test "the first program prints what's shown" {
+  var stdout = FakeStdout.new()
+  with Console = edit stdout { first_program() }
+  expect stdout.out.utf8_lossy().lines() == [
+    "Band 0: 650 ± 18.03",
+    "Band 1: 500 ± 15.81",
+    "Band 2: missing, with a coverage of 0.5",
+    "Outside: 200, withheld: 50",
+    "Correlation: 0.79",
+  ]
+}
 
 test "a population says where the people are" {
   ages = [Axis([60, 70, 80, 100])]
