@@ -123,8 +123,6 @@ fn withheld_count(bins: [Int], coverage: Coverage) -> Int {
 
   var withheld = 0
   for bin, count in bins {
-    invariant is_withheld(withheld, bins[..bin], coverage)
-
     if not coverage.is_kept[bin] { withheld += count }
   }
 

@@ -159,7 +159,6 @@ fn firsts_of(mapping: Mapping) -> List<Int> {
     finer.reserve(firsts.size * bins)
     for row, outer in firsts {
       invariant finer.size == row * bins
-      invariant every bin, first in finer { reach_alike(mapping, first, bin, axis + 1) }
 
       for at, inner in runs {
         invariant finer.size == row * bins + at

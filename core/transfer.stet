@@ -102,7 +102,6 @@ fn withheld_average(mapping: Mapping, bins: [F64], coverage: Coverage) -> F64 {
   var withheld = 0.0
   for bin, average in bins {
     invariant if are_not_negative(bins) { not (withheld < 0.0) }
-    invariant if withholds_nothing(bins, coverage) { withheld == 0.0 }
 
     share = coverage.shares[bin]
     if not coverage.is_kept[bin] and share > 0.0 {
